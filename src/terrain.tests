@@ -1,0 +1,52 @@
+// The plain version closes in on one point by halves, with arithmetic that can't wrap.
+fn plain_height(seed: u64, position: Size) -> Int {
+  tile = Tile.new(seed, position / tile_size)
+  wanted = position % tile_size
+  var left = Int(tile.left), right = Int(tile.right), midpoint = 1
+  for level in 0..level_count {
+    relief = Int(reliefs[level]) * tile.ruggedness
+    displacement = (Int(noise(tile.key, u32(midpoint))) * relief + 65_536).floor_div(131_072)
+    middle = (left + right).floor_div(2) + displacement
+    half = (wanted >> (level_count - 1 - level)) & 1
+    if half == 0 { right = middle } else { left = middle }
+    midpoint = 2 * midpoint + half
+  }
+
+  max(left, 0)
+}
+
+type Start = Int where 0 <= it <= 1 << 55
+
+test "any stretch has the heights that its points have alone" (seed: u64, start: Start, size: u8) {
+  expect heights(seed, start, start + size).map(height => Int(height))
+    == List.filled_by(size, at => plain_height(seed, start + at))
+}
+
+test "it is the same ridge wherever it is cut" {
+  whole = heights(7, 0, 3 * tile_size)
+  cut = each(0, 1, tile_size - 1, tile_size, tile_size + 1, 3 * tile_size)
+  expect heights(7, 0, cut) + heights(7, cut, 3 * tile_size) == whole
+}
+
+test "whole tiles agree with the plain version" {
+  for at, height in heights(3, 0, 2 * tile_size + 5) { expect height == plain_height(3, at) }
+}
+
+test "each tile ends where the next begins" (seed: u64, index: u32) {
+  expect Tile.new(seed, index).right == Tile.new(seed, Int(index) + 1).left
+}
+
+test "seeds give different ridges" { expect heights(1, 0, 20) != heights(2, 0, 20) }
+
+test "there is sea, level land and high ground, but mostly slopes" {
+  ridge = heights(1, 0, 400_000)
+  var at_sea = 0, level_on_land = 0
+  for at in 1..ridge.size {
+    if ridge[at] != ridge[at - 1] { continue }
+    if ridge[at] == sea_level { at_sea += 1 } else { level_on_land += 1 }
+  }
+
+  expect 1000 < at_sea < 20_000
+  expect 4000 < level_on_land < 40_000
+  expect ridge.any(height => height > 4000)
+}
