@@ -11,7 +11,7 @@ const default_windows_per_piece = 1 << 15
 // Threads take runs of pieces. There are many runs, so that no thread is left waiting at the end.
 const run_count = 512
 
-pub type Positive = Size where it > 0
+type Positive = Size where it > 0
 
 // How many matches there are, and where the first few start.
 pub data Findings { count: Size = 0, first_starts: List<Size> = [] }

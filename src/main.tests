@@ -1,0 +1,47 @@
+// These tests run the real main on a simulated machine.
+import server/scenarios { CommandResult, run_command }
+import ./model { slow_matches }
+
+fn with_tool(scene: fn()) { scenarios.run(main, autostart: false, scene) }
+
+test "it reports what the slow way finds in the same terrain" with scenarios {
+  seed = each(u64(0), 2, u64.max_value())
+  ridge = terrain.heights(seed, 0, 2000)
+  starts = slow_matches([5, 30, 10], ridge)
+  with_tool(() => {
+    output = run_command("--heights 5,30,10 --seed {seed} --length 2000 --show 2").stdout
+    expect output.contains("Found {starts.size} matches in 2,000 points of range {seed}.")
+    expect output.count("starts at point") == 2
+    for index, start in starts[..2] {
+      expect output.contains("Match {index + 1} starts at point {start.with_commas()}.")
+      expect output.contains("meters: {ridge[start]} {ridge[start + 1]} {ridge[start + 2]}\n")
+    }
+  })
+}
+
+test "finding nothing isn't an error" with scenarios {
+  length = each(0, 2)
+  with_tool(() => {
+    result = run_command("--heights 1,2,3 --length {length}")
+    expect result.exit_code == 0 and result.stderr == ""
+    expect result.stdout.ends_with(
+      "\nNo match in {length} points of range 1. Try fewer points or another --seed.\n"
+    )
+  })
+}
+
+test "a bad option exits with 2, and names the option" with scenarios {
+  (arguments, option) = each(
+    ("--heights 1,x", "--heights"),
+    ("--heights 1,2 --length -1", "--length"),
+    ("--heights 1,2 --length 9223372036854775807", "--length"),
+    ("--heights 1,2 --seed -1", "--seed"),
+    ("--heights 1,2 --show -1", "--show"),
+    ("--heights 1,2 --threads 0", "--threads"),
+  )
+
+  with_tool(() => {
+    result = run_command(arguments)
+    expect result.exit_code == 2 and result.stdout == "" and result.stderr.contains(option)
+  })
+}
