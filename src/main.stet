@@ -4,21 +4,30 @@ import cores
 import io
 import ./scribble
 import ./search { Findings }
-import ./signature { Signature }
+import ./signature { Height, Signature }
 import ./terrain
+
+// A billion points hold a few dozen copies of a typical shape of this size.
+const default_points = 10
 
 type Count = Int where it >= 1
 
 // Looks for your signature in a generated mountain range.
 data Options {
-  heights: Text,                 // the signature's heights, as in 2,9,4,6
+  file: cli.FileOrDash?,         // a scribble drawn in text (standard input by default)
+  points: Count?,                // reduce the scribble to this many heights (10 by default)
+  heights: Text?,                // give the heights in place of a scribble, as in 2,9,4,6
   seed: u64 = 1,                 // which mountain range to search
   length: Size = 1_000_000_000,  // how many of its points to scan
   show: Size = 3,                // how many matches to show
   threads: Count?,               // use at most this many threads
 }
+  where heights is none or (file is none and points is none),
+    "--heights can't be used with a FILE or with --points"
 
 Options is cli.Cli {
+  file as "FILE",
+  points as "-p --points",
   heights as "--heights LIST",
   seed as "-s --seed",
   length as "-l --length",
@@ -28,8 +37,11 @@ Options is cli.Cli {
 
 fn main() -> u8 {
   options = cli.read<Options>("skyline") catch e { return cli.report(e) }
-  ranks = scribble.from_list(options.heights) catch problem {
-    return io.report(2, "skyline: {problem.message}")
+  ranks = read_scribble(options) catch e {
+    return match e {
+      scribble.Problem(problem) => io.report(2, "skyline: {problem.message}")
+      io.Error(error) => io.report(2, "skyline: {error}")
+    }
   }
 
   signature = Signature.new(ranks)
@@ -51,6 +63,17 @@ fn main() -> u8 {
   }
 
   0
+}
+
+fn read_scribble(options: Options) -> List<Height> {
+  if options.heights is some(list) { return scribble.from_list(list) }
+
+  path = options.file?.path()
+  if path is none and Terminal.is_terminal(:input) {
+    io.print_error("Scribble with any characters, such as _.-^-.^_, then press Enter and Ctrl-D.")
+  }
+
+  scribble.from_drawing(io.reader_or_stdin(path).read_all(), options.points else default_points)
 }
 
 fn summary(findings: Findings, options: Options) -> Text {

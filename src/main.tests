@@ -1,5 +1,5 @@
 // These tests run the real main on a simulated machine.
-import server/scenarios { CommandResult, run_command }
+import server/scenarios { CommandResult, run_command, write_file }
 import ./model { slow_matches }
 
 fn with_tool(scene: fn()) { scenarios.run(main, autostart: false, scene) }
@@ -33,6 +33,9 @@ test "finding nothing isn't an error" with scenarios {
 test "a bad option exits with 2, and names the option" with scenarios {
   (arguments, option) = each(
     ("--heights 1,x", "--heights"),
+    ("--heights 1,2 drawing", "--heights"),
+    ("--heights 1,2 --points 5", "--heights"),
+    ("--points 0", "--points"),
     ("--heights 1,2 --length -1", "--length"),
     ("--heights 1,2 --length 9223372036854775807", "--length"),
     ("--heights 1,2 --seed -1", "--seed"),
@@ -43,5 +46,26 @@ test "a bad option exits with 2, and names the option" with scenarios {
   with_tool(() => {
     result = run_command(arguments)
     expect result.exit_code == 2 and result.stdout == "" and result.stderr.contains(option)
+  })
+}
+
+test "a drawing, from a file or from standard input, is searched for as its heights"
+    with scenarios {
+  with_tool(() => {
+    write_file("drawing", "_^-\n")
+    expected = run_command("--heights 1,3,2 --length 500")
+    expect expected.stdout.starts_with("Your signature ranks 1,3,2.\n")
+    expect run_command("drawing --length 500") == expected
+    expect run_command("--length 500", input: "_^-") == expected
+    expect run_command("- --points 3 --length 500", input: "__^^--") == expected
+  })
+}
+
+test "a scribble that is blank or missing exits with 2" with scenarios {
+  with_tool(() => {
+    expect run_command("", input: " \n")
+      == CommandResult { exit_code: 2, stderr: "skyline: the scribble is blank\n" }
+    expect run_command("lost")
+      == CommandResult { exit_code: 2, stderr: "skyline: \"lost\": no such file or folder\n" }
   })
 }

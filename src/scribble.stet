@@ -1,9 +1,17 @@
 // Turns what the user entered into a short run of heights. Only their order matters, so each is
 // replaced by its rank.
+import unicode
 import ./signature { Height }
+
+const tab_width = 8
+
+// A row of text has room for three heights, so that a scribble can be as small as _.-^-_
+const heights_per_row = 3
 
 pub table Problem | message: LogLine {
   bad_list        | "--heights takes whole numbers with commas between them, as in 2,9,4,6"
+  not_text        | "the scribble isn't UTF-8 text"
+  blank           | "the scribble is blank"
 }
 
 // Reads a list such as "2,9,4,6".
@@ -14,6 +22,70 @@ pub fn from_list(list: Str) -> List<Height> {
   }
 
   ranks(heights)
+}
+
+// Reads a drawing made of any characters, and reduces its top edge to at most `points` heights.
+pub fn from_drawing(drawing: [u8], points: Int) -> List<Height> {
+  require points > 0
+
+  text = drawing.utf8() else fail Problem.not_text
+  edge = top_edge(text)
+  if edge.is_empty() { fail Problem.blank }
+  ranks(band_totals(edge, min(points, edge.size)))
+}
+
+// Returns the height of the highest mark in each column. Columns with no mark are left out.
+fn top_edge(drawing: Str) -> List<Int> {
+  var tops = List<Int?>()
+  for row, line in drawing.lines() {
+    var column = 0
+    for symbol in line.chars {
+      width = if symbol == '\t' {
+        tab_width - column % tab_width
+      } else {
+        unicode.char_width(symbol)
+      }
+
+      if width > 0 and not symbol.is_space() {
+        tops.grow_to(column + width, none)
+        for edit top in tops[column..column + width] {
+          if top is none { top = height_in_row(symbol) - row * heights_per_row }
+        }
+      }
+
+      column += width
+    }
+  }
+
+  tops.filter_map(top => top)
+}
+
+fn height_in_row(symbol: Char) -> Int {
+  match symbol {
+    '_' | '.' | ',' => 0
+    '^' | '\'' | '"' | '`' => 2
+    else => 1
+  }
+}
+
+// Cuts the edge into bands of equal width, and adds up the height in each. A column that a cut goes
+// through is shared in proportion. The totals rank as the bands' averages do, and aren't rounded,
+// so level bands stay exactly equal.
+fn band_totals(edge: [Int], band_count: Int) -> List<Int> {
+  require 0 < band_count <= edge.size
+
+  // In these units, a column is band_count wide and a band is edge.size wide.
+  List.filled_by(band_count, band => {
+    left = band * edge.size
+    right = left + edge.size
+    var total = 0
+    for column in left / band_count..right.ceil_div(band_count) {
+      overlap = min(right, (column + 1) * band_count) - max(left, column * band_count)
+      total += overlap * edge[column]
+    }
+
+    total
+  })
 }
 
 // The lowest height has rank 1, the next lowest has rank 2, and equal heights share a rank.

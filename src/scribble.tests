@@ -17,3 +17,44 @@ test "ranks compare just as their heights do" (heights: List<Int>) {
     for j in 0..heights.size { expect (ranked[i] < ranked[j]) == (heights[i] < heights[j]) }
   }
 }
+
+test "a narrow drawing has a point for each column" {
+  expect from_drawing("  o\n o o\no   o\n", 10) == [1, 2, 3, 2, 1]
+}
+
+test "marks sit low, in the middle or high in their row" {
+  expect from_drawing("_-^x.'", 10) == [1, 2, 3, 2, 1, 3]
+  expect from_drawing(" _\n^", 10) == [1, 2]
+}
+
+test "only the top edge counts, and gaps are closed up" {
+  expect from_drawing("\n  o\r\n  o   o\r\n  ooo o\r\n\n", 10) == [3, 1, 1, 2]
+}
+
+test "columns line up as they do in a terminal" {
+  expect from_drawing("\to\n       ooo", 10) == [1, 2, 1]
+  expect from_drawing("山\nooo", 10) == [2, 2, 1]
+  expect from_drawing("\u{feff}e\u{301}\u{a0}o\nooo", 10) == [2, 1, 2]
+}
+
+test "a wide drawing is averaged down" {
+  expect from_drawing("__^^-_--", 4) == [1, 4, 2, 3]
+  expect from_drawing("-".repeat(23), 7) == List.filled(7, Height(1))
+}
+
+test "a drawing has to be text, with a mark in it" {
+  expect from_drawing(each("", " \t\n\n", "\u{a0}"), 10) fails :blank
+  expect from_drawing([0x89, 'P', 'N', 'G'], 10) fails :not_text
+}
+
+test "bands share out the columns evenly" (heights: List<i16>, wanted: u8) {
+  if heights.is_empty() { return }
+  edge = heights.map(height => Int(height))
+  band_count = 1 + Int(wanted) % edge.size
+  slices = edge.flat_map(height => List.filled(band_count, height))
+  expect band_totals(edge, band_count) == slices.chunks(edge.size).map(band => band.sum())
+}
+
+test "any drawing with a mark gives a short run of heights" (drawing: Text) {
+  expect 1 <= from_drawing(drawing + "x", 10).size <= 10
+}
