@@ -2,6 +2,7 @@
 import cli
 import cores
 import io
+import ./picture { Scene }
 import ./scribble
 import ./search { Findings }
 import ./signature { Height, Signature }
@@ -9,6 +10,9 @@ import ./terrain
 
 // A billion points hold a few dozen copies of a typical shape of this size.
 const default_points = 10
+
+const default_columns = 80
+const widest_picture = 100
 
 type Count = Int where it >= 1
 
@@ -46,6 +50,8 @@ fn main() -> u8 {
 
   signature = Signature.new(ranks)
   Console.print("Your signature ranks {ranks.map(rank => "{rank}").join(",")}.")
+  columns = picture_columns()
+  Console.print(picture.draw(Scene { stretch: ranks }, columns))
 
   if options.threads is some(threads) { cores.at_most(threads) }
   findings = search.find_matches(
@@ -57,9 +63,8 @@ fn main() -> u8 {
 
   Console.print("\n{summary(findings, options)}")
   for index, start in findings.first_starts {
-    heights = terrain.heights(options.seed, start, start + signature.size())
     Console.print("\nMatch {index + 1} starts at point {start.with_commas()}.")
-    Console.print("Heights in meters: {heights.map(height => "{height}").join(" ")}")
+    print_stretch(options, start, start + signature.size(), columns)
   }
 
   0
@@ -74,6 +79,24 @@ fn read_scribble(options: Options) -> List<Height> {
   }
 
   scribble.from_drawing(io.reader_or_stdin(path).read_all(), options.points else default_points)
+}
+
+fn picture_columns() -> Int {
+  if Terminal.size(:output) is :ok(columns, _) and columns > 0 {
+    min(columns, widest_picture)
+  } else {
+    default_columns
+  }
+}
+
+// The scan keeps no heights, so the stretch and its surroundings are generated again.
+fn print_stretch(options: Options, start: Size, end: Size, columns: Int) {
+  margin = picture.margin(end - start)
+  before = terrain.heights(options.seed, max(start - margin, 0), start)
+  stretch = terrain.heights(options.seed, start, end)
+  after = terrain.heights(options.seed, end, min(end + margin, options.length))
+  Console.print(picture.draw(Scene { before, stretch, after }, columns))
+  Console.print("Heights in meters: {stretch.map(height => "{height}").join(" ")}")
 }
 
 fn summary(findings: Findings, options: Options) -> Text {

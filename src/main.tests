@@ -69,3 +69,17 @@ test "a scribble that is blank or missing exits with 2" with scenarios {
       == CommandResult { exit_code: 2, stderr: "skyline: \"lost\": no such file or folder\n" }
   })
 }
+
+test "a match is drawn in its real surroundings, up to the ends of the ridge" with scenarios {
+  ridge = terrain.heights(1, 0, 12)
+  start = each(0, 1, 4, 7, 8)
+  stretch = ridge[start..start + 4]
+  before = ridge[..start].last_items(3)
+  after = ridge[start + 4..].first_items(3)
+  drawn = picture.draw(Scene { before, stretch, after }, 80)
+  list = stretch.map(height => "{height}").join(",")
+  with_tool(() => {
+    output = run_command("--heights {list} --length 12 --show 12").stdout
+    expect output.contains("starts at point {start}.\n{drawn}\n")
+  })
+}

@@ -1,0 +1,6 @@
+      /\
+     /  \              |
+    /    \             |
+   /------\        .--.|      .--.
+  /        \      (    |     (    |      _.-'
+_/          \____/ `--' \___/ `--' \__.-'
