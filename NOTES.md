@@ -5,6 +5,9 @@
   attempt to extend a match. After a mismatch, a failure link leads to a shorter partial match, and
   the point is tried against that one's two. Over a whole scan there are at most two attempts for
   each point.
+- The spec doesn't mention skipping. When no partial match is under way, the scan passes over
+  windows whose rises and falls already rule them out, which compares each point with only the one
+  before it. The matches are the same.
 
 ## Rules that must always hold
 1. Every stretch that is reported ranks in the same order as my scribble, and equal heights match

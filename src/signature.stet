@@ -2,6 +2,7 @@
 //
 // This is Knuth-Morris-Pratt search, with "ranks the same" in place of "is equal". It works because
 // two runs that rank the same still do so when the same points are cut from the ends of both.
+import ./slopes { Slope }
 
 pub type Height = i32
 
@@ -17,26 +18,33 @@ pub type Signature {
   // The failure links. If the last n points match the signature's first n, then links[n] is the
   // next smaller number for which that is also true.
   links: List<Size>,
+  first_slopes: List<Slope>,
 } where heights.size > 0
 
 pub fn Signature.new(heights: [Height]) -> Signature {
   require heights.size > 0
 
   rules = rules_for(heights)
-  Signature { heights, rules, links: links_for(heights, rules) }
+  first_slopes = slopes.between(heights.first_items(slopes.most_compared + 1))
+  Signature { heights, rules, links: links_for(heights, rules), first_slopes }
 }
 
 pub fn Signature.size(self) -> Size { @heights.size }
 
 // Returns where each matching window starts, from left to right.
 pub fn Signature.find_in(self, ridge: [Height]) -> List<Size> {
-  var starts = List<Size>(), matched: Size = 0
-  for at in 0..ridge.size {
+  ridge_slopes = slopes.between(ridge)
+  var starts = List<Size>(), at: Size = 0, matched: Size = 0
+  while at < ridge.size {
     matched = advance(@rules, @links, ridge, at, matched)
+    at += 1
     if matched == @size() {
-      starts.push(at + 1 - matched)
+      starts.push(at - matched)
       matched = @links[matched]
     }
+
+    // Any one point is a partial match, so nothing is lost by moving on to a likelier one.
+    if matched == 1 { at = slopes.skip_to(ridge_slopes, @first_slopes, at - 1) + 1 }
   }
 
   starts
