@@ -4,25 +4,32 @@
 // of detail adds a point in the middle of every gap, a random distance above or below the line. All
 // the random numbers are hashes of the seed and a position, so any part of the ridge can be made
 // without the parts before it.
+//
+// Heights are added with wrapping operators, to keep overflow checks out of the vector loops. None
+// does wrap, since no height is over 7,000 in size and no relief is over 6,400.
 import ./signature { Height }
 
 const level_count = 11
 const tile_size = 1 << level_count
 
 // How far a new point may stray from the line, in meters, at each level of a tile whose ruggedness
-// is 4. The last few are nearly equal, so that a short stretch can take any shape.
+// is 8. The last few are nearly equal, so that a short stretch isn't just a slope.
 const reliefs: [i32; level_count] = [400, 270, 180, 120, 80, 54, 36, 24, 16, 13, 12]
 
-const lowest_corner = 200
-const corner_range = 4096
+const lowest_corner = -200
+const corner_range = 4600
 
 // Gentle tiles have plenty of equal heights, and rugged ones have few.
-const max_ruggedness = 8
+const ruggednesses: [i32; 5] = [1, 2, 4, 8, 16]
+
+// Half of the tiles are strewn with rocks, which move each point by itself, as far as a relief
+// does. Without them, a zigzag like most handwriting would be too rare to find.
+const rock_sizes: [i32; 4] = [0, 0, 24, 64]
 
 // Ground below this is under water, and so is perfectly level.
 const sea_level: Height = 0
 
-type Tile { key: u64, left: Height, right: Height, ruggedness: i32 }
+type Tile { key: u64, left: Height, right: Height, ruggedness: i32, rock_size: i32 }
 
 // A tile's points, and after them the first point of the next tile.
 type Outline = [Height; tile_size + 1]
@@ -50,7 +57,8 @@ fn Tile.new(seed: u64, index: Size) -> Tile {
     key: mix(bits),
     left: corner_height(bits),
     right: corner_height(tile_bits(seed, index + 1)),
-    ruggedness: 1 + i32((bits >> 32) % max_ruggedness),
+    ruggedness: ruggednesses[Int(bits >> 32) % ruggednesses.size],
+    rock_size: rock_sizes[Int(bits >> 16) % rock_sizes.size],
   }
 }
 
@@ -69,27 +77,35 @@ simd fn Tile.draw(self, edit outline: Outline, edit spare: Outline) {
     }
   }
 
-  for edit height in outline { height = max(height, sea_level) }
+  rock_relief = @rock_size * @ruggedness
+  for at in 0..tile_size {
+    outline[at] =
+      max(outline[at] +% displacement(@key, u32(tile_size + at), rock_relief), sea_level)
+  }
 }
 
-// The wrapping operators keep overflow checks out of the vector loop. Nothing does wrap, since no
-// height is over 7,000 in size and no relief is over 3,200.
 inline fn add_midpoints(coarse: [Height], key: u64, relief: i32, edit fine: [Height]) {
   require 1 <= coarse.size <= tile_size, fine.size == 2 * coarse.size - 1
 
   gaps = coarse.size - 1
   for gap in 0..gaps {
-    displacement = (i32(noise(key, u32(gaps + gap))) *% relief +% (1 << 16)) >> 17
+    middle = (coarse[gap] +% coarse[gap + 1]) >> 1
     fine[2 * gap] = coarse[gap]
-    fine[2 * gap + 1] = ((coarse[gap] +% coarse[gap + 1]) >> 1) +% displacement
+    fine[2 * gap + 1] = middle +% displacement(key, u32(gaps + gap), relief)
   }
 
   fine[2 * gaps] = coarse[gaps]
 }
 
-// A hash of one midpoint's number within its tile. It works in 32 bits, to fill a vector's lanes.
-inline fn noise(key: u64, midpoint: u32) -> i16 {
-  spread = (midpoint +% u32.wrap(key)) *% 0x9e37_79b1
+// Returns a distance of up to relief / 8 either way, rounded to the nearest meter.
+inline fn displacement(key: u64, number: u32, relief: i32) -> i32 {
+  (i32(noise(key, number)) *% relief +% (1 << 17)) >> 18
+}
+
+// A hash of a midpoint's or a rock's number within its tile. It works in 32 bits, to fill a
+// vector's lanes.
+inline fn noise(key: u64, number: u32) -> i16 {
+  spread = (number +% u32.wrap(key)) *% 0x9e37_79b1
   mixed = (spread ^ (spread >> 15) ^ u32(key >> 32)) *% 0x85eb_ca6b
   i16.wrap(mixed >> 16)
 }

@@ -4,15 +4,17 @@ fn plain_height(seed: u64, position: Size) -> Int {
   wanted = position % tile_size
   var left = Int(tile.left), right = Int(tile.right), midpoint = 1
   for level in 0..level_count {
-    relief = Int(reliefs[level]) * tile.ruggedness
-    displacement = (Int(noise(tile.key, u32(midpoint))) * relief + 65_536).floor_div(131_072)
-    middle = (left + right).floor_div(2) + displacement
+    middle = (left + right).floor_div(2) + plain_displacement(tile, midpoint, reliefs[level])
     half = (wanted >> (level_count - 1 - level)) & 1
     if half == 0 { right = middle } else { left = middle }
     midpoint = 2 * midpoint + half
   }
 
-  max(left, 0)
+  max(left + plain_displacement(tile, tile_size + wanted, tile.rock_size), 0)
+}
+
+fn plain_displacement(tile: Tile, number: Int, relief: Int) -> Int {
+  (Int(noise(tile.key, u32(number))) * relief * tile.ruggedness + 131_072).floor_div(262_144)
 }
 
 type Start = Int where 0 <= it <= 1 << 55
@@ -49,4 +51,10 @@ test "there is sea, level land and high ground, but mostly slopes" {
   expect 1000 < at_sea < 20_000
   expect 4000 < level_on_land < 40_000
   expect ridge.any(height => height > 4000)
+}
+
+// Among independent heights, one window in 720 has any given order of six.
+test "a zigzag is at least a fifth as common as it is in pure noise" {
+  zigzags = signature.Signature.new([3, 6, 1, 5, 2, 4]).find_in(heights(1, 0, 360_000))
+  expect zigzags.size >= 100
 }
