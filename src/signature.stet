@@ -4,7 +4,19 @@
 // two runs that rank the same still do so when the same points are cut from the ends of both.
 import ./slopes { Slope }
 
+part proofs/signature
+
 pub type Height = i32
+
+// The `size` points from ridge[start] on rank as the first `size` heights do. Each pair is compared
+// both ways round, so a pair is equal in one exactly when it is in the other.
+pub spec fn matches(heights: [Height], ridge: [Height], start: Int, size: Int) -> Bool {
+  0 <= size <= heights.size and 0 <= start <= ridge.size - size and every i in 0..size {
+    every j in 0..size {
+      (heights[i] < heights[j]) == (ridge[start + i] < ridge[start + j])
+    }
+  }
+}
 
 // Where one point of the signature stands among the earlier ones. Each number is the index of an
 // earlier point that is nearest to it in height. The earlier points are already known to be in the
@@ -20,9 +32,14 @@ pub type Signature {
   links: List<Size>,
   first_slopes: List<Slope>,
 } where heights.size > 0
+  claim are_rules_for(@heights, @rules)
+  claim @first_slopes.size < @heights.size and @first_slopes.size <= slopes.most_compared
+  claim slopes.are_first_slopes_of(@heights, @first_slopes)
+  claim @links.size == @heights.size + 1 and are_links_for(@heights, @links)
 
 pub fn Signature.new(heights: [Height]) -> Signature {
   require heights.size > 0
+  claim result.heights == heights
 
   rules = rules_for(heights)
   first_slopes = slopes.between(heights.first_items(slopes.most_compared + 1))
@@ -33,18 +50,43 @@ pub fn Signature.size(self) -> Size { @heights.size }
 
 // Returns where each matching window starts, from left to right.
 pub fn Signature.find_in(self, ridge: [Height]) -> List<Size> {
+  // Nothing false is reported, nothing is missed, and nothing is reported twice.
+  claim every start in result { matches(@heights, ridge, start, @heights.size) }
+  claim every start in 0..ridge.size {
+    if matches(@heights, ridge, start, @heights.size) { result.has(start) }
+  }
+
+  claim every i in 1..result.size { result[i - 1] < result[i] }
+
   ridge_slopes = slopes.between(ridge)
   var starts = List<Size>(), at: Size = 0, matched: Size = 0
   while at < ridge.size {
-    matched = advance(@rules, @links, ridge, at, matched)
+    invariant matched < @heights.size and matches(@heights, ridge, at - matched, matched)
+    invariant lists_matches_before(@heights, ridge, at - matched, starts)
+
+    spec first = at - matched
+    matched = advance(proof_only(@heights), @rules, @links, ridge, at, matched)
     at += 1
+    proof pass_over(@heights, ridge, first, at - matched, at, starts)
     if matched == @size() {
+      proof record(@heights, ridge, at - matched, starts)
       starts.push(at - matched)
+      proof link_loses_nothing(@heights, ridge, at, matched, @links[matched])
+      proof pass_over(@heights, ridge, at - matched + 1, at - @links[matched], at, starts)
       matched = @links[matched]
     }
 
     // Any one point is a partial match, so nothing is lost by moving on to a likelier one.
-    if matched == 1 { at = slopes.skip_to(ridge_slopes, @first_slopes, at - 1) + 1 }
+    if matched == 1 {
+      likely = slopes.skip_to(ridge_slopes, @first_slopes, at - 1)
+      prove every start in at - 1..likely {
+        not matches(@heights, ridge, start, @heights.size)
+      } by {
+        match_has_slopes(@heights, @first_slopes, ridge, ridge_slopes, start)
+      }
+
+      at = likely + 1
+    }
   }
 
   starts
@@ -52,9 +94,33 @@ pub fn Signature.find_in(self, ridge: [Height]) -> List<Size> {
 
 // Given how many points before ridge[at] match the start of the signature, returns how many do once
 // that point is included. The first rule accepts any point, so the answer is at least 1.
-inline fn advance(rules: [Rule], links: [Size], ridge: [Height], at: Size, matched: Size) -> Size {
+inline fn advance(
+  heights: ProofOnly<[Height]>,
+  rules: [Rule],
+  links: [Size],
+  ridge: [Height],
+  at: Size,
+  matched: Size,
+) -> Size {
+  proved require are_rules_for(heights, rules), are_links_for(heights, links)
+  proved require matched < rules.size, matched < links.size, at < ridge.size
+  proved require matches(heights, ridge, at - matched, matched)
+  claim 1 <= result <= matched + 1 and matches(heights, ridge, at + 1 - result, result)
+  claim all_fail(heights, ridge, at - matched, at + 1 - result, at + 1)
+
   var kept = matched
-  while not rules[kept].allows(ridge, at - kept, ridge[at]) { kept = links[kept] }
+  while not rules[kept].allows(ridge, at - kept, ridge[at]) {
+    invariant kept <= matched and matches(heights, ridge, at - kept, kept)
+    invariant all_fail(heights, ridge, at - matched, at - kept, at + 1)
+    decreases kept
+
+    proof rule_decides(heights, ridge, at - kept, kept, rules[kept])
+    proof link_loses_nothing(heights, ridge, at, kept, links[kept])
+    proof failures_last(heights, ridge, at - kept + 1, at - links[kept], at)
+    kept = links[kept]
+  }
+
+  proof rule_decides(heights, ridge, at - kept, kept, rules[kept])
   kept + 1
 }
 
@@ -70,13 +136,20 @@ inline fn Rule.allows(self, ridge: [Height], start: Size, height: Height) -> Boo
 }
 
 fn rules_for(heights: [Height]) -> List<Rule> {
+  claim are_rules_for(heights, result)
+
   // The ladder has one earlier point for each height so far, from the lowest to the highest.
   var rules = List<Rule>(), ladder = List<Size>()
   for at, height in heights {
+    invariant rules.size == at and every i in 0..at { is_rule_for(heights, i, rules[i]) }
+    invariant is_ladder(heights, at, ladder)
+
     rung = ladder.partition_point(earlier => heights[earlier] < height)
     if rung < ladder.size and heights[ladder[rung]] == height {
       rules.push(:level_with(ladder[rung]))
+      prove is_ladder(heights, at + 1, ladder)
     } else {
+      proof gap_is_filled(heights, at, ladder, rung)
       rules.push(rule_for_gap(ladder, rung))
       ladder.insert(rung, at)
     }
@@ -97,7 +170,18 @@ fn rule_for_gap(ladder: [Size], rung: Size) -> Rule {
 
 // Builds the failure links by scanning the signature for itself, from its second point on.
 fn links_for(heights: [Height], rules: [Rule]) -> List<Size> {
+  proved require heights.size > 0, are_rules_for(heights, rules)
+  claim result.size == heights.size + 1 and are_links_for(heights, result)
+
   var links: List<Size> = [0, 0]
-  for at in 1..heights.size { links.push(advance(rules, links, heights, at, links[at])) }
+  for at in 1..heights.size {
+    invariant links.size == at + 1 and are_links_for(heights, links)
+
+    proof failures_last(heights, heights, 1, at - links[at], at)
+    link = advance(proof_only(heights), rules, links, heights, at, links[at])
+    prove is_link_for(heights, at + 1, link)
+    links.push(link)
+  }
+
   links
 }

@@ -15,8 +15,21 @@ pub type Slope = u8
 
 inline fn slope(from: Height, to: Height) -> Slope { u8(to >= from) + u8(to > from) }
 
+pub spec fn are_first_slopes_of(heights: [Height], slopes: [Slope]) -> Bool {
+  every at in 0..slopes.size {
+    at + 1 < heights.size and slopes[at] == slope(heights[at], heights[at + 1])
+  }
+}
+
+pub spec fn begin_at(slopes: [Slope], wanted: [Slope], start: Int) -> Bool {
+  0 <= start <= slopes.size - wanted.size
+    and every step in 0..wanted.size { slopes[start + step] == wanted[step] }
+}
+
 // Returns the slope from each point to the next.
 pub simd fn between(heights: [Height]) -> List<Slope> {
+  claim result.size == max(heights.size - 1, 0) and are_first_slopes_of(heights, result)
+
   var slopes = List.filled(max(heights.size - 1, 0), Slope(0))
   for at in 0..slopes.size { slopes[at] = slope(heights[at], heights[at + 1]) }
   slopes
@@ -26,11 +39,20 @@ pub simd fn between(heights: [Height]) -> List<Slope> {
 // where there isn't a whole block left to test, and leaves the rest to the caller.
 pub simd fn skip_to(slopes: [Slope], wanted: [Slope], from: Size) -> Size {
   require wanted.size <= most_compared
+  claim from <= result <= max(from, slopes.size)
+  claim every passed in from..result { not begin_at(slopes, wanted, passed) }
 
   var start = from
   while start + block_size + most_compared <= slopes.size {
+    invariant from <= start <= max(from, slopes.size)
+    invariant every passed in from..start { not begin_at(slopes, wanted, passed) }
+
     var differences = [u8(0); block_size]
     for step, expected in wanted {
+      invariant every lane in 0..block_size {
+        if begin_at(slopes, wanted, start + lane) { differences[lane] == 0 }
+      }
+
       for lane in 0..block_size { differences[lane] |= slopes[start + step + lane] ^ expected }
     }
 

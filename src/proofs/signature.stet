@@ -1,0 +1,160 @@
+// Why the rules, the failure links and the skip are right.
+part of signature
+
+// The rule names the earlier points that are nearest in height to heights[at].
+spec fn is_rule_for(heights: [Height], at: Int, rule: Rule) -> Bool {
+  0 <= at < heights.size and match rule {
+    :anywhere => at == 0
+    :level_with(same) => same < at and heights[same] == heights[at]
+    :above(lower) => lower < at
+      and heights[lower] < heights[at]
+      and every i in 0..at { heights[i] <= heights[lower] }
+    :below(higher) => higher < at
+      and heights[at] < heights[higher]
+      and every i in 0..at { heights[higher] <= heights[i] }
+    :between(lower, higher) => lower < at
+      and higher < at
+      and heights[lower] < heights[at] < heights[higher]
+      and every i in 0..at {
+        heights[i] <= heights[lower] or heights[higher] <= heights[i]
+      }
+  }
+}
+
+spec fn are_rules_for(heights: [Height], rules: [Rule]) -> Bool {
+  rules.size == heights.size and every at in 0..rules.size { is_rule_for(heights, at, rules[at]) }
+}
+
+// The ladder rises, and has a point at the height of each of the first `size`.
+spec fn is_ladder(heights: [Height], size: Int, ladder: [Size]) -> Bool {
+  size <= heights.size
+    and every i in 0..ladder.size { ladder[i] < size }
+    and every j in 0..ladder.size {
+      every i in 0..j { heights[ladder[i]] < heights[ladder[j]] }
+    }
+    and every at in 0..size {
+      any i in 0..ladder.size { heights[ladder[i]] == heights[at] }
+    }
+}
+
+proof fn gap_is_filled(heights: [Height], at: Size, ladder: [Size], rung: Size) {
+  require at < heights.size, rung <= ladder.size, is_ladder(heights, at, ladder)
+  require rung == 0 or heights[ladder[rung - 1]] < heights[at]
+  require rung == ladder.size or heights[at] < heights[ladder[rung]]
+  claim is_rule_for(heights, at, rule_for_gap(ladder, rung))
+  claim is_ladder(heights, at + 1, ladder[..rung] + [at] + ladder[rung..])
+}
+
+// Each window that starts in from..to has already failed to match by the time that it reaches
+// `end`.
+spec fn all_fail(heights: [Height], ridge: [Height], from: Int, to: Int, end: Int) -> Bool {
+  every start in from..to { not matches(heights, ridge, start, end - start) }
+}
+
+// The link is the most points, short of all of them, that both start and end the first `size`.
+spec fn is_link_for(heights: [Height], size: Int, link: Int) -> Bool {
+  0 <= link < size
+    and matches(heights, heights, size - link, link)
+    and all_fail(heights, heights, 1, size - link, size)
+}
+
+spec fn are_links_for(heights: [Height], links: [Size]) -> Bool {
+  every size in 1..links.size { is_link_for(heights, size, links[size]) }
+}
+
+// One rule's comparisons decide whether a match grows by a point.
+proof fn rule_decides(heights: [Height], ridge: [Height], start: Size, size: Size, rule: Rule) {
+  require matches(heights, ridge, start, size), start + size < ridge.size
+  require is_rule_for(heights, size, rule)
+  claim rule.allows(ridge, start, ridge[start + size]) == matches(heights, ridge, start, size + 1)
+}
+
+// A window that fails to match goes on failing as it grows.
+proof fn mismatch_lasts(heights: [Height], ridge: [Height], start: Int, size: Int, longer: Int) {
+  require 0 <= size <= longer
+  claim if matches(heights, ridge, start, longer) { matches(heights, ridge, start, size) }
+}
+
+// The end of a match ranks as the end of the signature's matched part does.
+proof fn tails_agree(heights: [Height], ridge: [Height], start: Int, size: Int, cut: Int) {
+  require matches(heights, ridge, start, size), 0 <= cut <= size
+  claim matches(heights, ridge, start + cut, size - cut)
+    == matches(heights, heights, cut, size - cut)
+}
+
+// Following a link keeps a match, and passes over none.
+proof fn link_loses_nothing(heights: [Height], ridge: [Height], end: Int, size: Int, link: Int) {
+  require matches(heights, ridge, end - size, size), is_link_for(heights, size, link)
+  claim matches(heights, ridge, end - link, link)
+  claim all_fail(heights, ridge, end - size + 1, end - link, end)
+
+  tails_agree(heights, ridge, end - size, size, size - link)
+  prove every start in end - size + 1..end - link {
+    not matches(heights, ridge, start, end - start)
+  } by {
+    tails_agree(heights, ridge, end - size, size, start - (end - size))
+  }
+}
+
+proof fn failures_last(heights: [Height], ridge: [Height], from: Int, to: Int, end: Int) {
+  require to <= end, all_fail(heights, ridge, from, to, end)
+  claim all_fail(heights, ridge, from, to, end + 1)
+
+  prove every start in from..to { not matches(heights, ridge, start, end + 1 - start) } by {
+    mismatch_lasts(heights, ridge, start, end - start, end + 1 - start)
+  }
+}
+
+// The list has exactly the matches that start before `limit`, in order.
+spec fn lists_matches_before(
+  heights: [Height],
+  ridge: [Height],
+  limit: Int,
+  starts: [Size],
+) -> Bool {
+  every start in starts {
+    start < limit and matches(heights, ridge, start, heights.size)
+  }
+    and every start in 0..limit {
+      if matches(heights, ridge, start, heights.size) { starts.has(start) }
+    }
+    and every i in 1..starts.size { starts[i - 1] < starts[i] }
+}
+
+proof fn pass_over(
+  heights: [Height],
+  ridge: [Height],
+  from: Int,
+  to: Int,
+  end: Int,
+  starts: [Size],
+) {
+  require from <= to <= end <= from + heights.size, all_fail(heights, ridge, from, to, end)
+  require lists_matches_before(heights, ridge, from, starts)
+  claim lists_matches_before(heights, ridge, to, starts)
+
+  prove every start in from..to { not matches(heights, ridge, start, heights.size) } by {
+    mismatch_lasts(heights, ridge, start, end - start, heights.size)
+  }
+}
+
+proof fn record(heights: [Height], ridge: [Height], start: Size, starts: [Size]) {
+  require lists_matches_before(heights, ridge, start, starts),
+    matches(heights, ridge, start, heights.size)
+  claim lists_matches_before(heights, ridge, start + 1, starts + [start])
+}
+
+// A match rises and falls where the signature does.
+proof fn match_has_slopes(
+  heights: [Height],
+  wanted: [Slope],
+  ridge: [Height],
+  ridge_slopes: [Slope],
+  start: Int,
+) {
+  require wanted.size < heights.size, slopes.are_first_slopes_of(heights, wanted)
+  require ridge_slopes.size == ridge.size - 1, slopes.are_first_slopes_of(ridge, ridge_slopes)
+  claim if matches(heights, ridge, start, heights.size) {
+    slopes.begin_at(ridge_slopes, wanted, start)
+  }
+}
