@@ -52,9 +52,32 @@ fn Division.piece_count(self) -> Size {
 
 fn Division.piece(self, index: Size) -> Piece {
   require index < @piece_count()
+  claim result.start < result.end <= @length
+  claim result.end - result.start < @windows_per_piece + @window_size
 
   start = index * @windows_per_piece
   Piece { start, end: min(start + @windows_per_piece + @window_size - 1, @length) }
+}
+
+spec fn Piece.holds(self, start: Int, size: Int) -> Bool {
+  @start <= start and start + size <= @end
+}
+
+// No window is lost or repeated at a seam: exactly one piece holds the whole of it.
+pub proof fn one_piece_holds_each_window(
+  length: Size,
+  window_size: Positive,
+  windows_per_piece: Positive,
+  start: Size,
+) {
+  require start + window_size <= length
+
+  spec division = Division { length, window_size, windows_per_piece }
+  spec owner = start / windows_per_piece
+  claim owner < division.piece_count()
+  claim every index in 0..division.piece_count() {
+    division.piece(index).holds(start, window_size) == (index == owner)
+  }
 }
 
 // Adds what was found further along the ridge.
