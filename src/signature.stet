@@ -57,12 +57,16 @@ pub fn Signature.find_in(self, ridge: [Height]) -> List<Size> {
   }
 
   claim every i in 1..result.size { result[i - 1] < result[i] }
+  claim terminates
+  claim never panics
 
   ridge_slopes = slopes.between(ridge)
   var starts = List<Size>(), at: Size = 0, matched: Size = 0
   while at < ridge.size {
     invariant matched < @heights.size and matches(@heights, ridge, at - matched, matched)
     invariant lists_matches_before(@heights, ridge, at - matched, starts)
+    invariant starts.size <= at
+    decreases ridge.size - at
 
     spec first = at - matched
     matched = advance(proof_only(@heights), @rules, @links, ridge, at, matched)
