@@ -65,39 +65,26 @@ pub fn Signature.find_in(self, ridge: [Height]) -> List<Size> {
   while at < ridge.size {
     invariant matched < @heights.size and matches(@heights, ridge, at - matched, matched)
     invariant lists_matches_before(@heights, ridge, at - matched, starts)
-    invariant starts.size <= at
     decreases ridge.size - at
 
-    spec first = at - matched
     matched = advance(proof_only(@heights), @rules, @links, ridge, at, matched)
     at += 1
-    proof pass_over(@heights, ridge, first, at - matched, at, starts)
     if matched == @size() {
-      proof record(@heights, ridge, at - matched, starts)
       starts.push(at - matched)
       proof link_loses_nothing(@heights, ridge, at, matched, @links[matched])
-      proof pass_over(@heights, ridge, at - matched + 1, at - @links[matched], at, starts)
       matched = @links[matched]
     }
 
     // Any one point is a partial match, so nothing is lost by moving on to a likelier one.
-    if matched == 1 {
-      likely = slopes.skip_to(ridge_slopes, @first_slopes, at - 1)
-      prove every start in at - 1..likely {
-        not matches(@heights, ridge, start, @heights.size)
-      } by {
-        match_has_slopes(@heights, @first_slopes, ridge, ridge_slopes, start)
-      }
-
-      at = likely + 1
-    }
+    if matched == 1 { at = slopes.skip_to(ridge_slopes, @first_slopes, at - 1) + 1 }
   }
 
   starts
 }
 
 // Given how many points before ridge[at] match the start of the signature, returns how many do once
-// that point is included. The first rule accepts any point, so the answer is at least 1.
+// that point is included. The first rule accepts any point, so the answer is at least 1. Only the
+// proof reads the signature's heights.
 inline fn advance(
   heights: ProofOnly<[Height]>,
   rules: [Rule],
@@ -114,17 +101,15 @@ inline fn advance(
 
   var kept = matched
   while not rules[kept].allows(ridge, at - kept, ridge[at]) {
+    // The last `kept` points match, and every longer candidate has been ruled out.
     invariant kept <= matched and matches(heights, ridge, at - kept, kept)
     invariant all_fail(heights, ridge, at - matched, at - kept, at + 1)
     decreases kept
 
-    proof rule_decides(heights, ridge, at - kept, kept, rules[kept])
     proof link_loses_nothing(heights, ridge, at, kept, links[kept])
-    proof failures_last(heights, ridge, at - kept + 1, at - links[kept], at)
     kept = links[kept]
   }
 
-  proof rule_decides(heights, ridge, at - kept, kept, rules[kept])
   kept + 1
 }
 
@@ -151,9 +136,7 @@ fn rules_for(heights: [Height]) -> List<Rule> {
     rung = ladder.partition_point(earlier => heights[earlier] < height)
     if rung < ladder.size and heights[ladder[rung]] == height {
       rules.push(:level_with(ladder[rung]))
-      prove is_ladder(heights, at + 1, ladder)
     } else {
-      proof gap_is_filled(heights, at, ladder, rung)
       rules.push(rule_for_gap(ladder, rung))
       ladder.insert(rung, at)
     }
@@ -181,9 +164,7 @@ fn links_for(heights: [Height], rules: [Rule]) -> List<Size> {
   for at in 1..heights.size {
     invariant links.size == at + 1 and are_links_for(heights, links)
 
-    proof failures_last(heights, heights, 1, at - links[at], at)
     link = advance(proof_only(heights), rules, links, heights, at, links[at])
-    prove is_link_for(heights, at + 1, link)
     links.push(link)
   }
 

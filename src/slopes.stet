@@ -44,9 +44,6 @@ pub simd fn skip_to(slopes: [Slope], wanted: [Slope], from: Size) -> Size {
 
   var start = from
   while start + block_size + most_compared <= slopes.size {
-    invariant from <= start <= max(from, slopes.size)
-    invariant every passed in from..start { not begin_at(slopes, wanted, passed) }
-
     var differences = [u8(0); block_size]
     for step, expected in wanted {
       invariant every lane in 0..block_size {

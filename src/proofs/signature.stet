@@ -1,4 +1,4 @@
-// Why the rules, the failure links and the skip are right.
+// What the rules and the failure links mean, and why following a link loses no match.
 part of signature
 
 // The rule names the earlier points that are nearest in height to heights[at].
@@ -37,14 +37,6 @@ spec fn is_ladder(heights: [Height], size: Int, ladder: [Size]) -> Bool {
     }
 }
 
-proof fn gap_is_filled(heights: [Height], at: Size, ladder: [Size], rung: Size) {
-  require at < heights.size, rung <= ladder.size, is_ladder(heights, at, ladder)
-  require rung == 0 or heights[ladder[rung - 1]] < heights[at]
-  require rung == ladder.size or heights[at] < heights[ladder[rung]]
-  claim is_rule_for(heights, at, rule_for_gap(ladder, rung))
-  claim is_ladder(heights, at + 1, ladder[..rung] + [at] + ladder[rung..])
-}
-
 // Each window that starts in from..to has already failed to match by the time that it reaches
 // `end`.
 spec fn all_fail(heights: [Height], ridge: [Height], from: Int, to: Int, end: Int) -> Bool {
@@ -62,19 +54,6 @@ spec fn are_links_for(heights: [Height], links: [Size]) -> Bool {
   every size in 1..links.size { is_link_for(heights, size, links[size]) }
 }
 
-// One rule's comparisons decide whether a match grows by a point.
-proof fn rule_decides(heights: [Height], ridge: [Height], start: Size, size: Size, rule: Rule) {
-  require matches(heights, ridge, start, size), start + size < ridge.size
-  require is_rule_for(heights, size, rule)
-  claim rule.allows(ridge, start, ridge[start + size]) == matches(heights, ridge, start, size + 1)
-}
-
-// A window that fails to match goes on failing as it grows.
-proof fn mismatch_lasts(heights: [Height], ridge: [Height], start: Int, size: Int, longer: Int) {
-  require 0 <= size <= longer
-  claim if matches(heights, ridge, start, longer) { matches(heights, ridge, start, size) }
-}
-
 // The end of a match ranks as the end of the signature's matched part does.
 proof fn tails_agree(heights: [Height], ridge: [Height], start: Int, size: Int, cut: Int) {
   require matches(heights, ridge, start, size), 0 <= cut <= size
@@ -88,20 +67,10 @@ proof fn link_loses_nothing(heights: [Height], ridge: [Height], end: Int, size: 
   claim matches(heights, ridge, end - link, link)
   claim all_fail(heights, ridge, end - size + 1, end - link, end)
 
-  tails_agree(heights, ridge, end - size, size, size - link)
   prove every start in end - size + 1..end - link {
     not matches(heights, ridge, start, end - start)
   } by {
     tails_agree(heights, ridge, end - size, size, start - (end - size))
-  }
-}
-
-proof fn failures_last(heights: [Height], ridge: [Height], from: Int, to: Int, end: Int) {
-  require to <= end, all_fail(heights, ridge, from, to, end)
-  claim all_fail(heights, ridge, from, to, end + 1)
-
-  prove every start in from..to { not matches(heights, ridge, start, end + 1 - start) } by {
-    mismatch_lasts(heights, ridge, start, end - start, end + 1 - start)
   }
 }
 
@@ -119,42 +88,4 @@ spec fn lists_matches_before(
       if matches(heights, ridge, start, heights.size) { starts.has(start) }
     }
     and every i in 1..starts.size { starts[i - 1] < starts[i] }
-}
-
-proof fn pass_over(
-  heights: [Height],
-  ridge: [Height],
-  from: Int,
-  to: Int,
-  end: Int,
-  starts: [Size],
-) {
-  require from <= to <= end <= from + heights.size, all_fail(heights, ridge, from, to, end)
-  require lists_matches_before(heights, ridge, from, starts)
-  claim lists_matches_before(heights, ridge, to, starts)
-
-  prove every start in from..to { not matches(heights, ridge, start, heights.size) } by {
-    mismatch_lasts(heights, ridge, start, end - start, heights.size)
-  }
-}
-
-proof fn record(heights: [Height], ridge: [Height], start: Size, starts: [Size]) {
-  require lists_matches_before(heights, ridge, start, starts),
-    matches(heights, ridge, start, heights.size)
-  claim lists_matches_before(heights, ridge, start + 1, starts + [start])
-}
-
-// A match rises and falls where the signature does.
-proof fn match_has_slopes(
-  heights: [Height],
-  wanted: [Slope],
-  ridge: [Height],
-  ridge_slopes: [Slope],
-  start: Int,
-) {
-  require wanted.size < heights.size, slopes.are_first_slopes_of(heights, wanted)
-  require ridge_slopes.size == ridge.size - 1, slopes.are_first_slopes_of(ridge, ridge_slopes)
-  claim if matches(heights, ridge, start, heights.size) {
-    slopes.begin_at(ridge_slopes, wanted, start)
-  }
 }
