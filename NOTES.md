@@ -18,3 +18,16 @@
 4. A seed always gives the same ridge, however it is cut up and however much of it I scan.
 5. The stretches that are drawn are the first ones on the ridge, and they show the real terrain.
 6. A billion points take seconds, and the ridge is never held in memory all at once.
+
+## Other rules
+- Points are numbered from 0, and matches from 1. The count covers the whole ridge, however few
+  matches are shown.
+- In a drawing, columns with no mark are left out, and tab stops are 8 columns apart. A drawing with
+  more columns than `--points` is averaged in bands of equal width. A narrower one has a point for
+  each column.
+- `--heights` takes whole numbers and is never reduced, so it can't go with a file or `--points`.
+- The signature is drawn by its ranks. A match is drawn by its real heights, scaled to fill the picture.
+- A picture is as wide as the terminal, up to 100 columns, or 80 if the output isn't a terminal.
+- Ground below 0 m is sea, and is level at 0.
+- Finding nothing exits with 0. A bad option, or a scribble that is blank, unreadable or not UTF-8,
+  exits with 2.

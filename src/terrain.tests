@@ -58,3 +58,9 @@ test "a zigzag is at least a fifth as common as it is in pure noise" {
   zigzags = signature.Signature.new([3, 6, 1, 5, 2, 4]).find_in(heights(1, 0, 360_000))
   expect zigzags.size >= 100
 }
+
+// People note down a seed and a place, so a change that moves the ground has to be deliberate.
+test "the stretch in README.md is where it says" {
+  expect heights(1, 168_908_108, 168_908_118)
+    == [1431, 1457, 1445, 1409, 1451, 1431, 1422, 1436, 1414, 1427]
+}
