@@ -9,12 +9,12 @@
 // does wrap, since no height is over 7,000 in size and no relief is over 6,400.
 import ./signature { Height }
 
-const level_count = 11
-const tile_size = 1 << level_count
+pub const level_count = 11
+pub const tile_size = 1 << level_count
 
 // How far a new point may stray from the line, in meters, at each level of a tile whose ruggedness
 // is 8. The last few are nearly equal, so that a short stretch isn't just a slope.
-const reliefs: [i32; level_count] = [400, 270, 180, 120, 80, 54, 36, 24, 16, 13, 12]
+pub const reliefs: [i32; level_count] = [400, 270, 180, 120, 80, 54, 36, 24, 16, 13, 12]
 
 const lowest_corner = -200
 const corner_range = 4600
@@ -27,9 +27,13 @@ const ruggednesses: [i32; 5] = [1, 2, 4, 8, 16]
 const rock_sizes: [i32; 4] = [0, 0, 24, 64]
 
 // Ground below this is under water, and so is perfectly level.
-const sea_level: Height = 0
+pub const sea_level: Height = 0
 
-type Tile { key: u64, left: Height, right: Height, ruggedness: i32, rock_size: i32 }
+// The multipliers of the hash that displaces each point.
+pub const spreader: u32 = 0x9e37_79b1
+pub const mixer: u32 = 0x85eb_ca6b
+
+pub data Tile { key: u64, left: Height, right: Height, ruggedness: i32, rock_size: i32 }
 
 // A tile's points, and after them the first point of the next tile.
 type Outline = [Height; tile_size + 1]
@@ -51,7 +55,7 @@ pub fn heights(seed: u64, start: Size, end: Size) -> List<Height> {
   ridge
 }
 
-fn Tile.new(seed: u64, index: Size) -> Tile {
+pub fn Tile.new(seed: u64, index: Size) -> Tile {
   bits = tile_bits(seed, index)
   Tile {
     key: mix(bits),
@@ -105,8 +109,8 @@ inline fn displacement(key: u64, number: u32, relief: i32) -> i32 {
 // A hash of a midpoint's or a rock's number within its tile. It works in 32 bits, to fill a
 // vector's lanes.
 inline fn noise(key: u64, number: u32) -> i16 {
-  spread = (number +% u32.wrap(key)) *% 0x9e37_79b1
-  mixed = (spread ^ (spread >> 15) ^ u32(key >> 32)) *% 0x85eb_ca6b
+  spread = (number +% u32.wrap(key)) *% spreader
+  mixed = (spread ^ (spread >> 15) ^ u32(key >> 32)) *% mixer
   i16.wrap(mixed >> 16)
 }
 

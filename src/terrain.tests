@@ -64,3 +64,13 @@ test "the stretch in README.md is where it says" {
   expect heights(1, 168_908_108, 168_908_118)
     == [1431, 1457, 1445, 1409, 1451, 1431, 1422, 1436, 1414, 1427]
 }
+
+// The vector loops here and in batch.stet count on these, in place of checks.
+test "no height or relief is too large for 16 bits, and rocks come in whole meters" {
+  most_rugged = Int(ruggednesses.max() else 0)
+  steps = reliefs.map(relief => Int(relief)) + [Int(rock_sizes.max() else 0)]
+  stray = steps.sum(relief => (relief * most_rugged).ceil_div(8) + 1)
+  expect -7000 < lowest_corner - stray and lowest_corner + corner_range + stray < 7000
+  expect steps.all(relief => relief * most_rugged <= 6400)
+  expect rock_sizes.all(size => size % 8 == 0)
+}

@@ -1,0 +1,51 @@
+fn lineup_of(seed: u64, indexes: [Int]) -> Lineup {
+  var lineup = Lineup.new()
+  for index in indexes {
+    lineup.add(index * tile_size, Tile.new(seed, index), Tile.new(seed, index + 1))
+  }
+
+  lineup
+}
+
+fn expect_the_terrain(seed: u64, indexes: [Int]) {
+  lineup = lineup_of(seed, indexes)
+  ridges = indexes.map(index => {
+    terrain.heights(seed, index * tile_size, (index + 1) * tile_size + overhang)
+  })
+
+  var batch = Batch.new(), blocks = List<Int>()
+  batch.each_block(lineup, (edit drawn, offset) => {
+    blocks.push(offset)
+    for lane, ridge in ridges {
+      expect drawn.rows.map(row => height_at(row[lane])) == ridge[offset..][..drawn.rows.size]
+    }
+  })
+
+  expect blocks == List.filled_by(blocks_per_tile, block => block * block_size)
+}
+
+fn first_tiles(seed: u64, is_wanted: fn(Tile) -> Bool) -> List<Int> {
+  var indexes = List<Int>(), index = 0
+  while indexes.size < lane_count {
+    if is_wanted(Tile.new(seed, index)) { indexes.push(index) }
+    index += 1
+  }
+
+  indexes
+}
+
+test "each lane has its tile's heights, with rocks or without, and then the next tile's" {
+  has_rocks = each(false, true)
+  expect_the_terrain(1, first_tiles(1, tile => (tile.rock_size != 0) == has_rocks))
+}
+
+test "the highest peaks and the sea have their heights" {
+  expect_the_terrain(2, first_tiles(2, tile => tile.ruggedness == 16 and tile.left > 4300))
+  expect_the_terrain(2, first_tiles(2, tile => tile.right < 0))
+}
+
+type TileIndex = Int where 0 <= it < 1 << 44
+
+test "any tiles have their heights" (seed: u64, first: TileIndex, second: TileIndex) {
+  expect_the_terrain(seed, [first, second])
+}
