@@ -1,0 +1,68 @@
+import ./model { slow_matches }
+
+// Ranks every window of every stretch the slow way.
+fn matches_in_stretches(scribble: [Height], seed: u64, start: Size, end: Size) -> List<Int> {
+  ridge = terrain.heights(seed, start, end)
+  var starts = List<Int>()
+  Sieve.new(scribble).each_stretch(seed, start, end, (from, heights) => {
+    expect heights == ridge[from - start..][..heights.size]
+    for at in slow_matches(scribble, heights) { starts.push(from - start + at) }
+  })
+
+  starts.sorted()
+}
+
+fn expect_each_match_once(scribble: [Height], seed: u64, start: Size, end: Size) {
+  expect matches_in_stretches(scribble, seed, start, end)
+    == slow_matches(scribble, terrain.heights(seed, start, end))
+}
+
+test "a window is kept at every phase, and across the ends of blocks and tiles" {
+  size = each(1..=most_points)
+  seam = each(block_size, tile_size)
+  for start in seam - most_points - 1..=seam {
+    expect_each_match_once(terrain.heights(4, start, start + size), 4, seam - 20, seam + 20)
+  }
+}
+
+type Start = Int where 0 <= it <= 1 << 55
+type ScribbleSize = Int where 1 <= it <= most_points
+
+test "each match is in exactly one stretch, anywhere on any ridge" (
+  seed: u64,
+  start: Start,
+  size: ScribbleSize,
+  before: u8,
+  after: u8,
+) {
+  scribble = terrain.heights(seed, start + before, start + before + size)
+  expect_each_match_once(scribble, seed, start, start + before + size + after)
+}
+
+test "no tile is lost or repeated when there are more than fill a lineup" {
+  end = 70 * tile_size
+  expect_each_match_once(each([Height(1), 1], [Height(2), 1, 3]), 1, 5, end)
+}
+
+test "overlapping windows share a stretch" {
+  sea = terrain.heights(1, 0, 400_000)
+      .chunks(block_size)
+      .list()
+      .find_where(block => block.all(height => height == terrain.sea_level))
+    else panic("no sea")
+
+  var sizes = List<Int>()
+  Sieve.new([1, 1, 1]).each_stretch(1, sea * block_size, (sea + 1) * block_size, (_, heights) => {
+    sizes.push(heights.size)
+  })
+
+  expect sizes == [block_size]
+}
+
+test "nearly all of the ridge is ruled out" {
+  var kept = 0
+  Sieve.new([5, 9, 7, 1, 8, 5, 3, 6, 2, 4])
+    .each_stretch(1, 0, 200_000, (_, heights) => { kept += heights.size })
+
+  expect kept < 100
+}
