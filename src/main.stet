@@ -54,13 +54,7 @@ fn main() -> u8 {
   Console.print(picture.draw(Scene { stretch: ranks }, columns))
 
   if options.threads is some(threads) { cores.at_most(threads) }
-  findings = search.find_matches(
-    signature,
-    options.length,
-    options.show,
-    (start, end) => terrain.heights(options.seed, start, end),
-  )
-
+  findings = search.find_matches(signature, options.seed, options.length, options.show)
   Console.print("\n{summary(findings, options)}")
   for index, start in findings.first_starts {
     Console.print("\nMatch {index + 1} starts at point {start.with_commas()}.")

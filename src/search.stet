@@ -3,10 +3,18 @@
 // A window belongs to the piece that it starts in. Each piece runs on past its seam just far enough
 // to finish its own last window, so it never holds the whole of a window that isn't its own.
 import parallel
-import ./signature { Height, Signature }
+import ./sieve { Sieve }
+import ./signature { Signature }
+import ./terrain
 
-// A piece is small enough to stay in a core's cache between being generated and being scanned.
-const default_windows_per_piece = 1 << 15
+// A piece is never held all at once. Its last lineups have empty lanes, so a larger one wastes
+// less, but a short ridge needs small ones to keep every core busy.
+const fewest_windows_per_piece = 1 << 18
+const most_windows_per_piece = 1 << 25
+
+// For a signature that is too long for the sieve, a piece is cut again, into parts that are small
+// enough to stay in a core's cache between being generated and being scanned.
+const windows_per_part = 1 << 15
 
 // Threads take runs of pieces. There are many runs, so that no thread is left waiting at the end.
 const run_count = 512
@@ -22,28 +30,72 @@ type Division { length: Size, window_size: Positive, windows_per_piece: Positive
 // The points in start..end.
 type Piece { start: Size, end: Size }
 
-// Counts the matches among `length` points, and keeps the starts of the first `keep`. It asks
-// `heights_in` for one piece of the ridge at a time.
-pub fn find_matches(
-  signature: Signature,
-  length: Size,
-  keep: Size,
-  heights_in: pure fn(Size, Size) -> List<Height>,
-  windows_per_piece: Positive = default_windows_per_piece,
-) -> Findings {
+// Matches that arrive in any order. The heap has the first few, with the last of those on top.
+type Tally { keep: Size, count: Size = 0, first_starts: Heap<Size> = Heap() }
+
+// Counts the matches among the first `length` points of a ridge, and keeps the starts of the first
+// `keep`.
+pub fn find_matches(signature: Signature, seed: u64, length: Size, keep: Size) -> Findings {
+  sieve = Sieve.new(signature.heights)
+  windows_per_piece = (length / run_count).round_up(windows_per_part)
+    .clamp(fewest_windows_per_piece, most_windows_per_piece)
   division = Division { length, window_size: signature.size(), windows_per_piece }
+  division.search(keep, (piece, edit tally) => {
+    if signature.size() == sieve.size {
+      scan_stretches(signature, sieve, seed, piece, edit tally)
+    } else {
+      scan_parts(signature, sieve, seed, piece, edit tally)
+    }
+  })
+}
+
+// Has `scan` tally the matches in each piece, and joins the results.
+fn Division.search(self, keep: Size, scan: pure fn(Piece, edit Tally)) -> Findings {
   parallel.fold(
-    division.piece_count(),
+    @piece_count(),
     run_count,
     Findings {},
     (edit findings, index) => {
-      piece = division.piece(index)
-      starts = signature.find_in(heights_in(piece.start, piece.end))
-      first_starts = starts.first_items(keep).map(start => Size(piece.start + start))
-      findings.add_later(Findings { count: starts.size, first_starts }, keep)
+      var tally = Tally { keep: keep - findings.first_starts.size }
+      scan(@piece(index), edit tally)
+      findings.add_later(tally.findings(), keep)
     },
     (edit findings, take later) => findings.add_later(later, keep),
   )
+}
+
+fn scan_stretches(signature: Signature, sieve: Sieve, seed: u64, piece: Piece, edit tally: Tally) {
+  var starts = List<Size>()
+  sieve.each_stretch(seed, piece.start, piece.end, (origin, heights) => {
+    signature.find_into(heights, edit starts)
+    tally.add(origin, starts)
+  })
+}
+
+// The sieve's stretches hold only the beginnings of a long signature's windows. So each part in
+// which one of them begins is generated again, and scanned whole.
+fn scan_parts(signature: Signature, sieve: Sieve, seed: u64, piece: Piece, edit tally: Tally) {
+  parts = Division {
+    length: piece.end - piece.start,
+    window_size: signature.size(),
+    windows_per_piece: windows_per_part,
+  }
+
+  var may_match = List.filled(parts.piece_count(), false)
+  end = piece.end - signature.size() + sieve.size
+  sieve.each_stretch(seed, piece.start, end, (origin, heights) => {
+    first = origin - piece.start
+    last = first + heights.size - sieve.size
+    may_match[first / windows_per_part..=last / windows_per_part].fill(true)
+  })
+
+  for index in 0..may_match.size {
+    if not may_match[index] { continue }
+
+    part = parts.piece(index)
+    origin = piece.start + part.start
+    tally.add(origin, signature.find_in(terrain.heights(seed, origin, piece.start + part.end)))
+  }
 }
 
 fn Division.piece_count(self) -> Size {
@@ -85,4 +137,25 @@ fn Findings.add_later(edit self, later: Findings, keep: Size) {
   @count += later.count
   @first_starts.extend(later.first_starts)
   @first_starts.truncate(keep)
+}
+
+// The starts are in order, and count from `origin`.
+inline fn Tally.add(edit self, origin: Size, starts: [Size]) {
+  @count += starts.size
+  for offset in starts {
+    start: Size = origin + offset
+    if @first_starts.size < @keep {
+      @first_starts.push(start, is_later)
+    } else if @first_starts.peek() is some(last) and start < last {
+      @first_starts.replace_first(start, is_later)
+    } else {
+      break
+    }
+  }
+}
+
+fn is_later(start: Size, other: Size) -> Bool { start > other }
+
+fn Tally.findings(self) -> Findings {
+  Findings { count: @count, first_starts: @first_starts.unordered().sorted() }
 }

@@ -1,15 +1,18 @@
 import random
 import ./model { slow_matches }
-import ./terrain
+import ./signature { Height }
 
 fn search_list(scribble: [Height], ridge: [Height], keep: Size, per_piece: Positive) -> Findings {
-  find_matches(
-    Signature.new(scribble),
-    ridge.size,
-    keep,
-    (start, end) => copy ridge[start..end],
-    per_piece,
-  )
+  signature = Signature.new(scribble)
+  division = Division {
+    length: ridge.size,
+    window_size: scribble.size,
+    windows_per_piece: per_piece,
+  }
+
+  division.search(keep, (piece, edit tally) => {
+    tally.add(piece.start, signature.find_in(ridge[piece.start..piece.end]))
+  })
 }
 
 fn slow_findings(scribble: [Height], ridge: [Height], keep: Size) -> Findings {
@@ -39,17 +42,50 @@ test "any division agrees with the slow way" (seed: u32, size: Few, per_piece: F
   expect search_list(scribble, ridge, keep, per_piece) == slow_findings(scribble, ridge, keep)
 }
 
-test "a match across a real seam in the real terrain is found" {
-  ridge = terrain.heights(5, 0, default_windows_per_piece + 100)
-  start = default_windows_per_piece - 2
-  scribble = ridge[start..start + 5]
-  findings = find_matches(
-    Signature.new(scribble),
-    ridge.size,
-    ridge.size,
-    (from, to) => terrain.heights(5, from, to),
-  )
+test "a tally keeps the first matches, whatever order they come in" (starts: List<u16>, keep: u8) {
+  var tally = Tally { keep }
+  for start in starts { tally.add(start, [0, 7]) }
+  all = starts.flat_map(start => [Int(start), Int(start) + 7]).sorted().map(start => Size(start))
+  expect tally.findings() == Findings { count: all.size, first_starts: all.first_items(keep) }
+}
 
+test "a match across a real seam in the real terrain is found" {
+  ridge = terrain.heights(5, 0, fewest_windows_per_piece + 100)
+  start = fewest_windows_per_piece - 2
+  scribble = ridge[start..start + 5]
+  findings = find_matches(Signature.new(scribble), 5, ridge.size, ridge.size)
   expect findings.first_starts.has(start)
   expect findings == slow_findings(scribble, ridge, ridge.size)
+}
+
+// The plain search generates the whole ridge at once, and scans it with no sieve.
+fn expect_plain_findings(scribble: [Height], seed: u64, length: Size, keep: Size) {
+  signature = Signature.new(scribble)
+  starts = signature.find_in(terrain.heights(seed, 0, length))
+  expect find_matches(signature, seed, length, keep)
+    == Findings { count: starts.size, first_starts: starts.first_items(keep) }
+}
+
+test "a signature too long for the sieve is found across a seam between parts or pieces" {
+  size = each(sieve.most_points + 1, 3000)
+  start = each(windows_per_part - 1, windows_per_part, fewest_windows_per_piece - 1)
+  expect_plain_findings(terrain.heights(5, start, start + size), 5, start + size + each(0, 9), 3)
+}
+
+test "level ground is found as the plain search finds it, with signatures of any length" {
+  size = each(1, 2, sieve.most_points, sieve.most_points + 1, 100)
+  expect_plain_findings(List.filled(size, Height(1)), 1, 300_000, 500)
+}
+
+type ScribbleSize = Int where 1 <= it <= 20
+
+test "any stretch of any ridge is found as the plain search finds it" (
+  seed: u64,
+  start: u16,
+  size: ScribbleSize,
+  after: u8,
+  keep: u8,
+) {
+  end = start + size
+  expect_plain_findings(terrain.heights(seed, start, end), seed, end + after, keep)
 }

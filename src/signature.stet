@@ -60,8 +60,26 @@ pub fn Signature.find_in(self, ridge: [Height]) -> List<Size> {
   claim terminates
   claim never panics
 
-  ridge_slopes = slopes.between(ridge)
-  var starts = List<Size>(), at: Size = 0, matched: Size = 0
+  var starts = List<Size>()
+  @find_into(ridge, edit starts)
+  starts
+}
+
+// The same, for a caller that scans many short stretches and keeps one list for them all.
+pub fn Signature.find_into(self, ridge: [Height], edit starts: List<Size>) {
+  tested claim every start in starts { matches(@heights, ridge, start, @heights.size) }
+  tested claim every start in 0..ridge.size {
+    if matches(@heights, ridge, start, @heights.size) { starts.has(start) }
+  }
+
+  tested claim every i in 1..starts.size { starts[i - 1] < starts[i] }
+  claim terminates
+  claim never panics
+
+  can_skip = ridge.size > slopes.fewest_skipped
+  ridge_slopes = if can_skip { slopes.between(ridge) } else { [] }
+  starts.clear()
+  var at: Size = 0, matched: Size = 0
   while at < ridge.size {
     invariant matched < @heights.size and matches(@heights, ridge, at - matched, matched)
     invariant lists_matches_before(@heights, ridge, at - matched, starts)
@@ -76,10 +94,8 @@ pub fn Signature.find_in(self, ridge: [Height]) -> List<Size> {
     }
 
     // Any one point is a partial match, so nothing is lost by moving on to a likelier one.
-    if matched == 1 { at = slopes.skip_to(ridge_slopes, @first_slopes, at - 1) + 1 }
+    if can_skip and matched == 1 { at = slopes.skip_to(ridge_slopes, @first_slopes, at - 1) + 1 }
   }
-
-  starts
 }
 
 // Given how many points before ridge[at] match the start of the signature, returns how many do once
