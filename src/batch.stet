@@ -1,76 +1,52 @@
-// Generates 32 tiles of the ridge side by side, one in each lane of a vector.
+// Draws 32 tiles of the ridge side by side, and compares their points as it goes.
 //
-// It's the ground that terrain.stet makes, laid out for speed. A row has the same point of every
-// tile, so a midpoint or a comparison is a few instructions on whole rows, and no lane ever needs
-// another's points. The rows are drawn a block at a time, to stay in a core's fastest cache.
-import ./signature { Height }
+// It's the ground that terrain.stet makes, a block of rows at a time, so that it stays in a core's
+// fastest cache. Comparing keeps only one of a core's vector units busy, and so costs half as much
+// in the middle of drawing as it would in a loop of its own.
+import masks
+import ./rows { Depth, Row, Tiles, blank_row, lane_count }
 import ./terrain { Tile, level_count, tile_size }
-
-pub const lane_count = 32
-pub type Lane = Int where 0 <= it < lane_count
 
 // Points are drawn in groups. Each begins with a post, which is a point that is drawn beforehand.
 pub const group_size = 8
 const post_level_count = level_count - 3
 const groups_per_tile = tile_size / group_size
 
-pub const groups_per_block = 32
+// A block runs on by one more group, to finish the windows that start in it. The last block runs on
+// into the following tile.
+const groups_per_block = 16
 pub const block_size = groups_per_block * group_size
-pub const blocks_per_tile = tile_size / block_size
+const row_count = block_size + group_size
 
-// A block runs on by this many points, to finish the windows that start in it. The last block runs
-// on into the next tile.
-pub const overhang = 16
-const overhang_groups = overhang / group_size
+// How a point has to stand to the one that is `lag` rows before it.
+pub data Comparison { lag: Int where 1 <= it <= group_size, order: Order }
+pub type Order = lower | level | higher
+pub const most_comparisons = 16
 
-// A point is kept as its depth below a ceiling. The processor's average rounds up and is unsigned,
-// and on depths that makes it the terrain's average, which rounds heights down.
-pub type Depth = u16
-const ceiling = 1 << 14
-const sea_depth: Depth = u16(ceiling - terrain.sea_level)
-
-pub type Row = [Depth; lane_count]
-const blank_row: Row = [0; lane_count]
-
-// The hash takes 32 bits, so a row of it is two vectors: the even lanes, and the odd ones.
-type WideRow = [[u32; lane_count / 2]; 2]
-type SignedRow = [i16; lane_count]
-
-// The hash begins by multiplying a point's number plus the tile's key. Here those are multiplied
-// apart, ahead of time.
-const spread_numbers: List<u32> =
-  List.filled_by(2 * tile_size, number => u32(number) *% terrain.spreader)
-
-type Tiles {
-  spread_keys: WideRow = [[0; lane_count / 2]; 2],
-  salts: WideRow = [[0; lane_count / 2]; 2],
-  ruggedness: [u8; lane_count] = [0; lane_count],
-  rock_reliefs: SignedRow = [0; lane_count],  // in meters, so an eighth of the terrain's
-  left: Row = blank_row,
-  right: Row = blank_row,
-}
+// One bit for each lane.
+pub type Lanes = u32
 
 // The tiles that are to be drawn together, and the tile that follows each on the ridge. Lanes from
 // `size` on hold nothing of use.
 pub type Lineup {
-  tiles: Tiles = Tiles {},
-  following: Tiles = Tiles {},
+  tiles: Tiles = Tiles.new(),
+  following: Tiles = Tiles.new(),
   pub readonly origins: [Size; lane_count] = [0; lane_count],
   pub readonly size: Size = 0,
   has_rocks: Bool = false,
 } where size <= lane_count
 
 pub type Batch {
-  // The first point of each group before rocks are added, as far as the end of the overhang.
-  posts: [Row; groups_per_tile + overhang_groups + 1],
+  // The first point of each group before rocks are added, up to the end of the last block.
+  posts: [Row; groups_per_tile + 2],
 
-  // The block that was drawn last, and its overhang.
-  pub readonly rows: [Row; block_size + overhang],
-}
+  // The block that was drawn last.
+  pub readonly rows: [Row; row_count],
 
-pub inline fn height_at(depth: Depth) -> Height { ceiling - Height(depth) }
-
-inline fn depth_at(height: Height) -> Depth { u16(ceiling - height) }
+  // For each comparison and each row, the lanes in which it holds.
+  pub readonly verdicts: [[Lanes; row_count]; most_comparisons],
+  comparisons: [Comparison],
+} where comparisons.size <= most_comparisons
 
 pub fn Lineup.new() -> Lineup { Lineup {} }
 
@@ -90,19 +66,12 @@ pub fn Lineup.clear(edit self) {
   @has_rocks = false
 }
 
-inline fn Tiles.set(edit self, lane: Lane, tile: Tile) {
-  @spread_keys[lane % 2][lane / 2] = u32.wrap(tile.key) *% terrain.spreader
-  @salts[lane % 2][lane / 2] = u32(tile.key >> 32)
-  @ruggedness[lane] = u8(tile.ruggedness)
-  @rock_reliefs[lane] = i16(tile.rock_size / 8 * tile.ruggedness)
-  @left[lane] = depth_at(tile.left)
-  @right[lane] = depth_at(tile.right)
-}
-
-pub fn Batch.new() -> Batch {
+pub fn Batch.new(comparisons: [Comparison]) -> Batch {
   Batch {
-    posts: [blank_row; groups_per_tile + overhang_groups + 1],
-    rows: [blank_row; block_size + overhang],
+    posts: [blank_row; groups_per_tile + 2],
+    rows: [blank_row; row_count],
+    verdicts: [[0; row_count]; most_comparisons],
+    comparisons,
   }
 }
 
@@ -110,9 +79,26 @@ pub fn Batch.new() -> Batch {
 // the tiles.
 pub inline fn Batch.each_block(edit self, lineup: Lineup, visit: fn(edit Batch, Size)) {
   @draw_posts(lineup)
-  for block in 0..blocks_per_tile {
-    @draw_block(lineup, block)
-    visit(edit self, block * block_size)
+
+  // Each block begins with the group that ended the one before, so the first group goes there.
+  @draw_groups(lineup.tiles, lineup.has_rocks, 0, 0, groups_per_block, groups_per_block + 1)
+  for first in 0..groups_per_tile by groups_per_block {
+    @carry_last_group()
+    if first + groups_per_block < groups_per_tile {
+      @draw_groups(lineup.tiles, lineup.has_rocks, first + 1, first + 1, 1, groups_per_block + 1)
+    } else {
+      @draw_groups(lineup.tiles, lineup.has_rocks, first + 1, first + 1, 1, groups_per_block)
+      @draw_groups(
+        lineup.following,
+        true,
+        0,
+        groups_per_tile,
+        groups_per_block,
+        groups_per_block + 1,
+      )
+    }
+
+    visit(edit self, first * group_size)
   }
 }
 
@@ -120,142 +106,100 @@ simd fn Batch.draw_posts(edit self, lineup: Lineup) {
   tiles = lineup.tiles
   @posts[0] = tiles.left
   @posts[groups_per_tile] = tiles.right
+  var width = groups_per_tile, number = 1
   for level in 0..post_level_count {
     relief = tiles.relief(level)
-    width = groups_per_tile >> level
-    for gap in 0..1 << level {
-      left = gap * width
-      @posts[left + width / 2] =
-        tiles.midpoint(@posts[left], @posts[left + width], (1 << level) + gap, relief)
+    var left = 0
+    while left < groups_per_tile {
+      @posts[left + width / 2] = tiles.midpoint(@posts[left], @posts[left + width], number, relief)
+      left += width
+      number += 1
     }
+
+    width /= 2
   }
 
-  // The following tile's first posts are reached by halving its first gap again and again.
+  // The following tile's second post is reached by halving its first gap again and again.
   following = lineup.following
   var post = following.right
   for level in 0..post_level_count {
     post = following.midpoint(following.left, post, 1 << level, following.relief(level))
-    group = groups_per_tile >> (level + 1)
-    if group <= overhang_groups { @posts[groups_per_tile + group] = post }
+  }
+
+  @posts[groups_per_tile + 1] = post
+}
+
+simd fn Batch.carry_last_group(edit self) {
+  for at in 0..group_size { @rows[at] = @rows[block_size + at] }
+  for index in 0..@comparisons.size {
+    for at in 0..group_size { @verdicts[index][at] = @verdicts[index][block_size + at] }
   }
 }
 
-fn Batch.draw_block(edit self, lineup: Lineup, block: Size) {
-  require block < blocks_per_tile
+// Fills the block's groups from..to, starting with group number `first` of these tiles.
+simd fn Batch.draw_groups(
+  edit self,
+  tiles: Tiles,
+  has_rocks: Bool,
+  first: Size,
+  first_post: Size,
+  from: Size,
+  to: Size,
+) {
+  require 1 <= from <= to <= groups_per_block + 1
+  require first + to - from <= groups_per_tile, first_post + to - from <= groups_per_tile + 1
 
-  // One block's overhang is the start of the next.
-  if block > 0 { @rows.copy_items(block_size, 0, overhang) }
-
-  first = block * groups_per_block
-  from = if block > 0 { overhang_groups } else { 0 }
-  to = min(groups_per_block + overhang_groups, groups_per_tile - first)
-  lineup.tiles.draw_groups(
-    first + from,
-    lineup.has_rocks,
-    @posts[first + from..=first + to],
-    edit @rows[from * group_size..to * group_size],
-  )
-
-  if block == blocks_per_tile - 1 {
-    lineup.following.draw_groups(0, true, @posts[groups_per_tile..], edit @rows[block_size..])
-  }
-}
-
-// Draws the group between each pair of posts. The first is group number `first` of its tile.
-simd fn Tiles.draw_groups(self, first: Size, has_rocks: Bool, posts: [Row], edit rows: [Row]) {
-  require posts.size > 0, first + posts.size - 1 <= groups_per_tile
-  require rows.size == (posts.size - 1) * group_size
-
-  half_relief = @relief(post_level_count)
-  quarter_relief = @relief(post_level_count + 1)
-  odd_relief = @relief(post_level_count + 2)
-  for index in 0..posts.size - 1 {
+  half_relief = tiles.relief(post_level_count)
+  quarter_relief = tiles.relief(post_level_count + 1)
+  eighth_relief = tiles.relief(post_level_count + 2)
+  for index in 0..to - from {
     // A midpoint numbered n has those numbered 2n and 2n + 1 on either side, a level down.
     number = groups_per_tile + first + index
     var points = [blank_row; group_size + 1]
-    points[0] = posts[index]
-    points[8] = posts[index + 1]
-    points[4] = @midpoint(points[0], points[8], number, half_relief)
+    points[0] = @posts[first_post + index]
+    points[8] = @posts[first_post + index + 1]
+    points[4] = tiles.midpoint(points[0], points[8], number, half_relief)
     for gap in 0..2 {
       points[4 * gap + 2] =
-        @midpoint(points[4 * gap], points[4 * gap + 4], 2 * number + gap, quarter_relief)
+        tiles.midpoint(points[4 * gap], points[4 * gap + 4], 2 * number + gap, quarter_relief)
     }
 
     for gap in 0..4 {
       points[2 * gap + 1] =
-        @midpoint(points[2 * gap], points[2 * gap + 2], 4 * number + gap, odd_relief)
+        tiles.midpoint(points[2 * gap], points[2 * gap + 2], 4 * number + gap, eighth_relief)
     }
 
     if has_rocks {
       for at in 0..group_size {
-        points[at] = @with_rock(points[at], group_size * number + at)
+        points[at] = tiles.with_rock(points[at], group_size * number + at)
       }
     }
 
-    for at in 0..group_size { rows[index * group_size + at] = flooded(points[at]) }
-  }
-}
+    row = (from + index) * group_size
+    for at in 0..group_size {
+      points[at] = rows.flooded(points[at])
+      @rows[row + at] = points[at]
+    }
 
-inline fn Tiles.relief(self, level: Size) -> SignedRow {
-  var relief = [i16(0); lane_count]
-  for lane in 0..lane_count {
-    relief[lane] = i16(terrain.reliefs[level] * i32(@ruggedness[lane]))
-  }
-
-  relief
-}
-
-// As in terrain.stet, a point is displaced with a wrapping operator, and none does wrap. Here that
-// is because no height is as far from 0 as the ceiling is.
-inline fn Tiles.midpoint(self, left: Row, right: Row, number: Size, relief: SignedRow) -> Row {
-  noise = @noise(number)
-  var row = blank_row
-  for lane in 0..lane_count {
-    // This is the terrain's displacement, with its shift by 18 made of two 16-bit multiplications.
-    quarter_meters = i16((i32(noise[lane]) * i32(relief[lane])) >> 16)
-    rise = rounded_product(quarter_meters, 1 << 13)
-    row[lane] = u16((u32(left[lane]) + u32(right[lane]) + 1) >> 1) -% u16.wrap(rise)
-  }
-
-  row
-}
-
-inline fn Tiles.with_rock(self, bare: Row, number: Size) -> Row {
-  noise = @noise(number)
-  var row = blank_row
-  for lane in 0..lane_count {
-    row[lane] = bare[lane] -% u16.wrap(rounded_product(noise[lane], @rock_reliefs[lane]))
-  }
-
-  row
-}
-
-inline fn flooded(dry: Row) -> Row {
-  var row = blank_row
-  for lane in 0..lane_count { row[lane] = min(dry[lane], sea_depth) }
-  row
-}
-
-// Multiplies by `fraction` / 32,768, which is one instruction.
-inline fn rounded_product(number: i16, fraction: i16) -> i16 {
-  i16.wrap((i32(number) * i32(fraction) + (1 << 14)) >> 15)
-}
-
-inline fn Tiles.noise(self, number: Size) -> SignedRow {
-  spread_number = spread_numbers[number]
-  var mixed: WideRow = [[0; lane_count / 2]; 2]
-  for half in 0..2 {
-    for at in 0..lane_count / 2 {
-      spread = @spread_keys[half][at] +% spread_number
-      mixed[half][at] = (spread ^ (spread >> 15) ^ @salts[half][at]) *% terrain.mixer
+    for which, comparison in @comparisons {
+      earlier = @rows[row - comparison.lag..][..group_size]
+      edit verdicts = @verdicts[which][row..][..group_size]
+      match comparison.order {
+        :lower => compare(points, earlier, edit verdicts, (depth, other) => depth > other)
+        :level => compare(points, earlier, edit verdicts, (depth, other) => depth == other)
+        :higher => compare(points, earlier, edit verdicts, (depth, other) => depth < other)
+      }
     }
   }
+}
 
-  var noise = [i16(0); lane_count]
-  for at in 0..lane_count / 2 {
-    noise[2 * at] = i16.wrap(mixed[0][at] >> 16)
-    noise[2 * at + 1] = i16.wrap(mixed[1][at] >> 16)
+inline fn compare(
+  points: [Row; group_size + 1],
+  earlier: [Row],
+  edit verdicts: [Lanes],
+  holds: fn(Depth, Depth) -> Bool,
+) {
+  for at in 0..group_size {
+    verdicts[at] = masks.bitmask_x32(lane => holds(points[at][lane], earlier[at][lane]))
   }
-
-  noise
 }

@@ -7,21 +7,37 @@ fn lineup_of(seed: u64, indexes: [Int]) -> Lineup {
   lineup
 }
 
+fn expect_true_verdicts(batch: Batch) {
+  for which, comparison in batch.comparisons {
+    for row in comparison.lag..row_count {
+      for lane in 0..lane_count {
+        rise = rows.height_at(batch.rows[row][lane])
+          - rows.height_at(batch.rows[row - comparison.lag][lane])
+        holds = comparison.order == [Order.lower, :level, :higher][rise.sign() + 1]
+        expect (batch.verdicts[which][row] >> lane) & 1 == u32(holds)
+      }
+    }
+  }
+}
+
 fn expect_the_terrain(seed: u64, indexes: [Int]) {
   lineup = lineup_of(seed, indexes)
   ridges = indexes.map(index => {
-    terrain.heights(seed, index * tile_size, (index + 1) * tile_size + overhang)
+    terrain.heights(seed, index * tile_size, (index + 1) * tile_size + group_size)
   })
 
-  var batch = Batch.new(), blocks = List<Int>()
+  comparisons =
+    Order.all.flat_map(order => [1, 3, group_size].map(lag => Comparison { lag, order }))
+  var batch = Batch.new(comparisons), blocks = List<Int>()
   batch.each_block(lineup, (edit drawn, offset) => {
     blocks.push(offset)
+    expect_true_verdicts(drawn)
     for lane, ridge in ridges {
-      expect drawn.rows.map(row => height_at(row[lane])) == ridge[offset..][..drawn.rows.size]
+      expect drawn.rows.map(row => rows.height_at(row[lane])) == ridge[offset..][..drawn.rows.size]
     }
   })
 
-  expect blocks == List.filled_by(blocks_per_tile, block => block * block_size)
+  expect blocks == List.filled_by(tile_size / block_size, block => block * block_size)
 }
 
 fn first_tiles(seed: u64, is_wanted: fn(Tile) -> Bool) -> List<Int> {

@@ -65,7 +65,7 @@ test "the stretch in README.md is where it says" {
     == [1431, 1457, 1445, 1409, 1451, 1431, 1422, 1436, 1414, 1427]
 }
 
-// The vector loops here and in batch.stet count on these, in place of checks.
+// The vector loops here and in rows.stet count on these, in place of checks.
 test "no height or relief is too large for 16 bits, and rocks come in whole meters" {
   most_rugged = Int(ruggednesses.max() else 0)
   steps = reliefs.map(relief => Int(relief)) + [Int(rock_sizes.max() else 0)]
