@@ -7,10 +7,13 @@ import masks
 import ./rows { Depth, Row, Tiles, blank_row, lane_count }
 import ./terrain { Tile, level_count, tile_size }
 
-// Points are drawn in groups. Each begins with a post, which is a point that is drawn beforehand.
+// A batch draws every point, or every other one. In that case, a point in a gap between two rows is
+// drawn only if it's asked for.
+pub type Stride = Int where 1 <= it <= 2
+
+// Rows are drawn in groups. Each begins with a post, which is a point that is drawn beforehand.
 pub const group_size = 8
-const post_level_count = level_count - 3
-const groups_per_tile = tile_size / group_size
+const group_level_count = 3
 
 // A block runs on by one more group, to finish the windows that start in it. The last block runs on
 // into the following tile.
@@ -37,16 +40,29 @@ pub type Lineup {
 } where size <= lane_count
 
 pub type Batch {
-  // The first point of each group before rocks are added, up to the end of the last block.
-  posts: [Row; groups_per_tile + 2],
+  stride: Stride,
+  comparisons: [Comparison],
 
-  // The block that was drawn last.
-  pub readonly rows: [Row; row_count],
+  // The first point of each group before rocks are added, up to the end of the last block.
+  posts: [Row; tile_size / group_size + 2],
+
+  // The block's first group, by its number within the tiles.
+  first_group: Int = 0,
+
+  // The block's rows, and then the gap after each. `row_of` says where a point is.
+  pub readonly rows: [Row; 2 * row_count],
+
+  // The block's rows before rocks and the sea, which the points in the gaps are made from.
+  bare_rows: [Row; row_count],
 
   // For each comparison and each row, the lanes in which it holds.
   pub readonly verdicts: [[Lanes; row_count]; most_comparisons],
-  comparisons: [Comparison],
 } where comparisons.size <= most_comparisons
+
+// `point` counts from the start of a block.
+pub inline fn row_of(point: Size, stride: Stride) -> Size {
+  if stride == 1 { point } else { point / 2 + point % 2 * row_count }
+}
 
 pub fn Lineup.new() -> Lineup { Lineup {} }
 
@@ -66,14 +82,20 @@ pub fn Lineup.clear(edit self) {
   @has_rocks = false
 }
 
-pub fn Batch.new(comparisons: [Comparison]) -> Batch {
+pub fn Batch.new(stride: Stride, comparisons: [Comparison]) -> Batch {
   Batch {
-    posts: [blank_row; groups_per_tile + 2],
-    rows: [blank_row; row_count],
-    verdicts: [[0; row_count]; most_comparisons],
+    stride,
     comparisons,
+    posts: [blank_row; tile_size / group_size + 2],
+    rows: [blank_row; 2 * row_count],
+    bare_rows: [blank_row; row_count],
+    verdicts: [[0; row_count]; most_comparisons],
   }
 }
+
+inline fn Batch.post_level_count(self) -> Size { level_count - group_level_count - (@stride - 1) }
+
+inline fn Batch.groups_per_tile(self) -> Size { 1 << @post_level_count() }
 
 // Draws each block of the lineup in turn, from left to right, and passes on where it starts within
 // the tiles.
@@ -81,36 +103,43 @@ pub inline fn Batch.each_block(edit self, lineup: Lineup, visit: fn(edit Batch, 
   @draw_posts(lineup)
 
   // Each block begins with the group that ended the one before, so the first group goes there.
-  @draw_groups(lineup.tiles, lineup.has_rocks, 0, 0, groups_per_block, groups_per_block + 1)
-  for first in 0..groups_per_tile by groups_per_block {
-    @carry_last_group()
-    if first + groups_per_block < groups_per_tile {
-      @draw_groups(lineup.tiles, lineup.has_rocks, first + 1, first + 1, 1, groups_per_block + 1)
-    } else {
-      @draw_groups(lineup.tiles, lineup.has_rocks, first + 1, first + 1, 1, groups_per_block)
-      @draw_groups(
-        lineup.following,
-        true,
-        0,
-        groups_per_tile,
-        groups_per_block,
-        groups_per_block + 1,
-      )
-    }
-
-    visit(edit self, first * group_size)
+  @first_group = -groups_per_block
+  @draw_groups(lineup, 0, 1)
+  for first in 0..@groups_per_tile() by groups_per_block {
+    @move_on()
+    end = first + groups_per_block + 1
+    @draw_groups(lineup, first + 1, min(end, @groups_per_tile()))
+    if end > @groups_per_tile() { @draw_groups(lineup, @groups_per_tile(), end) }
+    visit(edit self, first * group_size * @stride)
   }
+}
+
+// Draws the point in the gap after a row, and returns it.
+pub inline fn Batch.draw_gap(edit self, lineup: Lineup, row: Size) -> Row {
+  require @stride == 2, row < row_count - 1
+
+  gap_count = tile_size / 2
+  place = @first_group * group_size + row
+  tiles = if place < gap_count { lineup.tiles } else { lineup.following }
+  number = gap_count + place % gap_count
+  var point =
+    tiles.midpoint(@bare_rows[row], @bare_rows[row + 1], number, tiles.relief(level_count - 1))
+  if lineup.has_rocks or place >= gap_count { point = tiles.with_rock(point, 2 * number + 1) }
+  point = rows.flooded(point)
+  @rows[row_count + row] = point
+  point
 }
 
 simd fn Batch.draw_posts(edit self, lineup: Lineup) {
   tiles = lineup.tiles
+  group_count = @groups_per_tile()
   @posts[0] = tiles.left
-  @posts[groups_per_tile] = tiles.right
-  var width = groups_per_tile, number = 1
-  for level in 0..post_level_count {
+  @posts[group_count] = tiles.right
+  var width = group_count, number = 1
+  for level in 0..@post_level_count() {
     relief = tiles.relief(level)
     var left = 0
-    while left < groups_per_tile {
+    while left < group_count {
       @posts[left + width / 2] = tiles.midpoint(@posts[left], @posts[left + width], number, relief)
       left += width
       number += 1
@@ -122,42 +151,41 @@ simd fn Batch.draw_posts(edit self, lineup: Lineup) {
   // The following tile's second post is reached by halving its first gap again and again.
   following = lineup.following
   var post = following.right
-  for level in 0..post_level_count {
+  for level in 0..@post_level_count() {
     post = following.midpoint(following.left, post, 1 << level, following.relief(level))
   }
 
-  @posts[groups_per_tile + 1] = post
+  @posts[group_count + 1] = post
 }
 
-simd fn Batch.carry_last_group(edit self) {
+simd fn Batch.move_on(edit self) {
+  @first_group += groups_per_block
   for at in 0..group_size { @rows[at] = @rows[block_size + at] }
+  for at in 0..group_size { @bare_rows[at] = @bare_rows[block_size + at] }
   for index in 0..@comparisons.size {
     for at in 0..group_size { @verdicts[index][at] = @verdicts[index][block_size + at] }
   }
 }
 
-// Fills the block's groups from..to, starting with group number `first` of these tiles.
-simd fn Batch.draw_groups(
-  edit self,
-  tiles: Tiles,
-  has_rocks: Bool,
-  first: Size,
-  first_post: Size,
-  from: Size,
-  to: Size,
-) {
-  require 1 <= from <= to <= groups_per_block + 1
-  require first + to - from <= groups_per_tile, first_post + to - from <= groups_per_tile + 1
+// The groups from..to are all in the lineup's own tiles, or all in the following ones.
+simd fn Batch.draw_groups(edit self, lineup: Lineup, from: Size, to: Size) {
+  require @first_group < from <= to <= @first_group + groups_per_block + 1
 
-  half_relief = tiles.relief(post_level_count)
-  quarter_relief = tiles.relief(post_level_count + 1)
-  eighth_relief = tiles.relief(post_level_count + 2)
-  for index in 0..to - from {
+  stride = @stride
+  group_count = @groups_per_tile()
+  is_own = from < group_count
+  tiles = if is_own { lineup.tiles } else { lineup.following }
+  has_rocks = lineup.has_rocks or not is_own
+  first_number = if is_own { group_count } else { 0 }
+  half_relief = tiles.relief(@post_level_count())
+  quarter_relief = tiles.relief(@post_level_count() + 1)
+  eighth_relief = tiles.relief(@post_level_count() + 2)
+  for group in from..to {
     // A midpoint numbered n has those numbered 2n and 2n + 1 on either side, a level down.
-    number = groups_per_tile + first + index
+    number = first_number + group
     var points = [blank_row; group_size + 1]
-    points[0] = @posts[first_post + index]
-    points[8] = @posts[first_post + index + 1]
+    points[0] = @posts[group]
+    points[8] = @posts[group + 1]
     points[4] = tiles.midpoint(points[0], points[8], number, half_relief)
     for gap in 0..2 {
       points[4 * gap + 2] =
@@ -169,13 +197,17 @@ simd fn Batch.draw_groups(
         tiles.midpoint(points[2 * gap], points[2 * gap + 2], 4 * number + gap, eighth_relief)
     }
 
+    row = (group - @first_group) * group_size
+    if stride == 2 {
+      for at in 0..group_size { @bare_rows[row + at] = points[at] }
+    }
+
     if has_rocks {
       for at in 0..group_size {
-        points[at] = tiles.with_rock(points[at], group_size * number + at)
+        points[at] = tiles.with_rock(points[at], (group_size * number + at) * stride)
       }
     }
 
-    row = (from + index) * group_size
     for at in 0..group_size {
       points[at] = rows.flooded(points[at])
       @rows[row + at] = points[at]

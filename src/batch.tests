@@ -20,24 +20,28 @@ fn expect_true_verdicts(batch: Batch) {
   }
 }
 
-fn expect_the_terrain(seed: u64, indexes: [Int]) {
+fn expect_the_terrain(seed: u64, indexes: [Int], stride: Stride) {
   lineup = lineup_of(seed, indexes)
-  ridges = indexes.map(index => {
-    terrain.heights(seed, index * tile_size, (index + 1) * tile_size + group_size)
-  })
-
+  ridges = indexes.map(index => terrain.heights(seed, index * tile_size, (index + 2) * tile_size))
   comparisons =
     Order.all.flat_map(order => [1, 3, group_size].map(lag => Comparison { lag, order }))
-  var batch = Batch.new(comparisons), blocks = List<Int>()
-  batch.each_block(lineup, (edit drawn, offset) => {
+  var batch = Batch.new(stride, comparisons), blocks = List<Int>()
+  batch.each_block(lineup, (edit block, offset) => {
     blocks.push(offset)
-    expect_true_verdicts(drawn)
+    expect_true_verdicts(block)
+    if stride == 2 {
+      for row in 0..row_count - 1 { _ = block.draw_gap(lineup, row) }
+    }
+
     for lane, ridge in ridges {
-      expect drawn.rows.map(row => rows.height_at(row[lane])) == ridge[offset..][..drawn.rows.size]
+      for point in 0..=(row_count - 1) * stride {
+        expect rows.height_at(block.rows[row_of(point, stride)][lane]) == ridge[offset + point]
+      }
     }
   })
 
-  expect blocks == List.filled_by(tile_size / block_size, block => block * block_size)
+  points_per_block = block_size * stride
+  expect blocks == List.filled_by(tile_size / points_per_block, block => block * points_per_block)
 }
 
 fn first_tiles(seed: u64, is_wanted: fn(Tile) -> Bool) -> List<Int> {
@@ -52,16 +56,22 @@ fn first_tiles(seed: u64, is_wanted: fn(Tile) -> Bool) -> List<Int> {
 
 test "each lane has its tile's heights, with rocks or without, and then the next tile's" {
   has_rocks = each(false, true)
-  expect_the_terrain(1, first_tiles(1, tile => (tile.rock_size != 0) == has_rocks))
+  expect_the_terrain(1, first_tiles(1, tile => (tile.rock_size != 0) == has_rocks), each(1, 2))
 }
 
 test "the highest peaks and the sea have their heights" {
-  expect_the_terrain(2, first_tiles(2, tile => tile.ruggedness == 16 and tile.left > 4300))
-  expect_the_terrain(2, first_tiles(2, tile => tile.right < 0))
+  stride = each(1, 2)
+  expect_the_terrain(2, first_tiles(2, tile => tile.ruggedness == 16 and tile.left > 4300), stride)
+  expect_the_terrain(2, first_tiles(2, tile => tile.right < 0), stride)
 }
 
 type TileIndex = Int where 0 <= it < 1 << 44
 
-test "any tiles have their heights" (seed: u64, first: TileIndex, second: TileIndex) {
-  expect_the_terrain(seed, [first, second])
+test "any tiles have their heights" (
+  seed: u64,
+  first: TileIndex,
+  second: TileIndex,
+  stride: Stride,
+) {
+  expect_the_terrain(seed, [first, second], stride)
 }

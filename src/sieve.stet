@@ -2,59 +2,118 @@
 //
 // The sieve only rules windows out, 32 at a time, by comparing points that the signature puts next
 // to each other in rank. What's left goes to the scan in signature.stet, which finds the matches.
+//
+// Most of the time goes on drawing points. If the signature is long enough, every other point rules
+// out nearly every window, so the points in the gaps are drawn only for the windows that remain.
 import masks
-import ./batch { Batch, Comparison, Lanes, Lineup, block_size }
-import ./rows { Lane, lane_count }
-import ./signature { Height }
+import ./batch { Batch, Comparison, Lanes, Lineup, Stride, block_size }
+import ./rows { Lane, Row, lane_count }
+import ./signature { Height, Rule }
 import ./terrain { Tile, tile_size }
 
 // The sieve looks at no more than this many points at the start of a signature.
-pub const most_points = batch.group_size + 1
+pub const most_points = 2 * batch.group_size
 
-// One of the sieve's comparisons has to hold this many rows into the window.
+// A window of this size has five points on rows, however it lies. With only four, so many windows
+// get through that drawing their gaps costs more than drawing them all.
+const fewest_points_to_skip = 10
+
+// One of the sieve's comparisons has to hold this many rows on from the window's start.
 type Check { comparison: Size, offset: Int where 0 <= it <= batch.group_size }
+
+// A gap to draw, and how its point has to stand among those that are known by then. Both are in
+// rows from the window's start.
+type Gap { after: Size, rule: Rule }
+
+// How to test the windows that start on a row, or else those that start in the gap after one.
+type Plan { checks: List<Check>, gaps: List<Gap> }
 
 pub type Sieve {
   pub readonly size: Size,
+  stride: Stride,
 
   // Pairs of points that are equally far apart often need the same comparison, and share it.
   comparisons: List<Comparison>,
-  checks: List<Check>,
-} where 0 < size <= most_points
+  plans: List<Plan>,
+} where 0 < size <= most_points and plans.size == stride
 
-// The rows start..end of one lane.
+// The windows of one plan that haven't been ruled out: their lanes for each row, and a bit for each
+// row that has any.
+type Remaining { lanes: [Lanes; block_size], rows: [u64; block_size / 64] }
+
+// The points start..end of one lane of a block.
 type Stretch { lane: Lane, start: Size, end: Size }
 
-pub fn Sieve.new(signature: [Height]) -> Sieve {
-  require signature.size > 0
+pub fn Sieve.new(scribble: [Height]) -> Sieve {
+  require scribble.size > 0
 
-  heights = signature.first_items(most_points)
-  by_rank = List.filled_by(heights.size, at => at).sorted_by(at => heights[at])
-  var comparisons = List<Comparison>(), checks = List<Check>()
-  for rank in 1..by_rank.size {
-    earlier = min(by_rank[rank - 1], by_rank[rank])
-    later = max(by_rank[rank - 1], by_rank[rank])
-    comparison = Comparison { lag: later - earlier, order: order(heights[later], heights[earlier]) }
+  heights = scribble.first_items(most_points)
+  stride = if heights.size < fewest_points_to_skip { 1 } else { 2 }
+  var comparisons = List<Comparison>()
+  plans = List.filled_by(stride, shift => Plan.new(heights, stride, shift, edit comparisons))
+  Sieve { size: heights.size, stride, comparisons, plans }
+}
+
+// Plans for windows that start `shift` points after a row, and adds the comparisons that they need.
+fn Plan.new(
+  heights: [Height],
+  stride: Stride,
+  shift: Size,
+  edit comparisons: List<Comparison>,
+) -> Plan {
+  points = List.filled_by(heights.size, at => at)
+  on_rows = points.filter(at => (shift + at) % stride == 0).sorted_by(at => heights[at])
+  var checks = List<Check>()
+  for rank in 1..on_rows.size {
+    earlier = min(on_rows[rank - 1], on_rows[rank])
+    later = max(on_rows[rank - 1], on_rows[rank])
+    comparison = Comparison {
+      lag: (later - earlier) / stride,
+      order: order(heights[later], heights[earlier]),
+    }
+
     index = comparisons.find(comparison) else comparisons.size
     if index == comparisons.size { comparisons.push(comparison) }
-    checks.push(Check { comparison: index, offset: later })
+    checks.push(Check { comparison: index, offset: (shift + later) / stride })
   }
 
-  Sieve { size: heights.size, comparisons, checks }
+  in_turn = on_rows + points.filter(at => (shift + at) % stride != 0)
+  rules = signature.rules_for(in_turn.map(at => heights[at]))
+  rows_in_turn = in_turn.map(at => batch.row_of(shift + at, stride))
+  var gaps = List<Gap>()
+  for turn in on_rows.size..in_turn.size {
+    gaps.push(Gap {
+      after: (shift + in_turn[turn]) / 2,
+      rule: renumbered(rules[turn], rows_in_turn),
+    })
+  }
+
+  Plan { checks, gaps }
 }
 
 fn order(height: Height, other: Height) -> batch.Order {
   if height < other { :lower } else if height > other { :higher } else { :level }
 }
 
+fn renumbered(rule: Rule, numbers: [Size]) -> Rule {
+  match rule {
+    :anywhere => :anywhere
+    :level_with(same) => :level_with(numbers[same])
+    :above(lower) => :above(numbers[lower])
+    :below(higher) => :below(numbers[higher])
+    :between(lower, higher) => :between(numbers[lower], numbers[higher])
+  }
+}
+
 // Passes on stretches of the points in start..end, in no particular order, with where each begins.
 // A window there that ranks like the signature's first `size` points is wholly inside exactly one.
 pub fn Sieve.each_stretch(self, seed: u64, start: Size, end: Size, visit: fn(Size, [Height])) {
-  var ground = Batch.new(@comparisons)
+  var ground = Batch.new(@stride, @comparisons)
+  var remaining = [Remaining { lanes: [0; block_size], rows: [0; block_size / 64] }; 2]
   var stretches = List<Stretch>(), heights = List<Height>()
   each_lineup(seed, start / tile_size, (end - @size) / tile_size + 1, lineup => {
     ground.each_block(lineup, (edit block, offset) => {
-      @sift(block, Lanes((u64(1) << lineup.size) - 1), edit stretches)
+      @sift(edit block, lineup, edit remaining, edit stretches)
       for stretch in stretches {
         origin = lineup.origins[stretch.lane] + offset
         from = max(stretch.start, start - origin)
@@ -62,7 +121,10 @@ pub fn Sieve.each_stretch(self, seed: u64, start: Size, end: Size, visit: fn(Siz
         if to - from < @size { continue }
 
         heights.clear()
-        for row in block.rows[from..to] { heights.push(rows.height_at(row[stretch.lane])) }
+        for point in from..to {
+          heights.push(rows.height_at(block.rows[batch.row_of(point, @stride)][stretch.lane]))
+        }
+
         visit(origin + from, heights)
       }
     })
@@ -91,42 +153,94 @@ inline fn each_lineup(seed: u64, from: Int, to: Int, visit: fn(Lineup)) {
 }
 
 // Lists the stretches of a block that have a window left in them.
-simd fn Sieve.sift(self, block: Batch, in_use: Lanes, edit stretches: List<Stretch>) {
-  var left = [[in_use; 16]; block_size / 16]
-  for check in @checks {
-    verdicts = block.verdicts[check.comparison][check.offset..][..block_size]
-    for part in 0..block_size / 16 {
-      for at in 0..16 { left[part][at] &= verdicts[16 * part + at] }
-    }
-  }
-
-  var lanes_left = [Lanes(0); block_size], words = [u64(0); block_size / 64]
-  for part in 0..block_size / 16 {
-    for at in 0..16 { lanes_left[16 * part + at] = left[part][at] }
-    words[part / 4] |= u64(masks.bitmask_x16(at => left[part][at] != 0)) << (16 * (part % 4))
-  }
+inline fn Sieve.sift(
+  self,
+  edit block: Batch,
+  lineup: Lineup,
+  edit remaining: [Remaining; 2],
+  edit stretches: List<Stretch>,
+) {
+  for shift, plan in @plans { plan.rule_out(edit block, lineup, edit remaining[shift]) }
 
   // Windows that overlap go into one stretch, so that the scan reads their points only once.
   var ends = [u16(0); lane_count], latest = [u16(0); lane_count]
   stretches.clear()
   for word in 0..block_size / 64 {
-    var starts = words[word]
-    while starts != 0 {
-      row = 64 * word + masks.first_set_bit(starts)
-      starts = masks.clear_first_set_bit(starts)
-      var lanes = u64(lanes_left[row])
-      while lanes != 0 {
-        lane = masks.first_set_bit(lanes)
-        lanes = masks.clear_first_set_bit(lanes)
-        if row < ends[lane] {
-          stretches[latest[lane]].end = row + @size
-        } else {
-          latest[lane] = u16(stretches.size)
-          stretches.push(Stretch { lane, start: row, end: row + @size })
-        }
+    each_bit(remaining[0].rows[word] | remaining[1].rows[word], bit => {
+      row = 64 * word + bit
+      for shift in 0..@stride {
+        start = row * @stride + shift
+        each_bit(remaining[shift].lanes[row], lane => {
+          if start < ends[lane] {
+            stretches[latest[lane]].end = start + @size
+          } else {
+            latest[lane] = u16(stretches.size)
+            stretches.push(Stretch { lane, start, end: start + @size })
+          }
 
-        ends[lane] = u16(row + @size)
+          ends[lane] = u16(start + @size)
+        })
       }
+    })
+  }
+}
+
+simd fn Plan.rule_out(self, edit block: Batch, lineup: Lineup, edit remaining: Remaining) {
+  var lanes = [[Lanes((u64(1) << lineup.size) - 1); 16]; block_size / 16]
+  for check in @checks {
+    verdicts = block.verdicts[check.comparison][check.offset..][..block_size]
+    for part in 0..block_size / 16 {
+      for at in 0..16 { lanes[part][at] &= verdicts[16 * part + at] }
     }
+  }
+
+  var words = [u64(0); block_size / 64]
+  for part in 0..block_size / 16 {
+    for at in 0..16 { remaining.lanes[16 * part + at] = lanes[part][at] }
+    words[part / 4] |= u64(masks.bitmask_x16(at => lanes[part][at] != 0)) << (16 * (part % 4))
+  }
+
+  remaining.rows = words
+
+  // Each gap is drawn for all the windows before the next, so that no branch depends on a height.
+  for gap in @gaps {
+    var any_left: u64 = 0
+    for word, edit bits in remaining.rows {
+      var kept: u64 = 0
+      each_bit(bits, bit => {
+        row = 64 * word + bit
+        point = block.draw_gap(lineup, row + gap.after)
+        remaining.lanes[row] &= lanes_allowed(gap.rule, block.rows[row..], point)
+        kept |= u64(remaining.lanes[row] != 0) << bit
+      })
+
+      bits = kept
+      any_left |= kept
+    }
+
+    if any_left == 0 { break }
+  }
+}
+
+inline fn lanes_allowed(rule: Rule, known: [Row], point: Row) -> Lanes {
+  match rule {
+    :anywhere => Lanes.max_value()
+    :level_with(same) => masks.bitmask_x32(lane => point[lane] == known[same][lane])
+    :above(lower) => lanes_rising(known[lower], point)
+    :below(higher) => lanes_rising(point, known[higher])
+    :between(lower, higher) =>
+      lanes_rising(known[lower], point) & lanes_rising(point, known[higher])
+  }
+}
+
+inline fn lanes_rising(from: Row, to: Row) -> Lanes {
+  masks.bitmask_x32(lane => from[lane] > to[lane])
+}
+
+inline fn each_bit(mask: u64, visit: fn(masks.Lane64)) {
+  var rest = mask
+  while rest != 0 {
+    visit(masks.first_set_bit(rest))
+    rest = masks.clear_first_set_bit(rest)
   }
 }

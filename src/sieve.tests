@@ -19,7 +19,7 @@ fn expect_each_match_once(scribble: [Height], seed: u64, start: Size, end: Size)
 
 test "a window is kept at every phase, and across the ends of blocks and tiles" {
   size = each(1..=most_points)
-  seam = each(block_size, tile_size)
+  seam = each(block_size, 2 * block_size, tile_size)
   for start in seam - most_points - 1..=seam {
     expect_each_match_once(terrain.heights(4, start, start + size), 4, seam - 20, seam + 20)
   }

@@ -21,7 +21,7 @@ pub spec fn matches(heights: [Height], ridge: [Height], start: Int, size: Int) -
 // Where one point of the signature stands among the earlier ones. Each number is the index of an
 // earlier point that is nearest to it in height. The earlier points are already known to be in the
 // right order, so comparing with the nearest settles the comparison with all the rest.
-type Rule = anywhere | level_with(Size) | above(Size) | below(Size) | between(Size, Size)
+pub type Rule = anywhere | level_with(Size) | above(Size) | below(Size) | between(Size, Size)
 
 pub type Signature {
   pub readonly heights: List<Height>,
@@ -140,7 +140,7 @@ inline fn Rule.allows(self, ridge: [Height], start: Size, height: Height) -> Boo
   }
 }
 
-fn rules_for(heights: [Height]) -> List<Rule> {
+pub fn rules_for(heights: [Height]) -> List<Rule> {
   claim are_rules_for(heights, result)
 
   // The ladder has one earlier point for each height so far, from the lowest to the highest.
