@@ -4,7 +4,8 @@
 // fastest cache. Comparing keeps only one of a core's vector units busy, and so costs half as much
 // in the middle of drawing as it would in a loop of its own.
 import masks
-import ./rows { Depth, Row, Tiles, blank_row, lane_count }
+import ./rows { Depth, Lane, Row, Tiles, blank_row, lane_count }
+import ./signature { Height }
 import ./terrain { Tile, level_count, tile_size }
 
 // A batch draws every point, or every other one. In that case, a point in a gap between two rows is
@@ -128,6 +129,15 @@ pub inline fn Batch.draw_gap(edit self, lineup: Lineup, row: Size) -> Row {
   point = rows.flooded(point)
   @rows[row_count + row] = point
   point
+}
+
+// Copies out one lane's heights, from a point of the block on. Any in gaps have to be drawn first.
+pub inline fn Batch.read_lane(self, lane: Lane, from: Size, edit heights: [Height]) {
+  if @stride == 1 {
+    for at, row in @rows[from..][..heights.size] { heights[at] = rows.height_at(row[lane]) }
+  } else {
+    for at, edit height in heights { height = rows.height_at(@rows[row_of(from + at, 2)][lane]) }
+  }
 }
 
 simd fn Batch.draw_posts(edit self, lineup: Lineup) {

@@ -65,10 +65,8 @@ fn Division.search(self, keep: Size, scan: pure fn(Piece, edit Tally)) -> Findin
 }
 
 fn scan_stretches(signature: Signature, sieve: Sieve, seed: u64, piece: Piece, edit tally: Tally) {
-  var starts = List<Size>()
   sieve.each_stretch(seed, piece.start, piece.end, (origin, heights) => {
-    signature.find_into(heights, edit starts)
-    tally.add(origin, starts)
+    tally.add_marked(origin, signature.mark_in(heights))
   })
 }
 
@@ -94,7 +92,8 @@ fn scan_parts(signature: Signature, sieve: Sieve, seed: u64, piece: Piece, edit 
 
     part = parts.piece(index)
     origin = piece.start + part.start
-    tally.add(origin, signature.find_in(terrain.heights(seed, origin, piece.start + part.end)))
+    heights = terrain.heights(seed, origin, piece.start + part.end)
+    for start in signature.find_in(heights) { tally.add(origin + start) }
   }
 }
 
@@ -139,19 +138,28 @@ fn Findings.add_later(edit self, later: Findings, keep: Size) {
   @first_starts.truncate(keep)
 }
 
-// The starts are in order, and count from `origin`.
-inline fn Tally.add(edit self, origin: Size, starts: [Size]) {
-  @count += starts.size
-  for offset in starts {
-    start: Size = origin + offset
-    if @first_starts.size < @keep {
-      @first_starts.push(start, is_later)
-    } else if @first_starts.peek() is some(last) and start < last {
-      @first_starts.replace_first(start, is_later)
-    } else {
-      break
-    }
+fn Tally.add(edit self, start: Size) {
+  @count += 1
+  if not @would_keep(start) { return }
+
+  if @first_starts.size == @keep { @first_starts.pop(is_later) }
+  @first_starts.push(start, is_later)
+}
+
+// Adds a match for each bit, counting from `origin`.
+inline fn Tally.add_marked(edit self, origin: Size, marks: u64) {
+  if not @would_keep(origin) {
+    @count += marks.count_ones()
+    return
   }
+
+  for bit in 0..marks.bit_width() {
+    if (marks >> bit) & 1 == 1 { @add(origin + bit) }
+  }
+}
+
+inline fn Tally.would_keep(self, start: Size) -> Bool {
+  @first_starts.size < @keep or (@first_starts.peek() is some(last) and start < last)
 }
 
 fn is_later(start: Size, other: Size) -> Bool { start > other }

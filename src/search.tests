@@ -11,7 +11,7 @@ fn search_list(scribble: [Height], ridge: [Height], keep: Size, per_piece: Posit
   }
 
   division.search(keep, (piece, edit tally) => {
-    tally.add(piece.start, signature.find_in(ridge[piece.start..piece.end]))
+    for start in signature.find_in(ridge[piece.start..piece.end]) { tally.add(piece.start + start) }
   })
 }
 
@@ -44,7 +44,7 @@ test "any division agrees with the slow way" (seed: u32, size: Few, per_piece: F
 
 test "a tally keeps the first matches, whatever order they come in" (starts: List<u16>, keep: u8) {
   var tally = Tally { keep }
-  for start in starts { tally.add(start, [0, 7]) }
+  for start in starts { tally.add_marked(start, 0b1000_0001) }
   all = starts.flat_map(start => [Int(start), Int(start) + 7]).sorted().map(start => Size(start))
   expect tally.findings() == Findings { count: all.size, first_starts: all.first_items(keep) }
 }

@@ -110,7 +110,7 @@ fn renumbered(rule: Rule, numbers: [Size]) -> Rule {
 pub fn Sieve.each_stretch(self, seed: u64, start: Size, end: Size, visit: fn(Size, [Height])) {
   var ground = Batch.new(@stride, @comparisons)
   var remaining = [Remaining { lanes: [0; block_size], rows: [0; block_size / 64] }; 2]
-  var stretches = List<Stretch>(), heights = List<Height>()
+  var stretches = List<Stretch>(), heights = [Height(0); signature.longest_marked]
   each_lineup(seed, start / tile_size, (end - @size) / tile_size + 1, lineup => {
     ground.each_block(lineup, (edit block, offset) => {
       @sift(edit block, lineup, edit remaining, edit stretches)
@@ -120,12 +120,8 @@ pub fn Sieve.each_stretch(self, seed: u64, start: Size, end: Size, visit: fn(Siz
         to = min(stretch.end, end - origin)
         if to - from < @size { continue }
 
-        heights.clear()
-        for point in from..to {
-          heights.push(rows.height_at(block.rows[batch.row_of(point, @stride)][stretch.lane]))
-        }
-
-        visit(origin + from, heights)
+        block.read_lane(stretch.lane, from, edit heights[..to - from])
+        visit(origin + from, heights[..to - from])
       }
     })
   })
@@ -171,7 +167,7 @@ inline fn Sieve.sift(
       for shift in 0..@stride {
         start = row * @stride + shift
         each_bit(remaining[shift].lanes[row], lane => {
-          if start < ends[lane] {
+          if start < ends[lane] and stretches[latest[lane]].can_reach(start + @size) {
             stretches[latest[lane]].end = start + @size
           } else {
             latest[lane] = u16(stretches.size)
@@ -184,6 +180,8 @@ inline fn Sieve.sift(
     })
   }
 }
+
+inline fn Stretch.can_reach(self, end: Size) -> Bool { end - @start <= signature.longest_marked }
 
 simd fn Plan.rule_out(self, edit block: Batch, lineup: Lineup, edit remaining: Remaining) {
   var lanes = [[Lanes((u64(1) << lineup.size) - 1); 16]; block_size / 16]

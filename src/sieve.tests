@@ -5,6 +5,7 @@ fn matches_in_stretches(scribble: [Height], seed: u64, start: Size, end: Size) -
   ridge = terrain.heights(seed, start, end)
   var starts = List<Int>()
   Sieve.new(scribble).each_stretch(seed, start, end, (from, heights) => {
+    expect heights.size <= signature.longest_marked
     expect heights == ridge[from - start..][..heights.size]
     for at in slow_matches(scribble, heights) { starts.push(from - start + at) }
   })
@@ -44,7 +45,7 @@ test "no tile is lost or repeated when there are more than fill a lineup" {
   expect_each_match_once(each([Height(1), 1], [Height(2), 1, 3]), 1, 5, end)
 }
 
-test "overlapping windows share a stretch" {
+test "overlapping windows share a stretch, until it's as long as the scan takes" {
   sea = terrain.heights(1, 0, 400_000)
       .chunks(block_size)
       .list()
@@ -56,7 +57,7 @@ test "overlapping windows share a stretch" {
     sizes.push(heights.size)
   })
 
-  expect sizes == [block_size]
+  expect sizes == [64, 64, 4]
 }
 
 test "nearly all of the ridge is ruled out" {

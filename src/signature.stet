@@ -2,11 +2,15 @@
 //
 // This is Knuth-Morris-Pratt search, with "ranks the same" in place of "is equal". It works because
 // two runs that rank the same still do so when the same points are cut from the ends of both.
+import hint
 import ./slopes { Slope }
 
 part proofs/signature
 
 pub type Height = i32
+
+// The most points that `mark_in` takes.
+pub const longest_marked = 64
 
 // The `size` points from ridge[start] on rank as the first `size` heights do. Each pair is compared
 // both ways round, so a pair is equal in one exactly when it is in the other.
@@ -60,26 +64,8 @@ pub fn Signature.find_in(self, ridge: [Height]) -> List<Size> {
   claim terminates
   claim never panics
 
-  var starts = List<Size>()
-  @find_into(ridge, edit starts)
-  starts
-}
-
-// The same, for a caller that scans many short stretches and keeps one list for them all.
-pub fn Signature.find_into(self, ridge: [Height], edit starts: List<Size>) {
-  tested claim every start in starts { matches(@heights, ridge, start, @heights.size) }
-  tested claim every start in 0..ridge.size {
-    if matches(@heights, ridge, start, @heights.size) { starts.has(start) }
-  }
-
-  tested claim every i in 1..starts.size { starts[i - 1] < starts[i] }
-  claim terminates
-  claim never panics
-
-  can_skip = ridge.size > slopes.fewest_skipped
-  ridge_slopes = if can_skip { slopes.between(ridge) } else { [] }
-  starts.clear()
-  var at: Size = 0, matched: Size = 0
+  ridge_slopes = slopes.between(ridge)
+  var starts = List<Size>(), at: Size = 0, matched: Size = 0
   while at < ridge.size {
     invariant matched < @heights.size and matches(@heights, ridge, at - matched, matched)
     invariant lists_matches_before(@heights, ridge, at - matched, starts)
@@ -94,8 +80,31 @@ pub fn Signature.find_into(self, ridge: [Height], edit starts: List<Size>) {
     }
 
     // Any one point is a partial match, so nothing is lost by moving on to a likelier one.
-    if can_skip and matched == 1 { at = slopes.skip_to(ridge_slopes, @first_slopes, at - 1) + 1 }
+    if matched == 1 { at = slopes.skip_to(ridge_slopes, @first_slopes, at - 1) + 1 }
   }
+
+  starts
+}
+
+// The same scan for a short stretch, with nothing to skip and nothing to allocate. It returns a bit
+// for each place where a matching window starts.
+pub fn Signature.mark_in(self, ridge: [Height]) -> u64 {
+  require ridge.size <= longest_marked
+  tested claim every start in 0..64 {
+    has_bit(result, start) == matches(@heights, ridge, start, @heights.size)
+  }
+
+  hint.no_inline()
+  var marks: u64 = 0, matched: Size = 0
+  for at in 0..ridge.size {
+    matched = advance(proof_only(@heights), @rules, @links, ridge, at, matched)
+    if matched == @size() {
+      marks |= u64(1) << (at + 1 - matched)
+      matched = @links[matched]
+    }
+  }
+
+  marks
 }
 
 // Given how many points before ridge[at] match the start of the signature, returns how many do once

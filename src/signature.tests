@@ -2,7 +2,14 @@ import random
 import ./model { slow_matches }
 
 fn find(scribble: [Height], ridge: [Height]) -> List<Int> {
-  Signature.new(scribble).find_in(ridge).map(start => Int(start))
+  signature = Signature.new(scribble)
+  starts = signature.find_in(ridge).map(start => Int(start))
+
+  // The scan for short stretches has to agree, as far as it goes.
+  short = ridge.first_items(longest_marked)
+  expect signature.mark_in(short)
+    == starts.filter(start => start + scribble.size <= short.size).sum(start => u64(1) << start)
+  starts
 }
 
 test "only the order of the heights matters" {

@@ -10,9 +10,6 @@ pub const most_compared = 16
 
 const block_size = 64
 
-// `skip_to` does nothing with fewer slopes than this.
-pub const fewest_skipped = block_size + most_compared
-
 // 0 is a fall, 1 is level and 2 is a rise. It's a byte so that a vector holds many.
 pub type Slope = u8
 
@@ -46,7 +43,7 @@ pub simd fn skip_to(slopes: [Slope], wanted: [Slope], from: Size) -> Size {
   claim every passed in from..result { not begin_at(slopes, wanted, passed) }
 
   var start = from
-  while start + fewest_skipped <= slopes.size {
+  while start + block_size + most_compared <= slopes.size {
     var differences = [u8(0); block_size]
     for step, expected in wanted {
       invariant every lane in 0..block_size {
