@@ -12,9 +12,14 @@ import ./terrain
 const fewest_windows_per_piece = 1 << 18
 const most_windows_per_piece = 1 << 25
 
-// For a signature that is too long for the sieve, a piece is cut again, into parts that are small
-// enough to stay in a core's cache between being generated and being scanned.
-const windows_per_part = 1 << 15
+// Where the sieve isn't enough, a piece is cut again, into parts that are small enough to stay in a
+// core's cache between being generated and being scanned. Small parts waste less around a rare
+// match, and large ones less on a long signature's overlap.
+const fewest_windows_per_part = 1 << 13
+const most_windows_per_part = 1 << 15
+
+// A shorter signature can match half of all windows, and then sieving costs more than it saves.
+const fewest_points_to_sieve = 3
 
 // Threads take runs of pieces. There are many runs, so that no thread is left waiting at the end.
 const run_count = 512
@@ -37,11 +42,11 @@ type Tally { keep: Size, count: Size = 0, first_starts: Heap<Size> = Heap() }
 // `keep`.
 pub fn find_matches(signature: Signature, seed: u64, length: Size, keep: Size) -> Findings {
   sieve = Sieve.new(signature.heights)
-  windows_per_piece = (length / run_count).round_up(windows_per_part)
+  windows_per_piece = (length / run_count).round_up(terrain.tile_size)
     .clamp(fewest_windows_per_piece, most_windows_per_piece)
   division = Division { length, window_size: signature.size(), windows_per_piece }
   division.search(keep, (piece, edit tally) => {
-    if signature.size() == sieve.size {
+    if fewest_points_to_sieve <= signature.size() <= sieve.size {
       scan_stretches(signature, sieve, seed, piece, edit tally)
     } else {
       scan_parts(signature, sieve, seed, piece, edit tally)
@@ -70,22 +75,26 @@ fn scan_stretches(signature: Signature, sieve: Sieve, seed: u64, piece: Piece, e
   })
 }
 
-// The sieve's stretches hold only the beginnings of a long signature's windows. So each part in
-// which one of them begins is generated again, and scanned whole.
+// Generates whole parts of the piece, and scans those.
 fn scan_parts(signature: Signature, sieve: Sieve, seed: u64, piece: Piece, edit tally: Tally) {
   parts = Division {
     length: piece.end - piece.start,
     window_size: signature.size(),
-    windows_per_piece: windows_per_part,
+    windows_per_piece: (8 * signature.size()).clamp(fewest_windows_per_part, most_windows_per_part),
   }
 
-  var may_match = List.filled(parts.piece_count(), false)
-  end = piece.end - signature.size() + sieve.size
-  sieve.each_stretch(seed, piece.start, end, (origin, heights) => {
-    first = origin - piece.start
-    last = first + heights.size - sieve.size
-    may_match[first / windows_per_part..=last / windows_per_part].fill(true)
-  })
+  // For a long signature, the sieve's stretches hold only the beginnings of windows. That's enough
+  // to pass over the parts that have none.
+  is_long = signature.size() > sieve.size
+  var may_match = List.filled(parts.piece_count(), not is_long)
+  if is_long {
+    end = piece.end - signature.size() + sieve.size
+    sieve.each_stretch(seed, piece.start, end, (origin, heights) => {
+      first = origin - piece.start
+      last = first + heights.size - sieve.size
+      may_match[first / parts.windows_per_piece..=last / parts.windows_per_piece].fill(true)
+    })
+  }
 
   for index in 0..may_match.size {
     if not may_match[index] { continue }
@@ -93,7 +102,7 @@ fn scan_parts(signature: Signature, sieve: Sieve, seed: u64, piece: Piece, edit 
     part = parts.piece(index)
     origin = piece.start + part.start
     heights = terrain.heights(seed, origin, piece.start + part.end)
-    for start in signature.find_in(heights) { tally.add(origin + start) }
+    tally.add_all(origin, signature.find_in(heights))
   }
 }
 
@@ -144,6 +153,16 @@ fn Tally.add(edit self, start: Size) {
 
   if @first_starts.size == @keep { @first_starts.pop(is_later) }
   @first_starts.push(start, is_later)
+}
+
+// The starts count from `origin`.
+fn Tally.add_all(edit self, origin: Size, starts: [Size]) {
+  if not @would_keep(origin) {
+    @count += starts.size
+    return
+  }
+
+  for start in starts { @add(origin + start) }
 }
 
 // Adds a match for each bit, counting from `origin`.

@@ -11,7 +11,7 @@ fn search_list(scribble: [Height], ridge: [Height], keep: Size, per_piece: Posit
   }
 
   division.search(keep, (piece, edit tally) => {
-    for start in signature.find_in(ridge[piece.start..piece.end]) { tally.add(piece.start + start) }
+    tally.add_all(piece.start, signature.find_in(ridge[piece.start..piece.end]))
   })
 }
 
@@ -68,12 +68,17 @@ fn expect_plain_findings(scribble: [Height], seed: u64, length: Size, keep: Size
 
 test "a signature too long for the sieve is found across a seam between parts or pieces" {
   size = each(sieve.most_points + 1, 3000)
-  start = each(windows_per_part - 1, windows_per_part, fewest_windows_per_piece - 1)
+  start = each(
+    fewest_windows_per_part - 1,
+    fewest_windows_per_part,
+    8 * size - 1,
+    fewest_windows_per_piece - 1,
+  )
   expect_plain_findings(terrain.heights(5, start, start + size), 5, start + size + each(0, 9), 3)
 }
 
 test "level ground is found as the plain search finds it, with signatures of any length" {
-  size = each(1, 2, sieve.most_points, sieve.most_points + 1, 100)
+  size = each(1, 2, 3, sieve.most_points, sieve.most_points + 1, 100)
   expect_plain_findings(List.filled(size, Height(1)), 1, 300_000, 500)
 }
 
