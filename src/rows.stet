@@ -18,7 +18,8 @@ pub type Row = [Depth; lane_count]
 pub const blank_row: Row = [0; lane_count]
 
 // The hash takes 32 bits, so a row of it is two vectors: the even lanes, and the odd ones.
-type WideRow = [[u32; lane_count / 2]; 2]
+const half_count = lane_count / 2
+type WideRow = [[u32; half_count]; 2]
 pub type SignedRow = [i16; lane_count]
 
 // The hash begins by multiplying a point's number plus the tile's key. Here those are multiplied
@@ -27,8 +28,8 @@ const spread_numbers: List<u32> =
   List.filled_by(2 * tile_size, number => u32(number) *% terrain.spreader)
 
 pub type Tiles {
-  spread_keys: WideRow = [[0; lane_count / 2]; 2],
-  salts: WideRow = [[0; lane_count / 2]; 2],
+  spread_keys: WideRow = [[0; half_count]; 2],
+  salts: WideRow = [[0; half_count]; 2],
   ruggedness: [u8; lane_count] = [0; lane_count],
   rock_reliefs: SignedRow = [0; lane_count],  // in meters, so an eighth of the terrain's
   pub readonly left: Row = blank_row,
@@ -97,19 +98,53 @@ inline fn rounded_product(number: i16, fraction: i16) -> i16 {
 
 inline fn Tiles.noise(self, number: Size) -> SignedRow {
   spread_number = spread_numbers[number]
-  var mixed: WideRow = [[0; lane_count / 2]; 2]
+  var salted: WideRow = [[0; half_count]; 2]
   for half in 0..2 {
-    for at in 0..lane_count / 2 {
+    for at in 0..half_count {
       spread = @spread_keys[half][at] +% spread_number
-      mixed[half][at] = (spread ^ (spread >> 15) ^ @salts[half][at]) *% terrain.mixer
+      salted[half][at] = spread ^ (spread >> 15) ^ @salts[half][at]
     }
   }
 
-  var noise = [i16(0); lane_count]
-  for at in 0..lane_count / 2 {
-    noise[2 * at] = i16.wrap(mixed[0][at] >> 16)
-    noise[2 * at + 1] = i16.wrap(mixed[1][at] >> 16)
+  // The noise is the top half of a product. The even lanes get theirs in a bottom half, so that the
+  // two vectors fit together with no shift.
+  even = mixed_top_halves(salted[0])
+  var odd = [u32(0); half_count], noise = [i16(0); lane_count]
+  for at in 0..half_count { odd[at] = salted[1][at] *% terrain.mixer }
+  for at in 0..half_count {
+    noise[2 * at] = i16.wrap(even[at])
+    noise[2 * at + 1] = i16.wrap(odd[at] >> 16)
   }
 
   noise
+}
+
+// The bottom half of each result is the top half of `number *% mixer`, by long multiplication of
+// 16-bit digits. That's two instructions: one for the carry, and one to add both cross products.
+inline fn mixed_top_halves(numbers: [u32; half_count]) -> [i32; half_count] {
+  var digits = [i16(0); lane_count], crossed = [i16(0); lane_count]
+  for at in 0..half_count {
+    digits[2 * at] = i16.wrap(numbers[at])
+    digits[2 * at + 1] = i16.wrap(numbers[at] >> 16)
+  }
+
+  for at in 0..lane_count {
+    crossed[at] = if at % 2 == 0 { i16.wrap(terrain.mixer >> 16) } else { i16.wrap(terrain.mixer) }
+  }
+
+  var carries = [u16(0); lane_count], sums = [i32(0); half_count]
+  for at in 0..lane_count {
+    carries[at] = u16((u32(u16.wrap(digits[at])) * (terrain.mixer & 0xffff)) >> 16)
+  }
+
+  for at in 0..half_count {
+    sums[at] = i32.wrap(u32(carries[2 * at]) | (u32(carries[2 * at + 1]) << 16))
+  }
+
+  for at in 0..half_count {
+    sums[at] +%= (i32(digits[2 * at]) * i32(crossed[2 * at]))
+      +% (i32(digits[2 * at + 1]) * i32(crossed[2 * at + 1]))
+  }
+
+  sums
 }
