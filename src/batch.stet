@@ -3,6 +3,7 @@
 // It's the ground that terrain.stet makes, a block of rows at a time, so that it stays in a core's
 // fastest cache. Comparing keeps only one of a core's vector units busy, and so costs half as much
 // in the middle of drawing as it would in a loop of its own.
+import hint
 import masks
 import ./rows { Depth, Lane, Row, Tiles, blank_row, lane_count }
 import ./signature { Height }
@@ -11,6 +12,7 @@ import ./terrain { Tile, level_count, tile_size }
 // A batch draws every point, or every other one. In that case, a point in a gap between two rows is
 // drawn only if it's asked for.
 pub type Stride = Int where 1 <= it <= 2
+const gaps_per_tile = tile_size / 2
 
 // Rows are drawn in groups. Each begins with a post, which is a point that is drawn beforehand.
 pub const group_size = 8
@@ -119,16 +121,25 @@ pub inline fn Batch.each_block(edit self, lineup: Lineup, visit: fn(edit Batch, 
 pub inline fn Batch.draw_gap(edit self, lineup: Lineup, row: Size) -> Row {
   require @stride == 2, row < row_count - 1
 
-  gap_count = tile_size / 2
   place = @first_group * group_size + row
-  tiles = if place < gap_count { lineup.tiles } else { lineup.following }
-  number = gap_count + place % gap_count
-  var point =
-    tiles.midpoint(@bare_rows[row], @bare_rows[row + 1], number, tiles.relief(level_count - 1))
-  if lineup.has_rocks or place >= gap_count { point = tiles.with_rock(point, 2 * number + 1) }
-  point = rows.flooded(point)
+  point = if place < gaps_per_tile {
+    gap_point(lineup.tiles, @bare_rows[row], @bare_rows[row + 1], place, lineup.has_rocks)
+  } else {
+    hint.cold_path()
+    gap_point(lineup.following, @bare_rows[row], @bare_rows[row + 1], place - gaps_per_tile, true)
+  }
+
   @rows[row_count + row] = point
   point
+}
+
+inline fn gap_point(tiles: Tiles, left: Row, right: Row, gap: Size, has_rocks: Bool) -> Row {
+  require gap < gaps_per_tile
+
+  number = gaps_per_tile + gap
+  var point = tiles.midpoint(left, right, number, tiles.relief(level_count - 1))
+  if has_rocks { point = tiles.with_rock(point, 2 * number + 1) }
+  rows.flooded(point)
 }
 
 // Copies out one lane's heights, from a point of the block on. Any in gaps have to be drawn first.

@@ -7,7 +7,7 @@
 // out nearly every window, so the points in the gaps are drawn only for the windows that remain.
 import masks
 import ./batch { Batch, Comparison, Lanes, Lineup, Stride, block_size }
-import ./rows { Lane, Row, lane_count }
+import ./rows { Depth, Lane, Row, lane_count }
 import ./signature { Height, Rule }
 import ./terrain { Tile, tile_size }
 
@@ -21,9 +21,13 @@ const fewest_points_to_skip = 10
 // One of the sieve's comparisons has to hold this many rows on from the window's start.
 type Check { comparison: Size, offset: Int where 0 <= it <= batch.group_size }
 
-// A gap to draw, and how its point has to stand among those that are known by then. Both are in
-// rows from the window's start.
-type Gap { after: Size, rule: Rule }
+// A gap to draw, and the two points that its own has to lie between, of those that are known by
+// then. All are in rows from the window's start.
+type Gap { after: Int where 0 <= it < batch.group_size, floor: Bound, ceiling: Bound }
+
+// The clearance is 0 for a point that has to be level, and otherwise 1. A point with nothing on one
+// side is its own bound there.
+type Bound { row: Int where 0 <= it < block_size + 2 * batch.group_size, clearance: Depth }
 
 // How to test the windows that start on a row, or else those that start in the gap after one.
 type Plan { checks: List<Check>, gaps: List<Gap> }
@@ -82,10 +86,7 @@ fn Plan.new(
   rows_in_turn = in_turn.map(at => batch.row_of(shift + at, stride))
   var gaps = List<Gap>()
   for turn in on_rows.size..in_turn.size {
-    gaps.push(Gap {
-      after: (shift + in_turn[turn]) / 2,
-      rule: renumbered(rules[turn], rows_in_turn),
-    })
+    gaps.push(Gap.new(rules[turn], rows_in_turn, turn, (shift + in_turn[turn]) / 2))
   }
 
   Plan { checks, gaps }
@@ -95,13 +96,23 @@ fn order(height: Height, other: Height) -> batch.Order {
   if height < other { :lower } else if height > other { :higher } else { :level }
 }
 
-fn renumbered(rule: Rule, numbers: [Size]) -> Rule {
-  match rule {
-    :anywhere => :anywhere
-    :level_with(same) => :level_with(numbers[same])
-    :above(lower) => :above(numbers[lower])
-    :below(higher) => :below(numbers[higher])
-    :between(lower, higher) => :between(numbers[lower], numbers[higher])
+// The rule names points by their turn, which is the order in which they become known.
+fn Gap.new(rule: Rule, rows_in_turn: [Size], turn: Size, after: Size) -> Gap {
+  (floor, ceiling) = match rule {
+    :anywhere => (turn, turn)
+    :level_with(same) => (same, same)
+    :above(lower) => (lower, turn)
+    :below(higher) => (turn, higher)
+    :between(lower, higher) => (lower, higher)
+  }
+
+  Gap {
+    after,
+    floor: Bound { row: rows_in_turn[floor], clearance: u16(floor != turn and floor != ceiling) },
+    ceiling: Bound {
+      row: rows_in_turn[ceiling],
+      clearance: u16(ceiling != turn and floor != ceiling),
+    },
   }
 }
 
@@ -203,16 +214,18 @@ simd fn Plan.rule_out(self, edit block: Batch, lineup: Lineup, edit remaining: R
   // Each gap is drawn for all the windows before the next, so that no branch depends on a height.
   for gap in @gaps {
     var any_left: u64 = 0
-    for word, edit bits in remaining.rows {
+    for word in 0..block_size / 64 {
       var kept: u64 = 0
-      each_bit(bits, bit => {
+      each_bit(remaining.rows[word], bit => {
         row = 64 * word + bit
         point = block.draw_gap(lineup, row + gap.after)
-        remaining.lanes[row] &= lanes_allowed(gap.rule, block.rows[row..], point)
+        floor = block.rows[row + gap.floor.row]
+        ceiling = block.rows[row + gap.ceiling.row]
+        remaining.lanes[row] &= gap.lanes_allowed(point, floor, ceiling)
         kept |= u64(remaining.lanes[row] != 0) << bit
       })
 
-      bits = kept
+      remaining.rows[word] = kept
       any_left |= kept
     }
 
@@ -220,19 +233,12 @@ simd fn Plan.rule_out(self, edit block: Batch, lineup: Lineup, edit remaining: R
   }
 }
 
-inline fn lanes_allowed(rule: Rule, known: [Row], point: Row) -> Lanes {
-  match rule {
-    :anywhere => Lanes.max_value()
-    :level_with(same) => masks.bitmask_x32(lane => point[lane] == known[same][lane])
-    :above(lower) => lanes_rising(known[lower], point)
-    :below(higher) => lanes_rising(point, known[higher])
-    :between(lower, higher) =>
-      lanes_rising(known[lower], point) & lanes_rising(point, known[higher])
-  }
-}
-
-inline fn lanes_rising(from: Row, to: Row) -> Lanes {
-  masks.bitmask_x32(lane => from[lane] > to[lane])
+// These are depths, so a point that is higher has a smaller one.
+inline fn Gap.lanes_allowed(self, point: Row, floor: Row, ceiling: Row) -> Lanes {
+  masks.bitmask_x32(lane => {
+    (point[lane].saturating_add(@floor.clearance) <= floor[lane])
+      & (ceiling[lane].saturating_add(@ceiling.clearance) <= point[lane])
+  })
 }
 
 inline fn each_bit(mask: u64, visit: fn(masks.Lane64)) {
