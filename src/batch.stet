@@ -100,15 +100,21 @@ inline fn Batch.post_level_count(self) -> Size { level_count - group_level_count
 
 inline fn Batch.groups_per_tile(self) -> Size { 1 << @post_level_count() }
 
-// Draws each block of the lineup in turn, from left to right, and passes on where it starts within
-// the tiles.
-pub inline fn Batch.each_block(edit self, lineup: Lineup, visit: fn(edit Batch, Size)) {
-  @draw_posts(lineup)
+// Draws each block of the lineup in turn, from left to right, or else only the last one. It passes
+// on where the block starts within the tiles.
+pub inline fn Batch.each_block(
+  edit self,
+  lineup: Lineup,
+  only_last: Bool,
+  visit: fn(edit Batch, Size),
+) {
+  from = if only_last { @groups_per_tile() - groups_per_block } else { 0 }
+  @draw_posts(lineup, from)
 
   // Each block begins with the group that ended the one before, so the first group goes there.
-  @first_group = -groups_per_block
-  @draw_groups(lineup, 0, 1)
-  for first in 0..@groups_per_tile() by groups_per_block {
+  @first_group = from - groups_per_block
+  @draw_groups(lineup, from, from + 1)
+  for first in from..@groups_per_tile() by groups_per_block {
     @move_on()
     end = first + groups_per_block + 1
     @draw_groups(lineup, first + 1, min(end, @groups_per_tile()))
@@ -151,22 +157,21 @@ pub inline fn Batch.read_lane(self, lane: Lane, from: Size, edit heights: [Heigh
   }
 }
 
-simd fn Batch.draw_posts(edit self, lineup: Lineup) {
+// Draws the posts of the groups from `from` on, and those that they are made from.
+simd fn Batch.draw_posts(edit self, lineup: Lineup, from: Size) {
   tiles = lineup.tiles
   group_count = @groups_per_tile()
   @posts[0] = tiles.left
   @posts[group_count] = tiles.right
-  var width = group_count, number = 1
   for level in 0..@post_level_count() {
     relief = tiles.relief(level)
-    var left = 0
-    while left < group_count {
-      @posts[left + width / 2] = tiles.midpoint(@posts[left], @posts[left + width], number, relief)
-      left += width
-      number += 1
+    finer_levels = @post_level_count() - level
+    width = 1 << finer_levels
+    for gap in (from >> finer_levels)..1 << level {
+      left = gap * width
+      @posts[left + width / 2] =
+        tiles.midpoint(@posts[left], @posts[left + width], (1 << level) + gap, relief)
     }
-
-    width /= 2
   }
 
   // The following tile's second post is reached by halving its first gap again and again.

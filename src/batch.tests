@@ -20,13 +20,13 @@ fn expect_true_verdicts(batch: Batch) {
   }
 }
 
-fn expect_the_terrain(seed: u64, indexes: [Int], stride: Stride) {
+fn expect_the_terrain(seed: u64, indexes: [Int], stride: Stride, only_last: Bool = false) {
   lineup = lineup_of(seed, indexes)
   ridges = indexes.map(index => terrain.heights(seed, index * tile_size, (index + 2) * tile_size))
   comparisons =
     Order.all.flat_map(order => [1, 3, group_size].map(lag => Comparison { lag, order }))
   var batch = Batch.new(stride, comparisons), blocks = List<Int>()
-  batch.each_block(lineup, (edit block, offset) => {
+  batch.each_block(lineup, only_last, (edit block, offset) => {
     blocks.push(offset)
     expect_true_verdicts(block)
     if stride == 2 {
@@ -41,7 +41,8 @@ fn expect_the_terrain(seed: u64, indexes: [Int], stride: Stride) {
   })
 
   points_per_block = block_size * stride
-  expect blocks == List.filled_by(tile_size / points_per_block, block => block * points_per_block)
+  all = List.filled_by(tile_size / points_per_block, block => block * points_per_block)
+  expect blocks == all.last_items(if only_last { 1 } else { all.size })
 }
 
 fn first_tiles(seed: u64, is_wanted: fn(Tile) -> Bool) -> List<Int> {
@@ -72,6 +73,7 @@ test "any tiles have their heights" (
   first: TileIndex,
   second: TileIndex,
   stride: Stride,
+  only_last: Bool,
 ) {
-  expect_the_terrain(seed, [first, second], stride)
+  expect_the_terrain(seed, [first, second], stride, only_last)
 }

@@ -36,6 +36,9 @@ pub type Sieve {
   pub readonly size: Size,
   stride: Stride,
 
+  // However a window lies, one of its odd points has to turn at least this sharply to match.
+  sharpest_turn: Int,
+
   // Pairs of points that are equally far apart often need the same comparison, and share it.
   comparisons: List<Comparison>,
   plans: List<Plan>,
@@ -44,6 +47,10 @@ pub type Sieve {
 // The windows of one plan that haven't been ruled out: their lanes for each row, and a bit for each
 // row that has any.
 type Remaining { lanes: [Lanes; block_size], rows: [u64; block_size / 64] }
+
+// A bare tile is half the work of a rocky one, as long as its whole lineup is bare. One that is too
+// gentle for the signature can only have a match that runs on into the following tile.
+type Kind = rocky | bare | too_gentle
 
 // The points start..end of one lane of a block.
 type Stretch { lane: Lane, start: Size, end: Size }
@@ -55,7 +62,22 @@ pub fn Sieve.new(scribble: [Height]) -> Sieve {
   stride = if heights.size < fewest_points_to_skip { 1 } else { 2 }
   var comparisons = List<Comparison>()
   plans = List.filled_by(stride, shift => Plan.new(heights, stride, shift, edit comparisons))
-  Sieve { size: heights.size, stride, comparisons, plans }
+  sharpest_turn = min(sharpest_turn_from(heights, 1), sharpest_turn_from(heights, 2))
+  Sieve { size: heights.size, stride, sharpest_turn, comparisons, plans }
+}
+
+// Looks at every other point, and returns the most ranks that a peak or a dip is from its two
+// neighbors together. Heights are whole meters, so in a match it's at least that many meters.
+fn sharpest_turn_from(heights: [Height], first: Size) -> Int {
+  levels = Set.of(heights)
+  ranks = heights.map(height => levels.count(level => level < height))
+  var sharpest = 0
+  for at in first..ranks.size - 1 by 2 {
+    (rise, fall) = (ranks[at] - ranks[at - 1], ranks[at] - ranks[at + 1])
+    if rise * fall > 0 { sharpest = max(sharpest, (rise + fall).abs()) }
+  }
+
+  sharpest
 }
 
 // Plans for windows that start `shift` points after a row, and adds the comparisons that they need.
@@ -122,8 +144,8 @@ pub fn Sieve.each_stretch(self, seed: u64, start: Size, end: Size, visit: fn(Siz
   var ground = Batch.new(@stride, @comparisons)
   var remaining = [Remaining { lanes: [0; block_size], rows: [0; block_size / 64] }; 2]
   var stretches = List<Stretch>(), heights = [Height(0); signature.longest_marked]
-  each_lineup(seed, start / tile_size, (end - @size) / tile_size + 1, lineup => {
-    ground.each_block(lineup, (edit block, offset) => {
+  @each_lineup(seed, start / tile_size, (end - @size) / tile_size + 1, (lineup, kind) => {
+    ground.each_block(lineup, kind is :too_gentle, (edit block, offset) => {
       @sift(edit block, lineup, edit remaining, edit stretches)
       for stretch in stretches {
         origin = lineup.origins[stretch.lane] + offset
@@ -138,24 +160,34 @@ pub fn Sieve.each_stretch(self, seed: u64, start: Size, end: Size, visit: fn(Siz
   })
 }
 
-// Deals out the tiles numbered from..to. A tile with no rocks is half the work, as long as it's in
-// a lineup that has none.
-inline fn each_lineup(seed: u64, from: Int, to: Int, visit: fn(Lineup)) {
-  var lineups = [Lineup.new(); 2], tile = Tile.new(seed, from)
+// Deals out the tiles numbered from..to, into lineups of one kind each.
+inline fn Sieve.each_lineup(self, seed: u64, from: Int, to: Int, visit: fn(Lineup, Kind)) {
+  var lineups = [Lineup.new(); Kind.all.size], tile = Tile.new(seed, from)
   for index in from..to {
     following = Tile.new(seed, index + 1)
-    edit lineup = lineups[Int(tile.rock_size != 0)]
+    kind = @kind_of(tile)
+    edit lineup = lineups[Int(kind)]
     lineup.add(index * tile_size, tile, following)
     if lineup.size == lane_count {
-      visit(lineup)
+      visit(lineup, kind)
       lineup.clear()
     }
 
     tile = following
   }
 
-  for lineup in lineups {
-    if lineup.size > 0 { visit(lineup) }
+  for kind in Kind.all {
+    if lineups[Int(kind)].size > 0 { visit(lineups[Int(kind)], kind) }
+  }
+}
+
+inline fn Sieve.kind_of(self, tile: Tile) -> Kind {
+  if tile.sharpest_turn() < @sharpest_turn {
+    :too_gentle
+  } else if tile.rock_size == 0 {
+    :bare
+  } else {
+    :rocky
   }
 }
 

@@ -67,3 +67,24 @@ test "nearly all of the ridge is ruled out" {
 
   expect kept < 100
 }
+
+// The gentlest tiles can just make the first of these, and not the second.
+test "no tile is passed over that has a match, even at the limit of its sharpness" {
+  scribble: List<Height> = each([1, 3, 2, 4], [2, 4, 1, 3], [4, 5, 1, 3, 2], [3, 2, 5, 1, 4])
+  expect_each_match_once(scribble, 1, 0, 40 * tile_size)
+}
+
+test "a match that runs on from a tile that is too gentle for it is found" {
+  var tried = 0
+  for index in 0..60 {
+    seam = (index + 1) * tile_size
+    for (before, size) in [(1, 6), (3, 9), (2, 10), (4, most_points)] {
+      scribble = terrain.heights(1, seam - before, seam - before + size)
+      if Sieve.new(scribble).kind_of(Tile.new(1, index)) is not :too_gentle { continue }
+      expect_each_match_once(scribble, 1, seam - 20, seam + 20)
+      tried += 1
+    }
+  }
+
+  expect tried > 10
+}

@@ -66,6 +66,17 @@ pub fn Tile.new(seed: u64, index: Size) -> Tile {
   }
 }
 
+// A peak or a dip at an odd point of the tile is no more than this many meters from its two
+// neighbors together, if they are in the tile too. Such a point is a midpoint of the last level, so
+// it's as far from the line between them as its displacement, rounding and three rocks put it. The
+// sea can only make it blunter.
+pub inline fn Tile.sharpest_turn(self) -> Int {
+  2 * farthest(reliefs[level_count - 1] * @ruggedness) + 1 + 4 * farthest(@rock_size * @ruggedness)
+}
+
+// No displacement with this relief is farther than this, either way.
+inline fn farthest(relief: i32) -> Int { (Int(relief) + 3) >> 3 }
+
 simd fn Tile.draw(self, edit outline: Outline, edit spare: Outline) {
   spare[0] = @left
   spare[1] = @right

@@ -74,3 +74,34 @@ test "no height or relief is too large for 16 bits, and rocks come in whole mete
   expect steps.all(relief => relief * most_rugged <= 6400)
   expect rock_sizes.all(size => size % 8 == 0)
 }
+
+// How far each peak or dip at an odd point is from its two neighbors together.
+fn odd_turns(seed: u64, index: Size) -> List<Int> {
+  ridge = heights(seed, index * tile_size, (index + 1) * tile_size)
+  var turns = List<Int>()
+  for at in 1..tile_size - 1 by 2 {
+    (rise, fall) = (Int(ridge[at] - ridge[at - 1]), Int(ridge[at] - ridge[at + 1]))
+    if rise * fall > 0 { turns.push((rise + fall).abs()) }
+  }
+
+  turns
+}
+
+test "no odd point turns more sharply than its tile allows" (seed: u64, index: u32) {
+  expect odd_turns(seed, index).all(turn => turn <= Tile.new(seed, index).sharpest_turn())
+}
+
+test "a gentle tile with no rocks has a turn as sharp as it allows" {
+  for index in 0..60 {
+    tile = Tile.new(1, index)
+    if tile.ruggedness > 2 or tile.rock_size > 0 { continue }
+    expect odd_turns(1, index).max() == tile.sharpest_turn()
+  }
+}
+
+test "the extremes of the noise stay within the farthest displacement" {
+  for relief in 0..=6400 {
+    expect (32_767 * relief + (1 << 17)) >> 18 <= farthest(i32(relief))
+    expect (-32_768 * relief + (1 << 17)) >> 18 == -farthest(i32(relief))
+  }
+}
