@@ -162,9 +162,8 @@ pub fn Sieve.each_stretch(self, seed: u64, start: Size, end: Size, visit: fn(Siz
 
 // Deals out the tiles numbered from..to, into lineups of one kind each.
 inline fn Sieve.each_lineup(self, seed: u64, from: Int, to: Int, visit: fn(Lineup, Kind)) {
-  var lineups = [Lineup.new(); Kind.all.size], tile = Tile.new(seed, from)
-  for index in from..to {
-    following = Tile.new(seed, index + 1)
+  var lineups = [Lineup.new(); Kind.all.size]
+  terrain.each_tile(seed, from, to, (index, tile, following) => {
     kind = @kind_of(tile)
     edit lineup = lineups[Int(kind)]
     lineup.add(index * tile_size, tile, following)
@@ -172,9 +171,7 @@ inline fn Sieve.each_lineup(self, seed: u64, from: Int, to: Int, visit: fn(Lineu
       visit(lineup, kind)
       lineup.clear()
     }
-
-    tile = following
-  }
+  })
 
   for kind in Kind.all {
     if lineups[Int(kind)].size > 0 { visit(lineups[Int(kind)], kind) }

@@ -57,10 +57,26 @@ pub fn heights(seed: u64, start: Size, end: Size) -> List<Height> {
 
 pub fn Tile.new(seed: u64, index: Size) -> Tile {
   bits = tile_bits(seed, index)
+  Tile.of_bits(bits, corner_height(bits), corner_height(tile_bits(seed, index + 1)))
+}
+
+// Visits the tiles numbered from..to, each with the one that follows it. Neighbors share a corner,
+// so this is half the work of making each by itself.
+pub inline fn each_tile(seed: u64, from: Size, to: Size, visit: fn(Size, Tile, Tile)) {
+  var tile = Tile.new(seed, from), following_bits = tile_bits(seed, from + 1)
+  for index in from..to {
+    later_bits = tile_bits(seed, index + 2)
+    following = Tile.of_bits(following_bits, tile.right, corner_height(later_bits))
+    visit(index, tile, following)
+    (tile, following_bits) = (following, later_bits)
+  }
+}
+
+inline fn Tile.of_bits(bits: u64, left: Height, right: Height) -> Tile {
   Tile {
     key: mix(bits),
-    left: corner_height(bits),
-    right: corner_height(tile_bits(seed, index + 1)),
+    left,
+    right,
     ruggedness: ruggednesses[Int(bits >> 32) % ruggednesses.size],
     rock_size: rock_sizes[Int(bits >> 16) % rock_sizes.size],
   }

@@ -38,6 +38,18 @@ test "each tile ends where the next begins" (seed: u64, index: u32) {
   expect Tile.new(seed, index).right == Tile.new(seed, Int(index) + 1).left
 }
 
+test "tiles that are made in a run are the same as alone" (seed: u64, from: u32, count: u8) {
+  var next = Int(from)
+  each_tile(seed, from, next + count, (index, tile, following) => {
+    expect index == next
+      and tile == Tile.new(seed, index)
+      and following == Tile.new(seed, index + 1)
+    next += 1
+  })
+
+  expect next == Int(from) + count
+}
+
 test "seeds give different ridges" { expect heights(1, 0, 20) != heights(2, 0, 20) }
 
 test "there is sea, level land and high ground, but mostly slopes" {
