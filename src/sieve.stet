@@ -18,8 +18,13 @@ pub const most_points = 2 * batch.group_size
 // get through that drawing their gaps costs more than drawing them all.
 const fewest_points_to_skip = 10
 
-// One of the sieve's comparisons has to hold this many rows on from the window's start.
-type Check { comparison: Size, offset: Int where 0 <= it <= batch.group_size }
+// From this size on, windows that get through are rare enough to let in some more for the sake of
+// fewer comparisons. "Not lower" then stands in for "higher", and the other way round.
+const fewest_points_to_loosen = 12
+
+// One of the sieve's comparisons has to hold, or else to fail, this many rows on from the window's
+// start.
+type Check { comparison: Size, offset: Int where 0 <= it <= batch.group_size, has_to_hold: Bool }
 
 // A gap to draw, and the two points that its own has to lie between, of those that are known by
 // then. All are in rows from the window's start.
@@ -98,9 +103,20 @@ fn Plan.new(
       order: order(heights[later], heights[earlier]),
     }
 
-    index = comparisons.find(comparison) else comparisons.size
-    if index == comparisons.size { comparisons.push(comparison) }
-    checks.push(Check { comparison: index, offset: (shift + later) / stride })
+    opposite = Comparison { ..comparison, order: order(heights[earlier], heights[later]) }
+    used = if heights.size >= fewest_points_to_loosen and comparisons.has(opposite) {
+      opposite
+    } else {
+      comparison
+    }
+
+    index = comparisons.find(used) else comparisons.size
+    if index == comparisons.size { comparisons.push(used) }
+    checks.push(Check {
+      comparison: index,
+      offset: (shift + later) / stride,
+      has_to_hold: used == comparison,
+    })
   }
 
   in_turn = on_rows + points.filter(at => (shift + at) % stride != 0)
@@ -227,8 +243,9 @@ simd fn Plan.rule_out(self, edit block: Batch, lineup: Lineup, edit remaining: R
   var lanes = [[Lanes((u64(1) << lineup.size) - 1); 16]; block_size / 16]
   for check in @checks {
     verdicts = block.verdicts[check.comparison][check.offset..][..block_size]
+    flip = if check.has_to_hold { 0 } else { Lanes.max_value() }
     for part in 0..block_size / 16 {
-      for at in 0..16 { lanes[part][at] &= verdicts[16 * part + at] }
+      for at in 0..16 { lanes[part][at] &= verdicts[16 * part + at] ^ flip }
     }
   }
 

@@ -88,3 +88,8 @@ test "a match that runs on from a tile that is too gentle for it is found" {
 
   expect tried > 10
 }
+
+test "a long signature needs only one comparison for rising and falling at each distance" {
+  lags = Sieve.new([5, 11, 10, 2, 2, 8, 7, 3, 9, 4, 1, 6]).comparisons.map(used => used.lag)
+  expect lags.sorted().map(lag => Int(lag)) == [1, 2, 3]
+}
