@@ -1,8 +1,8 @@
 // Draws 32 tiles of the ridge side by side, and compares their points as it goes.
 //
 // It's the ground that terrain.stet makes, a block of rows at a time, so that it stays in a core's
-// fastest cache. Comparing keeps only one of a core's vector units busy, and so costs half as much
-// in the middle of drawing as it would in a loop of its own.
+// fastest cache. Points are compared while they are still in registers, which is quicker than a
+// loop of its own would be.
 import hint
 import masks
 import ./rows { Depth, Lane, Row, Tiles, blank_row, lane_count }

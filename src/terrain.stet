@@ -3,7 +3,8 @@
 // The ridge is a row of tiles. A tile starts as a straight line between two corners, and each level
 // of detail adds a point in the middle of every gap, a random distance above or below the line. All
 // the random numbers are hashes of the seed and a position, so any part of the ridge can be made
-// without the parts before it.
+// without the parts before it. rows.stet has the same arithmetic for the sieve, and has to change
+// along with this.
 //
 // Heights are added with wrapping operators, to keep overflow checks out of the vector loops. None
 // does wrap, since no height is over 7,000 in size and no relief is over 6,400.
