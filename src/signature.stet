@@ -90,16 +90,23 @@ pub fn Signature.find_in(self, ridge: [Height]) -> List<Size> {
 // for each place where a matching window starts.
 pub fn Signature.mark_in(self, ridge: [Height]) -> u64 {
   require ridge.size <= longest_marked
-  tested claim every start in 0..64 {
+  claim every start in 0..64 {
     has_bit(result, start) == matches(@heights, ridge, start, @heights.size)
   }
+
+  claim terminates
+  claim never panics
 
   hint.no_inline()
   var marks: u64 = 0, matched: Size = 0
   for at in 0..ridge.size {
+    invariant matched < @heights.size and matches(@heights, ridge, at - matched, matched)
+    invariant marks_matches_before(@heights, ridge, at - matched, marks)
+
     matched = advance(proof_only(@heights), @rules, @links, ridge, at, matched)
     if matched == @size() {
       marks |= u64(1) << (at + 1 - matched)
+      proof link_loses_nothing(@heights, ridge, at + 1, matched, @links[matched])
       matched = @links[matched]
     }
   }

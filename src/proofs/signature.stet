@@ -89,3 +89,10 @@ spec fn lists_matches_before(
     }
     and every i in 1..starts.size { starts[i - 1] < starts[i] }
 }
+
+// The bits are exactly the matches that start before `limit`.
+spec fn marks_matches_before(heights: [Height], ridge: [Height], limit: Int, marks: u64) -> Bool {
+  every start in 0..64 {
+    has_bit(marks, start) == (start < limit and matches(heights, ridge, start, heights.size))
+  }
+}
