@@ -8,13 +8,14 @@ count() {
 }
 
 # Each of the 999,999,999 steps rises, falls or is level. One that was lost or repeated at any of
-# the 30,000 seams would change the total.
+# the 120,000 seams would change the total.
 rises=$(count --heights 1,2)
 falls=$(count --heights 2,1)
 levels=$(count --heights 1,1)
 test $((rises + falls + levels)) = 999999999
 
-# The same goes for the 13 ways in which three points can rank, which also need the failure links.
+# The same goes for the 13 ways in which three points can rank, which also need the sieve and the
+# failure links.
 total=0
 for order in 1,2,3 1,3,2 2,1,3 2,3,1 3,1,2 3,2,1 1,1,2 1,2,1 2,1,1 1,2,2 2,1,2 2,2,1 1,1,1; do
   found=$(count --heights $order --length 20000003 --seed 9)
@@ -31,7 +32,7 @@ for threads in 1 3; do
   cmp all_threads some_threads
 done
 
-# A scribble may be longer than a piece.
+# A scribble may be longer than a part.
 awk 'BEGIN { for (i = 0; i < 50000; i++) printf "_-^-" }' > long
 "$PROGRAM" long --points 200000 --length 10000000 > out
 grep -q '^No match in 10,000,000 points' out
