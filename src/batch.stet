@@ -3,7 +3,6 @@
 // It's the ground that terrain.stet makes, a block of rows at a time, so that it stays in a core's
 // fastest cache. Points are compared while they are still in registers, which is quicker than a
 // loop of its own would be.
-import hint
 import masks
 import ./rows { Depth, Lane, Row, Tiles, blank_row, lane_count }
 import ./signature { Height }
@@ -131,7 +130,6 @@ pub inline fn Batch.draw_gap(edit self, lineup: Lineup, row: Size) -> Row {
   point = if place < gaps_per_tile {
     gap_point(lineup.tiles, @bare_rows[row], @bare_rows[row + 1], place, lineup.has_rocks)
   } else {
-    hint.cold_path()
     gap_point(lineup.following, @bare_rows[row], @bare_rows[row + 1], place - gaps_per_tile, true)
   }
 

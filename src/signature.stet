@@ -2,7 +2,6 @@
 //
 // This is Knuth-Morris-Pratt search, with "ranks the same" in place of "is equal". It works because
 // two runs that rank the same still do so when the same points are cut from the ends of both.
-import hint
 import ./slopes { Slope }
 
 part proofs/signature
@@ -97,7 +96,6 @@ pub fn Signature.mark_in(self, ridge: [Height]) -> u64 {
   claim terminates
   claim never panics
 
-  hint.no_inline()
   var marks: u64 = 0, matched: Size = 0
   for at in 0..ridge.size {
     invariant matched < @heights.size and matches(@heights, ridge, at - matched, matched)
