@@ -98,6 +98,7 @@ pub fn Signature.mark_in(self, ridge: [Height]) -> u64 {
 
   var marks: u64 = 0, matched: Size = 0
   for at in 0..ridge.size {
+    // The last `matched` points match, and every window that starts before them has been decided.
     invariant matched < @heights.size and matches(@heights, ridge, at - matched, matched)
     invariant marks_matches_before(@heights, ridge, at - matched, marks)
 
