@@ -44,12 +44,13 @@ pub fn find_matches(signature: Signature, seed: u64, length: Size, keep: Size) -
   sieve = Sieve.new(signature.heights)
   windows_per_piece = (length / run_count).round_up(terrain.tile_size)
     .clamp(fewest_windows_per_piece, most_windows_per_piece)
+  windows_per_part = (8 * signature.size()).clamp(fewest_windows_per_part, most_windows_per_part)
   division = Division { length, window_size: signature.size(), windows_per_piece }
   division.search(keep, (piece, edit tally) => {
     if fewest_points_to_sieve <= signature.size() <= sieve.size {
       scan_stretches(signature, sieve, seed, piece, edit tally)
     } else {
-      scan_parts(signature, sieve, seed, piece, edit tally)
+      scan_parts(signature, sieve, seed, piece, windows_per_part, edit tally)
     }
   })
 }
@@ -76,11 +77,18 @@ fn scan_stretches(signature: Signature, sieve: Sieve, seed: u64, piece: Piece, e
 }
 
 // Generates whole parts of the piece, and scans those.
-fn scan_parts(signature: Signature, sieve: Sieve, seed: u64, piece: Piece, edit tally: Tally) {
+fn scan_parts(
+  signature: Signature,
+  sieve: Sieve,
+  seed: u64,
+  piece: Piece,
+  windows_per_part: Positive,
+  edit tally: Tally,
+) {
   parts = Division {
     length: piece.end - piece.start,
     window_size: signature.size(),
-    windows_per_piece: (8 * signature.size()).clamp(fewest_windows_per_part, most_windows_per_part),
+    windows_per_piece: windows_per_part,
   }
 
   // For a long signature, the sieve's stretches hold only the beginnings of windows. That's enough
@@ -92,7 +100,7 @@ fn scan_parts(signature: Signature, sieve: Sieve, seed: u64, piece: Piece, edit 
     sieve.each_stretch(seed, piece.start, end, (origin, heights) => {
       first = origin - piece.start
       last = first + heights.size - sieve.size
-      may_match[first / parts.windows_per_piece..=last / parts.windows_per_piece].fill(true)
+      may_match[first / windows_per_part..=last / windows_per_part].fill(true)
     })
   }
 

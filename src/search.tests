@@ -77,6 +77,16 @@ test "a signature too long for the sieve is found across a seam between parts or
   expect_plain_findings(terrain.heights(5, start, start + size), 5, start + size + each(0, 9), 3)
 }
 
+test "a stretch that reaches over several parts has them all scanned" {
+  signature = Signature.new(List.filled(sieve.most_points + 1, Height(1)))
+  starts = signature.find_in(terrain.heights(1, 0, 300_000))
+  piece = Piece { start: starts[0], end: starts[0] + 300 }
+  var tally = Tally { keep: 300 }
+  scan_parts(signature, Sieve.new(signature.heights), 1, piece, each(1, 7), edit tally)
+  expect tally.findings().first_starts
+    == starts.filter(start => start + signature.size() <= piece.end)
+}
+
 test "level ground is found as the plain search finds it, with signatures of any length" {
   size = each(1, 2, 3, sieve.most_points, sieve.most_points + 1, 100)
   expect_plain_findings(List.filled(size, Height(1)), 1, 300_000, 500)

@@ -93,3 +93,16 @@ test "a long signature needs only one comparison for rising and falling at each 
   lags = Sieve.new([5, 11, 10, 2, 2, 8, 7, 3, 9, 4, 1, 6]).comparisons.map(used => used.lag)
   expect lags.sorted().map(lag => Int(lag)) == [1, 2, 3]
 }
+
+test "no tile is too gentle for a stretch of its own ground" {
+  size = each(5, most_points)
+  for index in 0..40 {
+    tile = Tile.new(1, index)
+    if tile.ruggedness > 2 { continue }
+
+    ground = terrain.heights(1, index * tile_size, (index + 1) * tile_size)
+    for start in 0..=tile_size - size {
+      expect Sieve.new(ground[start..start + size]).kind_of(tile) is not :too_gentle
+    }
+  }
+}
