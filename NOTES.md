@@ -5,9 +5,11 @@
   attempt to extend a match. After a mismatch, a failure link leads to a shorter partial match, and
   the point is tried against that one's two. Over a whole scan there are at most two attempts for
   each point.
-- The spec doesn't mention skipping. When no partial match is under way, the scan passes over
-  windows whose rises and falls already rule them out, which compares each point with only the one
-  before it. The matches are the same.
+- The spec doesn't mention skipping. It's read as allowing windows to be ruled out before the scan
+  with failure links sees them, as long as that scan decides every match. A sieve rules out nearly
+  all of them by comparing each point with its neighbors in rank, and some by their tile's
+  gentleness or their rises and falls. So many points are never generated, and most never reach the
+  scan. The matches are the same.
 
 ## Rules that must always hold
 1. Every stretch that is reported ranks in the same order as my scribble, and equal heights match
