@@ -7,10 +7,14 @@ import ./sieve { Sieve }
 import ./signature { Signature }
 import ./terrain
 
-// A piece is never held all at once. Its last lineups have empty lanes, so a larger one wastes
-// less, but a short ridge needs small ones to keep every core busy.
+// Threads take a piece at a time. There are many, so that no thread is left waiting at the end. A
+// piece's last lineups have empty lanes, so a small one is wasteful.
+const most_pieces = 512
 const fewest_windows_per_piece = 1 << 18
-const most_windows_per_piece = 1 << 25
+
+// Until all of the pieces are counted, nobody knows which have the first matches. Each keeps no
+// more than this many meanwhile, and is scanned again if it turns out that more of them are wanted.
+const most_kept_on_trial = 1024
 
 // Where the sieve isn't enough, a piece is cut again, into parts that are small enough to stay in a
 // core's cache between being generated and being scanned. Small parts waste less around a rare
@@ -18,19 +22,20 @@ const most_windows_per_piece = 1 << 25
 const fewest_windows_per_part = 1 << 13
 const most_windows_per_part = 1 << 15
 
+// The parts to scan are picked for one section of a piece at a time, so that their list stays
+// short.
+const windows_per_section = 1 << 25
+
 // A shorter signature can match half of all windows, and then sieving costs more than it saves.
 const fewest_points_to_sieve = 3
-
-// Threads take runs of pieces. There are many runs, so that no thread is left waiting at the end.
-const run_count = 512
 
 type Positive = Size where it > 0
 
 // How many matches there are, and where the first few start.
 pub data Findings { count: Size = 0, first_starts: List<Size> = [] }
 
-// A way to cut a ridge into overlapping pieces.
-type Division { length: Size, window_size: Positive, windows_per_piece: Positive }
+// A way to cut a ridge, or a piece of one, into overlapping pieces.
+type Division { whole: Piece, window_size: Positive, windows_per_piece: Positive }
 
 // The points in start..end.
 type Piece { start: Size, end: Size }
@@ -42,32 +47,58 @@ type Tally { keep: Size, count: Size = 0, first_starts: Heap<Size> = Heap() }
 // `keep`.
 pub fn find_matches(signature: Signature, seed: u64, length: Size, keep: Size) -> Findings {
   sieve = Sieve.new(signature.heights)
-  windows_per_piece = (length / run_count).round_up(terrain.tile_size)
-    .clamp(fewest_windows_per_piece, most_windows_per_piece)
-  windows_per_part = (8 * signature.size()).clamp(fewest_windows_per_part, most_windows_per_part)
-  division = Division { length, window_size: signature.size(), windows_per_piece }
-  division.search(keep, (piece, edit tally) => {
-    if fewest_points_to_sieve <= signature.size() <= sieve.size {
-      scan_stretches(signature, sieve, seed, piece, edit tally)
-    } else {
-      scan_parts(signature, sieve, seed, piece, windows_per_part, edit tally)
-    }
+  windows_per_piece =
+    max(length.ceil_div(most_pieces).round_up(terrain.tile_size), fewest_windows_per_piece)
+  division = Piece { start: 0, end: length }.divided(signature.size(), windows_per_piece)
+  division.search(keep, most_kept_on_trial, (piece, wanted) => {
+    scan_piece(signature, sieve, seed, piece, wanted)
   })
 }
 
-// Has `scan` tally the matches in each piece, and joins the results.
-fn Division.search(self, keep: Size, scan: pure fn(Piece, edit Tally)) -> Findings {
-  parallel.fold(
-    @piece_count(),
-    run_count,
-    Findings {},
-    (edit findings, index) => {
-      var tally = Tally { keep: keep - findings.first_starts.size }
-      scan(@piece(index), edit tally)
-      findings.add_later(tally.findings(), keep)
-    },
-    (edit findings, take later) => findings.add_later(later, keep),
-  )
+// Has `scan` count the matches in each piece and keep some of the first, and joins the results.
+fn Division.search(
+  self,
+  keep: Size,
+  keep_on_trial: Size,
+  scan: pure fn(Piece, Size) -> Findings,
+) -> Findings {
+  trials =
+    parallel.filled_by(@piece_count(), index => scan(@piece(index), min(keep, keep_on_trial)))
+  shares = shares_of(trials, keep)
+  pieces = parallel.filled_by(trials.size, index => {
+    if shares[index] <= keep_on_trial { trials[index] } else { scan(@piece(index), shares[index]) }
+  })
+
+  var findings = Findings {}
+  for later in pieces { findings.add_later(later, keep) }
+  findings
+}
+
+// Returns how many of the first `keep` matches are in each piece.
+fn shares_of(pieces: [Findings], keep: Size) -> List<Size> {
+  var shares = List<Size>(), wanted = keep
+  for piece in pieces {
+    share = min(piece.count, wanted)
+    shares.push(share)
+    wanted -= share
+  }
+
+  shares
+}
+
+fn scan_piece(signature: Signature, sieve: Sieve, seed: u64, piece: Piece, keep: Size) -> Findings {
+  var tally = Tally { keep }
+  if fewest_points_to_sieve <= signature.size() <= sieve.size {
+    scan_stretches(signature, sieve, seed, piece, edit tally)
+  } else {
+    windows_per_part = (8 * signature.size()).clamp(fewest_windows_per_part, most_windows_per_part)
+    sections = piece.divided(signature.size(), windows_per_section)
+    for index in 0..sections.piece_count() {
+      scan_parts(signature, sieve, seed, sections.piece(index), windows_per_part, edit tally)
+    }
+  }
+
+  tally.findings()
 }
 
 fn scan_stretches(signature: Signature, sieve: Sieve, seed: u64, piece: Piece, edit tally: Tally) {
@@ -85,11 +116,7 @@ fn scan_parts(
   windows_per_part: Positive,
   edit tally: Tally,
 ) {
-  parts = Division {
-    length: piece.end - piece.start,
-    window_size: signature.size(),
-    windows_per_piece: windows_per_part,
-  }
+  parts = piece.divided(signature.size(), windows_per_part)
 
   // For a long signature, the sieve's stretches hold only the beginnings of windows. That's enough
   // to pass over the parts that have none.
@@ -108,23 +135,25 @@ fn scan_parts(
     if not may_match[index] { continue }
 
     part = parts.piece(index)
-    origin = piece.start + part.start
-    heights = terrain.heights(seed, origin, piece.start + part.end)
-    tally.add_all(origin, signature.find_in(heights))
+    tally.add_all(part.start, signature.find_in(terrain.heights(seed, part.start, part.end)))
   }
 }
 
+fn Piece.divided(self, window_size: Positive, windows_per_piece: Positive) -> Division {
+  Division { whole: self, window_size, windows_per_piece }
+}
+
 fn Division.piece_count(self) -> Size {
-  max(@length - @window_size + 1, 0).ceil_div(@windows_per_piece)
+  max(@whole.end - @whole.start - @window_size + 1, 0).ceil_div(@windows_per_piece)
 }
 
 fn Division.piece(self, index: Size) -> Piece {
   require index < @piece_count()
-  claim result.start < result.end <= @length
+  claim @whole.start <= result.start < result.end <= @whole.end
   claim result.end - result.start < @windows_per_piece + @window_size
 
-  start = index * @windows_per_piece
-  Piece { start, end: min(start + @windows_per_piece + @window_size - 1, @length) }
+  start = @whole.start + index * @windows_per_piece
+  Piece { start, end: min(start + @windows_per_piece + @window_size - 1, @whole.end) }
 }
 
 spec fn Piece.holds(self, start: Int, size: Int) -> Bool {
@@ -133,15 +162,16 @@ spec fn Piece.holds(self, start: Int, size: Int) -> Bool {
 
 // No window is lost or repeated at a seam: exactly one piece holds the whole of it.
 pub proof fn one_piece_holds_each_window(
-  length: Size,
+  from: Size,
+  to: Size,
   window_size: Positive,
   windows_per_piece: Positive,
   start: Size,
 ) {
-  require start + window_size <= length
+  require from <= start, start + window_size <= to
 
-  spec division = Division { length, window_size, windows_per_piece }
-  spec owner = start / windows_per_piece
+  spec division = Piece { start: from, end: to }.divided(window_size, windows_per_piece)
+  spec owner = (start - from) / windows_per_piece
   claim owner < division.piece_count()
   claim every index in 0..division.piece_count() {
     division.piece(index).holds(start, window_size) == (index == owner)

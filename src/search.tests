@@ -2,16 +2,16 @@ import random
 import ./model { slow_matches }
 import ./signature { Height }
 
+// With so few, even small pieces are often scanned again.
+const kept_on_trial = 2
+
 fn search_list(scribble: [Height], ridge: [Height], keep: Size, per_piece: Positive) -> Findings {
   signature = Signature.new(scribble)
-  division = Division {
-    length: ridge.size,
-    window_size: scribble.size,
-    windows_per_piece: per_piece,
-  }
-
-  division.search(keep, (piece, edit tally) => {
+  division = Piece { start: 0, end: ridge.size }.divided(scribble.size, per_piece)
+  division.search(keep, kept_on_trial, (piece, wanted) => {
+    var tally = Tally { keep: wanted }
     tally.add_all(piece.start, signature.find_in(ridge[piece.start..piece.end]))
+    tally.findings()
   })
 }
 
@@ -27,8 +27,8 @@ test "on level ground each window is found once, however small the pieces" {
   expect search_list(scribble, ridge, 99, each(1..8)) == slow_findings(scribble, ridge, 99)
 }
 
-test "the first matches stay in order when there are more pieces than runs" {
-  ridge = List.filled_by(5 * run_count, at => Height(at % 3))
+test "the first matches stay in order when there are over a thousand pieces" {
+  ridge = List.filled_by(5 * most_pieces, at => Height(at % 3))
   keep = each(0, 1, 700, 5000)
   expect search_list([1, 2], ridge, keep, 2) == slow_findings([1, 2], ridge, keep)
 }
@@ -90,6 +90,11 @@ test "a stretch that reaches over several parts has them all scanned" {
 test "level ground is found as the plain search finds it, with signatures of any length" {
   size = each(1, 2, 3, sieve.most_points, sieve.most_points + 1, 100)
   expect_plain_findings(List.filled(size, Height(1)), 1, 300_000, 500)
+}
+
+test "more matches are shown than a piece keeps on trial, from one piece or from several" {
+  keep = each(most_kept_on_trial, most_kept_on_trial + 1, 60_000)
+  expect_plain_findings([1, 2, 3], 1, fewest_windows_per_piece + 40_000, keep)
 }
 
 type ScribbleSize = Int where 1 <= it <= 20
