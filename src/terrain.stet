@@ -3,11 +3,10 @@
 // The ridge is a row of tiles. A tile starts as a straight line between two corners, and each level
 // of detail adds a point in the middle of every gap, a random distance above or below the line. All
 // the random numbers are hashes of the seed and a position, so any part of the ridge can be made
-// without the parts before it. rows.stet has the same arithmetic for the sieve, and has to change
-// along with this.
+// without the parts before it.
 //
-// Heights are added with wrapping operators, to keep overflow checks out of the vector loops. None
-// does wrap, since no height is over 7,000 in size and no relief is over 6,400.
+// `ground` defines the ridge, in exact arithmetic. The code here and in rows.stet uses wrapping
+// operators, to keep overflow checks out of the vector loops, and is proved to give those heights.
 import ./signature { Height }
 
 pub const level_count = 11
@@ -34,20 +33,95 @@ pub const sea_level: Height = 0
 pub const spreader: u32 = 0x9e37_79b1
 pub const mixer: u32 = 0x85eb_ca6b
 
-pub data Tile { key: u64, left: Height, right: Height, ruggedness: i32, rock_size: i32 }
+pub type Tile {
+  pub readonly key: u64,
+  pub readonly left: Height,
+  pub readonly right: Height,
+  pub readonly ruggedness: i32,
+  pub readonly rock_size: i32,
+}
+  claim is_corner(@left), is_corner(@right)
+  claim 0 <= @ruggedness <= 16, 0 <= @rock_size <= 64, @rock_size % 8 == 0
+
+spec fn is_corner(height: Int) -> Bool { lowest_corner <= height < lowest_corner + corner_range }
 
 // A tile's points, and after them the first point of the next tile.
 type Outline = [Height; tile_size + 1]
 
+// The height of one point of a seed's ridge, in meters.
+pub spec fn ground(seed: u64, position: Int) -> Int {
+  opaque
+  tile_at(seed, position / tile_size).ground(position % tile_size)
+}
+
+// A claim's numbers have no limits, so this has an answer even for an index that no ridge reaches.
+pub spec fn tile_at(seed: u64, index: Int) -> Tile {
+  opaque
+  Tile.new(seed, if 0 <= index < 1 << 55 { index } else { 0 })
+}
+
+pub spec fn Tile.ground(self, at: Int) -> Int {
+  max(@point(level_count, at) + @rock(tile_size + at), sea_level)
+}
+
+// After this many levels of detail, a tile has the points 0..=1 << level.
+pub spec fn Tile.point(self, level: Int, index: Int) -> Int {
+  require 0 <= level <= level_count
+  decreases level
+  claim lowest_corner - 800 * level <= result <= lowest_corner + corner_range + 800 * level
+
+  if level == 0 {
+    return if index == 0 { @left } else { @right }
+  }
+
+  gap = index / 2
+  if index % 2 == 0 { return @point(level - 1, gap) }
+  middle = (@point(level - 1, gap) + @point(level - 1, gap + 1)) >> 1
+  middle + @bump(level - 1, (1 << (level - 1)) + gap)
+}
+
+// How far the midpoint with this number is from the line.
+pub spec fn Tile.bump(self, level: Int, number: Int) -> Int {
+  opaque
+
+  require 0 <= level < level_count
+  claim -800 <= result <= 800
+
+  exact_displacement(@key, number, reliefs[level] * @ruggedness)
+}
+
+pub spec fn Tile.rock(self, number: Int) -> Int {
+  opaque
+
+  claim -128 <= result <= 128, @rock_size != 0 or result == 0
+
+  exact_displacement(@key, number, @rock_size * @ruggedness)
+}
+
+pub spec fn exact_displacement(key: u64, number: Int, relief: Int) -> Int {
+  claim if relief >= 0 { -((relief + 3) >> 3) <= result <= (relief + 3) >> 3 }
+
+  (Int(noise(key, u32.wrap(number))) * relief + (1 << 17)) >> 18
+}
+
+// These are the real heights, from `start` on.
+pub spec fn is_ground(seed: u64, start: Int, heights: [Height]) -> Bool {
+  every at in 0..heights.size { heights[at] == ground(seed, start + at) }
+}
+
 // Returns the heights of the points in start..end, in meters.
 pub fn heights(seed: u64, start: Size, end: Size) -> List<Height> {
   require start <= end
+  claim result.size == end - start and is_ground(seed, start, result)
 
   var ridge = List<Height>()
   ridge.reserve(end - start)
 
   var outline: Outline = [0; tile_size + 1], spare: Outline = [0; tile_size + 1]
   for index in start / tile_size..end.ceil_div(tile_size) {
+    invariant ridge.size == (index * tile_size).clamp(start, end) - start
+    invariant is_ground(seed, start, ridge)
+
     Tile.new(seed, index).draw(edit outline, edit spare)
     origin = index * tile_size
     ridge.extend(outline[max(start - origin, 0)..min(end - origin, tile_size)])
@@ -74,6 +148,8 @@ pub inline fn each_tile(seed: u64, from: Size, to: Size, visit: fn(Size, Tile, T
 }
 
 inline fn Tile.of_bits(bits: u64, left: Height, right: Height) -> Tile {
+  proved require is_corner(left), is_corner(right)
+
   Tile {
     key: mix(bits),
     left,
@@ -95,35 +171,62 @@ pub inline fn Tile.sharpest_turn(self) -> Int {
 inline fn farthest(relief: i32) -> Int { (Int(relief) + 3) >> 3 }
 
 simd fn Tile.draw(self, edit outline: Outline, edit spare: Outline) {
+  claim every at in 0..tile_size { outline[at] == @ground(at) }
+
   spare[0] = @left
   spare[1] = @right
 
   // The levels pass the points back and forth. There is an odd number, so they end in the outline.
   for level in 0..level_count {
+    invariant if level % 2 == 0 { @has_points(level, spare) } else { @has_points(level, outline) }
+
     gaps = 1 << level
-    relief = reliefs[level] * @ruggedness
     if level % 2 == 0 {
-      add_midpoints(spare[..gaps + 1], @key, relief, edit outline[..2 * gaps + 1])
+      @add_midpoints(level, spare[..gaps + 1], edit outline[..2 * gaps + 1])
     } else {
-      add_midpoints(outline[..gaps + 1], @key, relief, edit spare[..2 * gaps + 1])
+      @add_midpoints(level, outline[..gaps + 1], edit spare[..2 * gaps + 1])
     }
   }
 
   rock_relief = @rock_size * @ruggedness
   for at in 0..tile_size {
+    invariant every done in 0..at { outline[done] == @ground(done) }
+    invariant every bare in at..tile_size { outline[bare] == @point(level_count, bare) }
+
     outline[at] =
       max(outline[at] +% displacement(@key, u32(tile_size + at), rock_relief), sea_level)
   }
 }
 
-inline fn add_midpoints(coarse: [Height], key: u64, relief: i32, edit fine: [Height]) {
+spec fn Tile.has_points(self, level: Int, heights: [Height]) -> Bool {
+  0 <= level <= level_count
+    and 1 << level < heights.size
+    and every at in 0..(1 << level) + 1 { heights[at] == @point(level, at) }
+}
+
+// The next level keeps each point, and adds one in each gap.
+pub proof fn Tile.refines(self, level: Int, gap: Int) {
+  require 0 <= level < level_count, gap >= 0
+  claim @point(level + 1, 2 * gap) == @point(level, gap)
+  claim @point(level + 1, 2 * gap + 1)
+    == ((@point(level, gap) + @point(level, gap + 1)) >> 1) + @bump(level, (1 << level) + gap)
+}
+
+inline fn Tile.add_midpoints(self, level: Size, coarse: [Height], edit fine: [Height]) {
   require 1 <= coarse.size <= tile_size, fine.size == 2 * coarse.size - 1
+  proved require level < level_count, coarse.size == (1 << level) + 1, @has_points(level, coarse)
+  claim @has_points(level + 1, fine)
 
   gaps = coarse.size - 1
+  relief = reliefs[level] * @ruggedness
   for gap in 0..gaps {
+    invariant every at in 0..2 * gap { fine[at] == @point(level + 1, at) }
+
+    proof @refines(level, gap)
+    prove displacement(@key, u32(gaps + gap), relief) == @bump(level, gaps + gap)
     middle = (coarse[gap] +% coarse[gap + 1]) >> 1
     fine[2 * gap] = coarse[gap]
-    fine[2 * gap + 1] = middle +% displacement(key, u32(gaps + gap), relief)
+    fine[2 * gap + 1] = middle +% displacement(@key, u32(gaps + gap), relief)
   }
 
   fine[2 * gaps] = coarse[gaps]
@@ -131,6 +234,9 @@ inline fn add_midpoints(coarse: [Height], key: u64, relief: i32, edit fine: [Hei
 
 // Returns a distance of up to relief / 8 either way, rounded to the nearest meter.
 inline fn displacement(key: u64, number: u32, relief: i32) -> i32 {
+  proved require 0 <= relief <= 6400
+  claim result == exact_displacement(key, number, relief)
+
   (i32(noise(key, number)) *% relief +% (1 << 17)) >> 18
 }
 
