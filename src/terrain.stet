@@ -135,6 +135,11 @@ pub fn Tile.new(seed: u64, index: Size) -> Tile {
   Tile.of_bits(bits, corner_height(bits), corner_height(tile_bits(seed, index + 1)))
 }
 
+// A tile that is level with the sea all along.
+pub fn Tile.sea() -> Tile {
+  Tile { key: 0, left: sea_level, right: sea_level, ruggedness: 0, rock_size: 0 }
+}
+
 // Visits the tiles numbered from..to, each with the one that follows it. Neighbors share a corner,
 // so this is half the work of making each by itself.
 pub inline fn each_tile(seed: u64, from: Size, to: Size, visit: fn(Size, Tile, Tile)) {
@@ -242,7 +247,7 @@ inline fn displacement(key: u64, number: u32, relief: i32) -> i32 {
 
 // A hash of a midpoint's or a rock's number within its tile. It works in 32 bits, to fill a
 // vector's lanes.
-inline fn noise(key: u64, number: u32) -> i16 {
+pub inline fn noise(key: u64, number: u32) -> i16 {
   spread = (number +% u32.wrap(key)) *% spreader
   mixed = (spread ^ (spread >> 15) ^ u32(key >> 32)) *% mixer
   i16.wrap(mixed >> 16)
