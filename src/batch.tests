@@ -1,5 +1,5 @@
 fn lineup_of(seed: u64, indexes: [Int]) -> Lineup {
-  var lineup = Lineup.new()
+  var lineup = Lineup.new(seed)
   for index in indexes {
     lineup.add(index * tile_size, Tile.new(seed, index), Tile.new(seed, index + 1))
   }
@@ -25,8 +25,11 @@ fn expect_the_terrain(seed: u64, indexes: [Int], stride: Stride, only_last: Bool
   ridges = indexes.map(index => terrain.heights(seed, index * tile_size, (index + 2) * tile_size))
   comparisons =
     Order.all.flat_map(order => [1, 3, group_size].map(lag => Comparison { lag, order }))
-  var batch = Batch.new(stride, comparisons), blocks = List<Int>()
-  batch.each_block(lineup, only_last, (edit block, offset) => {
+  var block = Batch.new(stride, comparisons), blocks = List<Int>()
+  block.begin(lineup, only_last)
+  while block.next_offset() < tile_size {
+    block.draw_next_block(lineup)
+    offset = block.offset()
     blocks.push(offset)
     expect_true_verdicts(block)
     if stride == 2 {
@@ -38,10 +41,10 @@ fn expect_the_terrain(seed: u64, indexes: [Int], stride: Stride, only_last: Bool
         expect rows.height_at(block.rows[row_of(point, stride)][lane]) == ridge[offset + point]
       }
     }
-  })
+  }
 
   points_per_block = block_size * stride
-  all = List.filled_by(tile_size / points_per_block, block => block * points_per_block)
+  all = List.filled_by(tile_size / points_per_block, at => at * points_per_block)
   expect blocks == all.last_items(if only_last { 1 } else { all.size })
 }
 

@@ -66,6 +66,13 @@ pub spec fn Tiles.has_point(self, row: Row, level: Int, index: Int) -> Bool {
     and every lane in 0..lane_count { height_at(row[lane]) == @lanes[lane].point(level, index) }
 }
 
+pub spec fn Tiles.has_ground(self, row: Row, at: Int, has_rocks: Bool) -> Bool {
+  opaque
+  every lane in 0..lane_count {
+    if has_rocks or @lanes[lane].rock_size == 0 { height_at(row[lane]) == @lanes[lane].ground(at) }
+  }
+}
+
 // How far each lane's midpoints may stray at one level.
 pub type Relief { row: SignedRow, pub readonly level: ProofOnly<Int> }
 
@@ -131,7 +138,15 @@ pub inline fn Tiles.midpoint(self, left: Row, right: Row, number: Size, relief: 
   row
 }
 
-pub inline fn Tiles.with_rock(self, bare: Row, number: Size) -> Row {
+// Adds a point's rock and the sea. Without `has_rocks`, that's only right for the bare tiles.
+pub inline fn Tiles.finished(self, bare: Row, number: Size, has_rocks: Bool) -> Row {
+  proved require @has_point(bare, level_count, number - tile_size)
+  claim @has_ground(result, number - tile_size, has_rocks)
+
+  flooded(if has_rocks { @with_rock(bare, number) } else { bare })
+}
+
+inline fn Tiles.with_rock(self, bare: Row, number: Size) -> Row {
   proved require @has_point(bare, level_count, number - tile_size)
   claim every lane in 0..lane_count { result[lane] == bare[lane] - @lanes[lane].rock(number) }
 
@@ -147,7 +162,7 @@ pub inline fn Tiles.with_rock(self, bare: Row, number: Size) -> Row {
   row
 }
 
-pub inline fn flooded(dry: Row) -> Row {
+inline fn flooded(dry: Row) -> Row {
   claim every lane in 0..lane_count {
     height_at(result[lane]) == max(height_at(dry[lane]), terrain.sea_level)
   }

@@ -68,28 +68,30 @@ fn sharpest_turn_from(heights: [Height], first: Size) -> Int {
 pub fn Sieve.each_stretch(self, seed: u64, start: Size, end: Size, visit: fn(Size, [Height])) {
   require start + @size <= end
 
-  var ground = Batch.new(@stride, @comparisons)
+  var block = Batch.new(@stride, @comparisons)
   var remaining = [Remaining.new(); 2]
   var stretches = List<Stretch>(), heights = [Height(0); signature.longest_marked]
   @each_lineup(seed, start / tile_size, (end - @size) / tile_size + 1, (lineup, kind) => {
-    ground.each_block(lineup, kind is :too_gentle, (edit block, offset) => {
+    block.begin(lineup, kind is :too_gentle)
+    while block.next_offset() < tile_size {
+      block.draw_next_block(lineup)
       @sift(edit block, lineup, edit remaining, edit stretches)
       for stretch in stretches {
-        origin = lineup.origins[stretch.lane] + offset
+        origin = lineup.origins[stretch.lane] + block.offset()
         from = max(stretch.start, start - origin)
         to = min(stretch.end, end - origin)
         if to - from < @size { continue }
 
-        block.read_lane(stretch.lane, from, edit heights[..to - from])
+        block.read_lane(lineup, stretch.lane, from, edit heights[..to - from])
         visit(origin + from, heights[..to - from])
       }
-    })
+    }
   })
 }
 
 // Deals out the tiles numbered from..to, into lineups of one kind each.
 inline fn Sieve.each_lineup(self, seed: u64, from: Int, to: Int, visit: fn(Lineup, Kind)) {
-  var lineups = [Lineup.new(); Kind.all.size]
+  var lineups = [Lineup.new(seed); Kind.all.size]
   terrain.each_tile(seed, from, to, (index, tile, following) => {
     kind = @kind_of(tile)
     edit lineup = lineups[Int(kind)]

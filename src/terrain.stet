@@ -217,6 +217,18 @@ pub proof fn Tile.refines(self, level: Int, gap: Int) {
     == ((@point(level, gap) + @point(level, gap + 1)) >> 1) + @bump(level, (1 << level) + gap)
 }
 
+// Every level starts and ends at the tile's corners.
+pub proof fn Tile.keeps_corners(self, level: Int) {
+  require 0 <= level <= level_count
+  decreases level
+  claim @point(level, 0) == @left, @point(level, 1 << level) == @right
+
+  if level > 0 {
+    @keeps_corners(level - 1)
+    @refines(level - 1, 1 << (level - 1))
+  }
+}
+
 inline fn Tile.add_midpoints(self, level: Size, coarse: [Height], edit fine: [Height]) {
   require 1 <= coarse.size <= tile_size, fine.size == 2 * coarse.size - 1
   proved require level < level_count, coarse.size == (1 << level) + 1, @has_points(level, coarse)
