@@ -111,6 +111,30 @@ pub spec fn Batch.has_block(self, lineup: Lineup) -> Bool {
   0 <= @offset() < tile_size and @can_go_on(lineup) and @is_drawn(lineup, 0, row_count)
 }
 
+pub proof fn Batch.row_is_ground(self, lineup: Lineup, point: Int) {
+  require @has_block(lineup), 0 <= point < @points_in(row_count), @stride == 1 or point % 2 == 0
+  claim @has_point(lineup, point)
+}
+
+pub proof fn Batch.verdict_is_true(self, lineup: Lineup, which: Size, row: Int, lane: Lane) {
+  require @has_block(lineup), which < @comparisons.size, lane < lineup.size
+  require @comparisons[which].lag <= row < row_count
+  claim has_bit(@verdicts[which][row], lane) == @comparisons[which].order.holds(
+    lineup.ground(lane, @offset() + @points_in(row)),
+    lineup.ground(lane, @offset() + @points_in(row - @comparisons[which].lag)),
+  )
+
+  spec made = @comparisons[which]
+  spec grid = @grid(lineup)
+  prove grid.has_verdicts(made, @verdicts[which], 0, row_count)
+  prove lineup.has_verdict(
+    @verdicts[which][row],
+    made.order,
+    grid.point(row),
+    grid.point(row - made.lag),
+  )
+}
+
 // This point of the block is the real ground. One in a gap isn't until it has been drawn.
 pub spec fn Batch.has_point(self, lineup: Lineup, point: Int) -> Bool {
   0 <= point < @points_in(row_count)

@@ -109,6 +109,16 @@ pub spec fn is_ground(seed: u64, start: Int, heights: [Height]) -> Bool {
   every at in 0..heights.size { heights[at] == ground(seed, start + at) }
 }
 
+// The points of the real ridge from `start` on rank as these heights do.
+pub spec fn is_match(heights: [Height], seed: u64, start: Int) -> Bool {
+  opaque
+  every i in 0..heights.size {
+    every j in 0..heights.size {
+      (heights[i] < heights[j]) == (ground(seed, start + i) < ground(seed, start + j))
+    }
+  }
+}
+
 // Returns the heights of the points in start..end, in meters.
 pub fn heights(seed: u64, start: Size, end: Size) -> List<Height> {
   require start <= end
