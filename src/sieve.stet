@@ -10,6 +10,7 @@ import ./plan { Plan, Remaining, each_bit }
 import ./rows { Lane, lane_count }
 import ./signature { Height }
 import ./terrain { Tile, tile_size }
+import ./turns
 
 // The sieve looks at no more than this many points at the start of a signature.
 pub const most_points = 2 * batch.group_size
@@ -44,22 +45,8 @@ pub fn Sieve.new(scribble: [Height]) -> Sieve {
   stride = if heights.size < fewest_points_to_skip { 1 } else { 2 }
   var comparisons = List<Comparison>()
   plans = List.filled_by(stride, shift => Plan.new(heights, stride, shift, edit comparisons))
-  sharpest_turn = min(sharpest_turn_from(heights, 1), sharpest_turn_from(heights, 2))
+  sharpest_turn = turns.needed_by(heights)
   Sieve { size: heights.size, stride, sharpest_turn, comparisons, plans }
-}
-
-// Looks at every other point, and returns the most ranks that a peak or a dip is from its two
-// neighbors together. Heights are whole meters, so in a match it's at least that many meters.
-fn sharpest_turn_from(heights: [Height], first: Size) -> Int {
-  levels = Set.of(heights)
-  ranks = heights.map(height => levels.count(level => level < height))
-  var sharpest = 0
-  for at in first..ranks.size - 1 by 2 {
-    (rise, fall) = (ranks[at] - ranks[at - 1], ranks[at] - ranks[at + 1])
-    if rise * fall > 0 { sharpest = max(sharpest, (rise + fall).abs()) }
-  }
-
-  sharpest
 }
 
 // Passes on stretches of the points in start..end, in no particular order, with where each begins.

@@ -60,9 +60,9 @@ pub spec fn tile_at(seed: u64, index: Int) -> Tile {
   Tile.new(seed, if 0 <= index < 1 << 55 { index } else { 0 })
 }
 
-pub spec fn Tile.ground(self, at: Int) -> Int {
-  max(@point(level_count, at) + @rock(tile_size + at), sea_level)
-}
+pub spec fn Tile.ground(self, at: Int) -> Int { max(@dry(at), sea_level) }
+
+pub spec fn Tile.dry(self, at: Int) -> Int { @point(level_count, at) + @rock(tile_size + at) }
 
 // After this many levels of detail, a tile has the points 0..=1 << level.
 pub spec fn Tile.point(self, level: Int, index: Int) -> Int {
@@ -180,6 +180,41 @@ inline fn Tile.of_bits(bits: u64, left: Height, right: Height) -> Tile {
 // sea can only make it blunter.
 pub inline fn Tile.sharpest_turn(self) -> Int {
   2 * farthest(reliefs[level_count - 1] * @ruggedness) + 1 + 4 * farthest(@rock_size * @ruggedness)
+}
+
+pub proof fn odd_point_is_gentle(seed: u64, position: Int) {
+  spec bend = 2 * ground(seed, position) - ground(seed, position - 1) - ground(seed, position + 1)
+  spec limit = tile_at(seed, position / tile_size).sharpest_turn()
+
+  require position > 0, position % 2 == 1, position % tile_size < tile_size - 1
+
+  claim if ground(seed, position) > max(ground(seed, position - 1), ground(seed, position + 1)) {
+    bend <= limit
+  }
+
+  claim if ground(seed, position) < min(ground(seed, position - 1), ground(seed, position + 1)) {
+    -bend <= limit
+  }
+
+  spec tile = tile_at(seed, position / tile_size)
+  spec gap = position % tile_size / 2
+  prove ground(seed, position - 1) == tile.ground(2 * gap)
+  prove ground(seed, position) == tile.ground(2 * gap + 1)
+  prove ground(seed, position + 1) == tile.ground(2 * gap + 2)
+  tile.dry_point_is_gentle(gap)
+}
+
+proof fn Tile.dry_point_is_gentle(self, gap: Size) {
+  spec bend = 2 * @dry(2 * gap + 1) - @dry(2 * gap) - @dry(2 * gap + 2)
+  claim -@sharpest_turn() <= bend <= @sharpest_turn()
+
+  spec last = level_count - 1
+  spec bump = farthest(reliefs[last] * @ruggedness)
+  spec rock = farthest(@rock_size * @ruggedness)
+  @refines(last, gap)
+  @refines(last, gap + 1)
+  prove -bump <= @bump(last, (1 << last) + gap) <= bump
+  prove every at in 2 * gap..2 * gap + 3 { -rock <= @rock(tile_size + at) <= rock }
 }
 
 // No displacement with this relief is farther than this, either way.

@@ -1,0 +1,157 @@
+// Works out which tiles are too gentle for a signature's peaks and dips.
+//
+// Heights are whole meters, so two points of a match are at least as many meters apart as they are
+// ranks apart in the signature.
+import ./signature { Height }
+import ./terrain { ground, is_match, tile_size }
+
+// No match lies wholly inside a tile whose sharpest turn is less than this.
+pub spec fn needs_turn(heights: [Height], sharpness: Int) -> Bool {
+  opaque
+  every seed: u64 {
+    every start: Size {
+      if is_match(heights, seed, start) and start % tile_size + heights.size <= tile_size {
+        terrain.tile_at(seed, start / tile_size).sharpest_turn() >= sharpness
+      }
+    }
+  }
+}
+
+// However a window lies, one of its odd points has to turn at least this sharply to match.
+pub fn needed_by(heights: [Height]) -> Int {
+  claim needs_turn(heights, result)
+
+  ranks = ranks_of(heights)
+  (even, odd) = (sharpest_turn(ranks, 0), sharpest_turn(ranks, 1))
+  prove every seed: u64 {
+    every start: Size {
+      if is_match(heights, seed, start) and start % tile_size + heights.size <= tile_size {
+        terrain.tile_at(seed, start / tile_size).sharpest_turn()
+          >= min(even.sharpness, odd.sharpness)
+      }
+    }
+  } by {
+    tile_has_turn(heights, ranks, seed, start, if start % 2 == 0 { odd.at } else { even.at })
+  }
+
+  min(even.sharpness, odd.sharpness)
+}
+
+type Turn { at: Size, sharpness: Int }
+
+// Looks at the even points, or else the odd ones.
+fn sharpest_turn(ranks: [Size], parity: Size) -> Turn {
+  require parity < 2
+  claim result.at % 2 == parity, result.sharpness == sharpness_at(ranks, result.at)
+
+  var sharpest = Turn { at: parity, sharpness: sharpness_at(ranks, parity) }
+  for at in parity..ranks.size by 2 {
+    invariant sharpest.at % 2 == parity, sharpest.sharpness == sharpness_at(ranks, sharpest.at)
+
+    sharpness = sharpness_at(ranks, at)
+    if sharpness > sharpest.sharpness { sharpest = Turn { at, sharpness } }
+  }
+
+  sharpest
+}
+
+// How many ranks a peak or a dip is from its two neighbors together. For any other point it's 0.
+fn sharpness_at(ranks: [Size], at: Size) -> Int {
+  if at == 0 or at + 1 >= ranks.size { return 0 }
+
+  (rise, fall) = (ranks[at] - ranks[at - 1], ranks[at] - ranks[at + 1])
+  if (rise > 0 and fall > 0) or (rise < 0 and fall < 0) { (rise + fall).abs() } else { 0 }
+}
+
+// A point's rank is the number of different heights below it.
+fn ranks_of(heights: [Height]) -> List<Size> {
+  claim are_ranks(heights, result)
+
+  levels = levels_of(heights)
+  var ranks = List<Size>()
+  for at, height in heights {
+    invariant ranks.size == at
+    invariant every i in 0..at { ranks[i] < levels.size and levels[ranks[i]] == heights[i] }
+
+    ranks.push(levels.find(height) else panic("every height has a level"))
+  }
+
+  prove every rank in 0..levels.size { ranks.has(rank) } by {
+    if heights.find(levels[rank]) is some(at) { prove ranks[at] == rank }
+  }
+
+  ranks
+}
+
+// The different heights, from the lowest up.
+fn levels_of(heights: [Height]) -> List<Height> {
+  claim every level in result { heights.has(level) }
+  claim is_rising(result)
+
+  var levels = List<Height>()
+  for height in heights.sorted() {
+    invariant is_rising(levels), every level in levels { heights.has(level) }
+
+    if levels.is_empty() or levels[levels.size - 1] < height { levels.push(height) }
+  }
+
+  levels
+}
+
+spec fn is_rising(levels: [Height]) -> Bool {
+  every j in 0..levels.size {
+    every i in 0..j { levels[i] < levels[j] }
+  }
+}
+
+// The ranks are in the order of the heights, and none is skipped.
+spec fn are_ranks(heights: [Height], ranks: [Size]) -> Bool {
+  ranks.size == heights.size
+    and every i in 0..ranks.size {
+      every j in 0..ranks.size { (ranks[i] < ranks[j]) == (heights[i] < heights[j]) }
+    }
+    and every i in 0..ranks.size { follows_a_rank(ranks, i) }
+}
+
+spec fn follows_a_rank(ranks: [Size], at: Size) -> Bool {
+  opaque
+  at < ranks.size and (ranks[at] == 0 or ranks.has(ranks[at] - 1))
+}
+
+proof fn ranks_are_meters(
+  heights: [Height],
+  ranks: [Size],
+  seed: u64,
+  start: Size,
+  low: Size,
+  high: Size,
+) {
+  require are_ranks(heights, ranks), is_match(heights, seed, start)
+  require low < ranks.size, high < ranks.size, ranks[low] <= ranks[high]
+  decreases ranks[high]
+  claim ranks[high] - ranks[low] <= ground(seed, start + high) - ground(seed, start + low)
+
+  unfold is_match(heights, seed, start)
+  unfold follows_a_rank(ranks, high)
+  if ranks[low] < ranks[high] and ranks.find(ranks[high] - 1) is some(next) {
+    ranks_are_meters(heights, ranks, seed, start, low, next)
+    prove ground(seed, start + next) < ground(seed, start + high)
+  }
+}
+
+proof fn tile_has_turn(heights: [Height], ranks: [Size], seed: u64, start: Size, at: Size) {
+  require are_ranks(heights, ranks), is_match(heights, seed, start)
+  require start % tile_size + heights.size <= tile_size, (start + at) % 2 == 1
+  claim terrain.tile_at(seed, start / tile_size).sharpest_turn() >= sharpness_at(ranks, at)
+
+  if sharpness_at(ranks, at) > 0 {
+    terrain.odd_point_is_gentle(seed, start + at)
+    if ranks[at] > ranks[at - 1] {
+      ranks_are_meters(heights, ranks, seed, start, at - 1, at)
+      ranks_are_meters(heights, ranks, seed, start, at + 1, at)
+    } else {
+      ranks_are_meters(heights, ranks, seed, start, at, at - 1)
+      ranks_are_meters(heights, ranks, seed, start, at, at + 1)
+    }
+  }
+}
