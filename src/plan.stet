@@ -416,9 +416,3 @@ pub inline fn take_first_bit(edit word: u64) -> masks.Lane64 {
   word = masks.clear_first_set_bit(word)
   bit
 }
-
-// Visits the place of each bit that is set, from the lowest up.
-pub inline fn each_bit(mask: u64, visit: fn(masks.Lane64)) {
-  var rest = mask
-  while rest != 0 { visit(take_first_bit(edit rest)) }
-}

@@ -6,9 +6,10 @@
 // Most of the time goes on drawing points. If the signature is long enough, every other point rules
 // out nearly every window, so the points in the gaps are drawn only for the windows that remain.
 import ./batch { Batch, Comparison, Lineup, Stride, block_size }
-import ./plan { Plan, Remaining, each_bit }
-import ./rows { Lane, lane_count }
+import ./plan { Plan, Remaining }
+import ./rows { lane_count }
 import ./signature { Height }
+import ./gathering { Stretch, times_held }
 import ./terrain { Tile, tile_size }
 import ./turns
 
@@ -20,6 +21,7 @@ pub const most_points = 2 * batch.group_size
 const fewest_points_to_skip = 10
 
 pub type Sieve {
+  pub readonly heights: ProofOnly<List<Height>>,
   pub readonly size: Size,
   stride: Stride,
 
@@ -30,23 +32,42 @@ pub type Sieve {
   comparisons: List<Comparison>,
   plans: List<Plan>,
 } where 0 < size <= most_points and plans.size == stride
+  claim @heights.size == @size, turns.needs_turn(@heights, @sharpest_turn)
+  claim are_plans_for(@heights, @stride, @comparisons, @plans)
+
+spec fn are_plans_for(
+  heights: [Height],
+  stride: Stride,
+  made: [Comparison],
+  plans: [Plan],
+) -> Bool {
+  every shift, each in plans {
+    each.heights == heights and each.stride == stride and each.shift == shift and each.fits(made)
+  }
+}
 
 // A bare tile is little over half the work of a rocky one, as long as its whole lineup is bare. One
 // that is too gentle for the signature can only have a match that runs on into the following tile.
 type Kind = rocky | bare | too_gentle
 
-// The points start..end of one lane of a block.
-type Stretch { lane: Lane, start: Size, end: Size }
-
 pub fn Sieve.new(scribble: [Height]) -> Sieve {
   require scribble.size > 0
+  claim result.heights == scribble.first_items(most_points)
 
   heights = scribble.first_items(most_points)
   stride = if heights.size < fewest_points_to_skip { 1 } else { 2 }
   var comparisons = List<Comparison>()
-  plans = List.filled_by(stride, shift => Plan.new(heights, stride, shift, edit comparisons))
+  var plans: List<Plan> = [Plan.new(heights, stride, 0, edit comparisons)]
+  if stride == 2 { plans.push(Plan.new(heights, stride, 1, edit comparisons)) }
   sharpest_turn = turns.needed_by(heights)
-  Sieve { size: heights.size, stride, sharpest_turn, comparisons, plans }
+  Sieve {
+    heights: proof_only(heights),
+    size: heights.size,
+    stride,
+    sharpest_turn,
+    comparisons,
+    plans,
+  }
 }
 
 // Passes on stretches of the points in start..end, in no particular order, with where each begins.
@@ -112,31 +133,53 @@ inline fn Sieve.sift(
   edit remaining: [Remaining; 2],
   edit stretches: List<Stretch>,
 ) {
-  for shift in 0..@stride {
-    @plans[shift].rule_out(edit block, lineup, edit remaining[shift])
+  proved require block.has_block(lineup), @can_use(block)
+  claim block.extends(old block, lineup), @has_sifted(block, lineup, stretches)
+
+  @plans[0].rule_out(edit block, lineup, edit remaining[0])
+  spec halfway = block
+  if @stride == 2 { @plans[1].rule_out(edit block, lineup, edit remaining[1]) }
+  prove every start in 0..2 * block_size {
+    if plan.is_drawn(halfway, lineup, start, start + @size) {
+      plan.is_drawn(block, lineup, start, start + @size)
+    }
   }
 
-  // Windows that overlap go into one stretch, so that the scan reads their points only once.
-  var ends = [u16(0); lane_count], latest = [u16(0); lane_count]
-  stretches.clear()
-  for word in 0..block_size / 64 {
-    each_bit(remaining[0].rows[word] | remaining[1].rows[word], bit => {
-      row = 64 * word + bit
-      for shift in 0..@stride {
-        start = row * @stride + shift
-        each_bit(remaining[shift].lanes[row], lane => {
-          if start < ends[lane] and stretches[latest[lane]].can_reach(start + @size) {
-            stretches[latest[lane]].end = start + @size
-          } else {
-            latest[lane] = u16(stretches.size)
-            stretches.push(Stretch { lane, start, end: start + @size })
-          }
+  prove every start in 0..2 * block_size {
+    if gathering.lanes_left(remaining, @stride, start) != 0 {
+      plan.is_drawn(block, lineup, start, start + @size)
+    }
+  } by {
+    unfold gathering.lanes_left(remaining, @stride, start)
+    cases @stride == 1, start % 2 == 0
+  }
 
-          ends[lane] = u16(start + @size)
-        })
+  prove every lane in 0..lineup.size {
+    every start in 0..block.points_in(block_size) {
+      if terrain.is_match(@heights, lineup.seed, lineup.origins[lane] + block.offset() + start) {
+        has_bit(gathering.lanes_left(remaining, @stride, start), lane)
       }
-    })
+    }
+  } by {
+    unfold gathering.lanes_left(remaining, @stride, start)
+    cases @stride == 1, start % 2 == 0
   }
+
+  gathering.gather(block, proof_only(lineup), remaining, @size, edit stretches)
 }
 
-inline fn Stretch.can_reach(self, end: Size) -> Bool { end - @start <= signature.longest_marked }
+spec fn Sieve.can_use(self, block: Batch) -> Bool {
+  block.stride == @stride and block.comparisons == @comparisons
+}
+
+// Each match that starts in the block is in exactly one of the stretches.
+spec fn Sieve.has_sifted(self, block: Batch, lineup: Lineup, stretches: [Stretch]) -> Bool {
+  every stretch in stretches { stretch.is_ready(block, lineup, @size) }
+    and every lane in 0..lineup.size {
+      every start in 0..block.points_in(block_size) {
+        if terrain.is_match(@heights, lineup.seed, lineup.origins[lane] + block.offset() + start) {
+          times_held(stretches, lane, start, @size) == 1
+        }
+      }
+    }
+}

@@ -1,0 +1,257 @@
+// Gathers the windows that remain in a block into stretches.
+//
+// Windows that overlap go into one stretch, so that the scan reads their points only once.
+import ./batch { Batch, Lanes, Lineup, block_size }
+import ./plan { Remaining, is_drawn, take_first_bit }
+import ./rows { Lane, lane_count }
+import ./signature
+
+// The points start..end of one lane of a block.
+pub data Stretch { lane: Lane, start: Size, end: Size }
+
+pub spec fn Stretch.holds(self, lane: Int, start: Int, size: Int) -> Bool {
+  @lane == lane and @start <= start <= @end - size
+}
+
+pub spec fn times_held(stretches: [Stretch], lane: Int, start: Int, size: Int) -> Int {
+  stretches.count(stretch => stretch.holds(lane, start, size))
+}
+
+// Its windows all start in the block, and its points are all drawn.
+pub spec fn Stretch.is_ready(self, block: Batch, lineup: Lineup, size: Int) -> Bool {
+  @lane < lineup.size
+    and @end - size < block.points_in(block_size)
+    and is_drawn(block, lineup, @start, @end)
+}
+
+// The lanes in which the window that starts at this point of the block remains.
+pub spec fn lanes_left(remaining: [Remaining; 2], stride: Int, start: Int) -> Lanes {
+  opaque
+  (shift, row) = if stride == 1 { (0, start) } else { (start % 2, start / 2) }
+  if start >= 0 and row < block_size { remaining[shift].lanes[row] } else { 0 }
+}
+
+pub inline fn gather(
+  block: Batch,
+  lineup: ProofOnly<Lineup>,
+  remaining: [Remaining; 2],
+  size: Size,
+  edit stretches: List<Stretch>,
+) {
+  spec sifted = Sifted { block, lineup, remaining, size }
+  proved require sifted.is_valid()
+
+  // Each window that remains is in exactly one stretch.
+  claim every lane in 0..lane_count {
+    every start in 0..2 * block_size {
+      if has_bit(lanes_left(remaining, block.stride, start), lane) {
+        times_held(stretches, lane, start, size) == 1
+      }
+    }
+  }
+
+  claim every stretch in stretches { stretch.is_ready(block, lineup, size) }
+
+  var latest = Latest {}
+  stretches.clear()
+  for word in 0..block_size / 64 {
+    invariant sifted.is_gathered(stretches, latest, block.points_in(64 * word))
+
+    spec rows_left = remaining[0].rows[word] | remaining[1].rows[word]
+    spec var next = 0
+    var rest = remaining[0].rows[word] | remaining[1].rows[word]
+    while rest != 0 {
+      invariant 0 <= next <= 64
+      invariant every bit in 0..64 {
+        has_bit(rest, bit) == (bit >= next and has_bit(rows_left, bit))
+      }
+
+      invariant sifted.is_gathered(stretches, latest, block.points_in(64 * word + next))
+
+      bit = take_first_bit(edit rest)
+      row = 64 * word + bit
+      proof sifted.skips_rows(stretches, latest, word, next, bit)
+      for shift in 0..block.stride {
+        invariant sifted.is_gathered(stretches, latest, block.points_in(row) + shift)
+
+        start = row * block.stride + shift
+        latest.add_all(proof_only(sifted), remaining[shift].lanes[row], start, size, edit stretches)
+      }
+
+      spec next = bit + 1
+    }
+
+    proof sifted.skips_rows(stretches, latest, word, next, 64)
+  }
+}
+
+// Each lane's latest stretch: where it is in the list, and where it ends, or 0 if there's none.
+type Latest {
+  places: [u16; lane_count] = [0; lane_count],
+  ends: [u16; lane_count] = [0; lane_count],
+}
+
+inline fn Latest.add_all(
+  edit self,
+  sifted: ProofOnly<Sifted>,
+  lanes: Lanes,
+  start: Size,
+  size: Size,
+  edit stretches: List<Stretch>,
+) {
+  proved require sifted.is_valid(), sifted.size == size, lanes == sifted.lanes(start)
+  proved require start < sifted.block.points_in(block_size),
+    sifted.is_gathered(stretches, self, start)
+  claim sifted.is_gathered(stretches, self, start + 1)
+
+  var rest = u64(lanes)
+  while rest != 0 {
+    invariant @is_for(stretches, size),
+      sifted.are_ready(stretches),
+      sifted.holds_all(stretches, start)
+    invariant every lane in 0..64 {
+      if has_bit(rest, lane) { has_bit(lanes, lane) }
+    }
+
+    invariant every lane in 0..lane_count {
+      if has_bit(lanes, lane) and not has_bit(rest, lane) {
+        times_held(stretches, lane, start, size) == 1 and @ends[lane] == start + size
+      } else {
+        @ends[lane] < start + size
+      }
+    }
+
+    lane = take_first_bit(edit rest)
+    @add(sifted, Stretch { lane, start, end: start + size }, edit stretches)
+  }
+}
+
+// Adds one window, which starts after any other of its lane.
+inline fn Latest.add(
+  edit self,
+  sifted: ProofOnly<Sifted>,
+  window: Stretch,
+  edit stretches: List<Stretch>,
+) {
+  spec size = sifted.size
+  proved require window.end == window.start + size, @ends[window.lane] < window.end
+  proved require @is_for(stretches, size), sifted.are_ready(stretches), sifted.is_ready(window)
+  claim @is_for(stretches, size), sifted.are_ready(stretches)
+  claim every lane in 0..lane_count {
+    @ends[lane] == if lane == window.lane { window.end } else { Int((old @ends)[lane]) }
+  }
+
+  claim times_held(stretches, window.lane, window.start, size) == 1
+  claim every lane in 0..lane_count {
+    every start in 0..2 * block_size {
+      if times_held(old stretches, lane, start, size) == 1 {
+        times_held(stretches, lane, start, size) == 1
+      }
+    }
+  }
+
+  place = @places[window.lane]
+  spec first_new = @ends[window.lane] - size + 1
+  if window.start < @ends[window.lane]
+      and window.end - stretches[place].start <= signature.longest_marked {
+    stretches[place].end = window.end
+    prove adds_windows(old stretches, stretches, window, first_new)
+  } else {
+    @places[window.lane] = u16(stretches.size)
+    stretches.push(window)
+    prove adds_windows(old stretches, stretches, window, window.start)
+  }
+
+  prove every start in first_new..window.start + 1 {
+    times_held(old stretches, window.lane, start, size) == 0
+  }
+
+  @ends[window.lane] = u16(window.end)
+}
+
+// The lane's windows from `first` up to this one are held once more, and no others are.
+spec fn adds_windows(was: [Stretch], now: [Stretch], window: Stretch, first: Int) -> Bool {
+  size = window.end - window.start
+  every lane in 0..lane_count {
+    every start: Size {
+      times_held(now, lane, start, size)
+        == times_held(was, lane, start, size)
+          + Int(lane == window.lane and first <= start <= window.start)
+    }
+  }
+}
+
+spec fn Latest.is_for(self, stretches: [Stretch], size: Int) -> Bool {
+  opaque
+  every stretch in stretches { stretch.start + size <= stretch.end <= @ends[stretch.lane] }
+    and every lane in 0..lane_count {
+      @ends[lane] == 0
+        or (stretches.get(@places[lane]) is some(last)
+          and last.lane == lane
+          and last.end == @ends[lane])
+    }
+}
+
+// A block, and the windows of this size that its plans have left.
+spec data Sifted { block: Batch, lineup: Lineup, remaining: [Remaining; 2], size: Int }
+
+spec fn Sifted.lanes(self, start: Int) -> Lanes { lanes_left(@remaining, @block.stride, start) }
+
+spec fn Sifted.is_valid(self) -> Bool {
+  @size > 0
+    and every shift in 0..@block.stride { @remaining[shift].is_tidy(@lineup.size) }
+    and every start in 0..2 * block_size {
+      if @lanes(start) != 0 { is_drawn(@block, @lineup, start, start + @size) }
+    }
+}
+
+spec fn Sifted.is_ready(self, stretch: Stretch) -> Bool { stretch.is_ready(@block, @lineup, @size) }
+
+spec fn Sifted.are_ready(self, stretches: [Stretch]) -> Bool {
+  every stretch in stretches { @is_ready(stretch) }
+}
+
+spec fn Sifted.holds_all(self, stretches: [Stretch], limit: Int) -> Bool {
+  every lane in 0..lane_count {
+    every start in 0..limit {
+      if has_bit(@lanes(start), lane) { times_held(stretches, lane, start, @size) == 1 }
+    }
+  }
+}
+
+// The windows that start before `limit` have been gathered, and no others.
+spec fn Sifted.is_gathered(self, stretches: [Stretch], latest: Latest, limit: Int) -> Bool {
+  opaque
+  latest.is_for(stretches, @size)
+    and @are_ready(stretches)
+    and @holds_all(stretches, limit)
+    and every end in latest.ends { end < limit + @size }
+}
+
+// Rows whose bits aren't set have nothing to gather.
+proof fn Sifted.skips_rows(
+  self,
+  stretches: [Stretch],
+  latest: Latest,
+  word: Size,
+  from: Size,
+  to: Size,
+) {
+  require @is_valid(), word < block_size / 64, from <= to <= 64
+  require every bit in from..to {
+    not has_bit(@remaining[0].rows[word] | @remaining[1].rows[word], bit)
+  }
+
+  require @is_gathered(stretches, latest, @block.points_in(64 * word + from))
+  claim @is_gathered(stretches, latest, @block.points_in(64 * word + to))
+
+  prove every row in 64 * word + from..64 * word + to {
+    @remaining[0].lanes[row] == 0 and (@block.stride == 1 or @remaining[1].lanes[row] == 0)
+  } by {
+    prove not has_bit(@remaining[0].rows[word] | @remaining[1].rows[word], row % 64)
+  }
+
+  prove every start in @block.points_in(64 * word + from)..@block.points_in(64 * word + to) {
+    @lanes(start) == 0
+  }
+}
