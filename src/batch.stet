@@ -25,6 +25,7 @@ const groups_per_block = 16
 pub const block_size = groups_per_block * group_size
 pub const row_count = block_size + group_size
 
+type GroupNumber = Int where -groups_per_block <= it < tile_size / group_size
 type Group = [Row; group_size]
 type Posts = [Row; tile_size / group_size + 2]
 
@@ -52,6 +53,19 @@ pub type Lineup {
       and (@has_rocks or @tiles.lanes[lane].rock_size == 0)
   }
   claim every lane in 0..lane_count { @tiles.lanes[lane].right == @following.lanes[lane].left }
+  claim every lane in 0..@size {
+    every earlier in 0..lane { @origins[earlier] < @origins[lane] }
+  }
+
+// One of the lineup's tiles has this point of the ridge.
+pub spec fn Lineup.covers(self, position: Int) -> Bool {
+  opaque
+  @origins[..@size].has(position - position % tile_size)
+}
+
+pub spec fn Lineup.is_before(self, position: Int) -> Bool {
+  every lane in 0..@size { @origins[lane] < position }
+}
 
 pub spec fn are_tiles_at(seed: u64, origin: Int, tile: Tile, following: Tile) -> Bool {
   origin % tile_size == 0
@@ -93,7 +107,7 @@ pub type Batch {
   posts: Posts,
 
   // The block's first group, by its number within the tiles.
-  pub readonly first_group: Int = 0,
+  pub readonly first_group: GroupNumber = 0,
 
   // The block's rows, and then the gap after each. `row_of` says where a point is.
   pub readonly rows: [Row; 2 * row_count],
@@ -167,8 +181,12 @@ pub fn Lineup.new(seed: u64) -> Lineup { Lineup { seed: proof_only(seed) } }
 pub inline fn Lineup.add(edit self, origin: Size, tile: Tile, following: Tile) {
   require @size < lane_count
   proved require are_tiles_at(@seed, origin, tile, following), tile.right == following.left
-  claim @seed == old @seed, @size == old @size + 1
-  claim @origins[..@size] == (old @origins)[..old @size] + [origin]
+  proved require @is_before(origin)
+  claim @seed == old @seed, @size == old @size + 1, @is_before(origin + 1)
+  claim every position: Size {
+    Int(@covers(position))
+      == Int((old self).covers(position)) + Int(origin <= position < origin + tile_size)
+  }
 
   @tiles.set(@size, tile)
   @following.set(@size, following)

@@ -3,8 +3,8 @@
 // A window belongs to the piece that it starts in. Each piece runs on past its seam just far enough
 // to finish its own last window, so it never holds the whole of a window that isn't its own.
 import parallel
-import ./sieve { Sieve }
-import ./signature { Signature }
+import ./sieve { Goal, Receiver, Sieve }
+import ./signature { Height, Signature }
 import ./terrain
 
 // Threads take a piece at a time. There are many, so that no thread is left waiting at the end. A
@@ -102,9 +102,64 @@ fn scan_piece(signature: Signature, sieve: Sieve, seed: u64, piece: Piece, keep:
 }
 
 fn scan_stretches(signature: Signature, sieve: Sieve, seed: u64, piece: Piece, edit tally: Tally) {
-  sieve.each_stretch(seed, piece.start, piece.end, (origin, heights) => {
-    tally.add_marked(origin, signature.mark_in(heights))
-  })
+  var scanner = Scanner { signature, tally, given: Given.new(sieve, seed) }
+  sieve.pass(seed, piece.start, piece.end, edit scanner)
+  tally = scanner.tally
+}
+
+// For proofs, what a receiver looks for and the start of each window that it has been given.
+type Given { goal: ProofOnly<Goal>, starts: ProofOnly<List<Size>> = proof_only([]) }
+
+fn Given.new(sieve: Sieve, seed: u64) -> Given {
+  Given { goal: proof_only(Goal { heights: sieve.heights, seed }) }
+}
+
+inline fn Given.add(edit self, origin: Size, heights: [Height]) {
+  spec count = heights.size - (old @goal).heights.size + 1
+  claim every start: Size {
+    @starts.count_of(start) == (old @starts).count_of(start) + Int(origin <= start < origin + count)
+  }
+
+  @starts = proof_only(@starts + starts_from(origin, count))
+}
+
+spec fn starts_from(origin: Size, count: Int) -> List<Size> {
+  decreases count
+  claim every start: Size {
+    result.count_of(start) == Int(origin <= start < origin + count)
+  }
+
+  if count <= 0 { return [] }
+  earlier = starts_from(origin, count - 1)
+  if origin + count - 1 <= 1 << 56 { earlier + [Size(origin + count - 1)] } else { earlier }
+}
+
+// Scans each stretch that it's given.
+type Scanner { signature: Signature, tally: Tally, given: Given }
+
+Scanner is Receiver {
+  spec fn goal(self) -> Goal { @given.goal }
+  spec fn times_given(self, start: Size) -> Int { @given.starts.count_of(start) }
+
+  inline fn receive(edit self, origin: Size, heights: [Height]) {
+    @tally.add_marked(origin, @signature.mark_in(heights))
+    @given.add(origin, heights)
+  }
+}
+
+// Picks the parts in which a window of one of the stretches starts.
+type Picker { parts: Division, sieve_size: Size, may_match: List<Bool>, given: Given }
+
+Picker is Receiver {
+  spec fn goal(self) -> Goal { @given.goal }
+  spec fn times_given(self, start: Size) -> Int { @given.starts.count_of(start) }
+
+  fn receive(edit self, origin: Size, heights: [Height]) {
+    first = origin - @parts.whole.start
+    last = first + heights.size - @sieve_size
+    @may_match[first / @parts.windows_per_piece..=last / @parts.windows_per_piece].fill(true)
+    @given.add(origin, heights)
+  }
 }
 
 // Generates whole parts of the piece, and scans those.
@@ -121,18 +176,14 @@ fn scan_parts(
   // For a long signature, the sieve's stretches hold only the beginnings of windows. That's enough
   // to pass over the parts that have none.
   is_long = signature.size() > sieve.size
-  var may_match = List.filled(parts.piece_count(), not is_long)
+  may_match = List.filled(parts.piece_count(), not is_long)
+  var picker = Picker { parts, sieve_size: sieve.size, may_match, given: Given.new(sieve, seed) }
   if is_long {
-    end = piece.end - signature.size() + sieve.size
-    sieve.each_stretch(seed, piece.start, end, (origin, heights) => {
-      first = origin - piece.start
-      last = first + heights.size - sieve.size
-      may_match[first / windows_per_part..=last / windows_per_part].fill(true)
-    })
+    sieve.pass(seed, piece.start, piece.end - signature.size() + sieve.size, edit picker)
   }
 
-  for index in 0..may_match.size {
-    if not may_match[index] { continue }
+  for index in 0..parts.piece_count() {
+    if not picker.may_match[index] { continue }
 
     part = parts.piece(index)
     tally.add_all(part.start, signature.find_in(terrain.heights(seed, part.start, part.end)))

@@ -10,7 +10,7 @@ import ./plan { Plan, Remaining }
 import ./rows { lane_count }
 import ./signature { Height }
 import ./gathering { Stretch, times_held }
-import ./terrain { Tile, tile_size }
+import ./terrain { Tile, is_match, tile_size }
 import ./turns
 
 // The sieve looks at no more than this many points at the start of a signature.
@@ -70,48 +70,340 @@ pub fn Sieve.new(scribble: [Height]) -> Sieve {
   }
 }
 
-// Passes on stretches of the points in start..end, in no particular order, with where each begins.
-// A window there that ranks like the signature's first `size` points is wholly inside exactly one.
-// None is longer than `signature.longest_marked`.
-pub fn Sieve.each_stretch(self, seed: u64, start: Size, end: Size, visit: fn(Size, [Height])) {
-  require start + @size <= end
+// The windows that are looked for: those of a seed's ridge that rank as these heights do.
+pub spec data Goal { heights: List<Height>, seed: u64 }
 
-  var block = Batch.new(@stride, @comparisons)
-  var remaining = [Remaining.new(); 2]
-  var stretches = List<Stretch>(), heights = [Height(0); signature.longest_marked]
-  @each_lineup(seed, start / tile_size, (end - @size) / tile_size + 1, (lineup, kind) => {
-    block.begin(lineup, kind is :too_gentle)
-    while block.next_offset() < tile_size {
-      block.draw_next_block(lineup)
-      @sift(edit block, lineup, edit remaining, edit stretches)
-      for stretch in stretches {
-        origin = lineup.origins[stretch.lane] + block.offset()
-        from = max(stretch.start, start - origin)
-        to = min(stretch.end, end - origin)
-        if to - from < @size { continue }
+pub spec fn Goal.is_at(self, start: Int) -> Bool { is_match(@heights, @seed, start) }
 
-        block.read_lane(lineup, stretch.lane, from, edit heights[..to - from])
-        visit(origin + from, heights[..to - from])
+// Takes the stretches that get through a sieve.
+pub trait Receiver {
+  spec goal(self) -> Goal
+
+  // How many of the stretches so far held the match that starts here.
+  spec times_given(self, start: Size) -> Int
+
+  // No stretch is longer than `signature.longest_marked`.
+  receive(edit self, origin: Size, heights: [Height])
+    proved require terrain.is_ground(@goal().seed, origin, heights)
+    claim @goal() == (old self).goal()
+    claim every start: Size {
+      if @goal().is_at(start) {
+        @times_given(start)
+          == (old self).times_given(start)
+            + Int(origin <= start <= origin + heights.size - @goal().heights.size)
       }
     }
-  })
 }
 
-// Deals out the tiles numbered from..to, into lineups of one kind each.
-inline fn Sieve.each_lineup(self, seed: u64, from: Int, to: Int, visit: fn(Lineup, Kind)) {
-  var lineups = [Lineup.new(seed); Kind.all.size]
-  terrain.each_tile(seed, from, to, (index, tile, following) => {
-    kind = @kind_of(tile)
-    edit lineup = lineups[Int(kind)]
-    lineup.add(index * tile_size, tile, following)
-    if lineup.size == lane_count {
-      visit(lineup, kind)
-      lineup.clear()
-    }
-  })
+// Passes on stretches of the real ground in start..end, in no particular order.
+pub fn Sieve.pass<R: Receiver + Owned>(self, seed: u64, start: Size, end: Size, edit receiver: R) {
+  spec goal = Goal { heights: @heights, seed }
+  require start + @size <= end
+  proved require receiver.goal() == goal
+  claim receiver.goal() == goal
 
-  for kind in Kind.all {
-    if lineups[Int(kind)].size > 0 { visit(lineups[Int(kind)], kind) }
+  // A match there is wholly inside exactly one of them, and a match elsewhere is in none.
+  claim every at: Size {
+    if goal.is_at(at) {
+      receiver.times_given(at) == (old receiver).times_given(at) + Int(start <= at <= end - @size)
+    }
+  }
+
+  var work = Work { block: Batch.new(@stride, @comparisons) }
+  var lineups = [Lineup.new(seed); Kind.all.size]
+  span = Span { start, end }
+  (first, last) = (start / tile_size, (end - @size) / tile_size)
+  var walk = terrain.Walk.new(seed, first)
+
+  // The tiles are dealt out into lineups of one kind each.
+  for index in first..last + 1 {
+    invariant walk.index == index, walk.seed == seed, receiver.goal() == goal, @can_use(work.block)
+    invariant @are_waiting(lineups, seed, index * tile_size)
+    invariant every at: Size {
+      if goal.is_at(at) {
+        receiver.times_given(at)
+          == (old receiver).times_given(at)
+            + if span.holds(at, @size) {
+              Int(at < index * tile_size) - times_waiting(lineups, at)
+            } else {
+              0
+            }
+      }
+    }
+
+    kind = @kind_of(walk.tile)
+    @deal(walk, kind, edit lineups)
+    if lineups[Int(kind)].size == lane_count {
+      @empty(edit lineups, kind, span, edit work, edit receiver)
+    }
+
+    walk.step()
+  }
+
+  @empty(edit lineups, :rocky, span, edit work, edit receiver)
+  @empty(edit lineups, :bare, span, edit work, edit receiver)
+  @empty(edit lineups, :too_gentle, span, edit work, edit receiver)
+  prove every at: Size { times_waiting(lineups, at) == 0 }
+}
+
+// One for each kind of tile.
+type Lineups = [Lineup; 3]
+
+// The points start..end of the ridge.
+type Span { start: Size, end: Size }
+
+// The memory that one block after another is sifted in.
+type Work {
+  block: Batch,
+  remaining: [Remaining; 2] = [Remaining.new(); 2],
+  stretches: List<Stretch> = [],
+  heights: [Height; signature.longest_marked] = [0; signature.longest_marked],
+}
+
+spec fn Span.holds(self, start: Int, size: Int) -> Bool { @start <= start <= @end - size }
+
+spec fn times_waiting(lineups: Lineups, at: Int) -> Int {
+  Int(lineups[0].covers(at)) + Int(lineups[1].covers(at)) + Int(lineups[2].covers(at))
+}
+
+spec fn Sieve.are_waiting(self, lineups: Lineups, seed: u64, limit: Int) -> Bool {
+  every lineup in lineups { lineup.seed == seed and lineup.is_before(limit) }
+    and @is_too_gentle(lineups[Int(Kind.too_gentle)])
+}
+
+spec fn Sieve.is_too_gentle(self, lineup: Lineup) -> Bool {
+  every lane in 0..lineup.size { @is_gentle_at(lineup.seed, lineup.origins[lane]) }
+}
+
+spec fn Sieve.is_gentle_at(self, seed: u64, origin: Int) -> Bool {
+  opaque
+  terrain.tile_at(seed, origin / tile_size).sharpest_turn() < @sharpest_turn
+}
+
+inline fn Sieve.deal(self, walk: terrain.Walk, kind: Kind, edit lineups: Lineups) {
+  spec origin = walk.index * tile_size
+  proved require kind == @kind_of(walk.tile), @are_waiting(lineups, walk.seed, origin)
+  claim @are_waiting(lineups, walk.seed, origin + tile_size)
+  claim every at: Size {
+    times_waiting(lineups, at)
+      == times_waiting(old lineups, at) + Int(origin <= at < origin + tile_size)
+  }
+
+  prove if kind is :too_gentle { @is_gentle_at(walk.seed, origin) }
+  lineups[Int(kind)].add(walk.index * tile_size, walk.tile, walk.following)
+}
+
+// Sifts the tiles that are waiting in one of the lineups.
+inline fn Sieve.empty<R: Receiver>(
+  self,
+  edit lineups: Lineups,
+  kind: Kind,
+  span: Span,
+  edit work: Work,
+  edit receiver: R,
+) {
+  spec goal = Goal { heights: @heights, seed: (old lineups)[Int(kind)].seed }
+  proved require receiver.goal() == goal, @can_use(work.block)
+  proved require @is_too_gentle(lineups[Int(Kind.too_gentle)])
+  claim receiver.goal() == goal, @can_use(work.block)
+  claim lineups[Int(kind)].size == 0, lineups[Int(kind)].seed == goal.seed
+  claim every other in 0..3 {
+    other == Int(kind) or identical(lineups[other], (old lineups)[other])
+  }
+
+  claim every at: Size {
+    if goal.is_at(at) {
+      receiver.times_given(at)
+        == (old receiver).times_given(at)
+          + if span.holds(at, @size) {
+            times_waiting(old lineups, at) - times_waiting(lineups, at)
+          } else {
+            0
+          }
+    }
+  }
+
+  edit lineup = lineups[Int(kind)]
+  if lineup.size > 0 {
+    @pass_lineup(lineup, kind is :too_gentle, span, edit work, edit receiver)
+  }
+
+  lineup.clear()
+  prove every at: Size { not lineup.covers(at) }
+}
+
+fn Sieve.pass_lineup<R: Receiver>(
+  self,
+  lineup: Lineup,
+  is_too_gentle: Bool,
+  span: Span,
+  edit work: Work,
+  edit receiver: R,
+) {
+  spec goal = Goal { heights: @heights, seed: lineup.seed }
+  proved require receiver.goal() == goal, @can_use(work.block)
+  proved require not is_too_gentle or @is_too_gentle(lineup)
+  claim receiver.goal() == goal, @can_use(work.block)
+  claim every at: Size {
+    if goal.is_at(at) {
+      receiver.times_given(at)
+        == (old receiver).times_given(at) + Int(span.holds(at, @size) and lineup.covers(at))
+    }
+  }
+
+  work.block.begin(lineup, is_too_gentle)
+  proof if is_too_gentle { @gentle_matches_run_on(lineup) }
+  while work.block.next_offset() < tile_size {
+    invariant receiver.goal() == goal, @can_use(work.block), work.block.can_go_on(lineup)
+    invariant every at: Size {
+      if goal.is_at(at) {
+        receiver.times_given(at)
+          == (old receiver).times_given(at) + Int(
+            span.holds(at, @size)
+              and lineup.covers(at)
+              and at % tile_size < work.block.next_offset()
+          )
+      }
+    }
+
+    decreases tile_size - work.block.next_offset()
+
+    work.block.draw_next_block(lineup)
+    @sift(edit work.block, lineup, edit work.remaining, edit work.stretches)
+    proof unfold work.block.has_block(lineup)
+    @hand_over(work.block, lineup, work.stretches, span, edit work.heights, edit receiver)
+    prove every at: Size {
+      if goal.is_at(at) {
+        @times_placed(work.stretches, lineup, work.block.offset(), at) == Int(
+          lineup.covers(at) and work.block.offset() <= at % tile_size < work.block.next_offset()
+        )
+      }
+    } by {
+      @block_holds_its_own(work.block, lineup, work.stretches, at)
+    }
+  }
+}
+
+// Passes on the parts of a block's stretches that are in the span.
+inline fn Sieve.hand_over<R: Receiver>(
+  self,
+  block: Batch,
+  lineup: Lineup,
+  stretches: [Stretch],
+  span: Span,
+  edit heights: [Height; signature.longest_marked],
+  edit receiver: R,
+) {
+  spec goal = Goal { heights: @heights, seed: lineup.seed }
+  proved require receiver.goal() == goal
+  proved require every stretch in stretches { stretch.is_ready(block, lineup, @size) }
+  claim receiver.goal() == goal
+  claim every at: Size {
+    if goal.is_at(at) {
+      receiver.times_given(at)
+        == (old receiver).times_given(at)
+          + if span.holds(at, @size) {
+            @times_placed(stretches, lineup, block.offset(), at)
+          } else {
+            0
+          }
+    }
+  }
+
+  for done, stretch in stretches {
+    invariant receiver.goal() == goal
+    invariant every at: Size {
+      if goal.is_at(at) {
+        receiver.times_given(at)
+          == (old receiver).times_given(at)
+            + if span.holds(at, @size) {
+              @times_placed(stretches[..done], lineup, block.offset(), at)
+            } else {
+              0
+            }
+      }
+    }
+
+    origin = lineup.origins[stretch.lane] + block.offset()
+    prove every at: Size {
+      @times_placed(stretches[..done + 1], lineup, block.offset(), at)
+        == @times_placed(stretches[..done], lineup, block.offset(), at)
+          + Int(stretch.start <= at - origin <= stretch.end - @size)
+    }
+
+    from = max(stretch.start, span.start - origin)
+    to = min(stretch.end, span.end - origin)
+    if to - from < @size { continue }
+
+    block.read_lane(lineup, stretch.lane, from, edit heights[..to - from])
+    receiver.receive(origin + from, heights[..to - from])
+  }
+}
+
+// How many of the stretches of the block at `offset` hold the window at this point of the ridge.
+spec fn Sieve.times_placed(
+  self,
+  stretches: [Stretch],
+  lineup: Lineup,
+  offset: Int,
+  at: Int,
+) -> Int {
+  opaque
+  stretches.count(each => each.holds(each.lane, at - lineup.origins[each.lane] - offset, @size))
+}
+
+// A match belongs to the one tile and the one block that it starts in.
+proof fn Sieve.block_holds_its_own(
+  self,
+  block: Batch,
+  lineup: Lineup,
+  stretches: [Stretch],
+  at: Size,
+) {
+  require block.has_block(lineup), @has_sifted(block, lineup, stretches)
+  require is_match(@heights, lineup.seed, at)
+  claim @times_placed(stretches, lineup, block.offset(), at)
+    == Int(lineup.covers(at) and block.offset() <= at % tile_size < block.next_offset())
+
+  spec origin = at - at % tile_size
+  spec offset = block.offset()
+  spec start = at % tile_size - offset
+  prove 0 <= offset,
+    offset + block.points_in(block_size) == block.next_offset(),
+    block.next_offset() <= tile_size
+  prove every each in stretches {
+    if each.holds(each.lane, at - lineup.origins[each.lane] - offset, @size) {
+      each.lane < lineup.size
+        and lineup.origins[each.lane] == origin
+        and 0 <= start < block.points_in(block_size)
+    }
+  }
+
+  unfold lineup.covers(at)
+  unfold @times_placed(stretches, lineup, offset, at)
+  if lineup.origins[..lineup.size].find(origin) is some(lane)
+      and 0 <= start < block.points_in(block_size) {
+    prove times_held(stretches, lane, start, @size) == 1
+    count_same(
+      stretches,
+      each => each.holds(each.lane, at - lineup.origins[each.lane] - offset, @size),
+      each => each.holds(lane, start, @size),
+    )
+  } else {
+    prove @times_placed(stretches, lineup, offset, at) == 0
+  }
+}
+
+// A match that starts in a tile that is too gentle for it starts in that tile's last block.
+proof fn Sieve.gentle_matches_run_on(self, lineup: Lineup) {
+  require @is_too_gentle(lineup)
+  claim every at: Size {
+    if is_match(@heights, lineup.seed, at) and lineup.covers(at) {
+      at % tile_size + @size > tile_size
+    }
+  } by {
+    unfold turns.needs_turn(@heights, @sharpest_turn)
+    prove @is_gentle_at(lineup.seed, at - at % tile_size)
   }
 }
 

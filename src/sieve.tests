@@ -1,5 +1,20 @@
 import ./model { slow_matches }
 
+type Collector { stretches: List<(Size, List<Height>)> = [] }
+
+// Nothing is proved about a test's receiver.
+Collector is Receiver {
+  spec fn goal(self) -> Goal { Goal { heights: [], seed: 0 } }
+  spec fn times_given(self, _start: Size) -> Int { 0 }
+  fn receive(edit self, origin: Size, heights: [Height]) { @stretches.push((origin, copy heights)) }
+}
+
+fn Sieve.each_stretch(self, seed: u64, start: Size, end: Size, visit: fn(Size, [Height])) {
+  var collector = Collector {}
+  @pass(seed, start, end, edit collector)
+  for (origin, heights) in collector.stretches { visit(origin, heights) }
+}
+
 // Ranks every window of every stretch the slow way.
 fn matches_in_stretches(scribble: [Height], seed: u64, start: Size, end: Size) -> List<Int> {
   ridge = terrain.heights(seed, start, end)

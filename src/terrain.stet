@@ -16,6 +16,9 @@ pub const tile_size = 1 << level_count
 // is 8. The last few are nearly equal, so that a short stretch isn't just a slope.
 pub const reliefs: [i32; level_count] = [400, 270, 180, 120, 80, 54, 36, 24, 16, 13, 12]
 
+// This is more than the longest ridge has.
+const most_tiles = 1 << 50
+
 const lowest_corner = -200
 const corner_range = 4600
 
@@ -57,7 +60,7 @@ pub spec fn ground(seed: u64, position: Int) -> Int {
 // A claim's numbers have no limits, so this has an answer even for an index that no ridge reaches.
 pub spec fn tile_at(seed: u64, index: Int) -> Tile {
   opaque
-  Tile.new(seed, if 0 <= index < 1 << 55 { index } else { 0 })
+  Tile.new(seed, if 0 <= index <= most_tiles + 1 { index } else { 0 })
 }
 
 pub spec fn Tile.ground(self, at: Int) -> Int { max(@dry(at), sea_level) }
@@ -141,6 +144,9 @@ pub fn heights(seed: u64, start: Size, end: Size) -> List<Height> {
 }
 
 pub fn Tile.new(seed: u64, index: Size) -> Tile {
+  require index <= most_tiles + 1
+  claim never panics
+
   bits = tile_bits(seed, index)
   Tile.of_bits(bits, corner_height(bits), corner_height(tile_bits(seed, index + 1)))
 }
@@ -150,16 +156,40 @@ pub fn Tile.sea() -> Tile {
   Tile { key: 0, left: sea_level, right: sea_level, ruggedness: 0, rock_size: 0 }
 }
 
-// Visits the tiles numbered from..to, each with the one that follows it. Neighbors share a corner,
-// so this is half the work of making each by itself.
-pub inline fn each_tile(seed: u64, from: Size, to: Size, visit: fn(Size, Tile, Tile)) {
-  var tile = Tile.new(seed, from), following_bits = tile_bits(seed, from + 1)
-  for index in from..to {
-    later_bits = tile_bits(seed, index + 2)
-    following = Tile.of_bits(following_bits, tile.right, corner_height(later_bits))
-    visit(index, tile, following)
-    (tile, following_bits) = (following, later_bits)
+// A tile and the one that follows it. Neighbors share a corner, so walking along the ridge is half
+// the work of making each tile by itself.
+pub type Walk {
+  pub readonly seed: u64,
+  pub readonly index: Size,
+  pub readonly tile: Tile,
+  pub readonly following: Tile,
+  later_bits: u64,
+}
+  claim @tile == tile_at(@seed, @index), @following == tile_at(@seed, @index + 1)
+  claim @tile.right == @following.left
+  claim @index <= most_tiles, @later_bits == tile_bits(@seed, @index + 2)
+
+pub inline fn Walk.new(seed: u64, index: Size) -> Walk {
+  require index <= most_tiles
+  claim result.seed == seed, result.index == index
+
+  Walk {
+    seed,
+    index,
+    tile: Tile.new(seed, index),
+    following: Tile.new(seed, index + 1),
+    later_bits: tile_bits(seed, index + 2),
   }
+}
+
+pub inline fn Walk.step(edit self) {
+  require @index < most_tiles
+  claim @index == old @index + 1
+
+  later_bits = tile_bits(@seed, @index + 3)
+  following = Tile.of_bits(@later_bits, @following.right, corner_height(later_bits))
+  (@tile, @following, @later_bits) = (@following, following, later_bits)
+  @index += 1
 }
 
 inline fn Tile.of_bits(bits: u64, left: Height, right: Height) -> Tile {

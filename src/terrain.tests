@@ -39,15 +39,15 @@ test "each tile ends where the next begins" (seed: u64, index: u32) {
 }
 
 test "tiles that are made in a run are the same as alone" (seed: u64, from: u32, count: u8) {
-  var next = Int(from)
-  each_tile(seed, from, next + count, (index, tile, following) => {
-    expect index == next
-      and tile == Tile.new(seed, index)
-      and following == Tile.new(seed, index + 1)
-    next += 1
-  })
+  var walk = Walk.new(seed, from)
+  for index in Int(from)..Int(from) + count {
+    expect walk.index == index
+      and walk.tile == Tile.new(seed, index)
+      and walk.following == Tile.new(seed, index + 1)
+    walk.step()
+  }
 
-  expect next == Int(from) + count
+  expect walk.index == Int(from) + count
 }
 
 test "seeds give different ridges" { expect heights(1, 0, 20) != heights(2, 0, 20) }
