@@ -4,8 +4,9 @@ import cores
 import io
 import ./picture { Scene }
 import ./scribble
-import ./search { Findings }
+import ./search
 import ./signature { Height, Signature }
+import ./tallies { Findings }
 import ./terrain
 
 // A billion points hold a few dozen copies of a typical shape of this size.

@@ -5,6 +5,7 @@
 import parallel
 import ./sieve { Goal, Receiver, Sieve }
 import ./signature { Height, Signature }
+import ./tallies { Findings, Tally }
 import ./terrain
 
 // Threads take a piece at a time. There are many, so that no thread is left waiting at the end. A
@@ -31,17 +32,11 @@ const fewest_points_to_sieve = 3
 
 type Positive = Size where it > 0
 
-// How many matches there are, and where the first few start.
-pub data Findings { count: Size = 0, first_starts: List<Size> = [] }
-
 // A way to cut a ridge, or a piece of one, into overlapping pieces.
 type Division { whole: Piece, window_size: Positive, windows_per_piece: Positive }
 
 // The points in start..end.
 type Piece { start: Size, end: Size }
-
-// Matches that arrive in any order. The heap has the first few, with the last of those on top.
-type Tally { keep: Size, count: Size = 0, first_starts: Heap<Size> = Heap() }
 
 // Counts the matches among the first `length` points of a ridge, and keeps the starts of the first
 // `keep`.
@@ -87,7 +82,7 @@ fn shares_of(pieces: [Findings], keep: Size) -> List<Size> {
 }
 
 fn scan_piece(signature: Signature, sieve: Sieve, seed: u64, piece: Piece, keep: Size) -> Findings {
-  var tally = Tally { keep }
+  var tally = Tally.new(keep)
   if fewest_points_to_sieve <= signature.size() <= sieve.size {
     scan_stretches(signature, sieve, seed, piece, edit tally)
   } else {
@@ -227,51 +222,4 @@ pub proof fn one_piece_holds_each_window(
   claim every index in 0..division.piece_count() {
     division.piece(index).holds(start, window_size) == (index == owner)
   }
-}
-
-// Adds what was found further along the ridge.
-fn Findings.add_later(edit self, later: Findings, keep: Size) {
-  @count += later.count
-  @first_starts.extend(later.first_starts)
-  @first_starts.truncate(keep)
-}
-
-fn Tally.add(edit self, start: Size) {
-  @count += 1
-  if not @would_keep(start) { return }
-
-  if @first_starts.size == @keep { @first_starts.pop(is_later) }
-  @first_starts.push(start, is_later)
-}
-
-// The starts count from `origin`.
-fn Tally.add_all(edit self, origin: Size, starts: [Size]) {
-  if not @would_keep(origin) {
-    @count += starts.size
-    return
-  }
-
-  for start in starts { @add(origin + start) }
-}
-
-// Adds a match for each bit, counting from `origin`.
-inline fn Tally.add_marked(edit self, origin: Size, marks: u64) {
-  if not @would_keep(origin) {
-    @count += marks.count_ones()
-    return
-  }
-
-  for bit in 0..marks.bit_width() {
-    if (marks >> bit) & 1 == 1 { @add(origin + bit) }
-  }
-}
-
-inline fn Tally.would_keep(self, start: Size) -> Bool {
-  @first_starts.size < @keep or (@first_starts.peek() is some(last) and start < last)
-}
-
-fn is_later(start: Size, other: Size) -> Bool { start > other }
-
-fn Tally.findings(self) -> Findings {
-  Findings { count: @count, first_starts: @first_starts.unordered().sorted() }
 }

@@ -9,7 +9,7 @@ fn search_list(scribble: [Height], ridge: [Height], keep: Size, per_piece: Posit
   signature = Signature.new(scribble)
   division = Piece { start: 0, end: ridge.size }.divided(scribble.size, per_piece)
   division.search(keep, kept_on_trial, (piece, wanted) => {
-    var tally = Tally { keep: wanted }
+    var tally = Tally.new(wanted)
     tally.add_all(piece.start, signature.find_in(ridge[piece.start..piece.end]))
     tally.findings()
   })
@@ -40,13 +40,6 @@ test "any division agrees with the slow way" (seed: u32, size: Few, per_piece: F
   ridge = List.filled_by(size + rng.below(150), _ => Height(rng.below(3)))
   scribble = ridge.last_items(size)
   expect search_list(scribble, ridge, keep, per_piece) == slow_findings(scribble, ridge, keep)
-}
-
-test "a tally keeps the first matches, whatever order they come in" (starts: List<u16>, keep: u8) {
-  var tally = Tally { keep }
-  for start in starts { tally.add_marked(start, 0b1000_0001) }
-  all = starts.flat_map(start => [Int(start), Int(start) + 7]).sorted().map(start => Size(start))
-  expect tally.findings() == Findings { count: all.size, first_starts: all.first_items(keep) }
 }
 
 test "a match across a real seam in the real terrain is found" {
@@ -81,7 +74,7 @@ test "a stretch that reaches over several parts has them all scanned" {
   signature = Signature.new(List.filled(sieve.most_points + 1, Height(1)))
   starts = signature.find_in(terrain.heights(1, 0, 300_000))
   piece = Piece { start: starts[0], end: starts[0] + 300 }
-  var tally = Tally { keep: 300 }
+  var tally = Tally.new(300)
   scan_parts(signature, Sieve.new(signature.heights), 1, piece, each(1, 7), edit tally)
   expect tally.findings().first_starts
     == starts.filter(start => start + signature.size() <= piece.end)

@@ -85,6 +85,7 @@ pub trait Receiver {
   // No stretch is longer than `signature.longest_marked`.
   receive(edit self, origin: Size, heights: [Height])
     proved require terrain.is_ground(@goal().seed, origin, heights)
+    proved require origin + heights.size <= Size.largest()
     claim @goal() == (old self).goal()
     claim every start: Size {
       if @goal().is_at(start) {
