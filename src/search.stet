@@ -6,7 +6,9 @@ import parallel
 import ./sieve { Goal, Receiver, Sieve }
 import ./signature { Height, Signature }
 import ./tallies { Findings, Tally }
-import ./terrain
+import ./terrain { is_match }
+
+part proofs/search
 
 // Threads take a piece at a time. There are many, so that no thread is left waiting at the end. A
 // piece's last lineups have empty lanes, so a small one is wasteful.
@@ -38,41 +40,87 @@ type Division { whole: Piece, window_size: Positive, windows_per_piece: Positive
 // The points in start..end.
 type Piece { start: Size, end: Size }
 
+// The slow way: the windows that start in from..to, and rank on the real ridge as the heights do.
+pub spec fn matches_in(goal: Goal, from: Size, to: Int) -> List<Size> {
+  require to <= Size.largest()
+  decreases to - from
+
+  if to <= from { return [] }
+  earlier = matches_in(goal, from, to - 1)
+  if goal.is_at(to - 1) { earlier + [Size(to - 1)] } else { earlier }
+}
+
 // Counts the matches among the first `length` points of a ridge, and keeps the starts of the first
 // `keep`.
 pub fn find_matches(signature: Signature, seed: u64, length: Size, keep: Size) -> Findings {
-  sieve = Sieve.new(signature.heights)
+  spec goal = Goal { heights: signature.heights, seed }
+  claim result.sum_up(matches_in(goal, 0, length - signature.size() + 1), keep)
+
   windows_per_piece =
     max(length.ceil_div(most_pieces).round_up(terrain.tile_size), fewest_windows_per_piece)
   division = Piece { start: 0, end: length }.divided(signature.size(), windows_per_piece)
-  division.search(keep, most_kept_on_trial, (piece, wanted) => {
-    scan_piece(signature, sieve, seed, piece, wanted)
+  division.search(proof_only(goal), keep, most_kept_on_trial, (piece, wanted) => {
+    scan_piece(signature, seed, piece, wanted)
   })
 }
 
 // Has `scan` count the matches in each piece and keep some of the first, and joins the results.
 fn Division.search(
   self,
+  goal: ProofOnly<Goal>,
   keep: Size,
   keep_on_trial: Size,
   scan: pure fn(Piece, Size) -> Findings,
 ) -> Findings {
+  proved require every index in 0..@piece_count() {
+    every wanted: Size {
+      if scan(@piece(index), wanted) returns found {
+        found.sum_up(@matches_in_piece(goal, index), wanted)
+      }
+    }
+  }
+
+  claim result.sum_up(@whole.matches(goal, @window_size), keep)
+
   trials =
     parallel.filled_by(@piece_count(), index => scan(@piece(index), min(keep, keep_on_trial)))
+  prove every index, trial in trials {
+    trial.sum_up(@matches_in_piece(goal, index), min(keep, keep_on_trial))
+  }
+
   shares = shares_of(trials, keep)
   pieces = parallel.filled_by(trials.size, index => {
     if shares[index] <= keep_on_trial { trials[index] } else { scan(@piece(index), shares[index]) }
   })
 
+  prove every index, piece in pieces {
+    kept = if shares[index] <= keep_on_trial { min(keep, keep_on_trial) } else { shares[index] }
+    piece.sum_up(@matches_in_piece(goal, index), kept)
+  }
+
   var findings = Findings {}
-  for later in pieces { findings.add_later(later, keep) }
+  for index, later in pieces {
+    invariant findings.sum_up(@matches_before(goal, index), keep)
+    invariant findings.count == total(trials[..index])
+
+    prove shares[index] == min(later.count, max(keep - findings.count, 0))
+    proof @piece_follows(goal, index)
+    findings.add_later(later, keep)
+  }
+
+  proof @last_seam_is_the_end()
   findings
 }
 
 // Returns how many of the first `keep` matches are in each piece.
 fn shares_of(pieces: [Findings], keep: Size) -> List<Size> {
+  claim result.size == pieces.size, are_shares(pieces, keep, result)
+
   var shares = List<Size>(), wanted = keep
-  for piece in pieces {
+  for index, piece in pieces {
+    invariant shares.size == index, are_shares(pieces, keep, shares)
+    invariant wanted == max(keep - total(pieces[..index]), 0)
+
     share = min(piece.count, wanted)
     shares.push(share)
     wanted -= share
@@ -81,80 +129,74 @@ fn shares_of(pieces: [Findings], keep: Size) -> List<Size> {
   shares
 }
 
-fn scan_piece(signature: Signature, sieve: Sieve, seed: u64, piece: Piece, keep: Size) -> Findings {
-  var tally = Tally.new(keep)
-  if fewest_points_to_sieve <= signature.size() <= sieve.size {
-    scan_stretches(signature, sieve, seed, piece, edit tally)
+fn scan_piece(signature: Signature, seed: u64, piece: Piece, keep: Size) -> Findings {
+  spec goal = Goal { heights: signature.heights, seed }
+  claim result.sum_up(piece.matches(goal, signature.size()), keep)
+
+  sieve = Sieve.new(signature.heights)
+  tally = if fewest_points_to_sieve <= signature.size() <= sieve.size {
+    scan_stretches(signature, sieve, seed, piece, keep)
   } else {
-    windows_per_part = (8 * signature.size()).clamp(fewest_windows_per_part, most_windows_per_part)
-    sections = piece.divided(signature.size(), windows_per_section)
-    for index in 0..sections.piece_count() {
-      scan_parts(signature, sieve, seed, sections.piece(index), windows_per_part, edit tally)
-    }
+    scan_sections(signature, sieve, seed, piece, keep)
   }
 
-  tally.findings()
+  findings = tally.findings()
+  proof lists_each_match_once(goal, piece.start, piece.end - signature.size() + 1)
+  proof tally.sums_up(findings, piece.matches(goal, signature.size()))
+  findings
 }
 
-fn scan_stretches(signature: Signature, sieve: Sieve, seed: u64, piece: Piece, edit tally: Tally) {
-  var scanner = Scanner { signature, tally, given: Given.new(sieve, seed) }
+fn scan_stretches(
+  signature: Signature,
+  sieve: Sieve,
+  seed: u64,
+  piece: Piece,
+  keep: Size,
+) -> Tally {
+  spec goal = Goal { heights: signature.heights, seed }
+  proved require sieve.heights == signature.heights
+  claim result.keep == keep,
+    has_matches(result, goal, piece.start, piece.end - signature.size() + 1)
+
+  var scanner = Scanner { signature, seed, tally: Tally.new(keep) }
   sieve.pass(seed, piece.start, piece.end, edit scanner)
-  tally = scanner.tally
+  scanner.tally
 }
 
-// For proofs, what a receiver looks for and the start of each window that it has been given.
-type Given { goal: ProofOnly<Goal>, starts: ProofOnly<List<Size>> = proof_only([]) }
-
-fn Given.new(sieve: Sieve, seed: u64) -> Given {
-  Given { goal: proof_only(Goal { heights: sieve.heights, seed }) }
-}
-
-inline fn Given.add(edit self, origin: Size, heights: [Height]) {
-  spec count = heights.size - (old @goal).heights.size + 1
-  claim every start: Size {
-    @starts.count_of(start) == (old @starts).count_of(start) + Int(origin <= start < origin + count)
+// Scans each stretch that it's given, and tallies only real matches.
+type Scanner { signature: Signature, seed: u64, tally: Tally }
+  claim every at: Size {
+    is_match(@signature.heights, @seed, at) or @tally.times_added(at) == 0
   }
-
-  @starts = proof_only(@starts + starts_from(origin, count))
-}
-
-spec fn starts_from(origin: Size, count: Int) -> List<Size> {
-  decreases count
-  claim every start: Size {
-    result.count_of(start) == Int(origin <= start < origin + count)
-  }
-
-  if count <= 0 { return [] }
-  earlier = starts_from(origin, count - 1)
-  if origin + count - 1 <= 1 << 56 { earlier + [Size(origin + count - 1)] } else { earlier }
-}
-
-// Scans each stretch that it's given.
-type Scanner { signature: Signature, tally: Tally, given: Given }
 
 Scanner is Receiver {
-  spec fn goal(self) -> Goal { @given.goal }
-  spec fn times_given(self, start: Size) -> Int { @given.starts.count_of(start) }
+  spec fn goal(self) -> Goal { Goal { heights: @signature.heights, seed: @seed } }
+  spec fn times_given(self, start: Size) -> Int { @tally.times_added(start) }
 
   inline fn receive(edit self, origin: Size, heights: [Height]) {
+    proof ground_matches(@signature.heights, @seed, origin, heights)
     @tally.add_marked(origin, @signature.mark_in(heights))
-    @given.add(origin, heights)
   }
 }
 
-// Picks the parts in which a window of one of the stretches starts.
-type Picker { parts: Division, sieve_size: Size, may_match: List<Bool>, given: Given }
+fn scan_sections(signature: Signature, sieve: Sieve, seed: u64, piece: Piece, keep: Size) -> Tally {
+  spec goal = Goal { heights: signature.heights, seed }
+  proved require sieve.heights.is_prefix_of(signature.heights)
+  claim result.keep == keep,
+    has_matches(result, goal, piece.start, piece.end - signature.size() + 1)
 
-Picker is Receiver {
-  spec fn goal(self) -> Goal { @given.goal }
-  spec fn times_given(self, start: Size) -> Int { @given.starts.count_of(start) }
+  windows_per_part = (8 * signature.size()).clamp(fewest_windows_per_part, most_windows_per_part)
+  sections = piece.divided(signature.size(), windows_per_section)
+  var tally = Tally.new(keep)
+  for index in 0..sections.piece_count() {
+    invariant tally.keep == keep, has_matches(tally, goal, piece.start, sections.seam(index))
 
-  fn receive(edit self, origin: Size, heights: [Height]) {
-    first = origin - @parts.whole.start
-    last = first + heights.size - @sieve_size
-    @may_match[first / @parts.windows_per_piece..=last / @parts.windows_per_piece].fill(true)
-    @given.add(origin, heights)
+    proof sections.piece_is_between_seams(index)
+    scan_parts(signature, sieve, seed, sections.piece(index), windows_per_part, edit tally)
   }
+
+  proof sections.last_seam_is_the_end()
+  tally
 }
 
 // Generates whole parts of the piece, and scans those.
@@ -166,22 +208,90 @@ fn scan_parts(
   windows_per_part: Positive,
   edit tally: Tally,
 ) {
-  parts = piece.divided(signature.size(), windows_per_part)
+  spec goal = Goal { heights: signature.heights, seed }
+  proved require sieve.heights.is_prefix_of(signature.heights)
+  claim adds_matches(old tally, tally, goal, piece.start, piece.end - signature.size() + 1)
 
-  // For a long signature, the sieve's stretches hold only the beginnings of windows. That's enough
-  // to pass over the parts that have none.
-  is_long = signature.size() > sieve.size
-  may_match = List.filled(parts.piece_count(), not is_long)
-  var picker = Picker { parts, sieve_size: sieve.size, may_match, given: Given.new(sieve, seed) }
-  if is_long {
-    sieve.pass(seed, piece.start, piece.end - signature.size() + sieve.size, edit picker)
+  parts = piece.divided(signature.size(), windows_per_part)
+  may_match = if signature.size() > sieve.size {
+    parts.pick(sieve, seed)
+  } else {
+    List.filled(parts.piece_count(), true)
   }
 
   for index in 0..parts.piece_count() {
-    if not picker.may_match[index] { continue }
+    invariant adds_matches(old tally, tally, goal, piece.start, parts.seam(index))
 
-    part = parts.piece(index)
-    tally.add_all(part.start, signature.find_in(terrain.heights(seed, part.start, part.end)))
+    proof parts.piece_is_between_seams(index)
+    if may_match[index] {
+      scan_part(signature, seed, parts.piece(index), edit tally)
+    } else {
+      prove every at in parts.seam(index)..parts.seam(index + 1) { not goal.is_at(at) } by {
+        beginning_matches(signature.heights, sieve.heights, seed, at)
+        prove parts.owner(at) == index
+      }
+    }
+  }
+
+  proof parts.last_seam_is_the_end()
+}
+
+fn scan_part(signature: Signature, seed: u64, part: Piece, edit tally: Tally) {
+  spec goal = Goal { heights: signature.heights, seed }
+  claim adds_matches(old tally, tally, goal, part.start, part.end - signature.size() + 1)
+
+  heights = terrain.heights(seed, part.start, part.end)
+  starts = signature.find_in(heights)
+  proof ground_matches(signature.heights, seed, part.start, heights)
+  proof rising_starts_differ(starts, part.start)
+  tally.add_all(part.start, starts)
+}
+
+// For a long signature, the sieve's stretches hold only the beginnings of windows. That's enough to
+// pass over the parts that have none. Returns whether each part has to be scanned.
+fn Division.pick(self, sieve: Sieve, seed: u64) -> List<Bool> {
+  claim every at in @whole.start..@whole.end - @window_size + 1 {
+    if is_match(sieve.heights, seed, at) { result.get(@owner(at)) == true }
+  }
+
+  var picker = Picker {
+    parts: self,
+    sieve_size: sieve.size,
+    may_match: List.filled(@piece_count(), false),
+    sought: proof_only(Goal { heights: sieve.heights, seed }),
+  }
+
+  sieve.pass(seed, @whole.start, @whole.end - @window_size + sieve.size, edit picker)
+  prove every at in @whole.start..@whole.end - @window_size + 1 {
+    if is_match(sieve.heights, seed, at) { picker.times_given(at) > 0 }
+  }
+
+  picker.may_match
+}
+
+// Picks the parts in which a window of one of its stretches starts.
+type Picker {
+  parts: Division,
+  sieve_size: Size,
+  may_match: List<Bool>,
+  sought: ProofOnly<Goal>,
+  given: ProofOnly<List<Piece>> = proof_only([]),
+}
+  claim @sieve_size == @sought.heights.size
+  claim every at: Size {
+    if times_held(@given, at, @sieve_size) > 0 { @may_match.get(@parts.owner(at)) == true }
+  }
+
+Picker is Receiver {
+  spec fn goal(self) -> Goal { @sought }
+  spec fn times_given(self, start: Size) -> Int { times_held(@given, start, @sieve_size) }
+
+  fn receive(edit self, origin: Size, heights: [Height]) {
+    end = origin + heights.size
+    (first, last) = (@parts.owner(origin), @parts.owner(end - @sieve_size))
+    prove every at in origin..end - @sieve_size + 1 { first <= @parts.owner(at) <= last }
+    @may_match[first..=last].fill(true)
+    @given = proof_only(@given + [Piece { start: origin, end }])
   }
 }
 
@@ -202,6 +312,9 @@ fn Division.piece(self, index: Size) -> Piece {
   Piece { start, end: min(start + @windows_per_piece + @window_size - 1, @whole.end) }
 }
 
+// The piece that has the window which starts here.
+fn Division.owner(self, start: Size) -> Int { (start - @whole.start) / @windows_per_piece }
+
 spec fn Piece.holds(self, start: Int, size: Int) -> Bool {
   @start <= start and start + size <= @end
 }
@@ -217,7 +330,7 @@ pub proof fn one_piece_holds_each_window(
   require from <= start, start + window_size <= to
 
   spec division = Piece { start: from, end: to }.divided(window_size, windows_per_piece)
-  spec owner = (start - from) / windows_per_piece
+  spec owner = division.owner(start)
   claim owner < division.piece_count()
   claim every index in 0..division.piece_count() {
     division.piece(index).holds(start, window_size) == (index == owner)

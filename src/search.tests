@@ -8,11 +8,16 @@ const kept_on_trial = 2
 fn search_list(scribble: [Height], ridge: [Height], keep: Size, per_piece: Positive) -> Findings {
   signature = Signature.new(scribble)
   division = Piece { start: 0, end: ridge.size }.divided(scribble.size, per_piece)
-  division.search(keep, kept_on_trial, (piece, wanted) => {
-    var tally = Tally.new(wanted)
-    tally.add_all(piece.start, signature.find_in(ridge[piece.start..piece.end]))
-    tally.findings()
-  })
+  division.search(
+    proof_only(Goal { heights: scribble, seed: 0 }),
+    keep,
+    kept_on_trial,
+    (piece, wanted) => {
+      var tally = Tally.new(wanted)
+      tally.add_all(piece.start, signature.find_in(ridge[piece.start..piece.end]))
+      tally.findings()
+    },
+  )
 }
 
 fn slow_findings(scribble: [Height], ridge: [Height], keep: Size) -> Findings {

@@ -1,0 +1,113 @@
+// Why the matches of the pieces, one after another, are those of the whole ridge.
+part of search
+
+spec fn Piece.matches(self, goal: Goal, size: Positive) -> List<Size> {
+  matches_in(goal, @start, @end - size + 1)
+}
+
+spec fn Division.matches_in_piece(self, goal: Goal, index: Size) -> List<Size> {
+  require index < @piece_count()
+
+  @piece(index).matches(goal, @window_size)
+}
+
+spec fn Division.matches_before(self, goal: Goal, index: Size) -> List<Size> {
+  matches_in(goal, @whole.start, @seam(index))
+}
+
+// The windows that start before this belong to the pieces before `index`.
+spec fn Division.seam(self, index: Int) -> Int {
+  min(@whole.start + index * @windows_per_piece, @whole.end - @window_size + 1)
+}
+
+proof fn Division.piece_is_between_seams(self, index: Size) {
+  require index < @piece_count()
+  claim @whole.start <= @seam(index) < @seam(index + 1)
+  claim @piece(index).start == @seam(index),
+    @piece(index).end - @window_size + 1 == @seam(index + 1)
+}
+
+proof fn Division.last_seam_is_the_end(self) {
+  claim @seam(@piece_count()) == @whole.end - @window_size + 1
+}
+
+proof fn Division.piece_follows(self, goal: Goal, index: Size) {
+  require index < @piece_count()
+  claim @matches_before(goal, index + 1)
+    == @matches_before(goal, index) + @matches_in_piece(goal, index)
+
+  @piece_is_between_seams(index)
+  matches_join(goal, @whole.start, @seam(index), @seam(index + 1))
+}
+
+proof fn matches_join(goal: Goal, from: Size, seam: Size, to: Size) {
+  require from <= seam <= to
+  decreases to - seam
+  claim matches_in(goal, from, to) == matches_in(goal, from, seam) + matches_in(goal, seam, to)
+
+  if seam < to { matches_join(goal, from, seam, to - 1) }
+}
+
+proof fn lists_each_match_once(goal: Goal, from: Size, to: Int) {
+  spec starts = matches_in(goal, from, to)
+
+  require to <= Size.largest()
+  decreases to - from
+
+  claim tallies.are_in_order(starts), every start in starts { start < to }
+  claim every at: Size {
+    starts.count_of(at) == Int(from <= at < to and goal.is_at(at))
+  }
+
+  if from < to { lists_each_match_once(goal, from, to - 1) }
+}
+
+spec fn total(pieces: [Findings]) -> Int { pieces.sum(piece => piece.count) }
+
+spec fn are_shares(pieces: [Findings], keep: Size, shares: [Size]) -> Bool {
+  shares.size <= pieces.size and every index, share in shares {
+    share == min(pieces[index].count, max(keep - total(pieces[..index]), 0))
+  }
+}
+
+// The tally has each match that starts in from..to once, and nothing else.
+spec fn has_matches(tally: Tally, goal: Goal, from: Int, to: Int) -> Bool {
+  every at: Size {
+    tally.times_added(at) == Int(from <= at < to and goal.is_at(at))
+  }
+}
+
+spec fn adds_matches(was: Tally, now: Tally, goal: Goal, from: Int, to: Int) -> Bool {
+  now.keep == was.keep and every at: Size {
+    now.times_added(at) == was.times_added(at) + Int(from <= at < to and goal.is_at(at))
+  }
+}
+
+spec fn times_held(stretches: [Piece], start: Int, size: Int) -> Int {
+  stretches.count(stretch => stretch.holds(start, size))
+}
+
+// What the scan finds in a stretch of real ground are the ridge's matches inside it.
+proof fn ground_matches(heights: [Height], seed: u64, origin: Size, stretch: [Height]) {
+  require terrain.is_ground(seed, origin, stretch)
+  claim every at: Size {
+    signature.matches(heights, stretch, at - origin, heights.size)
+      == (origin <= at <= origin + stretch.size - heights.size and is_match(heights, seed, at))
+  }
+}
+
+proof fn beginning_matches(heights: [Height], beginning: [Height], seed: u64, start: Int) {
+  require beginning.is_prefix_of(heights)
+  claim if is_match(heights, seed, start) { is_match(beginning, seed, start) }
+}
+
+proof fn rising_starts_differ(starts: [Size], origin: Size) {
+  require every i in 1..starts.size { starts[i - 1] < starts[i] }
+  claim every at: Size {
+    starts.count(start => origin + start == at) == Int(at >= origin and starts.has(at - origin))
+  }
+
+  claim every start in starts { start <= starts[starts.size - 1] }
+
+  if starts.size > 0 { rising_starts_differ(starts[..starts.size - 1], origin) }
+}
