@@ -86,6 +86,13 @@ fn picture_columns() -> Int {
 
 // The scan keeps no heights, so the stretch and its surroundings are generated again.
 fn print_stretch(options: Options, start: Size, end: Size, columns: Int) {
+  claim before picture.draw(scene, _) {
+    scene.stretch.size == end - start
+      and terrain.is_ground(options.seed, start - scene.before.size, scene.before)
+      and terrain.is_ground(options.seed, start, scene.stretch)
+      and terrain.is_ground(options.seed, end, scene.after)
+  }
+
   margin = picture.margin(end - start)
   before = terrain.heights(options.seed, max(start - margin, 0), start)
   stretch = terrain.heights(options.seed, start, end)

@@ -90,7 +90,17 @@ fn band_totals(edge: [Int], band_count: Int) -> List<Int> {
 
 // The lowest height has rank 1, the next lowest has rank 2, and equal heights share a rank.
 fn ranks(heights: [Int]) -> List<Height> {
+  claim result.size == heights.size
+  claim every i in 0..heights.size {
+    every j in 0..heights.size { (result[i] < result[j]) == (heights[i] < heights[j]) }
+  }
+
   var levels = heights.sorted()
   levels.dedup()
+  prove every height in heights { levels.has(height) }
+  prove every j in 0..levels.size {
+    every i in 0..j { levels[i] <= levels[j] }
+  }
+
   heights.map(height => Height(levels.partition_point(level => level < height) + 1))
 }
