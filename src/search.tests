@@ -107,3 +107,14 @@ test "any stretch of any ridge is found as the plain search finds it" (
   end = start + size
   expect_plain_findings(terrain.heights(seed, start, end), seed, end + after, keep)
 }
+
+// The claims say nothing about a call that panics, as a sum might this far along.
+test "the end of the longest ridge is searched like any other place" {
+  size = each(1, 3, 9, 10, sieve.most_points, sieve.most_points + 1)
+  piece = Piece { start: Size.largest() - 3000, end: Size.largest() }
+  ridge = terrain.heights(6, piece.start, piece.end)
+  scribble = ridge.last_items(size)
+  starts = slow_matches(scribble, ridge).map(start => Size(piece.start + start))
+  expect scan_piece(Signature.new(scribble), 6, piece, ridge.size)
+    == Findings { count: starts.size, first_starts: starts }
+}

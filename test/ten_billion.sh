@@ -27,3 +27,7 @@ test "$(findings -l 100000000 -s 3 -n 0 --heights 1,2,3,4,5,6,7,8,9,10)" = 199,8
 test "$(findings -l 100000000 -s 3 -n 0 --heights 1,1,1,1,1,1,1,1,1,1,1,1)" = 1,042,117
 test "$(findings -l 100000000 -s 3 -n 0 --heights 1,3,5,7,9,11,12,10,8,6,4,2)" = 1
 test "$(findings -l 100000000 -s 3 -n 0 --heights 1,2,3,4,5,6,7,8,9,10,11,12,13,14,15,16,17)" = 49,905
+
+# Only a ridge this long has pieces of more than one section. This answer is from the sieved search
+# as it was before it had sections.
+test "$(findings -l 18000000000 -s 3 -n 0 --heights 1,2,3,4,5,6,7,8,9,10,11,12,13,14,15,16,17)" = 10,134,471
