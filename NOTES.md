@@ -24,6 +24,8 @@
 ## Other rules
 - Points are numbered from 0, and matches from 1. The count covers the whole ridge, however few
   matches are shown.
+- The start of each match that is shown is held until the scan ends, so memory grows with `--show`.
+  Showing more than 1,024 may scan some of the ridge twice.
 - In a drawing, columns with no mark are left out, and tab stops are 8 columns apart. A drawing with
   more columns than `--points` is averaged in bands of equal width. A narrower one has a point for
   each column.

@@ -60,7 +60,8 @@ Each extra point makes a match ten or more times rarer, so a long scribble may w
 - **The threads** (src/search.stet) each take a piece of the ridge at a time. A signature of more
   than 16 heights is sieved by its first 16, and one of one or two heights isn't sieved. For those,
   the scan reads whole parts of a piece, and skips the windows that rise and fall in the wrong places
-  (src/slopes.stet).
+  (src/slopes.stet). A piece keeps at most 1,024 matches at first (src/tallies.stet), and is scanned
+  again if more of them are to be shown.
 
 On four cores of a Xeon with AVX-512, ten billion points take this long with examples/ada.txt, in
 under 3 MB. With only AVX2, they take a little over twice as long.
@@ -72,26 +73,47 @@ under 3 MB. With only AVX2, they take a little over twice as long.
 | 12 | 1 | 0.25 s |
 
 The example above takes 0.04 s, or 0.14 s on one core. A signature that matches half of all windows
-takes 1.4 s for a billion points.
+takes 1.4 s for a billion points. Memory grows with the matches that are shown, to about 15 MB for
+100,000.
 
 ## What's proved
-- For any signature and any list of heights, the scan returns exactly the windows in which every
-  pair of points compares as it does in the signature, each once and in order. That covers overlaps,
-  equal heights, building the failure links and the skip by slopes. It holds for both forms of the
-  scan: the one for the sieve's short stretches, and the one for whole parts.
-- That scan always ends and never panics, short of running out of memory.
-- However a ridge is divided, each window lies wholly inside exactly one piece, and no piece runs
-  past the end.
+**The search gives the slow way's answer.** For any signature, seed and length, the count is the
+number of windows of the ridge in which every pair of points compares as it does in the signature.
+The matches that it lists are the first of those, in order, and as many as were asked for, if there
+are that many. That covers overlaps and equal heights, and doesn't depend on the number of threads.
+
+This is the claim on `find_matches` in src/search.stet. The ridge that it speaks of is `ground` in
+src/terrain.stet, which defines each height from the seed and the position alone, with exact sums.
+It rests on these, which are proved too:
+- Both generators give those heights, wherever the ridge is cut: the terrain's, and the sieve's in 16
+  bits. So no height is spoiled by a sum that wraps.
+- The sieve rules out no match, whether by its comparisons, its loosened ones, the bounds on its
+  gaps, a tile that is too gentle, or a part that is passed over for a long signature.
+- The scan finds exactly the matches in what it's given. It always ends and never panics, short of
+  running out of memory.
+- No match is lost or repeated at a seam between stretches, blocks, tiles, parts, sections or pieces.
+- The counts add up, and the first matches are kept, whatever order they're found in.
+
+Apart from the search, replacing a scribble's heights by their ranks keeps their order, and the
+heights that a match's picture is drawn from are the real ground at the place that was asked for.
+
+### Where the proofs stop
+- They cover a search that finishes. Outside the scan, it's only tested that it does. An index or a
+  plain sum that the compiler can't show to be in range is checked at run time, so a slip there would
+  stop the program, and not give a wrong answer.
+- `ground` shares its hashes and its tables with the code, so a change to those moves the ridge and
+  breaks no claim. Tests pin known stretches and counts.
+- They take the compiler, and the standard library's threads, heap and sorting, on trust.
 
 ## What's only tested
-- That the sieve hands the scan the real terrain, and every matching window exactly once. So it's
-  only tested that the program as a whole misses no match. The sieve is compared with ranking every
-  window the slow way, across the seams of its blocks and tiles, and its heights with the terrain's.
-  On ten billion points, the built program has to give the answers that it gave with no sieve.
-- That the search scans each piece once, adds up the counts and keeps the first matches. It's compared
-  with ranking every window the slow way, with pieces as small as one window. On a billion points and
-  real threads, the counts of rises, falls and level steps have to add up to the number of steps, and
-  the output has to be the same on different numbers of threads.
-- That a seed gives the same ground however the ridge is cut. It's compared with a plain version that
-  works out one point at a time.
-- Reducing a scribble, drawing the pictures and reading the options.
+- Time and memory. A billion points have to take under a minute. On four threads, scans of one to
+  ten billion points have to stay under 16 MB, and showing 100,000 matches under 32 MB.
+- That the sieve rules out nearly everything. One that let it all through would satisfy the claims.
+- That the command passes its options to the search, and prints and draws the matches that come back.
+- Reading the options, reading and reducing a scribble, and turning heights into a picture.
+- The built program, with its real vector code and threads. On ten billion points it has to give the
+  answers that it gave with no sieve. On a billion, the counts of rises, falls and level steps have to
+  add up, and the output has to be the same on different numbers of threads.
+
+The tests also compare the search with ranking every window, and the terrain with a plain version, so
+a mistake in the claims' own definitions would show there.
