@@ -141,12 +141,6 @@ pub proof fn Batch.verdict_is_true(self, lineup: Lineup, which: Size, row: Int, 
   spec made = @comparisons[which]
   spec grid = @grid(lineup)
   prove grid.has_verdicts(made, @verdicts[which], 0, row_count)
-  prove lineup.has_verdict(
-    @verdicts[which][row],
-    made.order,
-    grid.point(row),
-    grid.point(row - made.lag),
-  )
 }
 
 // This point of the block is the real ground. One in a gap isn't until it has been drawn.
@@ -251,8 +245,6 @@ pub inline fn Batch.draw_gap(edit self, lineup: Lineup, row: Size) -> Row {
   claim lineup.has_ground(result, @offset() + 2 * row + 1)
 
   place = @first_group * group_size + row
-  prove lineup.has_bare(@bare_rows[row], level_count - 1, place)
-  prove lineup.has_bare(@bare_rows[row + 1], level_count - 1, place + 1)
   point = if place < gaps_per_tile {
     gap_point(lineup.tiles, @bare_rows[row], @bare_rows[row + 1], place, lineup.has_rocks)
   } else {
@@ -311,6 +303,7 @@ simd fn Batch.draw_posts(edit self, lineup: Lineup, from: Size) {
   @posts[0] = tiles.left
   @posts[group_count] = tiles.right
   for level in 0..levels {
+    // The posts have this level's points, from the last one at or before `from` on.
     invariant has_level(tiles, @posts, level, 1 << (levels - level), from >> (levels - level))
 
     finer_levels = levels - level
@@ -338,19 +331,13 @@ inline fn add_posts(tiles: Tiles, level: Size, width: Size, first_gap: Size, edi
     prove is_post(tiles, posts, level, width, gap), is_post(tiles, posts, level, width, gap + 1)
     left = gap * width
     post = tiles.midpoint(posts[left], posts[left + width], (1 << level) + gap, relief)
-    spec before = posts
     posts[left + width / 2] = post
-    proof other_posts_stay(tiles, before, posts, level, width / 2, gap)
   }
 
   prove every index in 2 * first_gap..(2 << level) + 1 {
     is_post(tiles, posts, level + 1, width / 2, index)
   } by {
-    if index % 2 == 0 {
-      post_stays(tiles, posts, level, width / 2, index / 2)
-    } else {
-      prove is_post(tiles, posts, level + 1, width / 2, 2 * (index / 2) + 1)
-    }
+    if index % 2 == 0 { post_stays(tiles, posts, level, width / 2, index / 2) }
   }
 }
 
@@ -361,9 +348,6 @@ inline fn second_point(tiles: Tiles, levels: Size) -> Row {
 
   var point = tiles.right
   for level in 0..levels {
-    invariant tiles.has_point(tiles.left, level, 0), tiles.has_point(point, level, 1)
-
-    proof point_stays(tiles, tiles.left, level, 0)
     point = tiles.midpoint(tiles.left, point, 1 << level, tiles.relief(level))
   }
 
@@ -500,12 +484,6 @@ inline fn finished_group(
 
   claim every at in 0..group_size {
     tiles.has_ground(result[at], (first + at) * stride, has_rocks)
-  }
-
-  prove every at in 0..group_size {
-    tiles.has_point(bare[at], level_count, (first + at) * stride)
-  } by {
-    if stride == 2 { point_stays(tiles, bare[at], level_count - 1, first + at) }
   }
 
   var points = bare

@@ -63,11 +63,11 @@ pub inline fn gather(
     spec var next = 0
     var rest = remaining[0].rows[word] | remaining[1].rows[word]
     while rest != 0 {
-      invariant 0 <= next <= 64
       invariant every bit in 0..64 {
         has_bit(rest, bit) == (bit >= next and has_bit(rows_left, bit))
       }
 
+      // The rows before `next` are done.
       invariant sifted.is_gathered(stretches, latest, block.points_in(64 * word + next))
 
       bit = take_first_bit(edit rest)
@@ -153,19 +153,12 @@ inline fn Latest.add(
   }
 
   place = @places[window.lane]
-  spec first_new = @ends[window.lane] - size + 1
   if window.start < @ends[window.lane]
       and window.end - stretches[place].start <= signature.longest_marked {
     stretches[place].end = window.end
-    prove adds_windows(old stretches, stretches, window, first_new)
   } else {
     @places[window.lane] = u16(stretches.size)
     stretches.push(window)
-    prove adds_windows(old stretches, stretches, window, window.start)
-  }
-
-  prove every start in first_new..window.start + 1 {
-    times_held(old stretches, window.lane, start, size) == 0
   }
 
   @ends[window.lane] = u16(window.end)

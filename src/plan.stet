@@ -106,12 +106,8 @@ pub fn Plan.new(
 
   points = List.filled_by(heights.size, at => at)
   on_rows = points.filter(at => (shift + at) % stride == 0).sorted_by(at => heights[at])
-  prove every at in on_rows { is_on_row(heights, stride, shift, at) }
   var checks = List<Check>()
   for rank in 1..on_rows.size {
-    invariant (old comparisons).is_prefix_of(comparisons)
-    invariant every check in checks { check.is_for(heights, stride, shift, comparisons) }
-
     earlier = min(on_rows[rank - 1], on_rows[rank])
     later = max(on_rows[rank - 1], on_rows[rank])
     checks.push(Check.new(heights, stride, shift, earlier, later, edit comparisons))
@@ -223,8 +219,6 @@ pub simd fn Plan.rule_out(self, edit block: Batch, lineup: Lineup, edit remainin
 
   // Each gap is drawn for all the windows before the next, so that no branch depends on a height.
   for done, gap in @gaps {
-    invariant block.extends(old block, lineup), remaining.is_tidy(lineup.size)
-    invariant @keeps_matches(lineup, block.offset(), remaining.lanes)
     invariant has_gaps(block, lineup, remaining.lanes, done)
 
     var any_left: u64 = 0
@@ -252,7 +246,6 @@ inline fn Plan.check_rows(self, block: Batch, lineup: Lineup, edit remaining: Re
   claim @keeps_matches(lineup, block.offset(), remaining.lanes), remaining.is_tidy(lineup.size)
 
   in_use = Lanes((u64(1) << lineup.size) - 1)
-  prove every lane in 0..64 { has_bit(in_use, lane) == (lane < lineup.size) }
   var lanes = [[in_use; rows_per_part]; part_count]
   for check in @checks {
     invariant every row in 0..block_size {
@@ -284,8 +277,6 @@ inline fn Check.apply(self, all_verdicts: batch.Verdicts, edit lanes: Parts) {
   verdicts = all_verdicts[@offset..][..block_size]
   flip = if @has_to_hold { 0 } else { Lanes.max_value() }
   for part in 0..part_count {
-    invariant is_applied(old lanes, lanes, verdicts, flip, rows_per_part * part)
-
     for at in 0..rows_per_part {
       invariant is_applied(old lanes, lanes, verdicts, flip, rows_per_part * part + at)
 
@@ -300,7 +291,6 @@ inline fn Remaining.set(edit self, lanes: Parts) {
 
   var words = [u64(0); block_size / 64]
   for part in 0..part_count {
-    invariant every row in 0..rows_per_part * part { @lanes[row] == lanes_at(lanes, row) }
     invariant every row in 0..block_size {
       has_bit(words[row / 64], row % 64)
         == (row < rows_per_part * part and lanes_at(lanes, row) != 0)

@@ -123,10 +123,6 @@ pub inline fn Tiles.midpoint(self, left: Row, right: Row, number: Size, relief: 
   noise = @noise(number)
   var row = blank_row
   for lane in 0..lane_count {
-    invariant every done in 0..lane {
-      height_at(row[done]) == @lanes[done].point(level + 1, 2 * (number - (1 << level)) + 1)
-    }
-
     // This is the terrain's displacement, with its shift by 18 made of two 16-bit multiplications.
     quarter_meters = i16((i32(noise[lane]) * i32(relief.row[lane])) >> 16)
     rise = rounded_product(quarter_meters, 1 << 13)
@@ -190,8 +186,6 @@ inline fn Tiles.noise(self, number: Size) -> SignedRow {
   var odd = [u32(0); half_count], noise = [i16(0); lane_count]
   for at in 0..half_count { odd[at] = salted[1][at] *% terrain.mixer }
   for at in 0..half_count {
-    invariant every lane in 0..2 * at { noise[lane] == mixed_top_half(salted[lane % 2][lane / 2]) }
-
     noise[2 * at] = i16.wrap(even[at])
     noise[2 * at + 1] = i16.wrap(odd[at] >> 16)
   }
@@ -236,8 +230,6 @@ inline fn with_salt(spread: u32, salt: u32) -> u32 { spread ^ (spread >> 15) ^ s
 proof fn spreads_apart(key: u64, number: u32) {
   spec spread = u32.wrap(key) *% terrain.spreader +% number *% terrain.spreader
   claim mixed_top_half(with_salt(spread, u32(key >> 32))) == terrain.noise(key, number)
-
-  prove spread == (number +% u32.wrap(key)) *% terrain.spreader
 }
 
 // The bottom half of each result is the top half of `number *% mixer`, by long multiplication of

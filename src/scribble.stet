@@ -97,7 +97,6 @@ fn ranks(heights: [Int]) -> List<Height> {
 
   var levels = heights.sorted()
   levels.dedup()
-  prove every height in heights { levels.has(height) }
   prove every j in 0..levels.size {
     every i in 0..j { levels[i] <= levels[j] }
   }

@@ -103,12 +103,10 @@ fn Division.search(
     invariant findings.sum_up(@matches_before(goal, index), keep)
     invariant findings.count == total(trials[..index])
 
-    prove shares[index] == min(later.count, max(keep - findings.count, 0))
     proof @piece_follows(goal, index)
     findings.add_later(later, keep)
   }
 
-  proof @last_seam_is_the_end()
   findings
 }
 
@@ -118,7 +116,6 @@ fn shares_of(pieces: [Findings], keep: Size) -> List<Size> {
 
   var shares = List<Size>(), wanted = keep
   for index, piece in pieces {
-    invariant shares.size == index, are_shares(pieces, keep, shares)
     invariant wanted == max(keep - total(pieces[..index]), 0)
 
     share = min(piece.count, wanted)
@@ -174,7 +171,6 @@ Scanner is Receiver {
   spec fn times_given(self, start: Size) -> Int { @tally.times_added(start) }
 
   inline fn receive(edit self, origin: Size, heights: [Height]) {
-    proof ground_matches(@signature.heights, @seed, origin, heights)
     @tally.add_marked(origin, @signature.mark_in(heights))
   }
 }
@@ -191,11 +187,9 @@ fn scan_sections(signature: Signature, sieve: Sieve, seed: u64, piece: Piece, ke
   for index in 0..sections.piece_count() {
     invariant tally.keep == keep, has_matches(tally, goal, piece.start, sections.seam(index))
 
-    proof sections.piece_is_between_seams(index)
     scan_parts(signature, sieve, seed, sections.piece(index), windows_per_part, edit tally)
   }
 
-  proof sections.last_seam_is_the_end()
   tally
 }
 
@@ -228,12 +222,9 @@ fn scan_parts(
     } else {
       prove every at in parts.seam(index)..parts.seam(index + 1) { not goal.is_at(at) } by {
         beginning_matches(signature.heights, sieve.heights, seed, at)
-        prove parts.owner(at) == index
       }
     }
   }
-
-  proof parts.last_seam_is_the_end()
 }
 
 fn scan_part(signature: Signature, seed: u64, part: Piece, edit tally: Tally) {
@@ -242,7 +233,6 @@ fn scan_part(signature: Signature, seed: u64, part: Piece, edit tally: Tally) {
 
   heights = terrain.heights(seed, part.start, part.end)
   starts = signature.find_in(heights)
-  proof ground_matches(signature.heights, seed, part.start, heights)
   proof rising_starts_differ(starts, part.start)
   tally.add_all(part.start, starts)
 }
@@ -262,9 +252,6 @@ fn Division.pick(self, sieve: Sieve, seed: u64) -> List<Bool> {
   }
 
   sieve.pass(seed, @whole.start, @whole.end - @window_size + sieve.size, edit picker)
-  prove every at in @whole.start..@whole.end - @window_size + 1 {
-    if is_match(sieve.heights, seed, at) { picker.times_given(at) > 0 }
-  }
 
   picker.may_match
 }
@@ -289,7 +276,6 @@ Picker is Receiver {
   fn receive(edit self, origin: Size, heights: [Height]) {
     end = origin + heights.size
     (first, last) = (@parts.owner(origin), @parts.owner(end - @sieve_size))
-    prove every at in origin..end - @sieve_size + 1 { first <= @parts.owner(at) <= last }
     @may_match[first..=last].fill(true)
     @given = proof_only(@given + [Piece { start: origin, end }])
   }

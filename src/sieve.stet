@@ -110,7 +110,6 @@ pub fn Sieve.pass<R: Receiver + Owned>(self, seed: u64, start: Size, end: Size, 
   // The tiles are dealt out into lineups of one kind each.
   for index in first..last + 1 {
     invariant walk.index == index, walk.seed == seed, receiver.goal() == goal, @can_use(work.block)
-    invariant @are_waiting(lineups, seed, index * tile_size)
     invariant every at: Size {
       if goal.is_at(at) {
         receiver.times_given(at)
@@ -201,7 +200,6 @@ inline fn Sieve.empty<R: Receiver>(
   }
 
   lineup.clear()
-  prove every at: Size { not lineup.covers(at) }
 }
 
 fn Sieve.pass_lineup<R: Receiver>(
@@ -226,7 +224,6 @@ fn Sieve.pass_lineup<R: Receiver>(
   work.block.begin(lineup, is_too_gentle)
   proof if is_too_gentle { @gentle_matches_run_on(lineup) }
   while work.block.next_offset() < tile_size {
-    invariant receiver.goal() == goal, @can_use(work.block), work.block.can_go_on(lineup)
     invariant every at: Size {
       if goal.is_at(at) {
         receiver.times_given(at)
@@ -242,7 +239,6 @@ fn Sieve.pass_lineup<R: Receiver>(
 
     work.block.draw_next_block(lineup)
     @sift(edit work.block, lineup, edit work.remaining, edit work.stretches)
-    proof unfold work.block.has_block(lineup)
     @hand_over(work.block, lineup, work.stretches, span, edit work.heights, edit receiver)
     prove every at: Size {
       if goal.is_at(at) {
@@ -283,7 +279,6 @@ inline fn Sieve.hand_over<R: Receiver>(
   }
 
   for done, stretch in stretches {
-    invariant receiver.goal() == goal
     invariant every at: Size {
       if goal.is_at(at) {
         receiver.times_given(at)
@@ -297,11 +292,6 @@ inline fn Sieve.hand_over<R: Receiver>(
     }
 
     origin = lineup.origins[stretch.lane] + block.offset()
-    prove every at: Size {
-      @times_placed(stretches[..done + 1], lineup, block.offset(), at)
-        == @times_placed(stretches[..done], lineup, block.offset(), at)
-          + Int(stretch.start <= at - origin <= stretch.end - @size)
-    }
 
     from = max(stretch.start, span.start - origin)
     to = min(stretch.end, span.end - origin)
@@ -334,21 +324,12 @@ inline fn Sieve.sift(
   claim block.extends(old block, lineup), @has_sifted(block, lineup, stretches)
 
   @plans[0].rule_out(edit block, lineup, edit remaining[0])
-  spec halfway = block
   if @stride == 2 { @plans[1].rule_out(edit block, lineup, edit remaining[1]) }
-  prove every start in 0..2 * block_size {
-    if plan.is_drawn(halfway, lineup, start, start + @size) {
-      plan.is_drawn(block, lineup, start, start + @size)
-    }
-  }
 
   prove every start in 0..2 * block_size {
     if gathering.lanes_left(remaining, @stride, start) != 0 {
       plan.is_drawn(block, lineup, start, start + @size)
     }
-  } by {
-    unfold gathering.lanes_left(remaining, @stride, start)
-    cases @stride == 1, start % 2 == 0
   }
 
   prove every lane in 0..lineup.size {
@@ -357,9 +338,6 @@ inline fn Sieve.sift(
         has_bit(gathering.lanes_left(remaining, @stride, start), lane)
       }
     }
-  } by {
-    unfold gathering.lanes_left(remaining, @stride, start)
-    cases @stride == 1, start % 2 == 0
   }
 
   gathering.gather(block, proof_only(lineup), remaining, @size, edit stretches)

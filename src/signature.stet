@@ -132,8 +132,10 @@ inline fn advance(
 
   var kept = matched
   while not rules[kept].allows(ridge, at - kept, ridge[at]) {
-    // The last `kept` points match, and every longer candidate has been ruled out.
+    // The last `kept` points match.
     invariant kept <= matched and matches(heights, ridge, at - kept, kept)
+
+    // Every longer candidate has been ruled out.
     invariant all_fail(heights, ridge, at - matched, at - kept, at + 1)
     decreases kept
 

@@ -76,14 +76,7 @@ pub fn Tally.add_all(edit self, origin: Size, starts: [Size]) {
     return
   }
 
-  for done, start in starts {
-    invariant every at: Size {
-      @times_added(at)
-        == (old self).times_added(at) + starts[..done].count(each => origin + each == at)
-    }
-
-    @add(origin + start)
-  }
+  for start in starts { @add(origin + start) }
 }
 
 // Adds a match for each bit, counting from `origin`.
@@ -94,7 +87,6 @@ pub inline fn Tally.add_marked(edit self, origin: Size, marks: u64) {
   }
 
   if not @would_keep(origin) {
-    proof counts_ones(origin, marks)
     @count += marks.count_ones()
     @others = proof_only(@others + marked(origin, marks, 64))
     return
@@ -121,7 +113,6 @@ inline fn Tally.would_keep(self, start: Size) -> Bool {
   claim result == (@first_starts.size < @keep or (@keep > 0 and start < @first_starts.items()[0]))
   claim result or every first in @first_starts.items() { first <= start }
 
-  proof heap_root_is_minimum(@first_starts.items(), is_later)
   @first_starts.size < @keep or (@first_starts.peek() is some(last) and start < last)
 }
 
@@ -144,8 +135,6 @@ pub proof fn Tally.sums_up(self, findings: Findings, starts: [Size]) {
   require @gives(findings), are_in_order(starts)
   require every at: Size { @times_added(at) == starts.count_of(at) }
   claim findings.sum_up(starts, @keep)
-
-  prove is_permutation(findings.first_starts + @others, starts)
 
   lowest_lead(findings.first_starts, @others, starts)
 }

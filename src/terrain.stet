@@ -133,7 +133,6 @@ pub fn heights(seed: u64, start: Size, end: Size) -> List<Height> {
   var outline: Outline = [0; tile_size + 1], spare: Outline = [0; tile_size + 1]
   for index in start / tile_size..end.ceil_div(tile_size) {
     invariant ridge.size == (index * tile_size).clamp(start, end) - start
-    invariant is_ground(seed, start, ridge)
 
     Tile.new(seed, index).draw(edit outline, edit spare)
     origin = index * tile_size
@@ -228,23 +227,12 @@ pub proof fn odd_point_is_gentle(seed: u64, position: Int) {
 
   spec tile = tile_at(seed, position / tile_size)
   spec gap = position % tile_size / 2
-  prove ground(seed, position - 1) == tile.ground(2 * gap)
-  prove ground(seed, position) == tile.ground(2 * gap + 1)
-  prove ground(seed, position + 1) == tile.ground(2 * gap + 2)
   tile.dry_point_is_gentle(gap)
 }
 
 proof fn Tile.dry_point_is_gentle(self, gap: Size) {
   spec bend = 2 * @dry(2 * gap + 1) - @dry(2 * gap) - @dry(2 * gap + 2)
   claim -@sharpest_turn() <= bend <= @sharpest_turn()
-
-  spec last = level_count - 1
-  spec bump = farthest(reliefs[last] * @ruggedness)
-  spec rock = farthest(@rock_size * @ruggedness)
-  @refines(last, gap)
-  @refines(last, gap + 1)
-  prove -bump <= @bump(last, (1 << last) + gap) <= bump
-  prove every at in 2 * gap..2 * gap + 3 { -rock <= @rock(tile_size + at) <= rock }
 }
 
 // No displacement with this relief is farther than this, either way.
@@ -270,7 +258,6 @@ simd fn Tile.draw(self, edit outline: Outline, edit spare: Outline) {
 
   rock_relief = @rock_size * @ruggedness
   for at in 0..tile_size {
-    invariant every done in 0..at { outline[done] == @ground(done) }
     invariant every bare in at..tile_size { outline[bare] == @point(level_count, bare) }
 
     outline[at] =
@@ -298,10 +285,7 @@ pub proof fn Tile.keeps_corners(self, level: Int) {
   decreases level
   claim @point(level, 0) == @left, @point(level, 1 << level) == @right
 
-  if level > 0 {
-    @keeps_corners(level - 1)
-    @refines(level - 1, 1 << (level - 1))
-  }
+  if level > 0 { @keeps_corners(level - 1) }
 }
 
 inline fn Tile.add_midpoints(self, level: Size, coarse: [Height], edit fine: [Height]) {
@@ -315,7 +299,6 @@ inline fn Tile.add_midpoints(self, level: Size, coarse: [Height], edit fine: [He
     invariant every at in 0..2 * gap { fine[at] == @point(level + 1, at) }
 
     proof @refines(level, gap)
-    prove displacement(@key, u32(gaps + gap), relief) == @bump(level, gaps + gap)
     middle = (coarse[gap] +% coarse[gap + 1]) >> 1
     fine[2 * gap] = coarse[gap]
     fine[2 * gap + 1] = middle +% displacement(@key, u32(gaps + gap), relief)

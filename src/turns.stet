@@ -48,8 +48,6 @@ fn sharpest_turn(ranks: [Size], parity: Size) -> Turn {
 
   var sharpest = Turn { at: parity, sharpness: sharpness_at(ranks, parity) }
   for at in parity..ranks.size by 2 {
-    invariant sharpest.at % 2 == parity, sharpest.sharpness == sharpness_at(ranks, sharpest.at)
-
     sharpness = sharpness_at(ranks, at)
     if sharpness > sharpest.sharpness { sharpest = Turn { at, sharpness } }
   }
@@ -78,10 +76,6 @@ fn ranks_of(heights: [Height]) -> List<Size> {
     ranks.push(levels.find(height) else panic("every height has a level"))
   }
 
-  prove every rank in 0..levels.size { ranks.has(rank) } by {
-    if heights.find(levels[rank]) is some(at) { prove ranks[at] == rank }
-  }
-
   ranks
 }
 
@@ -92,8 +86,6 @@ fn levels_of(heights: [Height]) -> List<Height> {
 
   var levels = List<Height>()
   for height in heights.sorted() {
-    invariant is_rising(levels), every level in levels { heights.has(level) }
-
     if levels.is_empty() or levels[levels.size - 1] < height { levels.push(height) }
   }
 

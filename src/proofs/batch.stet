@@ -78,6 +78,7 @@ proof fn Lineup.tiles_meet(self, row: Row, level: Int) {
   require 0 <= level <= level_count
   claim @tiles.has_point(row, level, 1 << level) == @following.has_point(row, level, 0)
 
+  // Both are the corner that the two tiles share.
   prove every lane in 0..lane_count {
     @tiles.lanes[lane].point(level, 1 << level) == @following.lanes[lane].point(level, 0)
   } by {
@@ -112,25 +113,6 @@ spec fn has_level(tiles: Tiles, posts: Posts, level: Int, width: Int, from: Int)
 proof fn post_stays(tiles: Tiles, posts: Posts, level: Int, half: Int, index: Int) {
   require 0 <= level < level_count, index >= 0, is_post(tiles, posts, level, 2 * half, index)
   claim is_post(tiles, posts, level + 1, half, 2 * index)
-
-  point_stays(tiles, posts[2 * index * half], level, index)
-}
-
-// The middle of a gap is no other post of its level or the next.
-proof fn other_posts_stay(tiles: Tiles, was: Posts, now: Posts, level: Int, half: Int, gap: Int) {
-  require half > 0
-  require every at in 0..was.size { at == (2 * gap + 1) * half or now[at] == was[at] }
-  claim every index in 0..tile_size + 1 {
-    if is_post(tiles, was, level, 2 * half, index) { is_post(tiles, now, level, 2 * half, index) }
-  } by {
-    cases index <= gap
-  }
-
-  claim every done in 0..gap {
-    if is_post(tiles, was, level + 1, half, 2 * done + 1) {
-      is_post(tiles, now, level + 1, half, 2 * done + 1)
-    }
-  }
 }
 
 // The group is at `row`, and the rows before it are as they were.
@@ -171,10 +153,6 @@ proof fn Grid.adds_rows(self, was: [Row], now: [Row], group: Group, from: Size, 
   }
 
   claim @has_rows(now, from, row + group_size)
-
-  prove every at in row..row + group_size { @lineup.has_ground(now[at], @point(at)) } by {
-    @lineup.tiles_are_ground(group[at - row], @point(at))
-  }
 }
 
 spec fn is_verdict(lanes: Lanes, order: Order, row: Row, other: Row) -> Bool {
@@ -200,12 +178,4 @@ proof fn Grid.adds_verdicts(
   }
 
   claim @has_verdicts(made, now, from, row + group_size)
-
-  prove every at in max(row, from + made.lag)..row + group_size {
-    @lineup.has_verdict(now[at], made.order, @point(at), @point(at - made.lag))
-  } by {
-    prove is_verdict(now[row + (at - row)], made.order, block[at], block[at - made.lag])
-    prove @lineup.has_ground(block[at], @point(at))
-    prove @lineup.has_ground(block[at - made.lag], @point(at - made.lag))
-  }
 }

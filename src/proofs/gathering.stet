@@ -1,18 +1,6 @@
 // What has been gathered so far.
 part of gathering
 
-// The lane's windows from `first` up to this one are held once more, and no others are.
-spec fn adds_windows(was: [Stretch], now: [Stretch], window: Stretch, first: Int) -> Bool {
-  size = window.end - window.start
-  every lane in 0..lane_count {
-    every start: Size {
-      times_held(now, lane, start, size)
-        == times_held(was, lane, start, size)
-          + Int(lane == window.lane and first <= start <= window.start)
-    }
-  }
-}
-
 spec fn Latest.is_for(self, stretches: [Stretch], size: Int) -> Bool {
   opaque
   every stretch in stretches { stretch.start + size <= stretch.end <= @ends[stretch.lane] }
@@ -81,9 +69,5 @@ proof fn Sifted.skips_rows(
     @remaining[0].lanes[row] == 0 and (@block.stride == 1 or @remaining[1].lanes[row] == 0)
   } by {
     prove not has_bit(@remaining[0].rows[word] | @remaining[1].rows[word], row % 64)
-  }
-
-  prove every start in @block.points_in(64 * word + from)..@block.points_in(64 * word + to) {
-    @lanes(start) == 0
   }
 }

@@ -94,17 +94,6 @@ spec fn has_gaps(block: Batch, lineup: Lineup, lanes: [Lanes; block_size], count
   }
 }
 
-// Two points of a match stand to each other as they do in the signature.
-proof fn Plan.pair_agrees(self, lineup: Lineup, offset: Int, row: Int, lane: Lane, i: Int, j: Int) {
-  spec first = lineup.ground(lane, offset + @start(row) + i)
-  spec second = lineup.ground(lane, offset + @start(row) + j)
-
-  require @is_match(lineup, offset, row, lane), 0 <= i < @heights.size, 0 <= j < @heights.size
-
-  claim (@heights[i] < @heights[j]) == (first < second)
-  claim (@heights[j] < @heights[i]) == (second < first)
-}
-
 proof fn Plan.matches_pass(self, check: Check, block: Batch, lineup: Lineup) {
   require block.has_block(lineup), block.stride == @stride
   require check.is_for(@heights, @stride, @shift, block.comparisons)
@@ -115,10 +104,6 @@ proof fn Plan.matches_pass(self, check: Check, block: Batch, lineup: Lineup) {
       }
     }
   } by {
-    spec made = block.comparisons[check.comparison]
-    spec later = block.points_in(check.offset) - @shift
-    unfold check.is_passed(@heights, @stride, @shift, made)
-    @pair_agrees(lineup, block.offset(), row, lane, later, later - block.points_in(made.lag))
     block.verdict_is_true(lineup, check.comparison, check.offset + row, lane)
   }
 }
@@ -137,13 +122,8 @@ proof fn Plan.matches_clear(self, gap: Gap, block: Batch, lineup: Lineup, row: S
       )
     }
   } by {
-    unfold gap.is_for(@heights, @shift)
-    spec own = 2 * gap.after + 1 - @shift
-    @pair_agrees(lineup, block.offset(), row, lane, own, point_at(gap.floor.row) - @shift)
-    @pair_agrees(lineup, block.offset(), row, lane, own, point_at(gap.ceiling.row) - @shift)
     @bound_is_ground(gap.floor, gap.after, block, lineup, row, lane)
     @bound_is_ground(gap.ceiling, gap.after, block, lineup, row, lane)
-    prove rows.height_at(point[lane]) == lineup.ground(lane, block.offset() + @start(row) + own)
   }
 }
 
@@ -170,8 +150,6 @@ proof fn Plan.bound_is_ground(
   } else {
     prove has_gap(block, lineup, point / 2)
   }
-
-  prove block.has_point(lineup, point)
 }
 
 proof fn Plan.windows_are_drawn(self, block: Batch, lineup: Lineup, lanes: [Lanes; block_size]) {
@@ -183,14 +161,6 @@ proof fn Plan.windows_are_drawn(self, block: Batch, lineup: Lineup, lanes: [Lane
       is_drawn(block, lineup, @start(row), @start(row) + @heights.size)
     }
   } by {
-    prove every point in @start(row)..@start(row) + @heights.size {
-      block.has_point(lineup, point)
-    } by {
-      if @stride == 1 or point % 2 == 0 {
-        block.row_is_ground(lineup, point)
-      } else {
-        prove has_gap(block, lineup, point / 2)
-      }
-    }
+    prove every point in @start(row)..@start(row) + @heights.size { block.has_point(lineup, point) }
   }
 }

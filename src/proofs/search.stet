@@ -27,16 +27,11 @@ proof fn Division.piece_is_between_seams(self, index: Size) {
     @piece(index).end - @window_size + 1 == @seam(index + 1)
 }
 
-proof fn Division.last_seam_is_the_end(self) {
-  claim @seam(@piece_count()) == @whole.end - @window_size + 1
-}
-
 proof fn Division.piece_follows(self, goal: Goal, index: Size) {
   require index < @piece_count()
   claim @matches_before(goal, index + 1)
     == @matches_before(goal, index) + @matches_in_piece(goal, index)
 
-  @piece_is_between_seams(index)
   matches_join(goal, @whole.start, @seam(index), @seam(index + 1))
 }
 
@@ -85,15 +80,6 @@ spec fn adds_matches(was: Tally, now: Tally, goal: Goal, from: Int, to: Int) -> 
 
 spec fn times_held(stretches: [Piece], start: Int, size: Int) -> Int {
   stretches.count(stretch => stretch.holds(start, size))
-}
-
-// What the scan finds in a stretch of real ground are the ridge's matches inside it.
-proof fn ground_matches(heights: [Height], seed: u64, origin: Size, stretch: [Height]) {
-  require terrain.is_ground(seed, origin, stretch)
-  claim every at: Size {
-    signature.matches(heights, stretch, at - origin, heights.size)
-      == (origin <= at <= origin + stretch.size - heights.size and is_match(heights, seed, at))
-  }
 }
 
 proof fn beginning_matches(heights: [Height], beginning: [Height], seed: u64, start: Int) {

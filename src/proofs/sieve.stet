@@ -60,9 +60,6 @@ proof fn Sieve.block_holds_its_own(
   spec origin = at - at % tile_size
   spec offset = block.offset()
   spec start = at % tile_size - offset
-  prove 0 <= offset,
-    offset + block.points_in(block_size) == block.next_offset(),
-    block.next_offset() <= tile_size
   prove every each in stretches {
     if each.holds(each.lane, at - lineup.origins[each.lane] - offset, @size) {
       each.lane < lineup.size
@@ -71,18 +68,9 @@ proof fn Sieve.block_holds_its_own(
     }
   }
 
-  unfold lineup.covers(at)
-  unfold @times_placed(stretches, lineup, offset, at)
   if lineup.origins[..lineup.size].find(origin) is some(lane)
       and 0 <= start < block.points_in(block_size) {
     prove times_held(stretches, lane, start, @size) == 1
-    count_same(
-      stretches,
-      each => each.holds(each.lane, at - lineup.origins[each.lane] - offset, @size),
-      each => each.holds(lane, start, @size),
-    )
-  } else {
-    prove @times_placed(stretches, lineup, offset, at) == 0
   }
 }
 
@@ -93,9 +81,6 @@ proof fn Sieve.gentle_matches_run_on(self, lineup: Lineup) {
     if is_match(@heights, lineup.seed, at) and lineup.covers(at) {
       at % tile_size + @size > tile_size
     }
-  } by {
-    unfold turns.needs_turn(@heights, @sharpest_turn)
-    prove @is_gentle_at(lineup.seed, at - at % tile_size)
   }
 }
 

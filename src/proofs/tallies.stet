@@ -25,28 +25,6 @@ spec fn marked(origin: Size, marks: u64, bits: Size) -> List<Size> {
   if has_bit(marks, bits - 1) { lower + [Size(origin + bits - 1)] } else { lower }
 }
 
-proof fn counts_ones(origin: Size, marks: u64) {
-  require are_on_a_ridge(origin, marks)
-  claim marked(origin, marks, 64).size == marks.count_ones()
-
-  prove every bit in 0..63 {
-    (marks >> bit).count_ones() == (marks >> (bit + 1)).count_ones() + Int(has_bit(marks, bit))
-  } by {
-    counts_lowest_bit(marks >> bit)
-    prove marks >> (bit + 1) == (marks >> bit) >> 1
-  }
-
-  prove every bits in 0..64 {
-    marked(origin, marks, bits).size + (marks >> bits).count_ones() == marks.count_ones()
-  }
-
-  prove (marks >> 63).count_ones() == Int(has_bit(marks, 63)) by bits
-}
-
-proof fn counts_lowest_bit(word: u64) {
-  claim word.count_ones() == (word >> 1).count_ones() + Int(word & 1) by bits
-}
-
 proof fn lowest_lead(firsts: [Size], others: [Size], starts: [Size]) {
   require are_in_order(firsts), are_in_order(starts), are_before(firsts, others)
   require is_permutation(firsts + others, starts)
@@ -56,9 +34,6 @@ proof fn lowest_lead(firsts: [Size], others: [Size], starts: [Size]) {
   if firsts.size > 0 {
     prove every at in 0..firsts.size { firsts[0] <= firsts[at] }
     prove every at in 0..starts.size { starts[0] <= starts[at] }
-    prove starts.has(firsts[0]), (firsts + others).has(starts[0])
-    prove firsts[0] == starts[0]
-    prove firsts == [firsts[0]] + firsts[1..], starts == [firsts[0]] + starts[1..]
     lowest_lead(firsts[1..], others, starts[1..])
   }
 }

@@ -34,11 +34,9 @@ proof fn ranks_are_meters(
   decreases ranks[high]
   claim ranks[high] - ranks[low] <= ground(seed, start + high) - ground(seed, start + low)
 
-  unfold is_match(heights, seed, start)
   unfold follows_a_rank(ranks, high)
   if ranks[low] < ranks[high] and ranks.find(ranks[high] - 1) is some(next) {
     ranks_are_meters(heights, ranks, seed, start, low, next)
-    prove ground(seed, start + next) < ground(seed, start + high)
   }
 }
 
