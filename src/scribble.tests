@@ -37,6 +37,11 @@ test "columns line up as they do in a terminal" {
   expect from_drawing("\u{feff}e\u{301}\u{a0}o\nooo", 10) == [2, 1, 2]
 }
 
+test "an empty Braille cell isn't a mark" {
+  expect from_drawing("\u{2800}⣿\u{2800}\n⣿⣿⣿", 10) == [1, 2, 1]
+  expect from_drawing("\u{2800}\u{2800}", 10) fails :blank
+}
+
 test "a wide drawing is averaged down" {
   expect from_drawing("__^^-_--", 4) == [1, 4, 2, 3]
   expect from_drawing("-".repeat(23), 7) == List.filled(7, Height(1))
