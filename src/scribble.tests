@@ -42,6 +42,39 @@ test "an empty Braille cell isn't a mark" {
   expect from_drawing("\u{2800}\u{2800}", 10) fails :blank
 }
 
+type Storeys = Int where 1 <= it <= 4
+
+// Draws a row of towers, as wide as the pen, and expects to read their heights back. The paper is
+// what fills the sky above a tower.
+fn expect_read_back(towers: [Storeys], pen: Str, paper: Str, width: Size) {
+  var drawing = ""
+  for storey in reverse 1..=4 {
+    for tower in towers {
+      drawing.add(if tower >= storey { pen } else { paper })
+    }
+
+    drawing.push('\n')
+  }
+
+  heights = towers.flat_map(tower => List.filled(width, Int(tower)))
+  expect from_drawing(drawing, heights.size) == ranks(heights)
+}
+
+// The characters that take up room and show nothing. Unicode has no property for the Braille one.
+const papers: List<Char> = List
+    .filled_by(0x10000, code => u32(code))
+    .filter_map(code => Char.of(code))
+    .filter(symbol => symbol.is_space() or unicode.is_default_ignorable(symbol))
+    .filter(symbol => unicode.char_width(symbol) > 0)
+  + ['\u{2800}']
+
+test "a drawing reads the same on any paper" (first: Storeys, rest: List<Storeys>) {
+  for paper in papers {
+    width = unicode.char_width(paper)
+    expect_read_back([first] + rest, "o".repeat(width), "{paper}", width)
+  }
+}
+
 test "a wide drawing is averaged down" {
   expect from_drawing("__^^-_--", 4) == [1, 4, 2, 3]
   expect from_drawing("-".repeat(23), 7) == List.filled(7, Height(1))
