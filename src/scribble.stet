@@ -4,6 +4,7 @@ import unicode
 import ./signature { Height }
 
 const tab_width = 8
+const empty_braille: Char = '\u{2800}'
 
 // A row of text has room for three heights, so that a scribble can be as small as _.-^-_
 const heights_per_row = 3
@@ -46,7 +47,7 @@ fn top_edge(drawing: Str) -> List<Int> {
         unicode.char_width(symbol)
       }
 
-      if width > 0 and not symbol.is_space() {
+      if width > 0 and not is_blank(symbol) {
         tops.grow_to(column + width, none)
         for edit top in tops[column..column + width] {
           if top is none { top = height_in_row(symbol) - row * heights_per_row }
@@ -58,6 +59,12 @@ fn top_edge(drawing: Str) -> List<Int> {
   }
 
   tops.filter_map(top => top)
+}
+
+// Art is often padded with a blank that isn't white space, such as the Hangul filler, so that it
+// won't be trimmed when it's pasted.
+fn is_blank(symbol: Char) -> Bool {
+  symbol.is_space() or symbol == empty_braille or unicode.is_default_ignorable(symbol)
 }
 
 fn height_in_row(symbol: Char) -> Int {
