@@ -42,6 +42,11 @@ test "an empty Braille cell isn't a mark" {
   expect from_drawing("\u{2800}\u{2800}", 10) fails :blank
 }
 
+test "an emoji takes two columns, however many characters it's made of" {
+  emoji = each("⛰\u{fe0f}", "👍\u{1f3fd}")
+  expect from_drawing("  {emoji}\n{emoji}  {emoji}", 10) == [1, 1, 2, 2, 1, 1]
+}
+
 type Storeys = Int where 1 <= it <= 4
 
 // Draws a row of towers, as wide as the pen, and expects to read their heights back. The paper is
