@@ -80,6 +80,27 @@ test "a drawing reads the same on any paper" (first: Storeys, rest: List<Storeys
   }
 }
 
+// Each kind of symbol, and the columns that it takes in a terminal.
+const pens: List<(Text, Size)> = [
+  ("o", 1),
+  ("e\u{301}", 1),  // with an accent
+  ("\u{ff9f}", 1),  // joins what comes before, but has a column of its own
+  ("山", 2),
+  ("\u{1112}\u{1161}\u{11ab}", 2),  // a Hangul syllable, letter by letter
+  ("🌲", 2),
+  ("❤\u{fe0f}", 2),               // made wide
+  ("1\u{fe0f}\u{20e3}", 2),       // a keycap
+  ("👋\u{1f3ff}", 2),             // with a skin tone
+  ("👨\u{200d}👩\u{200d}👧", 2),  // a family
+  ("\u{1f1f3}\u{1f1f4}", 2),      // a flag
+]
+
+test "a drawing reads the same with any pen" (first: Storeys, rest: List<Storeys>) {
+  for (pen, width) in pens {
+    expect_read_back([first] + rest, pen, " ".repeat(width), width)
+  }
+}
+
 test "a wide drawing is averaged down" {
   expect from_drawing("__^^-_--", 4) == [1, 4, 2, 3]
   expect from_drawing("-".repeat(23), 7) == List.filled(7, Height(1))
