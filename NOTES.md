@@ -29,6 +29,7 @@
 - In a drawing, columns with no mark are left out, and tab stops are 8 columns apart. A drawing with
   more columns than `--points` is averaged in bands of equal width. A narrower one has a point for
   each column.
+- Columns line up as in a terminal, so an emoji takes two, however many characters it's made of.
 - White space, an empty Braille cell and invisible characters, such as the Hangul filler, aren't marks.
 - `--heights` takes whole numbers and is never reduced, so it can't go with a file or `--points`.
 - The signature is drawn by its ranks. A match is drawn by its real heights, scaled to fill the picture.

@@ -39,26 +39,38 @@ pub fn from_drawing(drawing: [u8], points: Int) -> List<Height> {
 fn top_edge(drawing: Str) -> List<Int> {
   var tops = List<Int?>()
   for row, line in drawing.lines() {
-    var column = 0
-    for symbol in line.chars {
-      width = if symbol == '\t' {
-        tab_width - column % tab_width
-      } else {
-        unicode.char_width(symbol)
+    cells = laid_out(line)
+    tops.grow_to(cells.size, none)
+    for column, symbol in cells {
+      if tops[column] is none and not is_blank(symbol) {
+        tops[column] = height_in_row(symbol) - row * heights_per_row
       }
-
-      if width > 0 and not is_blank(symbol) {
-        tops.grow_to(column + width, none)
-        for edit top in tops[column..column + width] {
-          if top is none { top = height_in_row(symbol) - row * heights_per_row }
-        }
-      }
-
-      column += width
     }
   }
 
   tops.filter_map(top => top)
+}
+
+// Returns the character that covers each column, when a terminal shows the line.
+fn laid_out(line: Str) -> List<Char> {
+  var cells = List<Char>()
+  for grapheme in unicode.graphemes(line) {
+    start = cells.size
+    width = if grapheme == "\t" {
+      tab_width - start % tab_width
+    } else {
+      unicode.display_width(grapheme)
+    }
+
+    symbols = grapheme.char_list()
+    for symbol in symbols { cells.grow_by(unicode.char_width(symbol), symbol) }
+
+    // A tab or an emoji may be wider or narrower than its characters are.
+    cells.grow_to(start + width, symbols[0])
+    cells.truncate(start + width)
+  }
+
+  cells
 }
 
 // Art is often padded with a blank that isn't white space, such as the Hangul filler, so that it
