@@ -47,6 +47,11 @@ test "an emoji takes two columns, however many characters it's made of" {
   expect from_drawing("  {emoji}\n{emoji}  {emoji}", 10) == [1, 1, 2, 2, 1, 1]
 }
 
+test "a color code isn't part of the drawing" {
+  expect from_drawing("\u{1b}[31m_^-\u{1b}[0m", 10) == [1, 3, 2]
+  expect from_drawing("\u{1b}[0m", 10) fails :blank
+}
+
 type Storeys = Int where 1 <= it <= 4
 
 // Draws a row of towers, as wide as the pen, and expects to read their heights back. The paper is
