@@ -106,6 +106,29 @@ test "a drawing reads the same with any pen" (first: Storeys, rest: List<Storeys
   }
 }
 
+// What programs write to set and clear a style.
+table Styling | code: Str {
+  plain       | ""
+  red         | "\u{1b}[31m"
+  bold        | "\u{1b}[0;1;35;95m"
+  true_color  | "\u{1b}[38:2::255:128:0m"
+  grep_reset  | "\u{1b}[m\u{1b}[K"
+  tput_reset  | "\u{1b}(B\u{1b}[m"
+  show_cursor | "\u{1b}[?25h"
+}
+
+test "a drawing reads the same in any colors" (strokes: List<(Styling, u8)>, last: Styling) {
+  symbols = "_-^ \t\n[;1m山".char_list()
+  var plain = "o", colored = "o"
+  for (styling, choice) in strokes {
+    symbol = symbols[Int(choice) % symbols.size]
+    plain.push_char(symbol)
+    colored.add("{styling.code}{symbol}")
+  }
+
+  expect from_drawing(colored + last.code, 1000) == from_drawing(plain, 1000)
+}
+
 test "a wide drawing is averaged down" {
   expect from_drawing("__^^-_--", 4) == [1, 4, 2, 3]
   expect from_drawing("-".repeat(23), 7) == List.filled(7, Height(1))
