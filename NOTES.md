@@ -31,6 +31,7 @@
   each column.
 - Columns line up as in a terminal, so an emoji takes two, however many characters it's made of.
 - White space, an empty Braille cell and invisible characters, such as the Hangul filler, aren't marks.
+- A terminal's color codes are left out of a drawing.
 - `--heights` takes whole numbers and is never reduced, so it can't go with a file or `--points`.
 - The signature is drawn by its ranks. A match is drawn by its real heights, scaled to fill the picture.
 - A picture is as wide as the terminal, up to 100 columns, or 80 if the output isn't a terminal.

@@ -6,6 +6,11 @@ import ./signature { Height }
 const tab_width = 8
 const empty_braille: Char = '\u{2800}'
 
+// The parts of a terminal's escape sequences, by ECMA-48.
+const escape = 0x1b
+const parameter_bytes = ascii_set_where(byte => byte is '0'..='?')
+const intermediate_bytes = ascii_set_where(byte => byte is ' '..='/')
+
 // A row of text has room for three heights, so that a scribble can be as small as _.-^-_
 const heights_per_row = 3
 
@@ -54,7 +59,7 @@ fn top_edge(drawing: Str) -> List<Int> {
 // Returns the character that covers each column, when a terminal shows the line.
 fn laid_out(line: Str) -> List<Char> {
   var cells = List<Char>()
-  for grapheme in unicode.graphemes(line) {
+  for grapheme in unicode.graphemes(without_escapes(line)) {
     start = cells.size
     width = if grapheme == "\t" {
       tab_width - start % tab_width
@@ -71,6 +76,23 @@ fn laid_out(line: Str) -> List<Char> {
   }
 
   cells
+}
+
+// Leaves out the sequences that color a line, such as ESC [31m.
+fn without_escapes(line: Str) -> Text {
+  var text = ""
+  for index, part in line.split(escape).list() {
+    text.add(if index == 0 { part } else { after_sequence(part) })
+  }
+
+  text
+}
+
+// Takes what follows an escape. If that isn't a whole sequence, it's all kept.
+fn after_sequence(part: Str) -> Str {
+  parameters_end = if part.starts_with("[") { part.bytes.skip(1, parameter_bytes) } else { 0 }
+  last = part.bytes.skip(parameters_end, intermediate_bytes)
+  if part.get(last) is some('0'..='~') { part[last + 1..] } else { part }
 }
 
 // Art is often padded with a blank that isn't white space, such as the Hangul filler, so that it

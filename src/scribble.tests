@@ -52,6 +52,11 @@ test "a color code isn't part of the drawing" {
   expect from_drawing("\u{1b}[0m", 10) fails :blank
 }
 
+test "an escape sequence that is cut short hides no marks" {
+  rest = each("", "[", "[31", "(", "山", "[3山")
+  expect from_drawing("_\u{1b}{rest}", 10) == from_drawing("_{rest}", 10)
+}
+
 type Storeys = Int where 1 <= it <= 4
 
 // Draws a row of towers, as wide as the pen, and expects to read their heights back. The paper is
