@@ -1,0 +1,17 @@
+#!/bin/sh
+# Gives the built program, $PROGRAM, scribbles of millions of points. Each takes a few seconds, and
+# would take minutes if any work grew much faster than the scribble does.
+set -eu
+
+# Draws one line, of a motif that is repeated so many times.
+draw() {
+  awk -v motif="$1" -v times="$2" 'BEGIN { for (i = 0; i < times; i++) printf "%s", motif }'
+}
+
+finds_nothing_soon() {
+  timeout 40 "$PROGRAM" "$@" > out
+  grep -q '^No match' out
+}
+
+# With one point fewer than it has columns, a drawing has a great many different heights.
+draw '_^' 1500000 | finds_nothing_soon --points 2999999 --length 0
