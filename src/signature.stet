@@ -2,6 +2,7 @@
 //
 // This is Knuth-Morris-Pratt search, with "ranks the same" in place of "is equal". It works because
 // two runs that rank the same still do so when the same points are cut from the ends of both.
+import sorted { SortedMap }
 import ./slopes { Slope }
 
 part proofs/signature
@@ -160,32 +161,31 @@ inline fn Rule.allows(self, ridge: [Height], start: Size, height: Height) -> Boo
 pub fn rules_for(heights: [Height]) -> List<Rule> {
   claim are_rules_for(heights, result)
 
-  // The ladder has one earlier point for each height so far, from the lowest to the highest.
-  var rules = List<Rule>(), ladder = List<Size>()
+  var rules = List<Rule>(), ladder = Ladder.new()
   for at, height in heights {
     invariant rules.size == at and every i in 0..at { is_rule_for(heights, i, rules[i]) }
     invariant is_ladder(heights, at, ladder)
 
-    rung = ladder.partition_point(earlier => heights[earlier] < height)
-    if rung < ladder.size and heights[ladder[rung]] == height {
-      rules.push(:level_with(ladder[rung]))
-    } else {
-      rules.push(rule_for_gap(ladder, rung))
-      ladder.insert(rung, at)
-    }
+    rules.push(rule_on(ladder, height))
+    _ = ladder.put(height, at)
   }
 
   rules
 }
 
-// Returns the rule for a point that belongs just before ladder[rung].
-fn rule_for_gap(ladder: [Size], rung: Size) -> Rule {
-  require rung <= ladder.size
+// One earlier point for each height so far.
+type Ladder = SortedMap<Height, Size>
 
-  if ladder.is_empty() { return :anywhere }
-  if rung == 0 { return :below(ladder[0]) }
-  if rung == ladder.size { return :above(ladder[rung - 1]) }
-  :between(ladder[rung - 1], ladder[rung])
+fn rule_on(ladder: Ladder, height: Height) -> Rule {
+  floor = ladder.iter().at_most(height).descending().first()
+  ceiling = ladder.iter().greater_than(height).first()
+  match (floor, ceiling) {
+    (some(same), _) if same.key == height => :level_with(same.value)
+    (some(lower), some(higher)) => :between(lower.value, higher.value)
+    (some(lower), none) => :above(lower.value)
+    (none, some(higher)) => :below(higher.value)
+    (none, none) => :anywhere
+  }
 }
 
 // Builds the failure links by scanning the signature for itself, from its second point on.

@@ -25,15 +25,13 @@ spec fn are_rules_for(heights: [Height], rules: [Rule]) -> Bool {
   rules.size == heights.size and every at in 0..rules.size { is_rule_for(heights, at, rules[at]) }
 }
 
-// The ladder rises, and has a point at the height of each of the first `size`.
-spec fn is_ladder(heights: [Height], size: Int, ladder: [Size]) -> Bool {
+// The ladder has a point at the height of each of the first `size`, and no other points.
+spec fn is_ladder(heights: [Height], size: Int, ladder: Ladder) -> Bool {
   size <= heights.size
-    and every i in 0..ladder.size { ladder[i] < size }
-    and every j in 0..ladder.size {
-      every i in 0..j { heights[ladder[i]] < heights[ladder[j]] }
-    }
+    and ladder.is_valid()
+    and every rung in ladder.entries() { rung.value < size and heights[rung.value] == rung.key }
     and every at in 0..size {
-      any i in 0..ladder.size { heights[ladder[i]] == heights[at] }
+      any rung in ladder.entries() { rung.key == heights[at] }
     }
 }
 
