@@ -15,3 +15,6 @@ finds_nothing_soon() {
 
 # With one point fewer than it has columns, a drawing has a great many different heights.
 draw '_^' 1500000 | finds_nothing_soon --points 2999999 --length 0
+
+# A level scribble begins as the sea does, so the sieve can't pass over much of the ridge.
+draw '-' 4000000 | finds_nothing_soon --points 4000000 --threads 4
