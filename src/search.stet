@@ -187,26 +187,21 @@ fn scan_sections(signature: Signature, sieve: Sieve, seed: u64, piece: Piece, ke
   for index in 0..sections.piece_count() {
     invariant tally.keep == keep, has_matches(tally, goal, piece.start, sections.seam(index))
 
-    scan_parts(signature, sieve, seed, sections.piece(index), windows_per_part, edit tally)
+    parts = sections.piece(index).divided(signature.size(), windows_per_part)
+    scan_parts(signature, sieve, seed, parts, edit tally)
   }
 
   tally
 }
 
-// Generates whole parts of the piece, and scans those.
-fn scan_parts(
-  signature: Signature,
-  sieve: Sieve,
-  seed: u64,
-  piece: Piece,
-  windows_per_part: Positive,
-  edit tally: Tally,
-) {
+// Generates whole parts of a piece, and scans those.
+fn scan_parts(signature: Signature, sieve: Sieve, seed: u64, parts: Division, edit tally: Tally) {
   spec goal = Goal { heights: signature.heights, seed }
+  spec piece = parts.whole
   proved require sieve.heights.is_prefix_of(signature.heights)
+  proved require parts.window_size == signature.size()
   claim adds_matches(old tally, tally, goal, piece.start, piece.end - signature.size() + 1)
 
-  parts = piece.divided(signature.size(), windows_per_part)
   may_match = if signature.size() > sieve.size {
     parts.pick(sieve, seed)
   } else {
@@ -282,6 +277,10 @@ Picker is Receiver {
 }
 
 fn Piece.divided(self, window_size: Positive, windows_per_piece: Positive) -> Division {
+  // The overlaps never cost more than the ridge itself does, however long a window is.
+  claim result.whole == self, result.window_size == window_size
+  claim max(result.piece_count() - 1, 0) * (window_size - 1) <= max(@end - @start, 0)
+
   Division { whole: self, window_size, windows_per_piece }
 }
 
@@ -315,7 +314,7 @@ pub proof fn one_piece_holds_each_window(
 ) {
   require from <= start, start + window_size <= to
 
-  spec division = Piece { start: from, end: to }.divided(window_size, windows_per_piece)
+  spec division = Division { whole: Piece { start: from, end: to }, window_size, windows_per_piece }
   spec owner = division.owner(start)
   claim owner < division.piece_count()
   claim every index in 0..division.piece_count() {

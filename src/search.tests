@@ -7,7 +7,8 @@ const kept_on_trial = 2
 
 fn search_list(scribble: [Height], ridge: [Height], keep: Size, per_piece: Positive) -> Findings {
   signature = Signature.new(scribble)
-  division = Piece { start: 0, end: ridge.size }.divided(scribble.size, per_piece)
+  whole = Piece { start: 0, end: ridge.size }
+  division = Division { whole, window_size: scribble.size, windows_per_piece: per_piece }
   division.search(
     proof_only(Goal { heights: scribble, seed: 0 }),
     keep,
@@ -79,8 +80,9 @@ test "a stretch that reaches over several parts has them all scanned" {
   signature = Signature.new(List.filled(sieve.most_points + 1, Height(1)))
   starts = signature.find_in(terrain.heights(1, 0, 300_000))
   piece = Piece { start: starts[0], end: starts[0] + 300 }
+  parts = Division { whole: piece, window_size: signature.size(), windows_per_piece: each(1, 7) }
   var tally = Tally.new(300)
-  scan_parts(signature, Sieve.new(signature.heights), 1, piece, each(1, 7), edit tally)
+  scan_parts(signature, Sieve.new(signature.heights), 1, parts, edit tally)
   expect tally.findings().first_starts
     == starts.filter(start => start + signature.size() <= piece.end)
 }
