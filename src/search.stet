@@ -21,7 +21,8 @@ const most_kept_on_trial = 1024
 
 // Where the sieve isn't enough, a piece is cut again, into parts that are small enough to stay in a
 // core's cache between being generated and being scanned. Small parts waste less around a rare
-// match, and large ones less on a long signature's overlap.
+// match, and large ones less on a long signature's overlap. A signature that is longer than the
+// largest gets parts of its own length.
 const fewest_windows_per_part = 1 << 13
 const most_windows_per_part = 1 << 15
 
@@ -276,12 +277,12 @@ Picker is Receiver {
   }
 }
 
-fn Piece.divided(self, window_size: Positive, windows_per_piece: Positive) -> Division {
+fn Piece.divided(self, window_size: Positive, fewest_windows: Positive) -> Division {
   // The overlaps never cost more than the ridge itself does, however long a window is.
   claim result.whole == self, result.window_size == window_size
   claim max(result.piece_count() - 1, 0) * (window_size - 1) <= max(@end - @start, 0)
 
-  Division { whole: self, window_size, windows_per_piece }
+  Division { whole: self, window_size, windows_per_piece: max(fewest_windows, window_size) }
 }
 
 fn Division.piece_count(self) -> Size {

@@ -76,6 +76,12 @@ test "a signature too long for the sieve is found across a seam between parts or
   expect_plain_findings(terrain.heights(5, start, start + size), 5, start + size + each(0, 9), 3)
 }
 
+test "a signature longer than the largest part is found on either side of a seam" {
+  size = most_windows_per_part + 1000
+  start = each(size - 1, size)
+  expect_plain_findings(terrain.heights(5, start, start + size), 5, 3 * size, 3)
+}
+
 test "a stretch that reaches over several parts has them all scanned" {
   signature = Signature.new(List.filled(sieve.most_points + 1, Height(1)))
   starts = signature.find_in(terrain.heights(1, 0, 300_000))
