@@ -3,13 +3,16 @@
 # would take minutes if any work grew much faster than the scribble does.
 set -eu
 
+# This limits each run's seconds of processor time, which a busy machine doesn't add to.
+ulimit -t 40
+
 # Draws one line, of a motif that is repeated so many times.
 draw() {
   awk -v motif="$1" -v times="$2" 'BEGIN { for (i = 0; i < times; i++) printf "%s", motif }'
 }
 
 finds_nothing_soon() {
-  timeout 40 "$PROGRAM" "$@" > out
+  "$PROGRAM" "$@" > out
   grep -q '^No match' out
 }
 
