@@ -10,6 +10,16 @@
   all of them by comparing each point with its neighbors in rank, and some by their tile's
   gentleness or their rises and falls. So many points are never generated, and most never reach the
   scan. The matches are the same.
+- Should a block or a Braille character stand as high as its ink? Only the seven marks that README.md
+  lists sit low or high in their row. So `▁▃▇▃▁` reads as level, Braille art is read by whole cells,
+  and a curly `’` sits lower than `'`. The alternative is more heights to a row, which would change the
+  signatures of such drawings.
+- Should a drawing that moves the cursor be refused? A backspace, a carriage return with no line feed
+  and an escape such as `ESC [5C` are ignored, with no warning. So a file whose lines end in CR alone
+  reads as one row. The alternatives are to exit with 2, or to follow the movement.
+- Should `--show` have a limit? A huge one takes more memory than the ridge would, before any match is
+  printed: showing every match of `--heights 1,2` in 100 million points takes 740 MB. The
+  alternatives are a limit, or counting first and then printing a piece at a time.
 
 ## Rules that must always hold
 1. Every stretch that is reported ranks in the same order as my scribble, and equal heights match

@@ -74,7 +74,7 @@ under 3 MB. With only AVX2, they take a little over twice as long.
 
 The example above takes 0.04 s, or 0.14 s on one core. A signature that matches half of all windows
 takes 1.4 s for a billion points. Memory grows with the matches that are shown, to about 15 MB for
-100,000.
+100,000, and with the signature, to about 85 MB for a million heights.
 
 ## What's proved
 **The search gives the slow way's answer.** For any signature, seed and length, the count is the
@@ -103,11 +103,12 @@ heights that a match's picture is drawn from are the real ground at the place th
   stop the program, and not give a wrong answer.
 - `ground` shares its hashes and its tables with the code, so a change to those moves the ridge and
   breaks no claim. Tests pin known stretches and counts.
-- They take the compiler, and the standard library's threads, heap and sorting, on trust.
+- They take the compiler, and the standard library's threads, heap, sorted map and sorting, on trust.
 
 ## What's only tested
 - Time and memory. A billion points have to take under a minute. On four threads, scans of one to
-  ten billion points have to stay under 16 MB, and showing 100,000 matches under 32 MB.
+  ten billion points have to stay under 16 MB, and showing 100,000 matches under 32 MB. Two
+  scribbles of millions of heights have to take under 40 s of processor time each.
 - That the sieve rules out nearly everything. One that let it all through would satisfy the claims.
 - That the command passes its options to the search, and prints and draws the matches that come back.
 - Reading the options, reading and reducing a scribble, and turning heights into a picture.
