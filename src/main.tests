@@ -61,6 +61,29 @@ test "a drawing, from a file or from standard input, is searched for as its heig
   })
 }
 
+// Expects the drawing, from a file or from standard input, to print just what its ranks do.
+fn expect_searched_as(drawing: Str, points: Int, ranks: Str, found: Str) {
+  with_tool(() => {
+    options = "--length 200000 --show 1"
+    expected = run_command("--heights {ranks} {options}")
+    expect expected.stdout.contains("\n{found} in 200,000 points of range 1.")
+    expect run_command("--points {points} {options}", input: drawing) == expected
+    write_file("drawing", drawing)
+    expect run_command("drawing --points {points} {options}") == expected
+  })
+}
+
+test "a drawing in blocks or Braille is searched for as it looks" with scenarios {
+  (drawing, points, ranks, found) = each(
+    ("▁▃▇▃▁\n", 10, "1,2,3,2,1", "Found 137 matches"),
+    ("⣀⣤⣶⣿⣶⣤⣀\n", 10, "1,2,3,4,3,2,1", "Found 4 matches"),
+    ("▁_⡀-▄⣤▗⠐’^▇▀⠈\n", 13, "1,2,3,4,4,4,4,5,6,6,7,8,8", "No match"),
+    ("    \u{1b}[32m▁⣀\u{1b}[0m\u{1b}[K\n▁▇_^██▂⣀\n", 4, "2,2,3,1", "Found 1,007 matches"),
+  )
+
+  expect_searched_as(drawing, points, ranks, found)
+}
+
 test "a scribble that is blank or missing exits with 2" with scenarios {
   with_tool(() => {
     expect run_command("", input: " \n")
