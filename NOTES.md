@@ -10,10 +10,6 @@
   all of them by comparing each point with its neighbors in rank, and some by their tile's
   gentleness or their rises and falls. So many points are never generated, and most never reach the
   scan. The matches are the same.
-- Should a block or a Braille character stand as high as its ink? Only the seven marks that README.md
-  lists sit low or high in their row. So `▁▃▇▃▁` reads as level, Braille art is read by whole cells,
-  and a curly `’` sits lower than `'`. The alternative is more heights to a row, which would change the
-  signatures of such drawings.
 - Should a drawing that moves the cursor be refused? A backspace, a carriage return with no line feed
   and an escape such as `ESC [5C` are ignored, with no warning. So a file whose lines end in CR alone
   reads as one row. The alternatives are to exit with 2, or to follow the movement.
@@ -30,6 +26,10 @@
 4. A seed always gives the same ridge, however it is cut up and however much of it I scan.
 5. The stretches that are drawn are the first ones on the ridge, and they show the real terrain.
 6. A billion points take seconds, and the ridge is never held in memory all at once.
+7. When each column is a point, a mark that stands higher ranks higher, and marks that stand equally
+   high rank equal.
+8. A drawing with no blocks, Braille dots, curly quotes, lone carriage returns or cursor moves keeps
+   its signature, at any `--points`: its marks read as three evenly spaced heights to a row.
 
 ## Other rules
 - Points are numbered from 0, and matches from 1. The count covers the whole ridge, however few

@@ -36,8 +36,22 @@ The match is the solid part of the picture, and the ground around it is shaded.
     ⡀⠂⡀⠂⡀⠂⡀⠂⡀⠂⡀⠂⡀⠂⡀⠂⡀⠂⡀⠂⡀⠂⣸⣿⣿⣿⣿⣿⣿⣿⣿⣿⣿⣿⣿⣿⣿⣿⣿⣿⣿⣿⣿⣿⣿⣿⣿⣿⣿⣿⣿⣿⣿⣿⣿⣿⣿⡇⡀⠂⡀⠂⡀⠂⡀⠂⡀⠂⡀⠂⡀⠊⡊⠃⡀⠂⡀⠂⡀⠂
     Heights in meters: 1431 1457 1445 1409 1451 1431 1422 1436 1414 1427
 
-Draw with any characters. Only the top edge counts. The marks `_ . ,` sit low in their row and
-``^ ' " ` `` sit high, so one line is enough. You can also give the heights yourself.
+Draw with any characters. Only the top edge counts. A row is 1 high, and each mark stands this far
+above the bottom of its row, so one line is enough.
+
+| Marks | Height |
+|-|-|
+| `_ . ,` | 1/6 |
+| ``^ ' " ` ‘ ’ “ ”`` | 5/6 |
+| `▁▂▃▄▅▆▇█` | 1/8 to 8/8 |
+| `▖ ▗` | 1/2 |
+| Every other block, from U+2580 to U+259F | 1 |
+| A Braille cell (the empty one is blank) | 1/4, 2/4, 3/4 or 1, by its highest dot |
+| Every other mark | 1/2 |
+
+Letters all stand at 1/2, so a typed word is level.
+
+You can pipe a drawing in, or give the heights yourself.
 
     echo '_.-^-.^_' | tmp/skyline
     tmp/skyline --heights 2,9,4,6,1 --seed 7

@@ -11,8 +11,14 @@ const escape = 0x1b
 const parameter_bytes = ascii_set_where(byte => byte is '0'..='?')
 const intermediate_bytes = ascii_set_where(byte => byte is ' '..='/')
 
-// A row of text has room for three heights, so that a scribble can be as small as _.-^-_
-const heights_per_row = 3
+// Marks stand at sixths and eighths of a row. In 24ths those are all whole, so sums are exact.
+const row_height = 24
+
+// How far a mark stands above the bottom of its row. So it's higher than any in the row below.
+type HeightInRow = Int where 0 < it <= row_height
+
+// The bits of a Braille cell's code for each of its rows of dots, from the bottom up.
+const braille_rows: [Int; 4] = [0xc0, 0x24, 0x12, 0x09]
 
 pub table Problem | message: LogLine {
   bad_list        | "--heights takes whole numbers with commas between them, as in 2,9,4,6"
@@ -48,7 +54,7 @@ fn top_edge(drawing: Str) -> List<Int> {
     tops.grow_to(cells.size, none)
     for column, symbol in cells {
       if tops[column] is none and not is_blank(symbol) {
-        tops[column] = height_in_row(symbol) - row * heights_per_row
+        tops[column] = height_in_row(symbol) - row * row_height
       }
     }
   }
@@ -101,12 +107,20 @@ fn is_blank(symbol: Char) -> Bool {
   symbol.is_space() or symbol == empty_braille or unicode.is_default_ignorable(symbol)
 }
 
-fn height_in_row(symbol: Char) -> Int {
+fn height_in_row(symbol: Char) -> HeightInRow {
   match symbol {
-    '_' | '.' | ',' => 0
-    '^' | '\'' | '"' | '`' => 2
-    else => 1
+    '▁'..='█' => (Int(symbol) - Int('▁') + 1) * row_height / 8
+    '▖' | '▗' => row_height / 2
+    '\u{2580}'..='\u{259f}' => row_height  // the other blocks
+    '\u{2801}'..='\u{28ff}' => (top_dot_row(symbol) + 1) * row_height / 4
+    '_' | '.' | ',' => row_height / 6
+    '^' | '\'' | '"' | '`' | '‘' | '’' | '“' | '”' => 5 * row_height / 6
+    else => row_height / 2
   }
+}
+
+fn top_dot_row(cell: Char) -> Int {
+  braille_rows.find_last_where(dots => Int(cell) & dots != 0) else panic("the cell has a dot")
 }
 
 // Cuts the edge into bands of equal width, and adds up the height in each. A column that a cut goes
