@@ -84,6 +84,15 @@ test "a drawing in blocks or Braille is searched for as it looks" with scenarios
   expect_searched_as(drawing, points, ranks, found)
 }
 
+test "a carriage return ends a line of a drawing" with scenarios {
+  (drawing, points, ranks, found) = each(
+    ("  /\\\r /  \\\r/    \\\r", 10, "1,2,3,3,2,1", "Found 15 matches"),
+    ("x\r\r\n  x\r   x\r\n x  xx\n", 3, "2,2,1", "Found 7,847 matches"),
+  )
+
+  expect_searched_as(drawing, points, ranks, found)
+}
+
 test "a scribble that is blank or missing exits with 2" with scenarios {
   with_tool(() => {
     expect run_command("", input: " \n")
