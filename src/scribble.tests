@@ -134,6 +134,45 @@ test "a drawing reads the same in any colors" (strokes: List<(Styling, u8)>, las
   expect from_drawing(colored + last.code, 1000) == from_drawing(plain, 1000)
 }
 
+table LineEnd | code: Str {
+  lf          | "\n"
+  cr          | "\r"
+  cr_lf       | "\r\n"
+  two_cr_lf   | "\r\r\n"
+  five_cr_lf  | "\r\r\r\r\r\n"
+}
+
+// Ranks depend on how far apart the rows are only once they're averaged, so this tries every width.
+fn expect_same_signature(drawing: Str, other: Str) {
+  for points in 1..=from_drawing(other, 1000).size {
+    expect from_drawing(drawing, points) == from_drawing(other, points)
+  }
+}
+
+test "a drawing reads the same, however its lines end" (rows: List<(List<u8>, LineEnd)>) {
+  symbols = "_-^▇   \t".char_list()
+  var plain = "o\n", mixed = "o\n"
+  for (choices, end) in rows {
+    var line = ""
+    for choice in choices.first_items(8) { line.push_char(symbols[Int(choice) % symbols.size]) }
+    plain.add("{line}\n")
+
+    // With nothing between them, these two line ends would be one.
+    if mixed.ends_with("\r") and line.is_empty() and end != :cr { mixed.push(' ') }
+    mixed.add("{line}{end.code}")
+  }
+
+  expect_same_signature(mixed, plain)
+  for end in LineEnd.all { expect_same_signature(plain.replace("\n", end.code), plain) }
+}
+
+test "an empty line is a row, however it ends" {
+  end = each(LineEnd.all).code
+  expect from_drawing("o{end}{end}  oo{end}{end} o", 2) == [1, 1]
+  expect from_drawing("o{end}{end}  oo{end} o", 2) == [2, 1]
+  expect from_drawing("o{end}  oo{end}{end} o", 2) == [1, 2]
+}
+
 fn symbols_from(first: u32, last: u32) -> List<Char> {
   List.filled_by(last - first + 1, at => first + u32(at)).filter_map(code => Char.of(code))
 }
