@@ -10,9 +10,8 @@
   all of them by comparing each point with its neighbors in rank, and some by their tile's
   gentleness or their rises and falls. So many points are never generated, and most never reach the
   scan. The matches are the same.
-- Should a drawing that moves the cursor be refused? A backspace, a carriage return with no line feed
-  and an escape such as `ESC [5C` are ignored, with no warning. So a file whose lines end in CR alone
-  reads as one row. The alternatives are to exit with 2, or to follow the movement.
+- Should a drawing that moves the cursor be refused? A backspace and an escape such as `ESC [5C` are
+  ignored, with no warning. The alternatives are to exit with 2, or to follow the movement.
 - Should `--show` have a limit? A huge one takes more memory than the ridge would, before any match is
   printed: showing every match of `--heights 1,2` in 100 million points takes 740 MB. The
   alternatives are a limit, or counting first and then printing a piece at a time.
@@ -30,6 +29,7 @@
    high rank equal.
 8. A drawing with no blocks, Braille dots, curly quotes, lone carriage returns or cursor moves keeps
    its signature, at any `--points`: its marks read as three evenly spaced heights to a row.
+9. My drawing has the same signature whether its lines end in LF, CR LF or CR.
 
 ## Other rules
 - Points are numbered from 0, and matches from 1. The count covers the whole ridge, however few
@@ -39,6 +39,8 @@
 - In a drawing, columns with no mark are left out, and tab stops are 8 columns apart. A drawing with
   more columns than `--points` is averaged in bands of equal width. A narrower one has a point for
   each column.
+- A carriage return ends a line, except that any directly before a line feed, however many, belong to
+  that one line end. With anything between them, even a color code, they're two line ends.
 - Columns line up as in a terminal, so an emoji takes two, however many characters it's made of.
 - White space, an empty Braille cell and invisible characters, such as the Hangul filler, aren't marks.
 - A terminal's color codes are left out of a drawing.

@@ -49,7 +49,7 @@ above the bottom of its row, so one line is enough.
 | A Braille cell (the empty one is blank) | 1/4, 2/4, 3/4 or 1, by its highest dot |
 | Every other mark | 1/2 |
 
-Letters all stand at 1/2, so a typed word is level.
+Letters all stand at 1/2, so a typed word is level. Lines may end in LF, CR LF or CR, or in a mix.
 
 You can pipe a drawing in, or give the heights yourself.
 

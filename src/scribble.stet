@@ -49,7 +49,7 @@ pub fn from_drawing(drawing: [u8], points: Int) -> List<Height> {
 // Returns the height of the highest mark in each column. Columns with no mark are left out.
 fn top_edge(drawing: Str) -> List<Int> {
   var tops = List<Int?>()
-  for row, line in drawing.lines() {
+  for row, line in rows(drawing) {
     cells = laid_out(line)
     tops.grow_to(cells.size, none)
     for column, symbol in cells {
@@ -60,6 +60,11 @@ fn top_edge(drawing: Str) -> List<Int> {
   }
 
   tops.filter_map(top => top)
+}
+
+// A carriage return ends a line too, but any directly before a line feed belong to that line end.
+fn rows(drawing: Str) -> List<Str> {
+  drawing.lines().flat_map(line => line.trim_end_chars("\r").split('\r').list())
 }
 
 // Returns the character that covers each column, when a terminal shows the line.
