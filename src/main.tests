@@ -93,6 +93,23 @@ test "a carriage return ends a line of a drawing" with scenarios {
   expect_searched_as(drawing, points, ranks, found)
 }
 
+test "a drawing that moves the cursor exits with 2, even if it's otherwise blank" with scenarios {
+  drawing = each(
+    "\u{1b}[2C/\\\n\u{1b}[1C/\u{1b}[2C\\\n/\u{1b}[4C\\\n",
+    "_.-x\u{8}^-._\n",
+    "\u{1b}[H",
+    " \u{8}\n",
+  )
+
+  stderr = "skyline: the scribble moves the cursor, so draw it with spaces instead\n"
+  with_tool(() => {
+    options = "--length 200000 --show 0"
+    expect run_command(options, input: drawing) == CommandResult { exit_code: 2, stderr }
+    write_file("drawing", drawing)
+    expect run_command("drawing {options}") == CommandResult { exit_code: 2, stderr }
+  })
+}
+
 test "a scribble that is blank or missing exits with 2" with scenarios {
   with_tool(() => {
     expect run_command("", input: " \n")
