@@ -24,6 +24,7 @@ pub table Problem | message: LogLine {
   bad_list        | "--heights takes whole numbers with commas between them, as in 2,9,4,6"
   not_text        | "the scribble isn't UTF-8 text"
   blank           | "the scribble is blank"
+  moves_cursor    | "the scribble moves the cursor, so draw it with spaces instead"
 }
 
 // Reads a list such as "2,9,4,6".

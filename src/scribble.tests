@@ -134,6 +134,40 @@ test "a drawing reads the same in any colors" (strokes: List<(Styling, u8)>, las
   expect from_drawing(colored + last.code, 1000) == from_drawing(plain, 1000)
 }
 
+test "a control sequence is refused if it moves the cursor, and is left out if it doesn't" {
+  middle = each("", "0", "2", "12;40", "?25", "38:2::1", " ", "2 ", "1;2$!")
+  for last in symbols_from(0x40, 0x7e) {
+    drawing = "_\u{1b}[{middle}{last}^-"
+    if "ABCDEFGHdf".contains("{last}") {
+      expect from_drawing(drawing, 10) fails :moves_cursor
+    } else {
+      expect from_drawing(drawing, 10) == [1, 3, 2]
+    }
+  }
+}
+
+test "any other escape is left out, whatever it ends with" {
+  middle = each("", "(", "#")
+  for last in symbols_from(0x30, 0x7e).filter(last => last != '[') {
+    expect from_drawing("_\u{1b}{middle}{last}^-", 10) == [1, 3, 2]
+  }
+}
+
+test "what only looks like a cursor move is read as marks" {
+  expect from_drawing("_[2C", 10) == [1, 2, 2, 2]
+  expect from_drawing("_\u{1b}[mC", 10) == [1, 2]
+  expect from_drawing("_\u{1b}[2\u{1b}[mC", 10) == [1, 2, 2, 2]
+  expect from_drawing("_\u{1b}[2{each(LineEnd.all).code}   C", 10) == [2, 3, 3, 1]
+}
+
+test "a cursor move is refused anywhere in any drawing" (before: Text, after: Text) {
+  for move in ["\u{8}", "\u{1b}[A", "\u{1b}[12C", "\u{1b}[3;4f"] {
+    for neighbor in ["", "\n", "\r", "\u{1b}", "\u{1b}[3", "\u{1b}[31m"] {
+      expect from_drawing("{before}{neighbor}{move}{after}", 10) fails :moves_cursor
+    }
+  }
+}
+
 table LineEnd | code: Str {
   lf          | "\n"
   cr          | "\r"
