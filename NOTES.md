@@ -10,8 +10,6 @@
   all of them by comparing each point with its neighbors in rank, and some by their tile's
   gentleness or their rises and falls. So many points are never generated, and most never reach the
   scan. The matches are the same.
-- Should a drawing that moves the cursor be refused? A backspace and an escape such as `ESC [5C` are
-  ignored, with no warning. The alternatives are to exit with 2, or to follow the movement.
 - Should `--show` have a limit? A huge one takes more memory than the ridge would, before any match is
   printed: showing every match of `--heights 1,2` in 100 million points takes 740 MB. The
   alternatives are a limit, or counting first and then printing a piece at a time.
@@ -43,10 +41,10 @@
   that one line end. With anything between them, even a color code, they're two line ends.
 - Columns line up as in a terminal, so an emoji takes two, however many characters it's made of.
 - White space, an empty Braille cell and invisible characters, such as the Hangul filler, aren't marks.
-- A terminal's color codes are left out of a drawing.
+- A terminal's color codes are left out of a drawing, and so is any other escape that isn't refused.
 - `--heights` takes whole numbers and is never reduced, so it can't go with a file or `--points`.
 - The signature is drawn by its ranks. A match is drawn by its real heights, scaled to fill the picture.
 - A picture is as wide as the terminal, up to 100 columns, or 80 if the output isn't a terminal.
 - Ground below 0 m is sea, and is level at 0.
 - Finding nothing exits with 0. A bad option, or a scribble that is blank, unreadable or not UTF-8,
-  exits with 2.
+  exits with 2. One that isn't UTF-8 is refused for that, even if it also moves the cursor.

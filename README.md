@@ -51,6 +51,10 @@ above the bottom of its row, so one line is enough.
 
 Letters all stand at 1/2, so a typed word is level. Lines may end in LF, CR LF or CR, or in a mix.
 
+A drawing can't move the cursor, so space it out with spaces. One that holds a backspace, or an
+`ESC [` sequence that ends in `A` to `H`, `d` or `f`, is refused with exit code 2. Colors and other
+escapes are left out.
+
 You can pipe a drawing in, or give the heights yourself.
 
     echo '_.-^-.^_' | tmp/skyline

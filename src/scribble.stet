@@ -4,12 +4,14 @@ import unicode
 import ./signature { Height }
 
 const tab_width = 8
+const backspace = 0x08
 const empty_braille: Char = '\u{2800}'
 
 // The parts of a terminal's escape sequences, by ECMA-48.
 const escape = 0x1b
 const parameter_bytes = ascii_set_where(byte => byte is '0'..='?')
 const intermediate_bytes = ascii_set_where(byte => byte is ' '..='/')
+const cursor_final_bytes = ascii_set("ABCDEFGHdf")
 
 // Marks stand at sixths and eighths of a row. In 24ths those are all whole, so sums are exact.
 const row_height = 24
@@ -42,9 +44,17 @@ pub fn from_drawing(drawing: [u8], points: Int) -> List<Height> {
   require points > 0
 
   text = drawing.utf8() else fail Problem.not_text
+  if moves_cursor(text) { fail Problem.moves_cursor }
   edge = top_edge(text)
   if edge.is_empty() { fail Problem.blank }
   ranks(band_totals(edge, min(points, edge.size)))
+}
+
+fn moves_cursor(drawing: Str) -> Bool {
+  drawing.has(backspace) or drawing.split(escape).list()[1..].any(part => {
+    sequence = leading_sequence(part)
+    sequence.starts_with("[") and cursor_final_bytes.has(sequence[sequence.size - 1])
+  })
 }
 
 // Returns the height of the highest mark in each column. Columns with no mark are left out.
@@ -94,17 +104,18 @@ fn laid_out(line: Str) -> List<Char> {
 fn without_escapes(line: Str) -> Text {
   var text = ""
   for index, part in line.split(escape).list() {
-    text.add(if index == 0 { part } else { after_sequence(part) })
+    text.add(if index == 0 { part } else { part[leading_sequence(part).size..] })
   }
 
   text
 }
 
-// Takes what follows an escape. If that isn't a whole sequence, it's all kept.
-fn after_sequence(part: Str) -> Str {
+// Takes what follows an escape, and returns the sequence that it begins with, such as "[31m".
+// That's empty if the sequence isn't whole.
+fn leading_sequence(part: Str) -> Str {
   parameters_end = if part.starts_with("[") { part.bytes.skip(1, parameter_bytes) } else { 0 }
   last = part.bytes.skip(parameters_end, intermediate_bytes)
-  if part.get(last) is some('0'..='~') { part[last + 1..] } else { part }
+  if part.get(last) is some('0'..='~') { part[..last + 1] } else { "" }
 }
 
 // Art is often padded with a blank that isn't white space, such as the Hangul filler, so that it

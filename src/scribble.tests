@@ -49,7 +49,7 @@ test "an emoji takes two columns, however many characters it's made of" {
 
 test "a color code isn't part of the drawing" {
   expect from_drawing("\u{1b}[31m_^-\u{1b}[0m", 10) == [1, 3, 2]
-  expect from_drawing("\u{1b}[0m", 10) fails :blank
+  expect from_drawing(each("\u{1b}[0m", "\u{1b}x"), 10) fails :blank
 }
 
 test "an escape sequence that is cut short hides no marks" {
@@ -312,6 +312,22 @@ test "bands share out the columns evenly" (heights: List<i16>, wanted: u8) {
   expect band_totals(edge, band_count) == slices.chunks(edge.size).map(band => band.sum())
 }
 
-test "any drawing with a mark gives a short run of heights" (drawing: Text) {
-  expect 1 <= from_drawing(drawing + "x", 10).size <= 10
+// The limit that README.md gives, written apart from the code's own reading of escapes.
+fn holds_a_cursor_move(drawing: Str) -> Bool {
+  drawing.contains("\u{8}") or drawing.split_text("\u{1b}[")[1..].any(rest => {
+    after_parameters = rest.trim_start_chars(ascii_set("0123456789:;<=>?"))
+    ending = after_parameters.trim_start_chars(ascii_set(" !\"#$%&'()*+,-./"))
+    ending.get(0) is some('A'..='H' | 'd' | 'f')
+  })
+}
+
+test "any drawing with a mark gives a short run of heights, unless it moves the cursor" (
+  drawing: Text,
+) {
+  marked = drawing + "xx"  // The first x may only finish an escape.
+  if holds_a_cursor_move(drawing) {
+    expect from_drawing(marked, 10) fails :moves_cursor
+  } else {
+    expect 1 <= from_drawing(marked, 10).size <= 10
+  }
 }
