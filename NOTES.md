@@ -1,18 +1,10 @@
 # Notes
 
 ## Open questions about the spec
-- "Each new point is checked against at most two earlier ones." This is read as two for each
-  attempt to extend a match. After a mismatch, a failure link leads to a shorter partial match, and
-  the point is tried against that one's two. Over a whole scan there are at most two attempts for
-  each point.
-- The spec doesn't mention skipping. It's read as allowing windows to be ruled out before the scan
-  with failure links sees them, as long as that scan decides every match. A sieve rules out nearly
-  all of them by comparing each point with its neighbors in rank, and some by their tile's
-  gentleness or their rises and falls. So many points are never generated, and most never reach the
-  scan. The matches are the same.
-- Should `--show` have a limit? A huge one takes more memory than the ridge would, before any match is
-  printed: showing every match of `--heights 1,2` in 100 million points takes 740 MB. The
-  alternatives are a limit, or counting first and then printing a piece at a time.
+None. The owner has settled these:
+- "At most two earlier ones" means two for each attempt to extend a match.
+- Ruling out windows ahead of the scan is welcome, so long as the matches are the same.
+- `--show` has no limit. Its memory may grow with the matches shown, as README.md says.
 
 ## Rules that must always hold
 1. Every stretch that is reported ranks in the same order as my scribble, and equal heights match
