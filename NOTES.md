@@ -1,7 +1,10 @@
 # Notes
 
 ## Open questions about the spec
-None. The owner has settled these:
+- With `--best`, does "No match at 2,000 points" have its comma? The ticket's numbers are all small.
+  It does here, as every other count of points does.
+
+The owner has settled these:
 - "At most two earlier ones" means two for each attempt to extend a match.
 - Ruling out windows ahead of the scan is welcome, so long as the matches are the same.
 - `--show` has no limit. Its memory may grow with the matches shown, as README.md says.
@@ -13,19 +16,25 @@ None. The owner has settled these:
 3. A match at a seam between pieces is found exactly once, so the answer is the same on any number
    of threads.
 4. A seed always gives the same ridge, however it is cut up and however much of it I scan.
-5. The stretches that are drawn are the first ones on the ridge, and they show the real terrain.
+5. The stretches that are drawn show the real terrain. Without `--best`, they're the first matches.
 6. A billion points take seconds, and the ridge is never held in memory all at once.
 7. When each column is a point, a mark that stands higher ranks higher, and marks that stand equally
    high rank equal.
 8. A drawing with no blocks, Braille dots, curly quotes, lone carriage returns or cursor moves keeps
    its signature, at any `--points`: its marks read as three evenly spaced heights to a row.
 9. My drawing has the same signature whether its lines end in LF, CR LF or CR.
+10. With `--best`, every stretch shown is a real match, and no match that's left out should have come
+    before one that's shown, on any number of threads.
+11. With `--best`, my drawing is reduced only if it has no match, and then to the most points allowed
+    that have one. So it always finds something on a ridge that has a point.
+12. With `--best`, a billion points still take seconds, even for `--heights 1,2`, and memory doesn't
+    grow with the matches that aren't shown.
 
 ## Other rules
 - Points are numbered from 0, and matches from 1. The count covers the whole ridge, however few
   matches are shown.
 - The start of each match that is shown is held until the scan ends, so memory grows with `--show`.
-  Showing more than 1,024 may scan some of the ridge twice.
+  Without `--best`, showing more than 1,024 may scan some of the ridge twice.
 - In a drawing, columns with no mark are left out, and tab stops are 8 columns apart. A drawing with
   more columns than `--points` is averaged in bands of equal width. A narrower one has a point for
   each column.
@@ -35,7 +44,10 @@ None. The owner has settled these:
 - White space, an empty Braille cell and invisible characters, such as the Hangul filler, aren't marks.
 - A terminal's color codes are left out of a drawing, and so is any other escape that isn't refused.
 - `--heights` takes whole numbers and is never reduced, so it can't go with a file or `--points`.
-- The signature is drawn by its ranks. A match is drawn by its real heights, scaled to fill the picture.
+- A match is drawn by its real heights, scaled to fill the picture. The signature is drawn by its
+  ranks, or with `--best` by its own heights, scaled and rounded as a match's are.
+- With `--best`, a drawing is reduced to the same number of points whatever `--show` is, even 0. On a
+  ridge with no points it isn't reduced, and the signature first tried is followed by `No match in …`.
 - A picture is as wide as the terminal, up to 100 columns, or 80 if the output isn't a terminal.
 - Ground below 0 m is sea, and is level at 0.
 - Finding nothing exits with 0. A bad option, or a scribble that is blank, unreadable or not UTF-8,
