@@ -3,9 +3,9 @@ import cli
 import cores
 import io
 import ./picture { Scene }
-import ./scribble
+import ./scribble { Scribble }
 import ./search
-import ./signature { Height, Signature }
+import ./signature { Signature }
 import ./tallies { Findings }
 import ./terrain
 
@@ -42,7 +42,7 @@ Options is cli.Cli {
 
 fn main() -> u8 {
   options = cli.read<Options>("skyline") catch e { return cli.report(e) }
-  ranks = read_scribble(options) catch e {
+  ranks = scribble.ranks(read_scribble(options).heights) catch e {
     return match e {
       scribble.Problem(problem) => io.report(2, "skyline: {problem.message}")
       io.Error(error) => io.report(2, "skyline: {error}")
@@ -65,15 +65,15 @@ fn main() -> u8 {
   0
 }
 
-fn read_scribble(options: Options) -> List<Height> {
-  if options.heights is some(list) { return scribble.from_list(list) }
+fn read_scribble(options: Options) -> Scribble {
+  if options.heights is some(list) { return Scribble.from_list(list) }
 
   path = options.file?.path()
   if path is none and Terminal.is_terminal(:input) {
     io.print_error("Scribble with any characters, such as _.-^-.^_, then press Enter and Ctrl-D.")
   }
 
-  scribble.from_drawing(io.reader_or_stdin(path).read_all(), options.points else default_points)
+  Scribble.from_drawing(io.reader_or_stdin(path).read_all(), options.points else default_points)
 }
 
 fn picture_columns() -> Int {

@@ -1,5 +1,4 @@
-// Turns what the user entered into a short run of heights. Only their order matters, so each is
-// replaced by its rank.
+// Turns what the user entered into a short run of heights, and ranks those.
 import unicode
 import ./signature { Height }
 
@@ -29,25 +28,29 @@ pub table Problem | message: LogLine {
   moves_cursor    | "the scribble moves the cursor, so draw it with spaces instead"
 }
 
+// The heights are the scribble's own: the numbers given, or the totals of a drawing's bands. Those
+// are the bands' exact averages, on a larger scale.
+pub type Scribble { pub readonly heights: List<Int> }
+
 // Reads a list such as "2,9,4,6".
-pub fn from_list(list: Str) -> List<Height> {
+pub fn Scribble.from_list(list: Str) -> Scribble {
   var heights = List<Int>()
   for item in list.split(',') {
     heights.push(item.trim().to_int() else fail Problem.bad_list)
   }
 
-  ranks(heights)
+  Scribble { heights }
 }
 
 // Reads a drawing made of any characters, and reduces its top edge to at most `points` heights.
-pub fn from_drawing(drawing: [u8], points: Int) -> List<Height> {
+pub fn Scribble.from_drawing(drawing: [u8], points: Int) -> Scribble {
   require points > 0
 
   text = drawing.utf8() else fail Problem.not_text
   if moves_cursor(text) { fail Problem.moves_cursor }
   edge = top_edge(text)
   if edge.is_empty() { fail Problem.blank }
-  ranks(band_totals(edge, min(points, edge.size)))
+  Scribble { heights: band_totals(edge, min(points, edge.size)) }
 }
 
 fn moves_cursor(drawing: Str) -> Bool {
@@ -161,7 +164,7 @@ fn band_totals(edge: [Int], band_count: Int) -> List<Int> {
 }
 
 // The lowest height has rank 1, the next lowest has rank 2, and equal heights share a rank.
-fn ranks(heights: [Int]) -> List<Height> {
+pub fn ranks(heights: [Int]) -> List<Height> {
   claim result.size == heights.size
   claim every i in 0..heights.size {
     every j in 0..heights.size { (result[i] < result[j]) == (heights[i] < heights[j]) }

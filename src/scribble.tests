@@ -1,3 +1,18 @@
+fn from_list(list: Str) -> List<Height> { ranks(Scribble.from_list(list).heights) }
+
+fn from_drawing(drawing: [u8], points: Int) -> List<Height> {
+  ranks(Scribble.from_drawing(drawing, points).heights)
+}
+
+test "a list keeps its own heights" {
+  expect Scribble.from_list("20,900,-4,20").heights == [20, 900, -4, 20]
+}
+
+// The marks stand at 4, 12 and 20 24ths of a row, so the bands average 20/3 and 52/3.
+test "a drawing's own heights are in proportion to its bands' exact averages" {
+  expect Scribble.from_drawing("_-^", 2).heights == [20, 52]
+}
+
 test "a list is reduced to its ranks" {
   expect from_list("20,900,-4,20") == [2, 3, 1, 2]
   expect from_list(" 7 , 3") == [2, 1]
