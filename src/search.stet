@@ -3,6 +3,7 @@
 // A window belongs to the piece that it starts in. Each piece runs on past its seam just far enough
 // to finish its own last window, so it never holds the whole of a window that isn't its own.
 import parallel
+import ./keepers { Keeper }
 import ./sieve { Goal, Receiver, Sieve }
 import ./signature { Height, Signature }
 import ./tallies { Findings, Tally }
@@ -131,77 +132,81 @@ fn scan_piece(signature: Signature, seed: u64, piece: Piece, keep: Size) -> Find
   spec goal = Goal { heights: signature.heights, seed }
   claim result.sum_up(piece.matches(goal, signature.size()), keep)
 
-  sieve = Sieve.new(signature.heights)
-  tally = if fewest_points_to_sieve <= signature.size() <= sieve.size {
-    scan_stretches(signature, sieve, seed, piece, keep)
-  } else {
-    scan_sections(signature, sieve, seed, piece, keep)
-  }
-
+  tally = scan_into(signature, seed, piece, Tally.new(keep))
   findings = tally.findings()
   proof lists_each_match_once(goal, piece.start, piece.end - signature.size() + 1)
   proof tally.sums_up(findings, piece.matches(goal, signature.size()))
   findings
 }
 
-fn scan_stretches(
+// Gives a new keeper each match in the piece, once.
+fn scan_into<K: Keeper>(signature: Signature, seed: u64, piece: Piece, take keeper: K) -> K {
+  spec goal = Goal { heights: signature.heights, seed }
+  proved require is_new(keeper, goal)
+  claim adds_matches(old keeper, result, goal, piece.start, piece.end - signature.size() + 1)
+
+  sieve = Sieve.new(signature.heights)
+  if fewest_points_to_sieve <= signature.size() <= sieve.size {
+    var scanner = Scanner { signature, seed, terms: proof_only(keeper.terms()), keeper }
+    sieve.pass(seed, piece.start, piece.end, edit scanner)
+    return take scanner.keeper
+  }
+
+  scan_sections(signature, sieve, seed, piece, edit keeper)
+  keeper
+}
+
+// Scans each stretch that it's given, and passes on only real matches.
+type Scanner<K: Keeper> { signature: Signature, seed: u64, terms: ProofOnly<K.Terms>, keeper: K }
+  claim @keeper.is_for(Goal { heights: @signature.heights, seed: @seed })
+  claim identical(@keeper.terms(), @terms)
+  claim every at: Size {
+    is_match(@signature.heights, @seed, at) or @keeper.times_found(at) == 0
+  }
+
+Scanner<K: Keeper> is Receiver {
+  spec fn goal(self) -> Goal { Goal { heights: @signature.heights, seed: @seed } }
+  spec fn times_given(self, start: Size) -> Int { @keeper.times_found(start) }
+
+  inline fn receive(edit self, origin: Size, heights: [Height]) {
+    @keeper.take_marked(proof_only(@goal()), origin, heights, @signature.mark_in(heights))
+  }
+}
+
+fn scan_sections<K: Keeper>(
   signature: Signature,
   sieve: Sieve,
   seed: u64,
   piece: Piece,
-  keep: Size,
-) -> Tally {
+  edit keeper: K,
+) {
   spec goal = Goal { heights: signature.heights, seed }
-  proved require sieve.heights == signature.heights
-  claim result.keep == keep,
-    has_matches(result, goal, piece.start, piece.end - signature.size() + 1)
-
-  var scanner = Scanner { signature, seed, tally: Tally.new(keep) }
-  sieve.pass(seed, piece.start, piece.end, edit scanner)
-  scanner.tally
-}
-
-// Scans each stretch that it's given, and tallies only real matches.
-type Scanner { signature: Signature, seed: u64, tally: Tally }
-  claim every at: Size {
-    is_match(@signature.heights, @seed, at) or @tally.times_added(at) == 0
-  }
-
-Scanner is Receiver {
-  spec fn goal(self) -> Goal { Goal { heights: @signature.heights, seed: @seed } }
-  spec fn times_given(self, start: Size) -> Int { @tally.times_added(start) }
-
-  inline fn receive(edit self, origin: Size, heights: [Height]) {
-    @tally.add_marked(origin, @signature.mark_in(heights))
-  }
-}
-
-fn scan_sections(signature: Signature, sieve: Sieve, seed: u64, piece: Piece, keep: Size) -> Tally {
-  spec goal = Goal { heights: signature.heights, seed }
-  proved require sieve.heights.is_prefix_of(signature.heights)
-  claim result.keep == keep,
-    has_matches(result, goal, piece.start, piece.end - signature.size() + 1)
+  proved require sieve.heights.is_prefix_of(signature.heights), keeper.is_for(goal)
+  claim adds_matches(old keeper, keeper, goal, piece.start, piece.end - signature.size() + 1)
 
   windows_per_part = (8 * signature.size()).clamp(fewest_windows_per_part, most_windows_per_part)
   sections = piece.divided(signature.size(), windows_per_section)
-  var tally = Tally.new(keep)
   for index in 0..sections.piece_count() {
-    invariant tally.keep == keep, has_matches(tally, goal, piece.start, sections.seam(index))
+    invariant adds_matches(old keeper, keeper, goal, piece.start, sections.seam(index))
 
     parts = sections.piece(index).divided(signature.size(), windows_per_part)
-    scan_parts(signature, sieve, seed, parts, edit tally)
+    scan_parts(signature, sieve, seed, parts, edit keeper)
   }
-
-  tally
 }
 
 // Generates whole parts of a piece, and scans those.
-fn scan_parts(signature: Signature, sieve: Sieve, seed: u64, parts: Division, edit tally: Tally) {
+fn scan_parts<K: Keeper>(
+  signature: Signature,
+  sieve: Sieve,
+  seed: u64,
+  parts: Division,
+  edit keeper: K,
+) {
   spec goal = Goal { heights: signature.heights, seed }
   spec piece = parts.whole
-  proved require sieve.heights.is_prefix_of(signature.heights)
+  proved require sieve.heights.is_prefix_of(signature.heights), keeper.is_for(goal)
   proved require parts.window_size == signature.size()
-  claim adds_matches(old tally, tally, goal, piece.start, piece.end - signature.size() + 1)
+  claim adds_matches(old keeper, keeper, goal, piece.start, piece.end - signature.size() + 1)
 
   may_match = if signature.size() > sieve.size {
     parts.pick(sieve, seed)
@@ -210,11 +215,11 @@ fn scan_parts(signature: Signature, sieve: Sieve, seed: u64, parts: Division, ed
   }
 
   for index in 0..parts.piece_count() {
-    invariant adds_matches(old tally, tally, goal, piece.start, parts.seam(index))
+    invariant adds_matches(old keeper, keeper, goal, piece.start, parts.seam(index))
 
     proof parts.piece_is_between_seams(index)
     if may_match[index] {
-      scan_part(signature, seed, parts.piece(index), edit tally)
+      scan_part(signature, seed, parts.piece(index), edit keeper)
     } else {
       prove every at in parts.seam(index)..parts.seam(index + 1) { not goal.is_at(at) } by {
         beginning_matches(signature.heights, sieve.heights, seed, at)
@@ -223,14 +228,15 @@ fn scan_parts(signature: Signature, sieve: Sieve, seed: u64, parts: Division, ed
   }
 }
 
-fn scan_part(signature: Signature, seed: u64, part: Piece, edit tally: Tally) {
+fn scan_part<K: Keeper>(signature: Signature, seed: u64, part: Piece, edit keeper: K) {
   spec goal = Goal { heights: signature.heights, seed }
-  claim adds_matches(old tally, tally, goal, part.start, part.end - signature.size() + 1)
+  proved require keeper.is_for(goal)
+  claim adds_matches(old keeper, keeper, goal, part.start, part.end - signature.size() + 1)
 
   heights = terrain.heights(seed, part.start, part.end)
   starts = signature.find_in(heights)
   proof rising_starts_differ(starts, part.start)
-  tally.add_all(part.start, starts)
+  keeper.take_all(proof_only(goal), part.start, heights, starts)
 }
 
 // For a long signature, the sieve's stretches hold only the beginnings of windows. That's enough to

@@ -65,16 +65,14 @@ spec fn are_shares(pieces: [Findings], keep: Size, shares: [Size]) -> Bool {
   }
 }
 
-// The tally has each match that starts in from..to once, and nothing else.
-spec fn has_matches(tally: Tally, goal: Goal, from: Int, to: Int) -> Bool {
-  every at: Size {
-    tally.times_added(at) == Int(from <= at < to and goal.is_at(at))
-  }
+spec fn is_new<K: Keeper>(keeper: K, goal: Goal) -> Bool {
+  keeper.is_for(goal) and every at: Size { keeper.times_found(at) == 0 }
 }
 
-spec fn adds_matches(was: Tally, now: Tally, goal: Goal, from: Int, to: Int) -> Bool {
-  now.keep == was.keep and every at: Size {
-    now.times_added(at) == was.times_added(at) + Int(from <= at < to and goal.is_at(at))
+// The keeper has gained each match that starts in from..to once, and nothing else.
+spec fn adds_matches<K: Keeper>(was: K, now: K, goal: Goal, from: Int, to: Int) -> Bool {
+  now.is_for(goal) and identical(now.terms(), was.terms()) and every at: Size {
+    now.times_found(at) == was.times_found(at) + Int(from <= at < to and goal.is_at(at))
   }
 }
 
