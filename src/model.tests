@@ -48,3 +48,14 @@ pub fn slow_likeness(scribble: [Int], stretch: [i32]) -> Int {
   tenths = rest.top.mul_int(1000).div_rounded(rest.bottom, :floor) else panic("it has a bottom")
   tenths.to_int() else panic("a likeness is small")
 }
+
+// Returns the start, likeness and span of each of these windows, from the best to the worst.
+pub fn slow_order(scribble: [Int], ridge: [i32], starts: [Int]) -> List<(Int, Int, Int)> {
+  judged = starts.map(start => {
+    window = ridge[start..start + scribble.size]
+    levels = window.sorted()
+    (start, slow_likeness(scribble, window), Int(levels[levels.size - 1]) - levels[0])
+  })
+
+  judged.sorted_by(((start, likeness, span)) => (-likeness, -span, start))
+}

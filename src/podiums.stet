@@ -1,0 +1,133 @@
+// Counts matches and keeps the best few, whatever order they are found in.
+import ./likeness { Shape }
+import ./signature { Height }
+import ./terrain
+
+// The span is the meters between its lowest and highest points.
+pub data Match { start: Size, likeness: Int, span: Int }
+
+inline fn Match.beats(self, other: Match) -> Bool {
+  if @likeness != other.likeness { return @likeness > other.likeness }
+  if @span != other.span { return @span > other.span }
+  @start < other.start
+}
+
+// The windows of a seed's real ridge, judged against a scribble's own heights.
+pub spec data Contest { scribble: List<Int>, seed: u64 }
+
+pub spec fn Contest.window(self, start: Int) -> List<Int> {
+  range_list(start, start + @scribble.size).map(at => terrain.ground(@seed, at))
+}
+
+pub spec fn Contest.likeness_at(self, start: Int) -> Int {
+  opaque
+  likeness.likeness_of(@scribble, @window(start))
+}
+
+pub spec fn Contest.span_at(self, start: Int) -> Int {
+  opaque
+  likeness.span_of(@window(start))
+}
+
+// The greater likeness comes first, then the greater span, and then the earlier start.
+pub spec fn Contest.is_before(self, start: Int, other: Int) -> Bool {
+  lead = @likeness_at(start) - @likeness_at(other)
+  extra_span = @span_at(start) - @span_at(other)
+  lead > 0 or (lead == 0 and (extra_span > 0 or (extra_span == 0 and start < other)))
+}
+
+pub spec fn Contest.agrees_with(self, entry: Match) -> Bool {
+  entry.likeness == @likeness_at(entry.start) and entry.span == @span_at(entry.start)
+}
+
+// How many matches there are, and the best few, from the best of all down.
+pub data Standings { count: Size = 0, best: List<Match> = [] }
+
+// The heap has the best few matches, with the worst of those on top. Only proofs know the others.
+pub type Podium {
+  pub readonly keep: Size,
+  pub readonly contest: ProofOnly<Contest>,
+  shape: Frozen<Shape>,
+  count: Size = 0,
+  best: Heap<Match> = Heap(),
+  others: ProofOnly<List<Size>> = proof_only([]),
+}
+  claim @contest.scribble == @shape.heights
+  claim @count == @best.size + @others.size, @best.size == min(@keep, @count)
+  claim is_heap(@best.items(), is_worse), lead(@contest, @best.items(), @others)
+
+pub spec fn Podium.times_added(self, start: Size) -> Int {
+  times_in(@best.items(), start) + @others.count_of(start)
+}
+
+spec fn times_in(entries: [Match], start: Int) -> Int {
+  entries.count(entry => entry.start == start)
+}
+
+// The entries are judged rightly, and none of the others should come before one of them.
+spec fn lead(contest: Contest, entries: [Match], others: [Size]) -> Bool {
+  every entry in entries {
+    contest.agrees_with(entry)
+      and every other in others { not contest.is_before(other, entry.start) }
+  }
+}
+
+pub fn Podium.new(shape: Frozen<Shape>, seed: u64, keep: Size) -> Podium {
+  claim result.keep == keep, result.contest == Contest { scribble: shape.heights, seed }
+  claim every start: Size { result.times_added(start) == 0 }
+
+  Podium { keep, contest: proof_only(Contest { scribble: shape.heights, seed }), shape }
+}
+
+// Adds the match at ridge[at], where the ridge begins at `origin`.
+pub inline fn Podium.add(edit self, origin: Size, ridge: [Height], at: Size) {
+  proved require terrain.is_ground(@contest.seed, origin, ridge), origin + at <= Size.largest()
+  claim every start: Size {
+    @times_added(start) == (old self).times_added(start) + Int(start == origin + at)
+  }
+
+  start: Size = origin + at
+  if @contender(start, ridge[at..at + @shape.size()]) is some(entry) {
+    if @best.size < @keep {
+      @best.push(entry, is_worse)
+    } else {
+      worst = @best.replace_first(entry, is_worse)
+      @others = proof_only(@others + [worst.start])
+    }
+  } else {
+    @others = proof_only(@others + [start])
+  }
+
+  @count += 1
+}
+
+// Judges a match, if it's among the best so far.
+inline fn Podium.contender(self, start: Size, window: [Height]) -> Match? {
+  proved require terrain.is_ground(@contest.seed, start, window), window.size == @shape.size()
+  claim if result is some(entry) {
+    entry.start == start and @contest.agrees_with(entry) and @would_keep(entry)
+  } else {
+    @best.size == @keep and lead(@contest, @best.items(), [start])
+  }
+
+  // A short or level scribble has a vast number of perfect matches. Once a few of those are kept,
+  // the span is enough to turn the rest away.
+  at_best = Match { start, likeness: likeness.perfect, span: likeness.span(window) }
+  if not @would_keep(at_best) { return none }
+
+  entry = Match { ..at_best, likeness: @shape.likeness(window) }
+  if @would_keep(entry) { entry } else { none }
+}
+
+inline fn Podium.would_keep(self, entry: Match) -> Bool {
+  @best.size < @keep or (@best.peek() is some(worst) and entry.beats(worst))
+}
+
+fn is_worse(entry: Match, other: Match) -> Bool { other.beats(entry) }
+
+pub fn Podium.standings(take self) -> Standings {
+  count = @count
+  var best = (take @best).into_list()
+  best.sort_with((entry, other) => entry.beats(other))
+  Standings { count, best }
+}
