@@ -1,4 +1,6 @@
 // What a scan does with the matches that it finds.
+import ./plan { take_first_bit }
+import ./podiums { Podium }
 import ./sieve { Goal }
 import ./signature { Height }
 import ./tallies { Tally, are_on_a_ridge }
@@ -50,5 +52,21 @@ pub Tally is Keeper {
     marks: u64,
   ) {
     @add_marked(origin, marks)
+  }
+}
+
+pub Podium is Keeper {
+  Terms = (Size, List<Int>)
+  spec fn terms(self) -> (Size, List<Int>) { (@keep, @contest.scribble) }
+  spec fn is_for(self, goal: Goal) -> Bool { @contest.seed == goal.seed }
+  spec fn times_found(self, start: Size) -> Int { @times_added(start) }
+
+  fn take_all(edit self, _goal: ProofOnly<Goal>, origin: Size, ridge: [Height], starts: [Size]) {
+    for start in starts { @add(origin, ridge, start) }
+  }
+
+  fn take_marked(edit self, _goal: ProofOnly<Goal>, origin: Size, ridge: [Height], marks: u64) {
+    var rest = marks
+    while rest != 0 { @add(origin, ridge, take_first_bit(edit rest)) }
   }
 }

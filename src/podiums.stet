@@ -43,6 +43,40 @@ pub spec fn Contest.agrees_with(self, entry: Match) -> Bool {
 // How many matches there are, and the best few, from the best of all down.
 pub data Standings { count: Size = 0, best: List<Match> = [] }
 
+// They count the matches that start at these places, and have the best `keep` of them in order.
+pub spec fn Standings.sum_up(self, contest: Contest, starts: [Size], keep: Size) -> Bool {
+  @count == starts.size
+    and @best.size == min(keep, starts.size)
+    and are_in_order(contest, @best)
+    and every entry in @best { starts.has(entry.start) and contest.agrees_with(entry) }
+    and every start in starts {
+      times_in(@best, start) > 0
+        or (@best.size == keep and every entry in @best { contest.is_before(entry.start, start) })
+    }
+}
+
+spec fn are_in_order(contest: Contest, entries: [Match]) -> Bool {
+  every j in 0..entries.size {
+    every i in 0..j { contest.is_before(entries[i].start, entries[j].start) }
+  }
+}
+
+// Joins the standings of two parts of a ridge.
+pub fn Standings.joined(self, other: Standings, keep: Size) -> Standings {
+  var best = List<Match>(), mine: Size = 0, theirs: Size = 0
+  for _ in 0..min(keep, @best.size + other.best.size) {
+    if theirs == other.best.size or (mine < @best.size and @best[mine].beats(other.best[theirs])) {
+      best.push(@best[mine])
+      mine += 1
+    } else {
+      best.push(other.best[theirs])
+      theirs += 1
+    }
+  }
+
+  Standings { count: @count + other.count, best }
+}
+
 // The heap has the best few matches, with the worst of those on top. Only proofs know the others.
 pub type Podium {
   pub readonly keep: Size,

@@ -4,6 +4,8 @@
 // to finish its own last window, so it never holds the whole of a window that isn't its own.
 import parallel
 import ./keepers { Keeper }
+import ./likeness { Shape }
+import ./podiums { Contest, Podium, Standings }
 import ./sieve { Goal, Receiver, Sieve }
 import ./signature { Height, Signature }
 import ./tallies { Findings, Tally }
@@ -19,6 +21,10 @@ const fewest_windows_per_piece = 1 << 18
 // Until all of the pieces are counted, nobody knows which have the first matches. Each keeps no
 // more than this many meanwhile, and is scanned again if it turns out that more of them are wanted.
 const most_kept_on_trial = 1024
+
+// Any piece may have all of the best matches, so each keeps as many as are wanted. There are fewer
+// pieces if they'd keep more than this many together, but still one for each thread.
+const most_kept_on_podiums = 1 << 14
 
 // Where the sieve isn't enough, a piece is cut again, into parts that are small enough to stay in a
 // core's cache between being generated and being scanned. Small parts waste less around a rare
@@ -58,12 +64,41 @@ pub fn find_matches(signature: Signature, seed: u64, length: Size, keep: Size) -
   spec goal = Goal { heights: signature.heights, seed }
   claim result.sum_up(matches_in(goal, 0, length - signature.size() + 1), keep)
 
-  windows_per_piece =
-    max(length.ceil_div(most_pieces).round_up(terrain.tile_size), fewest_windows_per_piece)
-  division = Piece { start: 0, end: length }.divided(signature.size(), windows_per_piece)
+  division = divide_ridge(length, signature.size(), most_pieces)
   division.search(proof_only(goal), keep, most_kept_on_trial, (piece, wanted) => {
     scan_piece(signature, seed, piece, wanted)
   })
+}
+
+// Counts the same matches, and keeps the `keep` that are most like the shape.
+pub fn find_best(
+  signature: Signature,
+  shape: Frozen<Shape>,
+  seed: u64,
+  length: Size,
+  keep: Size,
+  threads: Positive,
+) -> Standings {
+  spec goal = Goal { heights: signature.heights, seed }
+  spec contest = Contest { scribble: shape.heights, seed }
+  require shape.size() == signature.size()
+  claim result.sum_up(contest, matches_in(goal, 0, length - signature.size() + 1), keep)
+
+  piece_limit = max(min(most_kept_on_podiums / max(keep, 1), most_pieces), threads)
+  division = divide_ridge(length, signature.size(), piece_limit)
+  pieces = parallel.filled_by(division.piece_count(), index => {
+    judge_piece(signature, shape, seed, division.piece(index), keep)
+  })
+
+  var standings = Standings {}
+  for later in pieces { standings = standings.joined(later, keep) }
+  standings
+}
+
+fn divide_ridge(length: Size, window_size: Positive, piece_limit: Positive) -> Division {
+  windows_per_piece =
+    max(length.ceil_div(piece_limit).round_up(terrain.tile_size), fewest_windows_per_piece)
+  Piece { start: 0, end: length }.divided(window_size, windows_per_piece)
 }
 
 // Has `scan` count the matches in each piece and keep some of the first, and joins the results.
@@ -137,6 +172,20 @@ fn scan_piece(signature: Signature, seed: u64, piece: Piece, keep: Size) -> Find
   proof lists_each_match_once(goal, piece.start, piece.end - signature.size() + 1)
   proof tally.sums_up(findings, piece.matches(goal, signature.size()))
   findings
+}
+
+fn judge_piece(
+  signature: Signature,
+  shape: Frozen<Shape>,
+  seed: u64,
+  piece: Piece,
+  keep: Size,
+) -> Standings {
+  spec goal = Goal { heights: signature.heights, seed }
+  spec contest = Contest { scribble: shape.heights, seed }
+  claim result.sum_up(contest, piece.matches(goal, signature.size()), keep)
+
+  scan_into(signature, seed, piece, Podium.new(shape, seed, keep)).standings()
 }
 
 // Gives a new keeper each match in the piece, once.
