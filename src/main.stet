@@ -2,11 +2,11 @@
 import cli
 import cores
 import io
+import ./likeness { Shape }
 import ./picture { Scene }
 import ./scribble { Scribble }
 import ./search
-import ./signature { Signature }
-import ./tallies { Findings }
+import ./signature { Height, Signature }
 import ./terrain
 
 // A billion points hold a few dozen copies of a typical shape of this size.
@@ -25,6 +25,7 @@ data Options {
   seed: u64 = 1,                 // which mountain range to search
   length: Size = 1_000_000_000,  // how many of its points to scan
   show: Size = 3,                // how many matches to show
+  best: Bool,                    // show the best likenesses first
   threads: Count?,               // use at most this many threads
 }
   where heights is none or (file is none and points is none),
@@ -37,32 +38,61 @@ Options is cli.Cli {
   seed as "-s --seed",
   length as "-l --length",
   show as "-n --show",
+  best as "--best",
   threads as "-j --threads"
 }
 
 fn main() -> u8 {
   options = cli.read<Options>("skyline") catch e { return cli.report(e) }
-  ranks = scribble.ranks(read_scribble(options).heights) catch e {
+  entered = read_scribble(options) catch e {
     return match e {
       scribble.Problem(problem) => io.report(2, "skyline: {problem.message}")
       io.Error(error) => io.report(2, "skyline: {error}")
     }
   }
 
-  signature = Signature.new(ranks)
-  Console.print("Your signature ranks {ranks.map(rank => "{rank}").join(",")}.")
-  columns = picture_columns()
-  Console.print(picture.draw(Scene { stretch: ranks }, columns))
-
   if options.threads is some(threads) { cores.at_most(threads) }
-  findings = search.find_matches(signature, options.seed, options.length, options.show)
-  Console.print("\n{summary(findings, options)}")
-  for index, start in findings.first_starts {
-    Console.print("\nMatch {index + 1} starts at point {start.with_commas()}.")
-    print_stretch(options, start, start + signature.size(), columns)
+  if options.best {
+    print_best(options, entered)
+  } else {
+    print_first(options, entered.into_ranks())
   }
 
   0
+}
+
+fn print_first(options: Options, ranks: [Height]) {
+  signature = Signature.new(ranks)
+  columns = picture_columns()
+  print_signature(ranks, ranks, columns)
+
+  findings = search.find_matches(signature, options.seed, options.length, options.show)
+  Console.print("\n{summary(findings.count, options)}")
+  for index, start in findings.first_starts {
+    Console.print("\n{heading(index, start)}")
+    print_stretch(options, start, start + signature.size(), columns)
+  }
+}
+
+fn print_best(options: Options, entered: Scribble) {
+  heights = entered.heights
+  ranks = scribble.ranks(heights)
+  columns = picture_columns()
+  print_signature(ranks, picture.fitted(heights), columns)
+
+  standings = search.find_best(
+    Signature.new(ranks),
+    Frozen.of(Shape.new(heights)),
+    options.seed,
+    options.length,
+    options.show,
+    cores.count(),
+  )
+  Console.print("\n{summary(standings.count, options)}")
+  for index, entry in standings.best {
+    Console.print("\n{heading(index, entry.start)} Likeness {likeness.as_percent(entry.likeness)}.")
+    print_stretch(options, entry.start, entry.start + heights.size, columns)
+  }
 }
 
 fn read_scribble(options: Options) -> Scribble {
@@ -84,6 +114,15 @@ fn picture_columns() -> Int {
   }
 }
 
+fn print_signature(ranks: [Height], drawn: [Height], columns: Int) {
+  Console.print("Your signature ranks {ranks.map(rank => "{rank}").join(",")}.")
+  Console.print(picture.draw(Scene { stretch: drawn }, columns))
+}
+
+fn heading(index: Size, start: Size) -> Text {
+  "Match {index + 1} starts at point {start.with_commas()}."
+}
+
 // The scan keeps no heights, so the stretch and its surroundings are generated again.
 fn print_stretch(options: Options, start: Size, end: Size, columns: Int) {
   claim before picture.draw(scene, _) {
@@ -101,11 +140,11 @@ fn print_stretch(options: Options, start: Size, end: Size, columns: Int) {
   Console.print("Heights in meters: {stretch.map(height => "{height}").join(" ")}")
 }
 
-fn summary(findings: Findings, options: Options) -> Text {
+fn summary(count: Size, options: Options) -> Text {
   ridge = "{options.length.with_noun("point", "points")} of range {options.seed}"
-  if findings.count == 0 {
+  if count == 0 {
     return "No match in {ridge}. Try fewer points or another --seed."
   }
 
-  "Found {findings.count.with_noun("match", "matches")} in {ridge}."
+  "Found {count.with_noun("match", "matches")} in {ridge}."
 }

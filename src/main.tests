@@ -132,3 +132,223 @@ test "a match is drawn in its real surroundings, up to the ends of the ridge" wi
     expect output.contains("starts at point {start}.\n{drawn}\n")
   })
 }
+
+const ada = """
+        /\\
+       /  \\              |
+      /    \\             |
+     /------\\        .--.|      .--.
+    /        \\      (    |     (    |      _.-'
+  _/          \\____/ `--' \\___/ `--' \\__.-'
+
+  """
+
+fn expect_printed(arguments: Str, stdout: Str, input: Str = "") {
+  with_tool(() => {
+    write_file("ada.txt", ada)
+    expect run_command(arguments, input: input) == CommandResult { exit_code: 0, stdout }
+  })
+}
+
+test "--help lists --best" with scenarios {
+  with_tool(() => { expect run_command("--help").stdout.contains("--best") })
+}
+
+test "--best refuses bad input as it's refused without" with scenarios {
+  arguments = each("--heights 1,x", "--heights 1,2 --points 5", "--points 0", "lost", "-")
+  with_tool(() => {
+    refusal = run_command(arguments)
+    expect refusal.exit_code == 2 and run_command("{arguments} --best") == refusal
+  })
+}
+
+test "--best puts the greater span first, of equal likenesses" with scenarios {
+  stdout = """
+    Your signature ranks 2,5,3,4,1.
+                                   ⣰⣷⣄
+                                 ⢀⣾⣿⣿⣿⣷⣄
+                                ⣰⣿⣿⣿⣿⣿⣿⣿⣷⣄       ⣀⣤⣶⣄
+                              ⢀⣼⣿⣿⣿⣿⣿⣿⣿⣿⣿⣿⣷⣄ ⣀⣤⣶⣿⣿⣿⣿⣿⣷⣄
+                             ⣠⣿⣿⣿⣿⣿⣿⣿⣿⣿⣿⣿⣿⣿⣿⣿⣿⣿⣿⣿⣿⣿⣿⣿⣿⣿⣷⣄
+                            ⣼⣿⣿⣿⣿⣿⣿⣿⣿⣿⣿⣿⣿⣿⣿⣿⣿⣿⣿⣿⣿⣿⣿⣿⣿⣿⣿⣿⣿⣷⣄
+                            ⣿⣿⣿⣿⣿⣿⣿⣿⣿⣿⣿⣿⣿⣿⣿⣿⣿⣿⣿⣿⣿⣿⣿⣿⣿⣿⣿⣿⣿⣿⣿⣷
+
+    Found 769 matches in 200,000 points of range 74.
+
+    Match 1 starts at point 6,385. Likeness 98.9%.
+    ⣀                             ⢀⣴⣷⣦⡀
+    ⡀⠋⡒⠤⣄⡀                       ⣠⣿⣿⣿⣿⣿⣷⣄⡀         ⣀
+    ⡀⠂⡀⠂⡀⠊⡑⠢⡤⠤⡤⠤⡤⠤⡤⠤⡤⣀         ⣠⣾⣿⣿⣿⣿⣿⣿⣿⣿⣿⣦⣄ ⣀⣠⣤⣶⣾⣿⣿⣷⣦⡀                   ⢀⣀
+    ⡀⠂⡀⠂⡀⠂⡀⠂⡀⠂⡀⠂⡀⠂⡀⠂⡀⠂⡉⠒⡤⣀   ⢀⣾⣿⣿⣿⣿⣿⣿⣿⣿⣿⣿⣿⣿⣿⣿⣿⣿⣿⣿⣿⣿⣿⣿⣿⣿⣶⣄        ⢀⣀⠤⡤⠒⡒⠊⡉⠋⡁⠂⡑⠤⡀
+    ⡀⠂⡀⠂⡀⠂⡀⠂⡀⠂⡀⠂⡀⠂⡀⠂⡀⠂⡀⠂⡀⠂⡉⠒⣴⣿⣿⣿⣿⣿⣿⣿⣿⣿⣿⣿⣿⣿⣿⣿⣿⣿⣿⣿⣿⣿⣿⣿⣿⣿⣿⣿⣿⣷⣤⡀⢀⡠⡤⠒⡊⠃⡀⠂⡀⠂⡀⠂⡀⠂⡀⠂⡀⠂⡈⠢⡀
+    ⡀⠂⡀⠂⡀⠂⡀⠂⡀⠂⡀⠂⡀⠂⡀⠂⡀⠂⡀⠂⡀⠂⡀⠂⣿⣿⣿⣿⣿⣿⣿⣿⣿⣿⣿⣿⣿⣿⣿⣿⣿⣿⣿⣿⣿⣿⣿⣿⣿⣿⣿⣿⣿⣿⣿⣿⡁⠂⡀⠂⡀⠂⡀⠂⡀⠂⡀⠂⡀⠂⡀⠂⡀⠂⡀⠂⡈⠒⣄
+    ⡀⠂⡀⠂⡀⠂⡀⠂⡀⠂⡀⠂⡀⠂⡀⠂⡀⠂⡀⠂⡀⠂⡀⠂⣿⣿⣿⣿⣿⣿⣿⣿⣿⣿⣿⣿⣿⣿⣿⣿⣿⣿⣿⣿⣿⣿⣿⣿⣿⣿⣿⣿⣿⣿⣿⣿⡀⠂⡀⠂⡀⠂⡀⠂⡀⠂⡀⠂⡀⠂⡀⠂⡀⠂⡀⠂⡀⠂⡀⠓
+    Heights in meters: 1929 2115 1988 2041 1904
+
+    Match 2 starts at point 55,558. Likeness 98.9%.
+    ⡑⠢⣄⡀                           ⣴⣷⣄
+    ⡀⠂⡀⠊⡑⠤⣀   ⢀⣀⡤⠤⡒⠊⡑⢄           ⢠⣾⣿⣿⣿⣷⣄
+    ⡀⠂⡀⠂⡀⠂⡀⠋⡒⠋⡁⠂⡀⠂⡀⠂⡀⠂⡑⢄        ⣴⣿⣿⣿⣿⣿⣿⣿⣷⣄       ⣀⣤⣶⣄
+    ⡀⠂⡀⠂⡀⠂⡀⠂⡀⠂⡀⠂⡀⠂⡀⠂⡀⠂⡀⠂⡣⡀    ⢠⣾⣿⣿⣿⣿⣿⣿⣿⣿⣿⣿⣷⣄ ⣀⣤⣶⣿⣿⣿⣿⣿⣷⣄           ⢀⡠⡤⠔⡒⠒⡒⠊⡉⠋⡒⢄⡀
+    ⡀⠂⡀⠂⡀⠂⡀⠂⡀⠂⡀⠂⡀⠂⡀⠂⡀⠂⡀⠂⡀⠊⡢⡀ ⣴⣿⣿⣿⣿⣿⣿⣿⣿⣿⣿⣿⣿⣿⣿⣿⣿⣿⣿⣿⣿⣿⣿⣿⣿⣿⣷⣄      ⢀⡠⠒⡁⠂⡀⠂⡀⠂⡀⠂⡀⠂⡀⠂⡈⠒⣄
+    ⡀⠂⡀⠂⡀⠂⡀⠂⡀⠂⡀⠂⡀⠂⡀⠂⡀⠂⡀⠂⡀⠂⡀⠊⣾⣿⣿⣿⣿⣿⣿⣿⣿⣿⣿⣿⣿⣿⣿⣿⣿⣿⣿⣿⣿⣿⣿⣿⣿⣿⣿⣿⣿⣷⣄  ⡠⡔⠃⡀⠂⡀⠂⡀⠂⡀⠂⡀⠂⡀⠂⡀⠂⡀⠂⡀⠋⡢⢄
+    ⡀⠂⡀⠂⡀⠂⡀⠂⡀⠂⡀⠂⡀⠂⡀⠂⡀⠂⡀⠂⡀⠂⡀⠂⣿⣿⣿⣿⣿⣿⣿⣿⣿⣿⣿⣿⣿⣿⣿⣿⣿⣿⣿⣿⣿⣿⣿⣿⣿⣿⣿⣿⣿⣿⣿⣷⡉⠂⡀⠂⡀⠂⡀⠂⡀⠂⡀⠂⡀⠂⡀⠂⡀⠂⡀⠂⡀⠂⡀⠂
+    Heights in meters: 3880 3892 3883 3887 3878
+
+    """
+
+  expect_printed("--heights 2,9,4,6,1 --best --seed 74 --length 200000 --show 2", stdout)
+}
+
+test "--best puts the earlier match first, of equal likenesses and spans" with scenarios {
+  stdout = """
+    Your signature ranks 1,2,3.
+                                                     ⢀⣠⣴⣾⡇
+                                                 ⣀⣤⣴⣾⣿⣿⣿⣿⡇
+                                             ⣀⣤⣶⣿⣿⣿⣿⣿⣿⣿⣿⣿⡇
+                                        ⢀⣠⣴⣾⣿⣿⣿⣿⣿⣿⣿⣿⣿⣿⣿⣿⣿⡇
+                                    ⢀⣠⣴⣾⣿⣿⣿⣿⣿⣿⣿⣿⣿⣿⣿⣿⣿⣿⣿⣿⣿⡇
+                                ⢀⣠⣴⣾⣿⣿⣿⣿⣿⣿⣿⣿⣿⣿⣿⣿⣿⣿⣿⣿⣿⣿⣿⣿⣿⡇
+                              ⢰⣾⣿⣿⣿⣿⣿⣿⣿⣿⣿⣿⣿⣿⣿⣿⣿⣿⣿⣿⣿⣿⣿⣿⣿⣿⣿⡇
+
+    Found 3,587 matches in 20,000 points of range 11.
+
+    Match 1 starts at point 18,355. Likeness 100.0%.
+                                                        ⢀⣀⣀⣀⣀⣀⣀⣀        ⢀⣀⣀⡠⡤⠤⡤⠒⡒⠒⡉⠋
+                                                 ⣀⣠⣤⣴⣶⣾⣿⣿⡇⡀⠂⡀⠂⡀⠂⡉⠋⡉⠋⡉⠋⡉⠋⡁⠂⡀⠂⡀⠂⡀⠂⡀⠂⡀⠂
+                                         ⢀⣀⣠⣤⣶⣶⣿⣿⣿⣿⣿⣿⣿⣿⣿⣿⡇⡀⠂⡀⠂⡀⠂⡀⠂⡀⠂⡀⠂⡀⠂⡀⠂⡀⠂⡀⠂⡀⠂⡀⠂⡀⠂
+                                 ⢀⣀⣠⣤⣴⣶⣾⣿⣿⣿⣿⣿⣿⣿⣿⣿⣿⣿⣿⣿⣿⣿⣿⣿⡇⡀⠂⡀⠂⡀⠂⡀⠂⡀⠂⡀⠂⡀⠂⡀⠂⡀⠂⡀⠂⡀⠂⡀⠂⡀⠂
+                         ⢀⣀⡠⡤⠔⣲⣾⣿⣿⣿⣿⣿⣿⣿⣿⣿⣿⣿⣿⣿⣿⣿⣿⣿⣿⣿⣿⣿⣿⣿⣿⣿⡇⡀⠂⡀⠂⡀⠂⡀⠂⡀⠂⡀⠂⡀⠂⡀⠂⡀⠂⡀⠂⡀⠂⡀⠂⡀⠂
+              ⢀⣀⣀⣀⣀⠤⡤⠒⡒⠋⡉⠃⡀⠂⡀⠂⣸⣿⣿⣿⣿⣿⣿⣿⣿⣿⣿⣿⣿⣿⣿⣿⣿⣿⣿⣿⣿⣿⣿⣿⣿⣿⣿⡇⡀⠂⡀⠂⡀⠂⡀⠂⡀⠂⡀⠂⡀⠂⡀⠂⡀⠂⡀⠂⡀⠂⡀⠂⡀⠂
+    ⡒⠒⡒⠊⡉⠋⡉⠋⡉⠋⡁⠂⡀⠂⡀⠂⡀⠂⡀⠂⡀⠂⡀⠂⡀⠂⣸⣿⣿⣿⣿⣿⣿⣿⣿⣿⣿⣿⣿⣿⣿⣿⣿⣿⣿⣿⣿⣿⣿⣿⣿⣿⣿⡇⡀⠂⡀⠂⡀⠂⡀⠂⡀⠂⡀⠂⡀⠂⡀⠂⡀⠂⡀⠂⡀⠂⡀⠂⡀⠂
+    Heights in meters: 3640 3660 3680
+
+    Match 2 starts at point 8,364. Likeness 100.0%.
+                                                     ⢀⣠⣴⣾⡏⡉⠋⡑⠒⡒⠒⡒⠒⡒⠢⡤⠤⡤⠤⡤⠤⡤⠤⡤⠤⡤⠤⡤⠤⡤⠤
+    ⡢⢄                                           ⣀⣤⣴⣾⣿⣿⣿⣿⡇⡀⠂⡀⠂⡀⠂⡀⠂⡀⠂⡀⠂⡀⠂⡀⠂⡀⠂⡀⠂⡀⠂⡀⠂⡀⠂
+    ⡀⠂⡉⠢⣄                                    ⣀⣤⣶⣿⣿⣿⣿⣿⣿⣿⣿⣿⡇⡀⠂⡀⠂⡀⠂⡀⠂⡀⠂⡀⠂⡀⠂⡀⠂⡀⠂⡀⠂⡀⠂⡀⠂⡀⠂
+    ⡀⠂⡀⠂⡀⠋⡢⢄                            ⢀⣠⣴⣾⣿⣿⣿⣿⣿⣿⣿⣿⣿⣿⣿⣿⣿⡇⡀⠂⡀⠂⡀⠂⡀⠂⡀⠂⡀⠂⡀⠂⡀⠂⡀⠂⡀⠂⡀⠂⡀⠂⡀⠂
+    ⡀⠂⡀⠂⡀⠂⡀⠂⡉⠢⣄                     ⢀⣠⣴⣾⣿⣿⣿⣿⣿⣿⣿⣿⣿⣿⣿⣿⣿⣿⣿⣿⣿⡇⡀⠂⡀⠂⡀⠂⡀⠂⡀⠂⡀⠂⡀⠂⡀⠂⡀⠂⡀⠂⡀⠂⡀⠂⡀⠂
+    ⡀⠂⡀⠂⡀⠂⡀⠂⡀⠂⡀⠋⡢⢄⣀⣀⣀           ⢀⣠⣴⣾⣿⣿⣿⣿⣿⣿⣿⣿⣿⣿⣿⣿⣿⣿⣿⣿⣿⣿⣿⣿⣿⡇⡀⠂⡀⠂⡀⠂⡀⠂⡀⠂⡀⠂⡀⠂⡀⠂⡀⠂⡀⠂⡀⠂⡀⠂⡀⠂
+    ⡀⠂⡀⠂⡀⠂⡀⠂⡀⠂⡀⠂⡀⠂⡀⠂⡀⠋⡉⠋⡉⠋⡉⠓⡒⠒⣲⣾⣿⣿⣿⣿⣿⣿⣿⣿⣿⣿⣿⣿⣿⣿⣿⣿⣿⣿⣿⣿⣿⣿⣿⣿⣿⡇⡀⠂⡀⠂⡀⠂⡀⠂⡀⠂⡀⠂⡀⠂⡀⠂⡀⠂⡀⠂⡀⠂⡀⠂⡀⠂
+    Heights in meters: 629 644 659
+
+    Match 3 starts at point 8,860. Likeness 100.0%.
+                                                        ⢀⡀                       ⢀⡤⠊
+                                                  ⢀⣀⣤⣴⣶⣿⣿⡏⡑⠤⣀                  ⡠⡒⠃⡀⠂
+                                             ⣀⣠⣤⣶⣾⣿⣿⣿⣿⣿⣿⣿⡇⡀⠂⡀⠓⡢⣀            ⢀⠔⡉⠂⡀⠂⡀⠂
+                                       ⢀⣀⣤⣶⣾⣿⣿⣿⣿⣿⣿⣿⣿⣿⣿⣿⣿⣿⡇⡀⠂⡀⠂⡀⠂⡉⠢⣄      ⢀⡠⠊⡁⠂⡀⠂⡀⠂⡀⠂
+                                  ⣀⣠⣤⣶⣿⣿⣿⣿⣿⣿⣿⣿⣿⣿⣿⣿⣿⣿⣿⣿⣿⣿⣿⡇⡀⠂⡀⠂⡀⠂⡀⠂⡀⠋⡒⢄⡀⡠⡔⠃⡀⠂⡀⠂⡀⠂⡀⠂⡀⠂
+                        ⣀⣀⣀⣀⡠⠤⣤⣴⣶⣿⣿⣿⣿⣿⣿⣿⣿⣿⣿⣿⣿⣿⣿⣿⣿⣿⣿⣿⣿⣿⣿⣿⣿⡇⡀⠂⡀⠂⡀⠂⡀⠂⡀⠂⡀⠂⡈⠂⡀⠂⡀⠂⡀⠂⡀⠂⡀⠂⡀⠂
+    ⡉⠋⡉⠋⡉⠋⡉⠒⡒⠒⡒⠒⡒⠒⡒⠒⡉⠋⡉⠋⡀⠂⡀⠂⡀⠂⣸⣿⣿⣿⣿⣿⣿⣿⣿⣿⣿⣿⣿⣿⣿⣿⣿⣿⣿⣿⣿⣿⣿⣿⣿⣿⣿⡇⡀⠂⡀⠂⡀⠂⡀⠂⡀⠂⡀⠂⡀⠂⡀⠂⡀⠂⡀⠂⡀⠂⡀⠂⡀⠂
+    Heights in meters: 1426 1441 1456
+
+    """
+
+  expect_printed("--heights 1,2,3 --best --seed 11 --length 20000", stdout)
+}
+
+test "--best finds level ground perfectly like a level drawing" with scenarios {
+  stdout = """
+    Your signature ranks 1,1,1,1,1.
+
+
+
+
+
+
+                            ⣶⣶⣶⣶⣶⣶⣶⣶⣶⣶⣶⣶⣶⣶⣶⣶⣶⣶⣶⣶⣶⣶⣶⣶⣶⣶⣶⣶⣶⣶⣶⣶
+
+    Found 1,957 matches in 200,000 points of range 1.
+
+    Match 1 starts at point 8,233. Likeness 100.0%.
+     ⣀⣀⠤⡤⠒⡒⠋⡉⠓⡒⠢⡤⢄⣀⡀
+    ⡉⠂⡀⠂⡀⠂⡀⠂⡀⠂⡀⠂⡀⠂⡀⠊⡑⠢⣄
+    ⡀⠂⡀⠂⡀⠂⡀⠂⡀⠂⡀⠂⡀⠂⡀⠂⡀⠂⡀⠋⡢⢄⡀
+    ⡀⠂⡀⠂⡀⠂⡀⠂⡀⠂⡀⠂⡀⠂⡀⠂⡀⠂⡀⠂⡀⠂⡈⠒⣤⣤⣤⣤⣤⣤⣤⣤⣤⣤⣤⣤⣤⣤⣤⣤⣤⣤⣤⣤⣤⣤⣤⣤⣤⣤⣤⣤⣤⣤⣤⣤⣄⡀
+    ⡀⠂⡀⠂⡀⠂⡀⠂⡀⠂⡀⠂⡀⠂⡀⠂⡀⠂⡀⠂⡀⠂⡀⠂⣿⣿⣿⣿⣿⣿⣿⣿⣿⣿⣿⣿⣿⣿⣿⣿⣿⣿⣿⣿⣿⣿⣿⣿⣿⣿⣿⣿⣿⣿⣿⣿⡀⠊⡑⠒⡤⣀                ⣀⠤
+    ⡀⠂⡀⠂⡀⠂⡀⠂⡀⠂⡀⠂⡀⠂⡀⠂⡀⠂⡀⠂⡀⠂⡀⠂⣿⣿⣿⣿⣿⣿⣿⣿⣿⣿⣿⣿⣿⣿⣿⣿⣿⣿⣿⣿⣿⣿⣿⣿⣿⣿⣿⣿⣿⣿⣿⣿⡀⠂⡀⠂⡀⠂⡉⠒⡒⠤⡤⣀⣀    ⢀⡠⠔⡒⠋⡀⠂
+    ⡀⠂⡀⠂⡀⠂⡀⠂⡀⠂⡀⠂⡀⠂⡀⠂⡀⠂⡀⠂⡀⠂⡀⠂⣿⣿⣿⣿⣿⣿⣿⣿⣿⣿⣿⣿⣿⣿⣿⣿⣿⣿⣿⣿⣿⣿⣿⣿⣿⣿⣿⣿⣿⣿⣿⣿⡀⠂⡀⠂⡀⠂⡀⠂⡀⠂⡀⠂⡀⠋⡉⠒⡊⠃⡀⠂⡀⠂⡀⠂
+    Heights in meters: 1093 1093 1093 1093 1093
+
+    Match 2 starts at point 8,475. Likeness 100.0%.
+    ⡉⠒⡢⠤⣄⣀
+    ⡀⠂⡀⠂⡀⠂⡉⠓⡒⠤⣄⣀⡀       ⣀⣀⡤⠔⣶⣶⣶⣶⣶⣶⣶⣶⣶⣶⣶⣶⣶⣶⣶⣶⣶⣶⣶⣶⣶⣶⣶⣶⣶⣶⣶⣶⣶⣶⣶⣶⡤⣀
+    ⡀⠂⡀⠂⡀⠂⡀⠂⡀⠂⡀⠂⡈⠋⡒⠢⡤⠒⡊⠋⡀⠂⡀⠂⣿⣿⣿⣿⣿⣿⣿⣿⣿⣿⣿⣿⣿⣿⣿⣿⣿⣿⣿⣿⣿⣿⣿⣿⣿⣿⣿⣿⣿⣿⣿⣿⡀⠂⡑⠢⣀
+    ⡀⠂⡀⠂⡀⠂⡀⠂⡀⠂⡀⠂⡀⠂⡀⠂⡀⠂⡀⠂⡀⠂⡀⠂⣿⣿⣿⣿⣿⣿⣿⣿⣿⣿⣿⣿⣿⣿⣿⣿⣿⣿⣿⣿⣿⣿⣿⣿⣿⣿⣿⣿⣿⣿⣿⣿⡀⠂⡀⠂⡀⠋⡢⢄⡀
+    ⡀⠂⡀⠂⡀⠂⡀⠂⡀⠂⡀⠂⡀⠂⡀⠂⡀⠂⡀⠂⡀⠂⡀⠂⣿⣿⣿⣿⣿⣿⣿⣿⣿⣿⣿⣿⣿⣿⣿⣿⣿⣿⣿⣿⣿⣿⣿⣿⣿⣿⣿⣿⣿⣿⣿⣿⡀⠂⡀⠂⡀⠂⡀⠂⡈⠋⡒⠒⡤⢄⣀
+    ⡀⠂⡀⠂⡀⠂⡀⠂⡀⠂⡀⠂⡀⠂⡀⠂⡀⠂⡀⠂⡀⠂⡀⠂⣿⣿⣿⣿⣿⣿⣿⣿⣿⣿⣿⣿⣿⣿⣿⣿⣿⣿⣿⣿⣿⣿⣿⣿⣿⣿⣿⣿⣿⣿⣿⣿⡀⠂⡀⠂⡀⠂⡀⠂⡀⠂⡀⠂⡀⠂⡀⠋⡑⠒⡤⠤⣀⡀
+    ⡀⠂⡀⠂⡀⠂⡀⠂⡀⠂⡀⠂⡀⠂⡀⠂⡀⠂⡀⠂⡀⠂⡀⠂⣿⣿⣿⣿⣿⣿⣿⣿⣿⣿⣿⣿⣿⣿⣿⣿⣿⣿⣿⣿⣿⣿⣿⣿⣿⣿⣿⣿⣿⣿⣿⣿⡀⠂⡀⠂⡀⠂⡀⠂⡀⠂⡀⠂⡀⠂⡀⠂⡀⠂⡀⠂⡀⠊⡉⠒
+    Heights in meters: 1043 1043 1043 1043 1043
+
+    """
+
+  expect_printed("--best --length 200000 --show 2", stdout, input: "-----\n")
+}
+
+test "--best draws --heights as they're given, and never reduces them" with scenarios {
+  stdout = """
+    Your signature ranks 4,8,6,1,7,4,3,5,2,9.
+                                                            ⢠⡇
+                                                            ⣾⡇
+                                                           ⣸⣿⡇
+                                                          ⢠⣿⣿⡇
+                                                          ⣾⣿⣿⡇
+                          ⢠⣴⣶⣾⣿⣿⣿⣶⣶⣤⣀  ⢀⣠⣴⣶⣶⣤⣤⣤⣀⣀ ⢀⣀⣠⣤⣄⣀⡀⣸⣿⣿⣿⡇
+                          ⢸⣿⣿⣿⣿⣿⣿⣿⣿⣿⣿⣿⣾⣿⣿⣿⣿⣿⣿⣿⣿⣿⣿⣿⣿⣿⣿⣿⣿⣿⣿⣿⣿⣿⣿⡇
+
+    No match in 200,000 points of range 1. Try fewer points or another --seed.
+
+    """
+
+  expect_printed("--heights 5,9,7,1,8,5,3,6,2,40 --best --length 200000", stdout)
+}
+
+test "--best takes the widest heights" with scenarios {
+  stdout = """
+    Your signature ranks 1,3,2.
+                                          ⢀⣴⣿⣶⣤⣀
+                                        ⣠⣴⣿⣿⣿⣿⣿⣿⣿⣶⣤⣄⡀
+                                      ⣠⣾⣿⣿⣿⣿⣿⣿⣿⣿⣿⣿⣿⣿⣿⣷⣦⣄⡀
+                                    ⣠⣾⣿⣿⣿⣿⣿⣿⣿⣿⣿⣿⣿⣿⣿⣿⣿⣿⣿⣿⣿⡇
+                                 ⢀⣠⣾⣿⣿⣿⣿⣿⣿⣿⣿⣿⣿⣿⣿⣿⣿⣿⣿⣿⣿⣿⣿⣿⡇
+                               ⢀⣴⣿⣿⣿⣿⣿⣿⣿⣿⣿⣿⣿⣿⣿⣿⣿⣿⣿⣿⣿⣿⣿⣿⣿⣿⡇
+                              ⢰⣿⣿⣿⣿⣿⣿⣿⣿⣿⣿⣿⣿⣿⣿⣿⣿⣿⣿⣿⣿⣿⣿⣿⣿⣿⣿⡇
+
+    Found 2,396 matches in 20,000 points of range 1.
+
+    Match 1 starts at point 17,801. Likeness 99.9%.
+                                                                            ⣀⣀⡠⠤⡔⠒⡊⠋
+                                          ⢀⣤⣶⣤⣀⡀                    ⢀⣀⡤⠤⡒⠒⡉⠋⡀⠂⡀⠂⡀⠂⡀⠂
+                                        ⣠⣶⣿⣿⣿⣿⣿⣿⣿⣶⣤⣄⡀         ⢀⣀⡤⠔⡒⠋⡁⠂⡀⠂⡀⠂⡀⠂⡀⠂⡀⠂⡀⠂⡀⠂
+                                     ⣀⣴⣿⣿⣿⣿⣿⣿⣿⣿⣿⣿⣿⣿⣿⣿⣿⣶⣦⣄⣀⡤⠔⡒⠋⡁⠂⡀⠂⡀⠂⡀⠂⡀⠂⡀⠂⡀⠂⡀⠂⡀⠂⡀⠂⡀⠂
+    ⡒⠒⡒⠒⡒⠒⡒⠒⡒⠒⡒⠒⡒⠒⡢⠤⣀⣀            ⢀⣤⣾⣿⣿⣿⣿⣿⣿⣿⣿⣿⣿⣿⣿⣿⣿⣿⣿⣿⣿⣿⣿⡇⡀⠂⡀⠂⡀⠂⡀⠂⡀⠂⡀⠂⡀⠂⡀⠂⡀⠂⡀⠂⡀⠂⡀⠂⡀⠂
+    ⡀⠂⡀⠂⡀⠂⡀⠂⡀⠂⡀⠂⡀⠂⡀⠂⡀⠂⡉⠓⡒⠤⣄⣀⡀   ⣠⣶⣿⣿⣿⣿⣿⣿⣿⣿⣿⣿⣿⣿⣿⣿⣿⣿⣿⣿⣿⣿⣿⣿⣿⡇⡀⠂⡀⠂⡀⠂⡀⠂⡀⠂⡀⠂⡀⠂⡀⠂⡀⠂⡀⠂⡀⠂⡀⠂⡀⠂
+    ⡀⠂⡀⠂⡀⠂⡀⠂⡀⠂⡀⠂⡀⠂⡀⠂⡀⠂⡀⠂⡀⠂⡀⠂⡈⠋⣲⣿⣿⣿⣿⣿⣿⣿⣿⣿⣿⣿⣿⣿⣿⣿⣿⣿⣿⣿⣿⣿⣿⣿⣿⣿⣿⡇⡀⠂⡀⠂⡀⠂⡀⠂⡀⠂⡀⠂⡀⠂⡀⠂⡀⠂⡀⠂⡀⠂⡀⠂⡀⠂
+    Heights in meters: 2746 2808 2777
+
+    """
+
+  expect_printed(
+    "--heights=-9223372036854775808,9223372036854775807,0 --best --length 20000 --show 1",
+    stdout,
+  )
+}
+
+test "--best doesn't reduce a drawing on a ridge with no points" with scenarios {
+  stdout = """
+    Your signature ranks 5,9,7,1,8,5,3,6,2,4.
+                              ⣼⡄
+                             ⣼⣿⣿⡄
+                            ⣰⣿⣿⣿⣿⡄
+                           ⢠⣿⣿⣿⣿⣿⣿⡄       ⡀
+                          ⢠⣿⣿⣿⣿⣿⣿⣿⣿⣄    ⢀⣾⣿⣷⣦⣄⣀⣀  ⢀⣠⣴⣦⡀      ⡀
+                          ⢸⣿⣿⣿⣿⣿⣿⣿⣿⣿⣷⡀ ⣴⣿⣿⣿⣿⣿⣿⣿⣿⣿⣿⣿⣿⣿⣿⣿⣦⡀ ⣀⣴⣿⡇
+                          ⢸⣿⣿⣿⣿⣿⣿⣿⣿⣿⣿⣿⣾⣿⣿⣿⣿⣿⣿⣿⣿⣿⣿⣿⣿⣿⣿⣿⣿⣿⣿⣾⣿⣿⣿⡇
+
+    No match in 0 points of range 1. Try fewer points or another --seed.
+
+    """
+
+  expect_printed("ada.txt --best --length 0", stdout)
+}

@@ -7,6 +7,7 @@ const dots_high = 4 * rows
 
 // The lowest point is this many dots above the bottom, so that it has some ground under it.
 const ground_dots = 2
+const relief_dots = dots_high - 1 - ground_dots
 
 // The bit for each dot of a character, by its column and then by its row from the top.
 const dot_bits: [[u8; 4]; 2] = [[0x01, 0x02, 0x04, 0x40], [0x08, 0x10, 0x20, 0x80]]
@@ -39,6 +40,15 @@ pub fn draw(scene: Scene, columns: Int) -> Text {
   canvas.text()
 }
 
+// Scales and rounds heights of any size to whole dots, as `draw` would. So it draws them as they
+// are.
+pub fn fitted(heights: [Int]) -> List<Height> {
+  lowest = i128(heights.min() else panic("a scribble has a point"))
+  highest = i128(heights.max() else panic("a scribble has a point"))
+  span = max(highest - lowest, 1)
+  heights.map(height => Height((2 * relief_dots * (height - lowest) + span) / (2 * span)))
+}
+
 // x counts from the left, and y from the bottom.
 type Dot { x: Int, y: Int }
 
@@ -47,9 +57,7 @@ fn scaled(heights: [Height]) -> List<Int> {
   lowest = Int(heights.min() else panic("a scene has a point"))
   highest = Int(heights.max() else panic("a scene has a point"))
   span = max(highest - lowest, 1)
-  heights.map(
-    height => ground_dots + part_way(0, dots_high - 1 - ground_dots, height - lowest, span)
-  )
+  heights.map(height => ground_dots + part_way(0, relief_dots, height - lowest, span))
 }
 
 // Visits each corner, and an unbroken line of dots from each to the next.

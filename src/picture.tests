@@ -40,3 +40,14 @@ test "any stretch fits its picture" (first: Height, rest: List<Height>, columns:
   lines = picture.split('\n').list()
   expect lines.size == rows and lines.all(line => line.char_count() <= columns)
 }
+
+test "fitted heights are drawn as the heights themselves are" (first: Height, rest: List<Height>) {
+  stretch = [first] + rest
+  expect scaled(fitted(stretch.map(height => Int(height)))) == scaled(stretch)
+}
+
+// The middle of the widest heights is -1/2, which is 12.5 dots up.
+test "heights of any size are fitted to the nearest dot, and a half goes up" {
+  expect fitted([0, 1, 2]) == [0, 13, 25]
+  expect fitted([Int.min_value(), -1, 0, Int.max_value()]) == [0, 12, 13, 25]
+}

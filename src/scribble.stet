@@ -53,6 +53,9 @@ pub fn Scribble.from_drawing(drawing: [u8], points: Int) -> Scribble {
   Scribble { heights: band_totals(edge, min(points, edge.size)) }
 }
 
+// Frees the rest of the scribble, which may be large.
+pub fn Scribble.into_ranks(take self) -> List<Height> { ranks(@heights) }
+
 fn moves_cursor(drawing: Str) -> Bool {
   drawing.has(backspace) or drawing.split(escape).list()[1..].any(part => {
     sequence = leading_sequence(part)

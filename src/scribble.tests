@@ -1,7 +1,7 @@
-fn from_list(list: Str) -> List<Height> { ranks(Scribble.from_list(list).heights) }
+fn from_list(list: Str) -> List<Height> { Scribble.from_list(list).into_ranks() }
 
 fn from_drawing(drawing: [u8], points: Int) -> List<Height> {
-  ranks(Scribble.from_drawing(drawing, points).heights)
+  Scribble.from_drawing(drawing, points).into_ranks()
 }
 
 test "a list keeps its own heights" {
