@@ -2,7 +2,8 @@
 import cli
 import cores
 import io
-import ./likeness { Shape }
+import ./best { Outcome }
+import ./likeness
 import ./picture { Scene }
 import ./scribble { Scribble }
 import ./search
@@ -25,7 +26,7 @@ data Options {
   seed: u64 = 1,                 // which mountain range to search
   length: Size = 1_000_000_000,  // how many of its points to scan
   show: Size = 3,                // how many matches to show
-  best: Bool,                    // show the best likenesses first
+  best: Bool,                    // show the best likenesses, with fewer points if need be
   threads: Count?,               // use at most this many threads
 }
   where heights is none or (file is none and points is none),
@@ -75,19 +76,15 @@ fn print_first(options: Options, ranks: [Height]) {
 }
 
 fn print_best(options: Options, entered: Scribble) {
-  heights = entered.heights
-  ranks = scribble.ranks(heights)
+  Outcome { heights, ranks, standings } =
+    best.find(entered, options.seed, options.length, options.show, cores.count())
+  if heights.size < entered.heights.size {
+    tried = entered.heights.size.with_noun("point", "points")
+    Console.print("No match at {tried}, so your scribble is reduced to {heights.size}.")
+  }
+
   columns = picture_columns()
   print_signature(ranks, picture.fitted(heights), columns)
-
-  standings = search.find_best(
-    Signature.new(ranks),
-    Frozen.of(Shape.new(heights)),
-    options.seed,
-    options.length,
-    options.show,
-    cores.count(),
-  )
   Console.print("\n{summary(standings.count, options)}")
   for index, entry in standings.best {
     Console.print("\n{heading(index, entry.start)} Likeness {likeness.as_percent(entry.likeness)}.")

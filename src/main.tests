@@ -352,3 +352,49 @@ test "--best doesn't reduce a drawing on a ridge with no points" with scenarios 
 
   expect_printed("ada.txt --best --length 0", stdout)
 }
+
+test "--best reduces a narrow drawing from the points that it really has" with scenarios {
+  stdout = """
+    No match at 45 points, so your scribble is reduced to 9.
+    Your signature ranks 6,9,4,3,8,2,7,1,5.
+                             ⢀⣾⡄
+                            ⢀⣾⣿⣿⡄
+                           ⢀⣾⣿⣿⣿⣷⡀
+                          ⢀⣾⣿⣿⣿⣿⣿⣷         ⣠⣦       ⣠⡀
+                          ⣾⣿⣿⣿⣿⣿⣿⣿⣧      ⣠⣾⣿⣿⣷⡄   ⢠⣾⣿⣿⣄      ⢀
+                          ⣿⣿⣿⣿⣿⣿⣿⣿⣿⣷⣶⣦⣤⣤⣾⣿⣿⣿⣿⣿⣿⣦⢀⣴⣿⣿⣿⣿⣿⣷⡄ ⢀⣤⣾⣿
+                          ⣿⣿⣿⣿⣿⣿⣿⣿⣿⣿⣿⣿⣿⣿⣿⣿⣿⣿⣿⣿⣿⣿⣿⣿⣿⣿⣿⣿⣿⣿⣿⣾⣿⣿⣿⣿
+
+    Found 1 match in 100,000 points of range 42.
+
+    Match 1 starts at point 75,413. Likeness 82.7%.
+                            ⣀⣴⣾⣆           ⢀⡄
+                         ⢀⣴⣾⣿⣿⣿⣿⣦         ⢀⣾⣿⡄      ⣠⡀           ⢀⣄
+          ⢀⡠⡔⠒⡒⠢⡤⠤⣄⣀  ⢀⡠⡊⠃⣿⣿⣿⣿⣿⣿⣿⣧⡀      ⢠⣿⣿⣿⣿⡄    ⣴⣿⣷⡀       ⢀⡠⡊⠃⡈⢆
+    ⡒⠒⡒⠒⡒⠊⡁⠂⡀⠂⡀⠂⡀⠂⡀⠂⡉⠒⡁⠂⡀⠂⣿⣿⣿⣿⣿⣿⣿⣿⣷⣀⡀   ⣰⣿⣿⣿⣿⣿⣿⡄ ⢠⣾⣿⣿⣿⣿⡄    ⢀⣴⡁⠂⡀⠂⡀⠊⣆
+    ⡀⠂⡀⠂⡀⠂⡀⠂⡀⠂⡀⠂⡀⠂⡀⠂⡀⠂⡀⠂⡀⠂⣿⣿⣿⣿⣿⣿⣿⣿⣿⣿⣿⣿⣷⣶⣿⣿⣿⣿⣿⣿⣿⣿⣴⣿⣿⣿⣿⣿⣿⣿⣆ ⣠⣶⣿⣿⡀⠂⡀⠂⡀⠂⡈⢆        ⡠⠢⣀
+    ⡀⠂⡀⠂⡀⠂⡀⠂⡀⠂⡀⠂⡀⠂⡀⠂⡀⠂⡀⠂⡀⠂⣿⣿⣿⣿⣿⣿⣿⣿⣿⣿⣿⣿⣿⣿⣿⣿⣿⣿⣿⣿⣿⣿⣿⣿⣿⣿⣿⣿⣿⣿⣿⣾⣿⣿⣿⣿⡀⠂⡀⠂⡀⠂⡀⠊⣆⣀   ⢀⡔⠊⡀⠂⡀⠓⡤⡀
+    ⡀⠂⡀⠂⡀⠂⡀⠂⡀⠂⡀⠂⡀⠂⡀⠂⡀⠂⡀⠂⡀⠂⣿⣿⣿⣿⣿⣿⣿⣿⣿⣿⣿⣿⣿⣿⣿⣿⣿⣿⣿⣿⣿⣿⣿⣿⣿⣿⣿⣿⣿⣿⣿⣿⣿⣿⣿⣿⡀⠂⡀⠂⡀⠂⡀⠂⡀⠂⡉⠋⡒⠃⡀⠂⡀⠂⡀⠂⡀⠊
+    Heights in meters: 2403 2413 2389 2386 2410 2382 2404 2379 2392
+
+    """
+
+  expect_printed("ada.txt --best --points 99 --seed 42 --length 100000 --show 1", stdout)
+}
+
+test "a reduced drawing prints what asking for that many points does, whatever is shown"
+    with scenarios {
+  options = "--best --seed 42 --length 100000 --show {each(0, 1, 5)}"
+  with_tool(() => {
+    expect run_command("{options} --points 14", input: ada).stdout
+      == "No match at 14 points, so your scribble is reduced to 9.\n"
+        + run_command("{options} --points 9", input: ada).stdout
+  })
+}
+
+test "the points that were tried are written with commas" with scenarios {
+  with_tool(() => {
+    output = run_command("--best --points 2000 --length 1", input: "_^".repeat(1000)).stdout
+    expect output.starts_with("No match at 2,000 points, so your scribble is reduced to 1.\n")
+  })
+}

@@ -29,8 +29,8 @@ pub table Problem | message: LogLine {
 }
 
 // The heights are the scribble's own: the numbers given, or the totals of a drawing's bands. Those
-// are the bands' exact averages, on a larger scale.
-pub type Scribble { pub readonly heights: List<Int> }
+// are the bands' exact averages, on a larger scale. Only a drawing has an edge.
+pub type Scribble { pub readonly heights: List<Int>, edge: List<Int> = [] }
 
 // Reads a list such as "2,9,4,6".
 pub fn Scribble.from_list(list: Str) -> Scribble {
@@ -50,8 +50,13 @@ pub fn Scribble.from_drawing(drawing: [u8], points: Int) -> Scribble {
   if moves_cursor(text) { fail Problem.moves_cursor }
   edge = top_edge(text)
   if edge.is_empty() { fail Problem.blank }
-  Scribble { heights: band_totals(edge, min(points, edge.size)) }
+  Scribble { heights: band_totals(edge, min(points, edge.size)), edge }
 }
+
+pub fn Scribble.is_drawing(self) -> Bool { not @edge.is_empty() }
+
+// Reduces a drawing afresh, to the heights that it would have with this many points.
+pub fn Scribble.reduced(self, points: Int) -> List<Int> { band_totals(@edge, points) }
 
 // Frees the rest of the scribble, which may be large.
 pub fn Scribble.into_ranks(take self) -> List<Height> { ranks(@heights) }
