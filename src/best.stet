@@ -5,7 +5,7 @@ import ./scribble { Scribble }
 import ./search
 import ./sieve { Goal }
 import ./signature { Height, Signature }
-import ./terrain
+import ./terrain { ground }
 
 // This limit is the owner's. Each number that is tried costs a scan of the whole ridge.
 const most_reduced_points = 32
@@ -13,24 +13,92 @@ const most_reduced_points = 32
 // The heights that were searched for, and what was found.
 pub data Outcome { heights: List<Int>, ranks: List<Height>, standings: Standings }
 
+// The standings are those of the real ridge's matches for these heights.
+pub spec fn Outcome.is_right(self, seed: u64, length: Size, keep: Size) -> Bool {
+  goal = Goal { heights: @ranks, seed }
+  starts = search.matches_in(goal, 0, length - @ranks.size + 1)
+  scribble.rank_alike(@ranks, @heights)
+    and @standings.sum_up(Contest { scribble: @heights, seed }, starts, keep)
+}
+
+// Some window of the real ridge ranks as these heights do.
+pub spec fn has_match(heights: [Int], seed: u64, length: Size) -> Bool {
+  opaque
+  any start in 0..length - heights.size + 1 { ranks_like(heights, seed, start) }
+}
+
+spec fn ranks_like(heights: [Int], seed: u64, start: Int) -> Bool {
+  opaque
+  every i in 0..heights.size {
+    every j in 0..heights.size {
+      (heights[i] < heights[j]) == (ground(seed, start + i) < ground(seed, start + j))
+    }
+  }
+}
+
 pub fn find(entered: Scribble, seed: u64, length: Size, keep: Size, threads: Int) -> Outcome {
+  spec tried = entered.heights.size
+  spec is_stuck =
+    entered.is_drawing() and length > 0 and not has_match(entered.heights, seed, length)
   require threads > 0
+  claim result.is_right(seed, length, keep)
 
-  first = attempt(entered.heights, seed, length, keep, threads)
-  if first.standings.count > 0 or length == 0 or not entered.is_drawing() { return first }
-
-  // A match at one number of points says nothing about another, so none can be skipped.
-  for points in reverse 1..min(entered.heights.size, most_reduced_points + 1) {
-    outcome = attempt(entered.reduced(points), seed, length, keep, threads)
-    if outcome.standings.count > 0 { return outcome }
+  // Only a drawing with no match is reduced, and then to the most points allowed that have one.
+  claim if is_stuck {
+    1 <= result.heights.size < tried
+      and result.heights.size <= 32
+      and result.heights == entered.reduced(result.heights.size)
+      and have_no_match(entered, result.heights.size + 1, min(tried, 33), seed, length)
+  } else {
+    result.heights == entered.heights
   }
 
-  panic("one point matches anywhere")
+  claim if entered.is_drawing() and length > 0 { result.standings.count > 0 }
+
+  var outcome = attempt(entered.heights, seed, length, keep, threads)
+  if outcome.standings.count > 0 or length == 0 or not entered.is_drawing() { return outcome }
+
+  // A match at one number of points says nothing about another, so none can be skipped. The last is
+  // a single point, which matches anywhere.
+  too_many = min(entered.heights.size, most_reduced_points + 1)
+  for points in reverse 1..too_many {
+    invariant points > 1, have_no_match(entered, points, too_many, seed, length)
+
+    outcome = attempt(entered.reduced(points), seed, length, keep, threads)
+    if outcome.standings.count > 0 { break }
+  }
+
+  outcome
+}
+
+spec fn have_no_match(drawing: Scribble, from: Int, to: Int, seed: u64, length: Size) -> Bool {
+  every points in from..to {
+    if drawing.reduced(points) returns heights { not has_match(heights, seed, length) }
+  }
 }
 
 fn attempt(take heights: List<Int>, seed: u64, length: Size, keep: Size, threads: Int) -> Outcome {
+  claim result.heights == old heights, result.is_right(seed, length, keep)
+  claim (result.standings.count > 0) == has_match(result.heights, seed, length)
+  claim if result.heights.size == 1 and length > 0 { result.standings.count > 0 }
+
   ranks = scribble.ranks(heights)
   shape = Frozen.of(Shape.new(heights))
   standings = search.find_best(Signature.new(ranks), shape, seed, length, keep, threads)
+  proof ranks_match_alike(heights, ranks, seed, length)
   Outcome { heights, ranks, standings }
+}
+
+proof fn ranks_match_alike(heights: [Int], ranks: [Height], seed: u64, length: Size) {
+  spec goal = Goal { heights: ranks, seed }
+
+  require heights.size > 0, scribble.rank_alike(ranks, heights)
+
+  claim (search.matches_in(goal, 0, length - ranks.size + 1).size > 0)
+    == has_match(heights, seed, length)
+  claim if heights.size == 1 and length > 0 { has_match(heights, seed, length) }
+
+  prove every start in 0..length { goal.is_at(start) == ranks_like(heights, seed, start) }
+  prove if heights.size == 1 { ranks_like(heights, seed, 0) }
+  search.lists_some_match(goal, length - ranks.size + 1)
 }

@@ -62,11 +62,29 @@ pub Podium is Keeper {
   spec fn times_found(self, start: Size) -> Int { @times_added(start) }
 
   fn take_all(edit self, _goal: ProofOnly<Goal>, origin: Size, ridge: [Height], starts: [Size]) {
-    for start in starts { @add(origin, ridge, start) }
+    for done, start in starts {
+      invariant every at: Size {
+        @times_added(at)
+          == (old self).times_added(at) + starts[..done].count(earlier => origin + earlier == at)
+      }
+
+      @add(origin, ridge, start)
+    }
   }
 
   fn take_marked(edit self, _goal: ProofOnly<Goal>, origin: Size, ridge: [Height], marks: u64) {
     var rest = marks
-    while rest != 0 { @add(origin, ridge, take_first_bit(edit rest)) }
+    while rest != 0 {
+      invariant every bit in 0..64 {
+        if has_bit(rest, bit) { has_bit(marks, bit) }
+      }
+
+      invariant every at: Size {
+        @times_added(at) + Int(has_bit(rest, at - origin))
+          == (old self).times_added(at) + Int(has_bit(marks, at - origin))
+      }
+
+      @add(origin, ridge, take_first_bit(edit rest))
+    }
   }
 }

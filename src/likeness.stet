@@ -4,8 +4,21 @@ import ./signature { Height }
 // A likeness is in tenths of a percent.
 pub const perfect = 1000
 
-pub spec fn lowest_of(run: [Int]) -> Int { run.min() else 0 }
-pub spec fn span_of(run: [Int]) -> Int { (run.max() else 0) - lowest_of(run) }
+spec fn lowest_of(run: [Int]) -> Int {
+  claim run.size == 0 or run.has(result), every height in run { result <= height }
+
+  last = run.last() else return 0
+  if run.size == 1 { last } else { min(lowest_of(run[..run.size - 1]), last) }
+}
+
+spec fn highest_of(run: [Int]) -> Int {
+  claim run.size == 0 or run.has(result), every height in run { result >= height }
+
+  last = run.last() else return 0
+  if run.size == 1 { last } else { max(highest_of(run[..run.size - 1]), last) }
+}
+
+pub spec fn span_of(run: [Int]) -> Int { highest_of(run) - lowest_of(run) }
 
 // A point's scaled height is its rise above the lowest, over this. So a level run is all 0.
 spec fn scale_of(run: [Int]) -> Int { max(span_of(run), 1) }

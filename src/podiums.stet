@@ -3,6 +3,8 @@ import ./likeness { Shape }
 import ./signature { Height }
 import ./terrain
 
+part proofs/podiums
+
 // The span is the meters between its lowest and highest points.
 pub data Match { start: Size, likeness: Int, span: Int }
 
@@ -13,24 +15,32 @@ inline fn Match.beats(self, other: Match) -> Bool {
 }
 
 // The windows of a seed's real ridge, judged against a scribble's own heights.
-pub spec data Contest { scribble: List<Int>, seed: u64 }
+pub data Contest { scribble: List<Int>, seed: u64 }
 
-pub spec fn Contest.window(self, start: Int) -> List<Int> {
-  range_list(start, start + @scribble.size).map(at => terrain.ground(@seed, at))
+spec fn Contest.window(self, start: Size) -> List<Int> { ground_under(@scribble, @seed, start) }
+
+// A real height for each point of the scribble, from `start` on.
+spec fn ground_under(scribble: [Int], seed: u64, start: Size) -> List<Int> {
+  claim result.size == scribble.size
+  claim every at in 0..scribble.size { result[at] == terrain.ground(seed, start + at) }
+
+  if scribble.size == 0 { return [] }
+  last = scribble.size - 1
+  ground_under(scribble[..last], seed, start) + [terrain.ground(seed, start + last)]
 }
 
-pub spec fn Contest.likeness_at(self, start: Int) -> Int {
+pub spec fn Contest.likeness_at(self, start: Size) -> Int {
   opaque
   likeness.likeness_of(@scribble, @window(start))
 }
 
-pub spec fn Contest.span_at(self, start: Int) -> Int {
+pub spec fn Contest.span_at(self, start: Size) -> Int {
   opaque
   likeness.span_of(@window(start))
 }
 
 // The greater likeness comes first, then the greater span, and then the earlier start.
-pub spec fn Contest.is_before(self, start: Int, other: Int) -> Bool {
+pub spec fn Contest.is_before(self, start: Size, other: Size) -> Bool {
   lead = @likeness_at(start) - @likeness_at(other)
   extra_span = @span_at(start) - @span_at(other)
   lead > 0 or (lead == 0 and (extra_span > 0 or (extra_span == 0 and start < other)))
@@ -49,10 +59,13 @@ pub spec fn Standings.sum_up(self, contest: Contest, starts: [Size], keep: Size)
     and @best.size == min(keep, starts.size)
     and are_in_order(contest, @best)
     and every entry in @best { starts.has(entry.start) and contest.agrees_with(entry) }
-    and every start in starts {
-      times_in(@best, start) > 0
-        or (@best.size == keep and every entry in @best { contest.is_before(entry.start, start) })
-    }
+    and every start in starts { is_placed(contest, @best, start, keep) }
+}
+
+// A match is left out only if there's no room, and all that are kept come before it.
+spec fn is_placed(contest: Contest, best: [Match], start: Size, keep: Size) -> Bool {
+  (any entry in best { entry.start == start })
+    or (best.size == keep and every entry in best { contest.is_before(entry.start, start) })
 }
 
 spec fn are_in_order(contest: Contest, entries: [Match]) -> Bool {
@@ -61,10 +74,27 @@ spec fn are_in_order(contest: Contest, entries: [Match]) -> Bool {
   }
 }
 
+// Where the matches of two parts of a ridge start.
+pub spec data Parts { contest: Contest, earlier: List<Size>, later: List<Size> }
+
+pub spec fn Parts.are_summed_up(self, first: Standings, second: Standings, keep: Size) -> Bool {
+  first.sum_up(@contest, @earlier, keep)
+    and second.sum_up(@contest, @later, keep)
+    and every start in @earlier { not @later.has(start) }
+}
+
 // Joins the standings of two parts of a ridge.
-pub fn Standings.joined(self, other: Standings, keep: Size) -> Standings {
+pub fn Standings.joined(self, other: Standings, keep: Size, parts: ProofOnly<Parts>) -> Standings {
+  proved require parts.are_summed_up(self, other, keep)
+  claim result.sum_up(parts.contest, parts.earlier + parts.later, keep)
+
+  proof parts.can_be_merged(self, other, keep)
   var best = List<Match>(), mine: Size = 0, theirs: Size = 0
-  for _ in 0..min(keep, @best.size + other.best.size) {
+  for done in 0..min(keep, @best.size + other.best.size) {
+    invariant best.size == done, mine + theirs == done
+    invariant are_ranked(best), come_from(best, @best, mine, other.best, theirs)
+    invariant have_first(best, @best, mine), have_first(best, other.best, theirs)
+
     if theirs == other.best.size or (mine < @best.size and @best[mine].beats(other.best[theirs])) {
       best.push(@best[mine])
       mine += 1
@@ -74,7 +104,9 @@ pub fn Standings.joined(self, other: Standings, keep: Size) -> Standings {
     }
   }
 
-  Standings { count: @count + other.count, best }
+  joined = Standings { count: @count + other.count, best }
+  proof parts.merge_sums_up(self, mine, other, theirs, joined, keep)
+  joined
 }
 
 // The heap has the best few matches, with the worst of those on top. Only proofs know the others.
@@ -94,7 +126,7 @@ pub spec fn Podium.times_added(self, start: Size) -> Int {
   times_in(@best.items(), start) + @others.count_of(start)
 }
 
-spec fn times_in(entries: [Match], start: Int) -> Int {
+spec fn times_in(entries: [Match], start: Size) -> Int {
   entries.count(entry => entry.start == start)
 }
 
@@ -144,6 +176,10 @@ inline fn Podium.contender(self, start: Size, window: [Height]) -> Match? {
     @best.size == @keep and lead(@contest, @best.items(), [start])
   }
 
+  prove likeness.widened(window) == @contest.window(start)
+  prove @contest.likeness_at(start) <= likeness.perfect
+  prove every entry in @best.items() { not @best.items()[0].beats(entry) }
+
   // A short or level scribble has a vast number of perfect matches. Once a few of those are kept,
   // the span is enough to turn the rest away.
   at_best = Match { start, likeness: likeness.perfect, span: likeness.span(window) }
@@ -160,8 +196,32 @@ inline fn Podium.would_keep(self, entry: Match) -> Bool {
 fn is_worse(entry: Match, other: Match) -> Bool { other.beats(entry) }
 
 pub fn Podium.standings(take self) -> Standings {
+  claim (old self).gives(result)
+
   count = @count
   var best = (take @best).into_list()
   best.sort_with((entry, other) => entry.beats(other))
   Standings { count, best }
+}
+
+pub spec fn Podium.gives(self, standings: Standings) -> Bool {
+  standings.count == @count
+    and is_permutation(standings.best, @best.items())
+    and never_improve(standings.best)
+}
+
+// If `starts` has all that was added, once each, then the standings sum it up.
+pub proof fn Podium.sums_up(self, standings: Standings, starts: [Size]) {
+  require @gives(standings)
+  require every at: Size {
+    @times_added(at) == starts.count_of(at) and starts.count_of(at) <= 1
+  }
+
+  claim standings.sum_up(@contest, starts, @keep)
+
+  spec best = standings.best
+  prove every at: Size { times_in(best, at) == times_in(@best.items(), at) }
+  prove lead(@contest, best, @others)
+  prove best.size == @best.size
+  leaders_sum_up(@contest, standings, @others, starts, @keep)
 }

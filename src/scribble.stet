@@ -171,12 +171,15 @@ fn band_totals(edge: [Int], band_count: Int) -> List<Int> {
   })
 }
 
+pub spec fn rank_alike(ranked: [Height], heights: [Int]) -> Bool {
+  ranked.size == heights.size and every i in 0..heights.size {
+    every j in 0..heights.size { (ranked[i] < ranked[j]) == (heights[i] < heights[j]) }
+  }
+}
+
 // The lowest height has rank 1, the next lowest has rank 2, and equal heights share a rank.
 pub fn ranks(heights: [Int]) -> List<Height> {
-  claim result.size == heights.size
-  claim every i in 0..heights.size {
-    every j in 0..heights.size { (result[i] < result[j]) == (heights[i] < heights[j]) }
-  }
+  claim rank_alike(result, heights)
 
   var levels = heights.sorted()
   levels.dedup()

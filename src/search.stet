@@ -5,7 +5,7 @@
 import parallel
 import ./keepers { Keeper }
 import ./likeness { Shape }
-import ./podiums { Contest, Podium, Standings }
+import ./podiums { Contest, Parts, Podium, Standings }
 import ./sieve { Goal, Receiver, Sieve }
 import ./signature { Height, Signature }
 import ./tallies { Findings, Tally }
@@ -90,8 +90,21 @@ pub fn find_best(
     judge_piece(signature, shape, seed, division.piece(index), keep)
   })
 
+  prove every index, piece in pieces {
+    piece.sum_up(contest, division.matches_in_piece(goal, index), keep)
+  }
+
   var standings = Standings {}
-  for later in pieces { standings = standings.joined(later, keep) }
+  for index, piece in pieces {
+    invariant standings.sum_up(contest, division.matches_before(goal, index), keep)
+
+    spec earlier = division.matches_before(goal, index)
+    spec later = division.matches_in_piece(goal, index)
+    proof division.piece_follows(goal, index)
+    proof division.piece_has_new_matches(goal, index)
+    standings = standings.joined(piece, keep, proof_only(Parts { contest, earlier, later }))
+  }
+
   standings
 }
 
@@ -185,7 +198,12 @@ fn judge_piece(
   spec contest = Contest { scribble: shape.heights, seed }
   claim result.sum_up(contest, piece.matches(goal, signature.size()), keep)
 
-  scan_into(signature, seed, piece, Podium.new(shape, seed, keep)).standings()
+  podium = scan_into(signature, seed, piece, Podium.new(shape, seed, keep))
+  spec filled = podium
+  standings = podium.standings()
+  proof lists_each_match_once(goal, piece.start, piece.end - signature.size() + 1)
+  proof filled.sums_up(standings, piece.matches(goal, signature.size()))
+  standings
 }
 
 // Gives a new keeper each match in the piece, once.
@@ -376,4 +394,12 @@ pub proof fn one_piece_holds_each_window(
   claim every index in 0..division.piece_count() {
     division.piece(index).holds(start, window_size) == (index == owner)
   }
+}
+
+pub proof fn lists_some_match(goal: Goal, to: Int) {
+  require to <= Size.largest()
+  decreases to
+  claim (matches_in(goal, 0, to).size > 0) == any start in 0..to { goal.is_at(start) }
+
+  if to > 0 { lists_some_match(goal, to - 1) }
 }

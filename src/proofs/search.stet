@@ -35,6 +35,17 @@ proof fn Division.piece_follows(self, goal: Goal, index: Size) {
   matches_join(goal, @whole.start, @seam(index), @seam(index + 1))
 }
 
+proof fn Division.piece_has_new_matches(self, goal: Goal, index: Size) {
+  require index < @piece_count()
+  claim every start in @matches_before(goal, index) {
+    not @matches_in_piece(goal, index).has(start)
+  }
+
+  @piece_is_between_seams(index)
+  lists_each_match_once(goal, @whole.start, @seam(index))
+  lists_each_match_once(goal, @seam(index), @seam(index + 1))
+}
+
 proof fn matches_join(goal: Goal, from: Size, seam: Size, to: Size) {
   require from <= seam <= to
   decreases to - seam
