@@ -98,7 +98,5 @@ proof fn ranks_match_alike(heights: [Int], ranks: [Height], seed: u64, length: S
     == has_match(heights, seed, length)
   claim if heights.size == 1 and length > 0 { has_match(heights, seed, length) }
 
-  prove every start in 0..length { goal.is_at(start) == ranks_like(heights, seed, start) }
-  prove if heights.size == 1 { ranks_like(heights, seed, 0) }
   search.lists_some_match(goal, length - ranks.size + 1)
 }

@@ -62,14 +62,7 @@ pub Podium is Keeper {
   spec fn times_found(self, start: Size) -> Int { @times_added(start) }
 
   fn take_all(edit self, _goal: ProofOnly<Goal>, origin: Size, ridge: [Height], starts: [Size]) {
-    for done, start in starts {
-      invariant every at: Size {
-        @times_added(at)
-          == (old self).times_added(at) + starts[..done].count(earlier => origin + earlier == at)
-      }
-
-      @add(origin, ridge, start)
-    }
+    for start in starts { @add(origin, ridge, start) }
   }
 
   fn take_marked(edit self, _goal: ProofOnly<Goal>, origin: Size, ridge: [Height], marks: u64) {

@@ -88,10 +88,11 @@ pub fn Standings.joined(self, other: Standings, keep: Size, parts: ProofOnly<Par
   proved require parts.are_summed_up(self, other, keep)
   claim result.sum_up(parts.contest, parts.earlier + parts.later, keep)
 
-  proof parts.can_be_merged(self, other, keep)
   var best = List<Match>(), mine: Size = 0, theirs: Size = 0
   for done in 0..min(keep, @best.size + other.best.size) {
     invariant best.size == done, mine + theirs == done
+
+    // What's merged so far is the fronts of the lists, in order, and beats the rest of both.
     invariant are_ranked(best), come_from(best, @best, mine, other.best, theirs)
     invariant have_first(best, @best, mine), have_first(best, other.best, theirs)
 
@@ -219,9 +220,5 @@ pub proof fn Podium.sums_up(self, standings: Standings, starts: [Size]) {
 
   claim standings.sum_up(@contest, starts, @keep)
 
-  spec best = standings.best
-  prove every at: Size { times_in(best, at) == times_in(@best.items(), at) }
-  prove lead(@contest, best, @others)
-  prove best.size == @best.size
   leaders_sum_up(@contest, standings, @others, starts, @keep)
 }

@@ -90,10 +90,6 @@ pub fn find_best(
     judge_piece(signature, shape, seed, division.piece(index), keep)
   })
 
-  prove every index, piece in pieces {
-    piece.sum_up(contest, division.matches_in_piece(goal, index), keep)
-  }
-
   var standings = Standings {}
   for index, piece in pieces {
     invariant standings.sum_up(contest, division.matches_before(goal, index), keep)

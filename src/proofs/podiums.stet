@@ -25,33 +25,7 @@ proof fn leaders_sum_up(
   claim standings.sum_up(contest, starts, keep)
 
   spec leaders = best.map(entry => entry.start)
-  prove every at: Size { leaders.count_of(at) == times_in(best, at) }
   prove is_permutation(leaders + others, starts)
-  permutation_size(leaders + others, starts)
-  prove every j in 0..best.size {
-    every i in 0..j { best[i].start != best[j].start }
-  } by {
-    starts_differ(best)
-  }
-
-  prove are_in_order(contest, best)
-  prove every entry in best { starts.has(entry.start) and not others.has(entry.start) }
-  prove every start in starts {
-    others.has(start) or any entry in best { entry.start == start }
-  }
-}
-
-proof fn starts_differ(entries: [Match]) {
-  require every at: Size { times_in(entries, at) <= 1 }
-  claim every j in 0..entries.size {
-    every i in 0..j { entries[i].start != entries[j].start }
-  }
-
-  if entries.size > 0 {
-    spec rest = entries[..entries.size - 1]
-    prove times_in(rest, entries[entries.size - 1].start) == 0
-    starts_differ(rest)
-  }
 }
 
 spec fn are_ranked(entries: [Match]) -> Bool {
@@ -81,14 +55,6 @@ spec fn come_from(
   }
 }
 
-proof fn Parts.can_be_merged(self, first: Standings, second: Standings, keep: Size) {
-  require @are_summed_up(first, second, keep)
-  claim are_ranked(first.best), are_ranked(second.best)
-  claim every entry in first.best {
-    every other in second.best { entry.start != other.start }
-  }
-}
-
 proof fn Parts.merge_sums_up(
   self,
   first: Standings,
@@ -107,11 +73,6 @@ proof fn Parts.merge_sums_up(
 
   claim joined.sum_up(@contest, @earlier + @later, keep)
 
-  prove every entry in best {
-    @contest.agrees_with(entry) and (@earlier.has(entry.start) or @later.has(entry.start))
-  }
-
-  prove are_in_order(@contest, best)
   merge_passes_none_over(@contest, best, first, mine, @earlier, keep)
   merge_passes_none_over(@contest, best, second, theirs, @later, keep)
 }

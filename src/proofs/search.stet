@@ -41,7 +41,6 @@ proof fn Division.piece_has_new_matches(self, goal: Goal, index: Size) {
     not @matches_in_piece(goal, index).has(start)
   }
 
-  @piece_is_between_seams(index)
   lists_each_match_once(goal, @whole.start, @seam(index))
   lists_each_match_once(goal, @seam(index), @seam(index + 1))
 }
