@@ -24,3 +24,7 @@ stays_under 16 --heights 1,1,1,1,1,1,1,1,1,1,1,1,1,1,1,1,1,1,1,1
 # Every piece has enough matches to fill the list, but only the first piece's are wanted.
 stays_under 32 --heights 1,2 --show 100000
 stays_under 32 --heights 1,2,3 --show 100000
+
+# Any piece may have the best matches, but together they keep few more than are shown.
+stays_under 8 --heights 1,2 --best --show 1000
+stays_under 32 --heights 1,2,3 --best --show 100000 --length 200000000
