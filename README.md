@@ -64,6 +64,51 @@ You can pipe a drawing in, or give the heights yourself.
 Each extra point makes a match ten or more times rarer, so a long scribble may well find nothing.
 `--help` lists the options.
 
+## The best likeness
+The first matches are seldom the ones that look most like your scribble. `--best` shows the best of
+the whole ridge, and draws your signature by its own heights, since that's what they're judged by.
+
+    $ tmp/skyline examples/ada.txt --best --show 1
+    Your signature ranks 5,9,7,1,8,5,3,6,2,4.
+                              ⣼⡄
+                             ⣼⣿⣿⡄
+                            ⣰⣿⣿⣿⣿⡄
+                           ⢠⣿⣿⣿⣿⣿⣿⡄       ⡀
+                          ⢠⣿⣿⣿⣿⣿⣿⣿⣿⣄    ⢀⣾⣿⣷⣦⣄⣀⣀  ⢀⣠⣴⣦⡀      ⡀
+                          ⢸⣿⣿⣿⣿⣿⣿⣿⣿⣿⣷⡀ ⣴⣿⣿⣿⣿⣿⣿⣿⣿⣿⣿⣿⣿⣿⣿⣿⣦⡀ ⣀⣴⣿⡇
+                          ⢸⣿⣿⣿⣿⣿⣿⣿⣿⣿⣿⣿⣾⣿⣿⣿⣿⣿⣿⣿⣿⣿⣿⣿⣿⣿⣿⣿⣿⣿⣿⣾⣿⣿⣿⡇
+
+    Found 9 matches in 1,000,000,000 points of range 1.
+
+    Match 1 starts at point 970,343,838. Likeness 88.4%.
+    ⡤⠤⡤⠤⣄      ⢀⡠⠤⡔⠒⡒⠢⡤⢄     ⣠⣾⣷⣦⣄⡀
+    ⡀⠂⡀⠂⡀⠓⡢⡀⣀⠔⡊⠃⡀⠂⡀⠂⡀⠂⡀⠂⡑⠢⡀⣠⣾⣿⣿⣿⣿⣿⣿⣦    ⢀⣴⣷⣦⣄⡀      ⢀⡀
+    ⡀⠂⡀⠂⡀⠂⡀⠊⡀⠂⡀⠂⡀⠂⡀⠂⡀⠂⡀⠂⡀⠂⣸⣿⣿⣿⣿⣿⣿⣿⣿⣿⣷⡄ ⣠⣿⣿⣿⣿⣿⣿⣿⣿⣶⣶⣾⣿⣿⣿⣷⣦⣀ ⣀⣤⣴⡦⣄    ⣀⡤⢄⡀
+    ⡀⠂⡀⠂⡀⠂⡀⠂⡀⠂⡀⠂⡀⠂⡀⠂⡀⠂⡀⠂⡀⠂⣸⣿⣿⣿⣿⣿⣿⣿⣿⣿⣿⣿⣾⣿⣿⣿⣿⣿⣿⣿⣿⣿⣿⣿⣿⣿⣿⣿⣿⣿⣿⣿⣿⣿⣿⡇⡀⠓⡢⠒⡉⠂⡀⠂⡈⠓⡢⡀
+    ⡀⠂⡀⠂⡀⠂⡀⠂⡀⠂⡀⠂⡀⠂⡀⠂⡀⠂⡀⠂⡀⠂⣸⣿⣿⣿⣿⣿⣿⣿⣿⣿⣿⣿⣿⣿⣿⣿⣿⣿⣿⣿⣿⣿⣿⣿⣿⣿⣿⣿⣿⣿⣿⣿⣿⣿⣿⡇⡀⠂⡀⠂⡀⠂⡀⠂⡀⠂⡀⠓⣄
+    ⡀⠂⡀⠂⡀⠂⡀⠂⡀⠂⡀⠂⡀⠂⡀⠂⡀⠂⡀⠂⡀⠂⣸⣿⣿⣿⣿⣿⣿⣿⣿⣿⣿⣿⣿⣿⣿⣿⣿⣿⣿⣿⣿⣿⣿⣿⣿⣿⣿⣿⣿⣿⣿⣿⣿⣿⣿⡇⡀⠂⡀⠂⡀⠂⡀⠂⡀⠂⡀⠂⡀⠣⣀
+    ⡀⠂⡀⠂⡀⠂⡀⠂⡀⠂⡀⠂⡀⠂⡀⠂⡀⠂⡀⠂⡀⠂⣸⣿⣿⣿⣿⣿⣿⣿⣿⣿⣿⣿⣿⣿⣿⣿⣿⣿⣿⣿⣿⣿⣿⣿⣿⣿⣿⣿⣿⣿⣿⣿⣿⣿⣿⡇⡀⠂⡀⠂⡀⠂⡀⠂⡀⠂⡀⠂⡀⠂⡀⠋⡉⠒⡒⠊⡉⠋
+    Heights in meters: 1576 1592 1584 1567 1585 1576 1574 1579 1568 1575
+
+Likeness compares a match's real heights with your scribble's own: the exact averages of a drawing's
+bands, or the numbers in `--heights`. Each run is scaled so that its lowest point is 0 and its highest
+is 1, and a level run is all 0. Likeness is 1 minus the average distance between the two, point for
+point. It's worked out exactly and rounded down to a tenth of a percent, so only a perfect one is
+100.0%. The heights `0,10,5` and the ground `100 104 101` differ by 0, 0 and 1/4, which gives 11/12,
+or 91.6%.
+
+The greater likeness, as rounded, comes first. Of equals, the one with more meters between its lowest
+and highest points comes first, and then the earlier one.
+
+If a drawing has no match, `--best` reduces it afresh to fewer points. It uses the greatest number
+that has a match and is at most 32, so it always finds something on a ridge that has a point. Each
+number that it tries takes a scan of the ridge. `--heights` is never reduced.
+
+    $ tmp/skyline examples/ada.txt --best --points 14
+    No match at 14 points, so your scribble is reduced to 11.
+    Your signature ranks 4,10,9,1,5,8,2,7,4,3,6.
+    …
+
 ## How it works
 - **The scan** (src/signature.stet) is Knuth-Morris-Pratt search on relative order. A new point is
   compared with the two earlier ones that are nearest to it in the signature's ranking, and a
@@ -80,6 +125,9 @@ Each extra point makes a match ten or more times rarer, so a long scribble may w
   the scan reads whole parts of a piece, and skips the windows that rise and fall in the wrong places
   (src/slopes.stet). A piece keeps at most 1,024 matches at first (src/tallies.stet), and is scanned
   again if more of them are to be shown.
+- **With `--best`** (src/best.stet), the same scan gives its matches to a podium for each piece
+  (src/podiums.stet), which judges them (src/likeness.stet) and keeps as many as are to be shown. The
+  more that is, the fewer pieces there are, down to one for each thread.
 
 On four cores of a Xeon with AVX-512, ten billion points take this long with examples/ada.txt, in
 under 3 MB. With only AVX2, they take a little over twice as long.
@@ -93,6 +141,10 @@ under 3 MB. With only AVX2, they take a little over twice as long.
 The example above takes 0.04 s, or 0.14 s on one core. A signature that matches half of all windows
 takes 1.4 s for a billion points. Memory grows with the matches that are shown, to about 15 MB for
 100,000, and with the signature, to about 85 MB for a million heights.
+
+With `--best`, a billion points take about 3 s for `--heights 1,2`, and 1 s to reduce examples/ada.txt
+from 45 points to 11. A drawing that is level nearly to its end takes about 7 s to reduce. Memory grows
+with the matches shown times the threads, to about 25 MB for 100,000 on four.
 
 ## What's proved
 **The search gives the slow way's answer.** For any signature, seed and length, the count is the
@@ -112,6 +164,16 @@ It rests on these, which are proved too:
 - No match is lost or repeated at a seam between stretches, blocks, tiles, parts, sections or pieces.
 - The counts add up, and the first matches are kept, whatever order they're found in.
 
+**With `--best`, the search gives the best of those same matches.** It lists as many as were asked
+for, if there are that many, each once and in the order above. No match that's left out should have
+come before one that's listed, on any number of threads. Each likeness is the exact one for the real
+ground, rounded down, and is 100.0% only if the scaled runs meet at every point.
+
+**A drawing is reduced only if it has no match,** and then to the most points allowed that have one.
+So it has a match on any ridge that has a point. What a drawing's heights are at each number of points
+is only tested, and so is telling a drawing from `--heights`. These are the claims on `find` in
+src/best.stet.
+
 Apart from the search, replacing a scribble's heights by their ranks keeps their order, and the
 heights that a match's picture is drawn from are the real ground at the place that was asked for.
 
@@ -126,7 +188,8 @@ heights that a match's picture is drawn from are the real ground at the place th
 ## What's only tested
 - Time and memory. A billion points have to take under a minute. On four threads, scans of one to
   ten billion points have to stay under 16 MB, and showing 100,000 matches under 32 MB. Two
-  scribbles of millions of heights have to take under 40 s of processor time each.
+  scribbles of millions of heights have to take under 40 s of processor time each. With `--best`, a
+  billion points have to take under 90 s of processor time, and showing 1,000 matches under 8 MB.
 - That the sieve rules out nearly everything. One that let it all through would satisfy the claims.
 - That the command passes its options to the search, and prints and draws the matches that come back.
 - Reading the options, reading and reducing a scribble, and turning heights into a picture.
@@ -134,5 +197,5 @@ heights that a match's picture is drawn from are the real ground at the place th
   answers that it gave with no sieve. On a billion, the counts of rises, falls and level steps have to
   add up, and the output has to be the same on different numbers of threads.
 
-The tests also compare the search with ranking every window, and the terrain with a plain version, so
-a mistake in the claims' own definitions would show there.
+The tests also compare the search with ranking every window, likeness with exact fractions, and the
+terrain with a plain version, so a mistake in the claims' own definitions would show there.
