@@ -1,34 +1,42 @@
 # Notes
 
 ## Open questions about the spec
-- With `--best`, does "No match at 2,000 points" have its comma? The ticket's numbers are all small.
-  It does here, as every other count of points does.
+- What should `--at` do if no match starts at POINT? The ticket doesn't say. The ground there may rank
+  differently, or the stretch may run past the end of the ridge. Drawing it as a match would break
+  rule 1. So here the signature is followed by `No match at point … of range ….` and a hint, and it
+  exits with 0, as finding nothing always does.
 
 The owner has settled these:
 - "At most two earlier ones" means two for each attempt to extend a match.
 - Ruling out windows ahead of the scan is welcome, so long as the matches are the same.
 - `--show` has no limit. Its memory may grow with the matches shown, as README.md says.
+- "No match at 2,000 points" has its comma.
 
 ## Rules that must always hold
 1. Every stretch that is reported ranks in the same order as my scribble, and equal heights match
-   only equal heights.
-2. No stretch that ranks like my scribble is missed, even if it overlaps another.
+   only equal heights. That goes for `--at` too.
+2. A search misses no stretch that ranks like my scribble, even if it overlaps another.
 3. A match at a seam between pieces is found exactly once, so the answer is the same on any number
    of threads.
 4. A seed always gives the same ridge, however it is cut up and however much of it I scan.
-5. The stretches that are drawn show the real terrain. Without `--best`, they're the first matches.
+5. The stretches that are drawn show the real terrain. Without `--best` or `--at`, they're the first
+   matches.
 6. A billion points take seconds, and the ridge is never held in memory all at once.
 7. When each column is a point, a mark that stands higher ranks higher, and marks that stand equally
    high rank equal.
 8. A drawing with no blocks, Braille dots, curly quotes, lone carriage returns or cursor moves keeps
    its signature, at any `--points`: its marks read as three evenly spaced heights to a row.
 9. My drawing has the same signature whether its lines end in LF, CR LF or CR.
-10. With `--best`, every stretch shown is a real match, and no match that's left out should have come
-    before one that's shown, on any number of threads.
-11. With `--best`, my drawing is reduced only if it has no match, and then to the most points allowed
-    that have one. So it always finds something on a ridge that has a point.
+10. With `--best`, every stretch shown is a real match, and no match that a search leaves out should
+    have come before one that's shown, on any number of threads.
+11. With `--best`, a search reduces my drawing only if it has no match, and then to the most points
+    allowed that have one. So it always finds something on a ridge that has a point. `--at` never
+    reduces a drawing below `--points`.
 12. With `--best`, a billion points still take seconds, even for `--heights 1,2`, and memory doesn't
     grow with the matches that aren't shown.
+13. With `--at`, a match has the same picture, heights and likeness as it had in the search that found
+    it.
+14. `--at` answers as quickly for the last match of the longest ridge as for the first.
 
 ## Other rules
 - Points are numbered from 0, and matches from 1. The count covers the whole ridge, however few
@@ -48,6 +56,9 @@ The owner has settled these:
   ranks, or with `--best` by its own heights, scaled and rounded as a match's are.
 - With `--best`, a drawing is reduced to the same number of points whatever `--show` is, even 0. On a
   ridge with no points it isn't reduced, and the signature first tried is followed by `No match in …`.
+- A POINT in plain digits may begin with zeros, but one with commas may not. One that is well formed
+  but too large for any ridge is refused as past the end. A POINT is refused before the scribble is
+  read.
 - A picture is as wide as the terminal, up to 100 columns, or 80 if the output isn't a terminal.
 - Ground below 0 m is sea, and is level at 0.
 - Finding nothing exits with 0. A bad option, or a scribble that is blank, unreadable or not UTF-8,
