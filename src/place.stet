@@ -4,6 +4,18 @@ import ./scribble
 import ./signature { Signature }
 import ./terrain
 
+// Reads plain digits, or digits with commas as a heading has them. A number that is too large for a
+// Size is read as the largest, which is past the last point of any ridge.
+pub fn read_point(text: Str) -> Size? {
+  groups = text.split(',').list()
+  if groups.size > 1 {
+    if groups[0].size is not 1..=3 or groups[0].starts_with("0") { return none }
+    if groups[1..].any(group => group.size != 3) { return none }
+  }
+
+  groups.join("").parse_size_clamped()
+}
+
 // Returns the likeness of the match that starts here, or none if no match does.
 pub fn likeness_at(heights: [Int], seed: u64, length: Size, start: Size) -> Int? {
   end = start + heights.size

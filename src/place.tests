@@ -37,3 +37,50 @@ test "level ground matches only a level scribble" {
   expect likeness_at([4, 4, 4], 1, 10_000, 8233) == 1000
   expect likeness_at([4, 4, 5], 1, 10_000, 8233) is none
 }
+
+test "any point is read back from its digits, or from a heading" (point: Size) {
+  expect read_point("{point}") == point and read_point(point.with_commas()) == point
+}
+
+test "commas are accepted only where a heading has them" {
+  digits = "1203456789"[..each(1..=10)]
+  for commas in 1..1 << (digits.size + 1) {
+    var text = ""
+    for at in 0..=digits.size {
+      if (commas >> at) % 2 == 1 { text.add(",") }
+      text.add(digits[at..].first_bytes(1))
+    }
+
+    point = digits.to_int() else panic("they're digits")
+    expect (read_point(text) is not none) == (text == point.with_commas())
+  }
+}
+
+test "anything else isn't a point" {
+  text = each(
+    "",
+    ",",
+    "1,,000",
+    "0,123",
+    "012,345",
+    "-1",
+    "-1,000",
+    "+1",
+    " 1",
+    "1 ",
+    "1,000.",
+    "1.000",
+    "1_000",
+    "1 000",
+    "1e3",
+    "0x10",
+    "1,00x",
+    "١٢٣",
+  )
+
+  expect read_point(text) is none
+}
+
+expect read_point("007") == 7
+expect read_point("9".repeat(40)) == Size.largest()
+expect read_point("9" + ",999".repeat(13)) == Size.largest()
