@@ -5,6 +5,7 @@ import io
 import ./best { Outcome }
 import ./likeness
 import ./picture { Scene }
+import ./place { Point }
 import ./scribble { Scribble }
 import ./search
 import ./signature { Height, Signature }
@@ -27,10 +28,13 @@ data Options {
   length: Size = 1_000_000_000,  // how many of its points to scan
   show: Size = 3,                // how many matches to show
   best: Bool,                    // show the best likenesses, with fewer points if need be
+  at: Point?,                    // draw the match that starts at this point, without searching
   threads: Count?,               // use at most this many threads
 }
   where heights is none or (file is none and points is none),
-    "--heights can't be used with a FILE or with --points"
+    "--heights can't be used with a FILE or with --points",
+    if at is some(point) { point.number < length },
+    "--at is at or past the end of the ridge, so give a greater --length"
 
 Options is cli.Cli {
   file as "FILE",
@@ -40,6 +44,7 @@ Options is cli.Cli {
   length as "-l --length",
   show as "-n --show",
   best as "--best",
+  at as "--at POINT",
   threads as "-j --threads"
 }
 
@@ -53,7 +58,9 @@ fn main() -> u8 {
   }
 
   if options.threads is some(threads) { cores.at_most(threads) }
-  if options.best {
+  if options.at is some(point) {
+    print_at(options, entered.heights, point)
+  } else if options.best {
     print_best(options, entered)
   } else {
     print_first(options, entered.into_ranks())
@@ -90,6 +97,22 @@ fn print_best(options: Options, entered: Scribble) {
     Console.print("\n{heading(index, entry.start)} Likeness {likeness.as_percent(entry.likeness)}.")
     print_stretch(options, entry.start, entry.start + heights.size, columns)
   }
+}
+
+fn print_at(options: Options, heights: [Int], point: Point) {
+  ranks = scribble.ranks(heights)
+  columns = picture_columns()
+  print_signature(ranks, if options.best { picture.fitted(heights) } else { ranks }, columns)
+
+  location = "at point {point} of range {options.seed}"
+  score = place.likeness_at(heights, options.seed, options.length, point.number) else {
+    Console.print("\nNo match {location}. Check your scribble, --points, --seed and --length.")
+    return
+  }
+
+  verdict = if options.best { " Likeness {likeness.as_percent(score)}." } else { "" }
+  Console.print("\nMatch {location}.{verdict}")
+  print_stretch(options, point.number, point.number + heights.size, columns)
 }
 
 fn read_scribble(options: Options) -> Scribble {

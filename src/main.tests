@@ -398,3 +398,225 @@ test "the points that were tried are written with commas" with scenarios {
     expect output.starts_with("No match at 2,000 points, so your scribble is reduced to 1.\n")
   })
 }
+
+test "--at draws a match from the point in its heading" with scenarios {
+  stdout = """
+    Your signature ranks 5,9,7,1,8,5,3,6,2,4.
+                             ⢀⣾⣶⣄         ⡀
+                            ⣠⣿⣿⣿⣿⣿⣦      ⢰⣿⣆
+                           ⣴⣿⣿⣿⣿⣿⣿⣿⣇    ⢠⣿⣿⣿⣷⡀      ⢠⣦
+                          ⢸⣿⣿⣿⣿⣿⣿⣿⣿⣿⡆   ⣾⣿⣿⣿⣿⣿⣦⣀   ⣰⣿⣿⣧⡀
+                          ⢸⣿⣿⣿⣿⣿⣿⣿⣿⣿⣿⡀ ⣸⣿⣿⣿⣿⣿⣿⣿⣿⣷⣄⣾⣿⣿⣿⣿⣷⡄  ⣠⣶⡇
+                          ⢸⣿⣿⣿⣿⣿⣿⣿⣿⣿⣿⣷⢰⣿⣿⣿⣿⣿⣿⣿⣿⣿⣿⣿⣿⣿⣿⣿⣿⣿⣿⣴⣿⣿⣿⡇
+                          ⢸⣿⣿⣿⣿⣿⣿⣿⣿⣿⣿⣿⣿⣿⣿⣿⣿⣿⣿⣿⣿⣿⣿⣿⣿⣿⣿⣿⣿⣿⣿⣿⣿⣿⣿⡇
+
+    Match at point 168,908,108 of range 1.
+                             ⣠⣾⣷⣦⣄⡀      ⢀⣄
+    ⣀          ⡠⣄⡀         ⣠⣾⣿⣿⣿⣿⣿⣿⣆    ⢀⣾⣿⣷⣦⡀       ⡀
+    ⡀⠋⡑⠢⣄     ⡔⠃⡀⠊⡑⠢⡀    ⡠⣺⣿⣿⣿⣿⣿⣿⣿⣿⣿⣧  ⣠⣿⣿⣿⣿⣿⣿⣷⣶⣤⣀⣤⣶⣿⣿⣦⣄   ⢀⣠⡤⣀
+    ⡀⠂⡀⠂⡀⠓⡄ ⢀⠎⡀⠂⡀⠂⡀⠂⡈⠓⣄⢀⡔⠃⣸⣿⣿⣿⣿⣿⣿⣿⣿⣿⣿⣷⣰⣿⣿⣿⣿⣿⣿⣿⣿⣿⣿⣿⣿⣿⣿⣿⣿⣿⣷⣴⣾⣿⣿⡇⡀⠋⡒⢄     ⡠⣢         ⡠⠊
+    ⡀⠂⡀⠂⡀⠂⡈⠢⡃⠂⡀⠂⡀⠂⡀⠂⡀⠂⡀⠃⡀⠂⣸⣿⣿⣿⣿⣿⣿⣿⣿⣿⣿⣿⣿⣿⣿⣿⣿⣿⣿⣿⣿⣿⣿⣿⣿⣿⣿⣿⣿⣿⣿⣿⣿⣿⣿⡇⡀⠂⡀⠂⡑⢄ ⢀⡜⠂⡀⠳⡀     ⡠⠊⡀⠂
+    ⡀⠂⡀⠂⡀⠂⡀⠂⡀⠂⡀⠂⡀⠂⡀⠂⡀⠂⡀⠂⡀⠂⣸⣿⣿⣿⣿⣿⣿⣿⣿⣿⣿⣿⣿⣿⣿⣿⣿⣿⣿⣿⣿⣿⣿⣿⣿⣿⣿⣿⣿⣿⣿⣿⣿⣿⣿⡇⡀⠂⡀⠂⡀⠂⡑⠃⡀⠂⡀⠂⡘⢄ ⢀⡔⠊⡀⠂⡀⠂
+    ⡀⠂⡀⠂⡀⠂⡀⠂⡀⠂⡀⠂⡀⠂⡀⠂⡀⠂⡀⠂⡀⠂⣸⣿⣿⣿⣿⣿⣿⣿⣿⣿⣿⣿⣿⣿⣿⣿⣿⣿⣿⣿⣿⣿⣿⣿⣿⣿⣿⣿⣿⣿⣿⣿⣿⣿⣿⡇⡀⠂⡀⠂⡀⠂⡀⠂⡀⠂⡀⠂⡀⠊⡊⠃⡀⠂⡀⠂⡀⠂
+    Heights in meters: 1431 1457 1445 1409 1451 1431 1422 1436 1414 1427
+
+    """
+
+  expect_printed("ada.txt --at 168,908,108", stdout)
+}
+
+test "--at with --best gives the likeness, even with --show 0" with scenarios {
+  stdout = """
+    Your signature ranks 5,9,7,1,8,5,3,6,2,4.
+                              ⣼⡄
+                             ⣼⣿⣿⡄
+                            ⣰⣿⣿⣿⣿⡄
+                           ⢠⣿⣿⣿⣿⣿⣿⡄       ⡀
+                          ⢠⣿⣿⣿⣿⣿⣿⣿⣿⣄    ⢀⣾⣿⣷⣦⣄⣀⣀  ⢀⣠⣴⣦⡀      ⡀
+                          ⢸⣿⣿⣿⣿⣿⣿⣿⣿⣿⣷⡀ ⣴⣿⣿⣿⣿⣿⣿⣿⣿⣿⣿⣿⣿⣿⣿⣿⣦⡀ ⣀⣴⣿⡇
+                          ⢸⣿⣿⣿⣿⣿⣿⣿⣿⣿⣿⣿⣾⣿⣿⣿⣿⣿⣿⣿⣿⣿⣿⣿⣿⣿⣿⣿⣿⣿⣿⣾⣿⣿⣿⡇
+
+    Match at point 970,343,838 of range 1. Likeness 88.4%.
+    ⡤⠤⡤⠤⣄      ⢀⡠⠤⡔⠒⡒⠢⡤⢄     ⣠⣾⣷⣦⣄⡀
+    ⡀⠂⡀⠂⡀⠓⡢⡀⣀⠔⡊⠃⡀⠂⡀⠂⡀⠂⡀⠂⡑⠢⡀⣠⣾⣿⣿⣿⣿⣿⣿⣦    ⢀⣴⣷⣦⣄⡀      ⢀⡀
+    ⡀⠂⡀⠂⡀⠂⡀⠊⡀⠂⡀⠂⡀⠂⡀⠂⡀⠂⡀⠂⡀⠂⣸⣿⣿⣿⣿⣿⣿⣿⣿⣿⣷⡄ ⣠⣿⣿⣿⣿⣿⣿⣿⣿⣶⣶⣾⣿⣿⣿⣷⣦⣀ ⣀⣤⣴⡦⣄    ⣀⡤⢄⡀
+    ⡀⠂⡀⠂⡀⠂⡀⠂⡀⠂⡀⠂⡀⠂⡀⠂⡀⠂⡀⠂⡀⠂⣸⣿⣿⣿⣿⣿⣿⣿⣿⣿⣿⣿⣾⣿⣿⣿⣿⣿⣿⣿⣿⣿⣿⣿⣿⣿⣿⣿⣿⣿⣿⣿⣿⣿⣿⡇⡀⠓⡢⠒⡉⠂⡀⠂⡈⠓⡢⡀
+    ⡀⠂⡀⠂⡀⠂⡀⠂⡀⠂⡀⠂⡀⠂⡀⠂⡀⠂⡀⠂⡀⠂⣸⣿⣿⣿⣿⣿⣿⣿⣿⣿⣿⣿⣿⣿⣿⣿⣿⣿⣿⣿⣿⣿⣿⣿⣿⣿⣿⣿⣿⣿⣿⣿⣿⣿⣿⡇⡀⠂⡀⠂⡀⠂⡀⠂⡀⠂⡀⠓⣄
+    ⡀⠂⡀⠂⡀⠂⡀⠂⡀⠂⡀⠂⡀⠂⡀⠂⡀⠂⡀⠂⡀⠂⣸⣿⣿⣿⣿⣿⣿⣿⣿⣿⣿⣿⣿⣿⣿⣿⣿⣿⣿⣿⣿⣿⣿⣿⣿⣿⣿⣿⣿⣿⣿⣿⣿⣿⣿⡇⡀⠂⡀⠂⡀⠂⡀⠂⡀⠂⡀⠂⡀⠣⣀
+    ⡀⠂⡀⠂⡀⠂⡀⠂⡀⠂⡀⠂⡀⠂⡀⠂⡀⠂⡀⠂⡀⠂⣸⣿⣿⣿⣿⣿⣿⣿⣿⣿⣿⣿⣿⣿⣿⣿⣿⣿⣿⣿⣿⣿⣿⣿⣿⣿⣿⣿⣿⣿⣿⣿⣿⣿⣿⡇⡀⠂⡀⠂⡀⠂⡀⠂⡀⠂⡀⠂⡀⠂⡀⠋⡉⠒⡒⠊⡉⠋
+    Heights in meters: 1576 1592 1584 1567 1585 1576 1574 1579 1568 1575
+
+    """
+
+  expect_printed("ada.txt --best --at 970343838 --show 0", stdout)
+}
+
+test "--at draws a match in a trillion points" with scenarios {
+  stdout = """
+    Your signature ranks 5,11,10,2,2,8,7,3,9,4,1,6.
+                             ⣼⣦⣄
+                            ⢠⣿⣿⣿⣷⡀
+                            ⣾⣿⣿⣿⣿⣧
+                           ⢰⣿⣿⣿⣿⣿⣿⣆      ⢀⣄⡀       ⣴⡄
+                           ⣿⣿⣿⣿⣿⣿⣿⣿⡄    ⢀⣾⣿⣿⣷⣦⡀   ⣼⣿⣿⣦       ⡀
+                          ⢸⣿⣿⣿⣿⣿⣿⣿⣿⣷   ⢀⣾⣿⣿⣿⣿⣿⣿⣦⡀⣼⣿⣿⣿⣿⣷⣀   ⣠⣾⡇
+                          ⢸⣿⣿⣿⣿⣿⣿⣿⣿⣿⣷⣶⣶⣾⣿⣿⣿⣿⣿⣿⣿⣿⣿⣿⣿⣿⣿⣿⣿⣿⣿⣷⣾⣿⣿⡇
+
+    Match at point 821,883,436,532 of range 1. Likeness 95.1%.
+                             ⣼⣶⣄⡀
+            ⣀⠔⣄⡀            ⣼⣿⣿⣿⣿⣆                 ⣴⣄
+      ⢀⠖⡒⠤⡤⠊⡀⠂⡀⠊⡢⡀         ⣼⣿⣿⣿⣿⣿⣿⣧     ⢀⣴⣿⣶⣤⣀   ⢀⣼⣿⣿⣷⡀      ⡀
+     ⢀⡎⠂⡀⠂⡀⠂⡀⠂⡀⠂⡀⠊⡒⢄    ⢀⠔⣺⣿⣿⣿⣿⣿⣿⣿⣿⣷⣀⣀⣀⣠⣾⣿⣿⣿⣿⣿⣿⣦⣄⣾⣿⣿⣿⣿⣿⣶⣤⣀⢀⣴⣾⡏⡢⢄             ⣀
+    ⢀⠎⡀⠂⡀⠂⡀⠂⡀⠂⡀⠂⡀⠂⡀⠂⡉⠋⡒⠊⡁⠂⣸⣿⣿⣿⣿⣿⣿⣿⣿⣿⣿⣿⣿⣿⣿⣿⣿⣿⣿⣿⣿⣿⣿⣿⣿⣿⣿⣿⣿⣿⣿⣿⣿⣿⣿⡇⡀⠂⡑⢄    ⡠⠢⡀  ⢀⡜⠂⡉⠋⡒⢄
+    ⡊⠂⡀⠂⡀⠂⡀⠂⡀⠂⡀⠂⡀⠂⡀⠂⡀⠂⡀⠂⡀⠂⣸⣿⣿⣿⣿⣿⣿⣿⣿⣿⣿⣿⣿⣿⣿⣿⣿⣿⣿⣿⣿⣿⣿⣿⣿⣿⣿⣿⣿⣿⣿⣿⣿⣿⣿⡇⡀⠂⡀⠂⡑⢄⡔⠋⡀⠂⡈⠢⡠⠃⡀⠂⡀⠂⡀⠊⡢⡀
+    ⡀⠂⡀⠂⡀⠂⡀⠂⡀⠂⡀⠂⡀⠂⡀⠂⡀⠂⡀⠂⡀⠂⣸⣿⣿⣿⣿⣿⣿⣿⣿⣿⣿⣿⣿⣿⣿⣿⣿⣿⣿⣿⣿⣿⣿⣿⣿⣿⣿⣿⣿⣿⣿⣿⣿⣿⣿⡇⡀⠂⡀⠂⡀⠂⡀⠂⡀⠂⡀⠂⡀⠂⡀⠂⡀⠂⡀⠂⡀⠓
+    Heights in meters: 1164 1196 1186 1156 1156 1176 1168 1157 1182 1161 1155 1167
+
+    """
+
+  expect_printed("ada.txt --best --points 12 --length 1000000000000 --at 821,883,436,532", stdout)
+}
+
+test "--at draws a match in a hundred trillion points" with scenarios {
+  stdout = """
+    Your signature ranks 2,5,3,4,1.
+                                  ⢀⣴⣷⣦⡀
+                                 ⣠⣾⣿⣿⣿⣿⣷⣄⡀        ⣀⣤⡀
+                               ⢀⣾⣿⣿⣿⣿⣿⣿⣿⣿⣿⣦⣄ ⣀⣤⣴⣾⣿⣿⣿⣿⣆
+                             ⢀⣴⣿⣿⣿⣿⣿⣿⣿⣿⣿⣿⣿⣿⣿⣿⣿⣿⣿⣿⣿⣿⣿⣿⣿⣷⣄
+                            ⣠⣾⣿⣿⣿⣿⣿⣿⣿⣿⣿⣿⣿⣿⣿⣿⣿⣿⣿⣿⣿⣿⣿⣿⣿⣿⣿⣿⣦⡀
+                            ⣿⣿⣿⣿⣿⣿⣿⣿⣿⣿⣿⣿⣿⣿⣿⣿⣿⣿⣿⣿⣿⣿⣿⣿⣿⣿⣿⣿⣿⣿⣆
+                            ⣿⣿⣿⣿⣿⣿⣿⣿⣿⣿⣿⣿⣿⣿⣿⣿⣿⣿⣿⣿⣿⣿⣿⣿⣿⣿⣿⣿⣿⣿⣿⣷
+
+    Match at point 98,765,432,110,414 of range 7.
+    ⣀⣀⣀⣀⡤⠤⡤⠤⡤⠤⡤⠤⣄⣀⣀⣀⡀             ⢀⣴⣷⣤⡀
+    ⡀⠂⡀⠂⡀⠂⡀⠂⡀⠂⡀⠂⡀⠂⡀⠂⡈⠢⡀          ⣠⣿⣿⣿⣿⣿⣦⣄
+    ⡀⠂⡀⠂⡀⠂⡀⠂⡀⠂⡀⠂⡀⠂⡀⠂⡀⠂⡈⠢⣄      ⣠⣾⣿⣿⣿⣿⣿⣿⣿⣿⣷⣄⡀    ⣀⣀⣠⣤⡀
+    ⡀⠂⡀⠂⡀⠂⡀⠂⡀⠂⡀⠂⡀⠂⡀⠂⡀⠂⡀⠂⡀⠓⣄  ⢀⣾⣿⣿⣿⣿⣿⣿⣿⣿⣿⣿⣿⣿⣿⣶⣾⣿⣿⣿⣿⣿⣿⣿⣦⡀
+    ⡀⠂⡀⠂⡀⠂⡀⠂⡀⠂⡀⠂⡀⠂⡀⠂⡀⠂⡀⠂⡀⠂⡀⠓⣴⣿⣿⣿⣿⣿⣿⣿⣿⣿⣿⣿⣿⣿⣿⣿⣿⣿⣿⣿⣿⣿⣿⣿⣿⣿⣿⣶⣄
+    ⡀⠂⡀⠂⡀⠂⡀⠂⡀⠂⡀⠂⡀⠂⡀⠂⡀⠂⡀⠂⡀⠂⡀⠂⣿⣿⣿⣿⣿⣿⣿⣿⣿⣿⣿⣿⣿⣿⣿⣿⣿⣿⣿⣿⣿⣿⣿⣿⣿⣿⣿⣿⣿⣷⣄   ⣀⡠⡤⠔⡒⠋⡉⠋⡒⠒⡒⠒⡤⠤⡤⠔⡒⠒⡒⠊⡉⠋
+    ⡀⠂⡀⠂⡀⠂⡀⠂⡀⠂⡀⠂⡀⠂⡀⠂⡀⠂⡀⠂⡀⠂⡀⠂⣿⣿⣿⣿⣿⣿⣿⣿⣿⣿⣿⣿⣿⣿⣿⣿⣿⣿⣿⣿⣿⣿⣿⣿⣿⣿⣿⣿⣿⣿⣿⣷⡊⠋⡀⠂⡀⠂⡀⠂⡀⠂⡀⠂⡀⠂⡀⠂⡀⠂⡀⠂⡀⠂⡀⠂
+    Heights in meters: 1495 1506 1498 1500 1491
+
+    """
+
+  expect_printed(
+    "--heights 2,9,4,6,1 --seed 7 --length 100000000000000 --threads 1 --at 98,765,432,110,414",
+    stdout,
+  )
+}
+
+test "--at draws a match at the start of the ridge" with scenarios {
+  stdout = """
+    Your signature ranks 1,3,2.
+                                          ⢀⣴⣿⣶⣤⣀
+                                        ⣠⣴⣿⣿⣿⣿⣿⣿⣿⣶⣤⣄⡀
+                                      ⣠⣾⣿⣿⣿⣿⣿⣿⣿⣿⣿⣿⣿⣿⣿⣷⣦⣄⡀
+                                    ⣠⣾⣿⣿⣿⣿⣿⣿⣿⣿⣿⣿⣿⣿⣿⣿⣿⣿⣿⣿⣿⡇
+                                 ⢀⣠⣾⣿⣿⣿⣿⣿⣿⣿⣿⣿⣿⣿⣿⣿⣿⣿⣿⣿⣿⣿⣿⣿⡇
+                               ⢀⣴⣿⣿⣿⣿⣿⣿⣿⣿⣿⣿⣿⣿⣿⣿⣿⣿⣿⣿⣿⣿⣿⣿⣿⣿⡇
+                              ⢰⣿⣿⣿⣿⣿⣿⣿⣿⣿⣿⣿⣿⣿⣿⣿⣿⣿⣿⣿⣿⣿⣿⣿⣿⣿⣿⡇
+
+    Match at point 0 of range 9.
+                                          ⢀⣴⣿⣷⣶⣦⣤⣄⣀⣀
+                                        ⣠⣴⣿⣿⣿⣿⣿⣿⣿⣿⣿⣿⣿⣿⣶⣶⣤⣄⡀
+                                      ⣠⣾⣿⣿⣿⣿⣿⣿⣿⣿⣿⣿⣿⣿⣿⣿⣿⣿⣿⡇⡈⠢⣄
+                                    ⣠⣾⣿⣿⣿⣿⣿⣿⣿⣿⣿⣿⣿⣿⣿⣿⣿⣿⣿⣿⣿⡇⡀⠂⡀⠋⡢⢄
+                                 ⢀⣠⣾⣿⣿⣿⣿⣿⣿⣿⣿⣿⣿⣿⣿⣿⣿⣿⣿⣿⣿⣿⣿⣿⡇⡀⠂⡀⠂⡀⠂⡑⠢⣀               ⢀⣀
+                               ⢀⣴⣿⣿⣿⣿⣿⣿⣿⣿⣿⣿⣿⣿⣿⣿⣿⣿⣿⣿⣿⣿⣿⣿⣿⣿⡇⡀⠂⡀⠂⡀⠂⡀⠂⡀⠓⡢⡀    ⣀⣀⡤⠤⡔⠒⡊⠋⡁⠂
+                              ⢰⣿⣿⣿⣿⣿⣿⣿⣿⣿⣿⣿⣿⣿⣿⣿⣿⣿⣿⣿⣿⣿⣿⣿⣿⣿⣿⡇⡀⠂⡀⠂⡀⠂⡀⠂⡀⠂⡀⠊⡑⠒⡉⠋⡀⠂⡀⠂⡀⠂⡀⠂⡀⠂
+    Heights in meters: 2266 2270 2269
+
+    """
+
+  expect_printed("--seed 9 --length 5000 --at 0", stdout, input: "_^-\n")
+}
+
+test "--at draws a match that ends with the ridge" with scenarios {
+  stdout = """
+    Your signature ranks 2,5,3,4,1.
+                                  ⢀⣴⣷⣦⡀
+                                 ⣠⣾⣿⣿⣿⣿⣷⣄⡀        ⣀⣤⡀
+                               ⢀⣾⣿⣿⣿⣿⣿⣿⣿⣿⣿⣦⣄ ⣀⣤⣴⣾⣿⣿⣿⣿⣆
+                             ⢀⣴⣿⣿⣿⣿⣿⣿⣿⣿⣿⣿⣿⣿⣿⣿⣿⣿⣿⣿⣿⣿⣿⣿⣿⣷⣄
+                            ⣠⣾⣿⣿⣿⣿⣿⣿⣿⣿⣿⣿⣿⣿⣿⣿⣿⣿⣿⣿⣿⣿⣿⣿⣿⣿⣿⣿⣦⡀
+                            ⣿⣿⣿⣿⣿⣿⣿⣿⣿⣿⣿⣿⣿⣿⣿⣿⣿⣿⣿⣿⣿⣿⣿⣿⣿⣿⣿⣿⣿⣿⣆
+                            ⣿⣿⣿⣿⣿⣿⣿⣿⣿⣿⣿⣿⣿⣿⣿⣿⣿⣿⣿⣿⣿⣿⣿⣿⣿⣿⣿⣿⣿⣿⣿⣷
+
+    Match at point 545 of range 7.
+                                  ⢀⣴⣷⣦⣄
+                                ⣀⣴⣿⣿⣿⣿⣿⣿⣦⣄⡀
+                              ⣠⣾⣿⣿⣿⣿⣿⣿⣿⣿⣿⣿⣿⣶⣤⣤⣶⣶⣶⣶⣿⣿⣦⡀
+    ⡉⠋⡉⠋⡉⠋⡉⠋⡉⠋⡉⠋⡉⠋⡉⠋⡉⠓⡒⠒⡢⠤⡤⣀⣠⣾⣿⣿⣿⣿⣿⣿⣿⣿⣿⣿⣿⣿⣿⣿⣿⣿⣿⣿⣿⣿⣿⣿⣿⣿⣦⡀
+    ⡀⠂⡀⠂⡀⠂⡀⠂⡀⠂⡀⠂⡀⠂⡀⠂⡀⠂⡀⠂⡀⠂⡀⠂⣿⣿⣿⣿⣿⣿⣿⣿⣿⣿⣿⣿⣿⣿⣿⣿⣿⣿⣿⣿⣿⣿⣿⣿⣿⣿⣿⣿⣄
+    ⡀⠂⡀⠂⡀⠂⡀⠂⡀⠂⡀⠂⡀⠂⡀⠂⡀⠂⡀⠂⡀⠂⡀⠂⣿⣿⣿⣿⣿⣿⣿⣿⣿⣿⣿⣿⣿⣿⣿⣿⣿⣿⣿⣿⣿⣿⣿⣿⣿⣿⣿⣿⣿⣷⣄
+    ⡀⠂⡀⠂⡀⠂⡀⠂⡀⠂⡀⠂⡀⠂⡀⠂⡀⠂⡀⠂⡀⠂⡀⠂⣿⣿⣿⣿⣿⣿⣿⣿⣿⣿⣿⣿⣿⣿⣿⣿⣿⣿⣿⣿⣿⣿⣿⣿⣿⣿⣿⣿⣿⣿⣿⣷
+    Heights in meters: 3155 3163 3158 3159 3150
+
+    """
+
+  expect_printed("--heights 2,9,4,6,1 --seed 7 --length 550 --at 545", stdout)
+}
+
+test "--help lists --at" with scenarios {
+  with_tool(() => { expect run_command("--help").stdout.contains("--at POINT") })
+}
+
+test "a POINT that is badly written exits with 2, and names --at" with scenarios {
+  arguments = each("--at 16,8908,108", "--at -1", "--at x", "--at=", "--at")
+  with_tool(() => {
+    write_file("ada.txt", ada)
+    result = run_command("ada.txt {arguments}")
+    expect result.exit_code == 2 and result.stdout == ""
+    expect result.stderr.contains("--at") and not result.stderr.contains("--length")
+  })
+}
+
+test "a POINT at or past the end of the ridge exits with 2, and names --length" with scenarios {
+  arguments = each(
+    "--best --points 12 --at 821,883,436,532",
+    "--at 1,000,000,000",
+    "--length 550 --at 550",
+    "--length 0 --at 0",
+    "--length {Size.largest()} --at {Size.largest()}",
+    "--length {Size.largest()} --at 99,999,999,999,999,999,999",
+  )
+
+  with_tool(() => {
+    write_file("ada.txt", ada)
+    result = run_command("ada.txt {arguments}")
+    expect result.exit_code == 2 and result.stdout == "" and result.stderr.contains("--length")
+  })
+}
+
+test "--at draws only the signature if no match starts there" with scenarios {
+  (entered, options, location) = each(
+    ("ada.txt", "--at 168,908,109", "168,908,109 of range 1"),
+    ("ada.txt", "--at 168908108 --seed 2", "168,908,108 of range 2"),
+    ("--heights 2,9,4,6,1", "--seed 7 --length 549 --at 545", "545 of range 7"),
+    (
+      "ada.txt",
+      "--length 72057594037927936 --at 72057594037927935",
+      "72,057,594,037,927,935 of range 1",
+    ),
+  )
+
+  command = entered + each("", " --best")
+  hint = "Check your scribble, --points, --seed and --length."
+  with_tool(() => {
+    write_file("ada.txt", ada)
+    (drawn, _) = run_command("{command} --length 0").stdout.cut_text("\nNo match")
+    expect run_command("{command} {options}")
+      == CommandResult { exit_code: 0, stdout: "{drawn}\nNo match at point {location}. {hint}\n" }
+  })
+}
+
+test "--at doesn't reduce a drawing, but takes the number that it was reduced to" with scenarios {
+  options = "--best --seed 42 --length 100000 --at 75,413"
+  with_tool(() => {
+    output = run_command("{options} --points 14", input: ada).stdout
+    expect output.starts_with("Your signature") and output.contains("\nNo match at point 75,413 ")
+    expect run_command("{options} --points 9", input: ada).stdout
+      .contains("\nMatch at point 75,413 of range 42. Likeness 82.7%.\n")
+  })
+}
