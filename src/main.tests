@@ -620,3 +620,28 @@ test "--at doesn't reduce a drawing, but takes the number that it was reduced to
       .contains("\nMatch at point 75,413 of range 42. Likeness 82.7%.\n")
   })
 }
+
+test "--at shows each match just as the search did" with scenarios {
+  (command, input) = each(
+    ("--heights 7 --length 5", ""),
+    ("--heights 1,2 --length 40", ""),
+    ("--heights 5,30,10 --length 2100", ""),
+    ("--points 4 --length 3000", ada),
+    ("--length 9000", "-----"),
+  )
+
+  best = each("", " --best")
+  with_tool(() => {
+    search = run_command("{command}{best} --show 6", input: input).stdout
+    (drawn, some(findings)) = search.cut_text("\nFound ") else panic("it finds something")
+    shown = findings.split_text("\nMatch ").list()[1..]
+    expect shown.size >= 5
+    for entry in shown {
+      (_, some(from_point)) = entry.cut_text(" starts at point ") else panic("it has a heading")
+      (point, some(rest)) = from_point.cut('.') else panic("a heading is a sentence")
+      stdout = "{drawn}\nMatch at point {point} of range 1.{rest}"
+      expect run_command("{command}{best} --show 0 --threads 3 --at {point}", input: input)
+        == CommandResult { exit_code: 0, stdout }
+    }
+  })
+}
