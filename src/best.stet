@@ -27,7 +27,7 @@ pub spec fn has_match(heights: [Int], seed: u64, length: Size) -> Bool {
   any start in 0..length - heights.size + 1 { ranks_like(heights, seed, start) }
 }
 
-spec fn ranks_like(heights: [Int], seed: u64, start: Int) -> Bool {
+pub spec fn ranks_like(heights: [Int], seed: u64, start: Int) -> Bool {
   opaque
   every i in 0..heights.size {
     every j in 0..heights.size {

@@ -100,6 +100,14 @@ fn print_best(options: Options, entered: Scribble) {
 }
 
 fn print_at(options: Options, heights: [Int], point: Point) {
+  // Only a real match is drawn, and all of it is on the ridge.
+  claim before print_stretch(_, start, end, _) {
+    start == point.number
+      and end == start + heights.size
+      and end <= options.length
+      and best.ranks_like(heights, options.seed, start)
+  }
+
   ranks = scribble.ranks(heights)
   columns = picture_columns()
   print_signature(ranks, if options.best { picture.fitted(heights) } else { ranks }, columns)

@@ -1,6 +1,10 @@
 // Goes back to a match by the point where it starts, without searching the ridge.
+import ./best
 import ./likeness { Shape }
+import ./podiums { Contest }
 import ./scribble
+import ./search
+import ./sieve { Goal }
 import ./signature { Signature }
 import ./terrain
 
@@ -31,10 +35,32 @@ fn read_point(text: Str) -> Size? {
 
 // Returns the likeness of the match that starts here, or none if no match does.
 pub fn likeness_at(heights: [Int], seed: u64, length: Size, start: Size) -> Int? {
+  spec contest = Contest { scribble: heights, seed }
+  claim (result is not none)
+    == (start + heights.size <= length and best.ranks_like(heights, seed, start))
+  claim if result is some(score) { score == contest.likeness_at(start) }
+
   end = start + heights.size
   if end > length { return none }
 
   stretch = terrain.heights(seed, start, end)
-  if Signature.new(scribble.ranks(heights)).find_in(stretch).is_empty() { return none }
+  ranks = scribble.ranks(heights)
+  prove best.ranks_like(heights, seed, start) == signature.matches(ranks, stretch, 0, ranks.size)
+  if not Signature.new(ranks).find_in(stretch).has(0) { return none }
+
+  prove likeness.widened(stretch) == contest.window(start)
   Shape.new(heights).likeness(stretch)
+}
+
+// Each match that a search with --best lists is there, with the same likeness.
+pub proof fn best_matches_are_there(outcome: best.Outcome, seed: u64, length: Size, keep: Size) {
+  require outcome.ranks.size > 0, outcome.is_right(seed, length, keep)
+  claim every entry in outcome.standings.best {
+    if likeness_at(outcome.heights, seed, length, entry.start) returns score {
+      score == entry.likeness
+    }
+  }
+
+  spec goal = Goal { heights: outcome.ranks, seed }
+  search.lists_each_match_once(goal, 0, length - outcome.ranks.size + 1)
 }

@@ -17,7 +17,7 @@ inline fn Match.beats(self, other: Match) -> Bool {
 // The windows of a seed's real ridge, judged against a scribble's own heights.
 pub data Contest { scribble: List<Int>, seed: u64 }
 
-spec fn Contest.window(self, start: Size) -> List<Int> { ground_under(@scribble, @seed, start) }
+pub spec fn Contest.window(self, start: Size) -> List<Int> { ground_under(@scribble, @seed, start) }
 
 // A real height for each point of the scribble, from `start` on.
 spec fn ground_under(scribble: [Int], seed: u64, start: Size) -> List<Int> {

@@ -53,7 +53,7 @@ proof fn matches_join(goal: Goal, from: Size, seam: Size, to: Size) {
   if seam < to { matches_join(goal, from, seam, to - 1) }
 }
 
-proof fn lists_each_match_once(goal: Goal, from: Size, to: Int) {
+pub proof fn lists_each_match_once(goal: Goal, from: Size, to: Int) {
   spec starts = matches_in(goal, from, to)
 
   require to <= Size.largest()
