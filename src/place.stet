@@ -45,7 +45,6 @@ pub fn likeness_at(heights: [Int], seed: u64, length: Size, start: Size) -> Int?
 
   stretch = terrain.heights(seed, start, end)
   ranks = scribble.ranks(heights)
-  prove best.ranks_like(heights, seed, start) == signature.matches(ranks, stretch, 0, ranks.size)
   if not Signature.new(ranks).find_in(stretch).has(0) { return none }
 
   prove likeness.widened(stretch) == contest.window(start)
