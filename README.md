@@ -109,6 +109,42 @@ number that it tries takes a scan of the ridge. `--heights` is never reduced.
     Your signature ranks 4,10,9,1,5,8,2,7,4,3,6.
     …
 
+## Going back to a match
+To see a match again, add `--at` to the command that found it, with the point from its heading. It's
+drawn straight away, with no search, wherever it is on the ridge.
+
+    $ tmp/skyline examples/ada.txt --best --points 12 --length 1000000000000 --at 821,883,436,532
+    Your signature ranks 5,11,10,2,2,8,7,3,9,4,1,6.
+                             ⣼⣦⣄
+                            ⢠⣿⣿⣿⣷⡀
+                            ⣾⣿⣿⣿⣿⣧
+                           ⢰⣿⣿⣿⣿⣿⣿⣆      ⢀⣄⡀       ⣴⡄
+                           ⣿⣿⣿⣿⣿⣿⣿⣿⡄    ⢀⣾⣿⣿⣷⣦⡀   ⣼⣿⣿⣦       ⡀
+                          ⢸⣿⣿⣿⣿⣿⣿⣿⣿⣷   ⢀⣾⣿⣿⣿⣿⣿⣿⣦⡀⣼⣿⣿⣿⣿⣷⣀   ⣠⣾⡇
+                          ⢸⣿⣿⣿⣿⣿⣿⣿⣿⣿⣷⣶⣶⣾⣿⣿⣿⣿⣿⣿⣿⣿⣿⣿⣿⣿⣿⣿⣿⣿⣿⣷⣾⣿⣿⡇
+
+    Match at point 821,883,436,532 of range 1. Likeness 95.1%.
+                             ⣼⣶⣄⡀
+            ⣀⠔⣄⡀            ⣼⣿⣿⣿⣿⣆                 ⣴⣄
+      ⢀⠖⡒⠤⡤⠊⡀⠂⡀⠊⡢⡀         ⣼⣿⣿⣿⣿⣿⣿⣧     ⢀⣴⣿⣶⣤⣀   ⢀⣼⣿⣿⣷⡀      ⡀
+     ⢀⡎⠂⡀⠂⡀⠂⡀⠂⡀⠂⡀⠊⡒⢄    ⢀⠔⣺⣿⣿⣿⣿⣿⣿⣿⣿⣷⣀⣀⣀⣠⣾⣿⣿⣿⣿⣿⣿⣦⣄⣾⣿⣿⣿⣿⣿⣶⣤⣀⢀⣴⣾⡏⡢⢄             ⣀
+    ⢀⠎⡀⠂⡀⠂⡀⠂⡀⠂⡀⠂⡀⠂⡀⠂⡉⠋⡒⠊⡁⠂⣸⣿⣿⣿⣿⣿⣿⣿⣿⣿⣿⣿⣿⣿⣿⣿⣿⣿⣿⣿⣿⣿⣿⣿⣿⣿⣿⣿⣿⣿⣿⣿⣿⣿⣿⡇⡀⠂⡑⢄    ⡠⠢⡀  ⢀⡜⠂⡉⠋⡒⢄
+    ⡊⠂⡀⠂⡀⠂⡀⠂⡀⠂⡀⠂⡀⠂⡀⠂⡀⠂⡀⠂⡀⠂⣸⣿⣿⣿⣿⣿⣿⣿⣿⣿⣿⣿⣿⣿⣿⣿⣿⣿⣿⣿⣿⣿⣿⣿⣿⣿⣿⣿⣿⣿⣿⣿⣿⣿⣿⡇⡀⠂⡀⠂⡑⢄⡔⠋⡀⠂⡈⠢⡠⠃⡀⠂⡀⠂⡀⠊⡢⡀
+    ⡀⠂⡀⠂⡀⠂⡀⠂⡀⠂⡀⠂⡀⠂⡀⠂⡀⠂⡀⠂⡀⠂⣸⣿⣿⣿⣿⣿⣿⣿⣿⣿⣿⣿⣿⣿⣿⣿⣿⣿⣿⣿⣿⣿⣿⣿⣿⣿⣿⣿⣿⣿⣿⣿⣿⣿⣿⡇⡀⠂⡀⠂⡀⠂⡀⠂⡀⠂⡀⠂⡀⠂⡀⠂⡀⠂⡀⠂⡀⠓
+    Heights in meters: 1164 1196 1186 1156 1156 1176 1168 1157 1182 1161 1155 1167
+
+Give the point in plain digits, or with its commas just as the heading has them. Anything else is
+refused with exit code 2, and so is a point at or past the end of the ridge, which `--length` still
+sets. `--show` and `--threads` change nothing. `--at` never reduces a drawing below `--points`, so if
+the search reduced yours, give the number that it was reduced to.
+
+If the ground there doesn't rank as your scribble does, or the ridge ends before the stretch would,
+there's no match to draw. That exits with 0, like a search that finds nothing.
+
+    $ tmp/skyline examples/ada.txt --at 5
+    …
+    No match at point 5 of range 1. Check your scribble, --points, --seed and --length.
+
 ## How it works
 - **The scan** (src/signature.stet) is Knuth-Morris-Pratt search on relative order. A new point is
   compared with the two earlier ones that are nearest to it in the signature's ranking, and a
@@ -128,6 +164,8 @@ number that it tries takes a scan of the ridge. `--heights` is never reduced.
 - **With `--best`** (src/best.stet), the same scan gives its matches to a podium for each piece
   (src/podiums.stet), which judges them (src/likeness.stet) and keeps as many as are to be shown. The
   more that is, the fewer pieces there are, down to one for each thread.
+- **With `--at`** (src/place.stet), just that stretch is generated, scanned and judged. It takes about
+  a millisecond, at either end of the longest ridge.
 
 On four cores of a Xeon with AVX-512, ten billion points take this long with examples/ada.txt, in
 under 3 MB. With only AVX2, they take a little over twice as long.
@@ -169,10 +207,16 @@ for, if there are that many, each once and in the order above. No match that's l
 come before one that's listed, on any number of threads. Each likeness is the exact one for the real
 ground, rounded down, and is 100.0% only if the scaled runs meet at every point.
 
-**A drawing is reduced only if it has no match,** and then to the most points allowed that have one.
-So it has a match on any ridge that has a point. What a drawing's heights are at each number of points
-is only tested, and so is telling a drawing from `--heights`. These are the claims on `find` in
+**A search reduces a drawing only if it has no match,** and then to the most points allowed that have
+one. So it has a match on any ridge that has a point. What a drawing's heights are at each number of
+points is only tested, and so is telling a drawing from `--heights`. These are the claims on `find` in
 src/best.stet.
+
+**`--at` finds a match exactly where there is one:** where the whole stretch is on the ridge, and ranks
+as the scribble does. No other stretch is drawn. Each match that a search with `--best` lists is found
+there, with the same likeness. These are the claims on `likeness_at` and `best_matches_are_there` in
+src/place.stet, and on `print_at` in src/main.stet. That it prints the same text and picture as the
+search did is only tested.
 
 Apart from the search, replacing a scribble's heights by their ranks keeps their order, and the
 heights that a match's picture is drawn from are the real ground at the place that was asked for.
@@ -189,7 +233,8 @@ heights that a match's picture is drawn from are the real ground at the place th
 - Time and memory. A billion points have to take under a minute. On four threads, scans of one to
   ten billion points have to stay under 16 MB, and showing 100,000 matches under 32 MB. Two
   scribbles of millions of heights have to take under 40 s of processor time each. With `--best`, a
-  billion points have to take under 90 s of processor time, and showing 1,000 matches under 8 MB.
+  billion points have to take under 90 s of processor time, and showing 1,000 matches under 8 MB. `--at`
+  has to take under 1 s of processor time at each end of the longest ridge.
 - That the sieve rules out nearly everything. One that let it all through would satisfy the claims.
 - That the command passes its options to the search, and prints and draws the matches that come back.
 - Reading the options, reading and reducing a scribble, and turning heights into a picture.
