@@ -185,41 +185,46 @@ from 45 points to 11. A drawing that is level nearly to its end takes about 7 s 
 with the matches shown times the threads, to about 25 MB for 100,000 on four.
 
 ## What's proved
-**The search gives the slow way's answer.** For any signature, seed and length, the count is the
-number of windows of the ridge in which every pair of points compares as it does in the signature.
-The matches that it lists are the first of those, in order, and as many as were asked for, if there
-are that many. That covers overlaps and equal heights, and doesn't depend on the number of threads.
+These rules are about the answers that are worked out from a scribble's heights and the options.
+Reading the scribble and the options, passing them on and printing the answers are only tested.
 
-This is the claim on `find_matches` in src/search.stet. The ridge that it speaks of is `ground` in
-src/terrain.stet, which defines each height from the seed and the position alone, with exact sums.
-It rests on these, which are proved too:
-- Both generators give those heights, wherever the ridge is cut: the terrain's, and the sieve's in 16
-  bits. So no height is spoiled by a sum that wraps.
-- The sieve rules out no match, whether by its comparisons, its loosened ones, the bounds on its
-  gaps, a tile that is too gentle, or a part that is passed over for a long signature.
-- The scan finds exactly the matches in what it's given. It always ends and never panics, short of
-  running out of memory.
-- No match is lost or repeated at a seam between stretches, blocks, tiles, parts, sections or pieces.
-- The counts add up, and the first matches are kept, whatever order they're found in.
+**The search gives the slow way's answer.** For any signature, seed and length, it counts exactly the
+stretches of the ridge that rank as the signature does, with overlaps and equal heights. It lists the
+first of those, in order, and as many as were asked for, if there are that many. So no match is lost or
+repeated at a seam, and the number of threads changes nothing.
 
 **With `--best`, the search gives the best of those same matches.** It lists as many as were asked
-for, if there are that many, each once and in the order above. No match that's left out should have
-come before one that's listed, on any number of threads. Each likeness is the exact one for the real
-ground, rounded down, and is 100.0% only if the scaled runs meet at every point.
+for, if there are that many, each once and best first. No match that's left out should have come
+before one that's listed, on any number of threads. Each likeness is the exact one for the real
+ground, rounded down, and is 100.0% only if it's perfect.
 
-**A search reduces a drawing only if it has no match,** and then to the most points allowed that have
-one. So it has a match on any ridge that has a point. What a drawing's heights are at each number of
-points is only tested, and so is telling a drawing from `--heights`. These are the claims on `find` in
-src/best.stet.
+**`--best` reduces a drawing below `--points` only if it has no match,** and then to the most points,
+up to 32, that have one. So with `--best`, a drawing has a match on any ridge that has a point. What a
+drawing's heights are at each number of points is only tested, and so is telling a drawing from
+`--heights`.
 
-**`--at` finds a match exactly where there is one:** where the whole stretch is on the ridge, and ranks
-as the scribble does. No other stretch is drawn. Each match that a search with `--best` lists is found
-there, with the same likeness. These are the claims on `likeness_at` and `best_matches_are_there` in
-src/place.stet, and on `print_at` in src/main.stet. That it prints the same text and picture as the
-search did is only tested.
+**`--at` draws only a real match:** one that starts at the point given, is wholly on the ridge, and
+ranks as the scribble does. The check that it uses accepts every such match, and gives the likeness
+that a search with `--best` gives for the same heights. That the command then draws the match, with
+the same text, likeness and picture as the search, is only tested.
 
-Apart from the search, replacing a scribble's heights by their ranks keeps their order, and the
-heights that a match's picture is drawn from are the real ground at the place that was asked for.
+**A signature's ranks are in the same order as the scribble's heights.**
+
+**A match's picture is drawn from the real ground.** That it's the ground at the point in the heading
+is only tested, and so is turning the heights into dots.
+
+In that order, these are the claims on:
+- `find_matches` in src/search.stet. It rests on proofs that both generators give the real ground, that
+  the sieve rules out no match, and that the scan finds exactly the matches in what it's given. The
+  scan also always ends and never panics, short of running out of memory.
+- `find` in src/best.stet, for both rules of `--best`, and `only_perfect_is_perfect` in
+  src/likeness.stet.
+- `print_at` in src/main.stet, and `likeness_at` and `best_matches_are_there` in src/place.stet.
+- `ranks` in src/scribble.stet.
+- `print_stretch` in src/main.stet.
+
+The real ground is `ground` in src/terrain.stet. It defines each height from the seed and the position
+alone, with exact sums.
 
 ### Where the proofs stop
 - They cover a search that finishes. Outside the scan, it's only tested that it does. An index or a
@@ -236,7 +241,8 @@ heights that a match's picture is drawn from are the real ground at the place th
   billion points have to take under 90 s of processor time, and showing 1,000 matches under 8 MB. `--at`
   has to take under 1 s of processor time at each end of the longest ridge.
 - That the sieve rules out nearly everything. One that let it all through would satisfy the claims.
-- That the command passes its options to the search, and prints and draws the matches that come back.
+- That the command passes the scribble and its options to the search or to `--at`, and prints and draws
+  what comes back.
 - Reading the options, reading and reducing a scribble, and turning heights into a picture.
 - The built program, with its real vector code and threads. On ten billion points it has to give the
   answers that it gave with no sieve. On a billion, the counts of rises, falls and level steps have to
