@@ -93,6 +93,41 @@ test "a carriage return ends a line of a drawing" with scenarios {
   expect_searched_as(drawing, points, ranks, found)
 }
 
+test "a title, a link or a palette setting isn't part of a drawing" with scenarios {
+  (drawing, ranks, found) = each(
+    ("\u{1b}]0;me@box: ~\u{7}  /\\\n /  \\\n/    \\\n", "1,2,3,3,2,1", "Found 15 matches"),
+    (
+      "\u{1b}]4;1;rgb:ff/80/00\u{1b}\\\u{1b}[31m \u{1b}ktitle\u{1b}\\ "
+        + "\u{1b}]8;;https://example.com\u{1b}\\/\\\u{1b}]8;;\u{7}\n"
+        + " /\u{1b}Pq#0\u{7}~~\r\n@@\u{1b}\\  \\\u{1b}_Gf=24;AAAA\u{1b}\\\n"
+        + "\u{1b}Xa\u{1b}\\_\u{1b}^b\u{1b}\\    ^\u{1b}[0m\n",
+      "1,3,4,4,3,2",
+      "Found 17 matches",
+    ),
+  )
+
+  expect_searched_as(drawing, 10, ranks, found)
+}
+
+// Expects the drawing, from a file or from standard input, to print just this message.
+fn expect_refused(drawing: Str, message: Str) {
+  refusal = CommandResult { exit_code: 2, stderr: "skyline: {message}\n" }
+  with_tool(() => {
+    options = "--length 200000 --show 0"
+    expect run_command(options, input: drawing) == refusal
+    write_file("drawing", drawing)
+    expect run_command("drawing {options}") == refusal
+  })
+}
+
+test "a drawing that is only a title is blank" with scenarios {
+  expect_refused("\u{1b}]0;title\u{7}\n", "the scribble is blank")
+}
+
+test "a drawing with an escape that never ends exits with 2" with scenarios {
+  expect_refused("_.-^-._\n\u{1b}]0;me@box: ~\n", "the scribble has an escape that never ends")
+}
+
 test "a drawing that moves the cursor exits with 2, even if it's otherwise blank" with scenarios {
   drawing = each(
     "\u{1b}[2C/\\\n\u{1b}[1C/\u{1b}[2C\\\n/\u{1b}[4C\\\n",
@@ -101,13 +136,7 @@ test "a drawing that moves the cursor exits with 2, even if it's otherwise blank
     " \u{8}\n",
   )
 
-  stderr = "skyline: the scribble moves the cursor, so draw it with spaces instead\n"
-  with_tool(() => {
-    options = "--length 200000 --show 0"
-    expect run_command(options, input: drawing) == CommandResult { exit_code: 2, stderr }
-    write_file("drawing", drawing)
-    expect run_command("drawing {options}") == CommandResult { exit_code: 2, stderr }
-  })
+  expect_refused(drawing, "the scribble moves the cursor, so draw it with spaces instead")
 }
 
 test "a scribble that is blank or missing exits with 2" with scenarios {
