@@ -26,6 +26,7 @@ pub table Problem | message: LogLine {
   not_text        | "the scribble isn't UTF-8 text"
   blank           | "the scribble is blank"
   moves_cursor    | "the scribble moves the cursor, so draw it with spaces instead"
+  endless_escape  | "the scribble has an escape that never ends"
 }
 
 // The heights are the scribble's own: the numbers given, or the totals of a drawing's bands. Those

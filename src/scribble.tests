@@ -149,6 +149,91 @@ test "a drawing reads the same in any colors" (strokes: List<(Styling, u8)>, las
   expect from_drawing(colored + last.code, 1000) == from_drawing(plain, 1000)
 }
 
+// Each way to begin and end an escape that carries text.
+table Envelope | opening: Str | closing: Str {
+  title        | "\u{1b}]"    | "\u{7}"
+  link         | "\u{1b}]"    | "\u{1b}\\"
+  picture      | "\u{1b}P"    | "\u{1b}\\"
+  string       | "\u{1b}X"    | "\u{1b}\\"
+  message      | "\u{1b}^"    | "\u{1b}\\"
+  command      | "\u{1b}_"    | "\u{1b}\\"
+  screen_title | "\u{1b}k"    | "\u{1b}\\"
+}
+
+// What an escape's text is made of. Much of it looks like the start or the end of something.
+table Filler | code: Str {
+  words      | "0;me@山: ~"
+  tab        | "\t"
+  lf         | "\n"
+  cr         | "\r"
+  bell       | "\u{7}"
+  backslash  | "\\"
+  lone       | "\u{1b}"
+  color      | "\u{1b}[31m"
+  title      | "\u{1b}]"
+  picture    | "\u{1b}P"
+}
+
+// An escape that a terminal shows nothing of.
+type Unseen = styling(Styling) | carrying(Envelope, List<Filler>)
+
+fn Unseen.code(self) -> Text {
+  match self {
+    :styling(styling) => styling.code
+    :carrying(envelope, fillers) =>
+      "{envelope.opening}{carried(envelope, fillers)}{envelope.closing}"
+  }
+}
+
+// Joins the fillers into a text that doesn't end the escape.
+fn carried(envelope: Envelope, fillers: [Filler]) -> Text {
+  allowed = fillers.filter(filler => filler != :bell or envelope.opening != "\u{1b}]")
+  allowed.map(filler => filler.code).join("").replace("\u{1b}\\", "\u{1b} \\")
+}
+
+// Puts each escape before one of the symbols, and expects them to change no column's height.
+fn expect_unseen(strokes: [(Unseen, u8)], symbols: [Char]) {
+  var plain = "", escaped = ""
+  for (unseen, choice) in strokes {
+    symbol = symbols[Int(choice) % symbols.size]
+    plain.push_char(symbol)
+    escaped.add("{unseen.code()}{symbol}")
+  }
+
+  expect Scribble.from_drawing("{escaped}o", 1000) == Scribble.from_drawing("{plain}o", 1000)
+}
+
+test "no escape changes a drawing, whatever text it carries" (strokes: List<(Unseen, u8)>) {
+  expect_unseen(strokes, "_-^ \t\n[]\\k\u{7}山\u{301}".char_list())
+}
+
+test "a drawing that is only escapes is blank" (escapes: List<Unseen>) {
+  expect from_drawing(escapes.map(unseen => unseen.code()).join(""), 10) fails :blank
+}
+
+test "an escape that never ends is refused, even if the drawing is otherwise blank" (
+  earlier: Unseen,
+  envelope: Envelope,
+  fillers: List<Filler>,
+) {
+  for marks in ["", "_^-\n"] {
+    drawing = "{marks}{earlier.code()}{envelope.opening}{carried(envelope, fillers)}"
+    expect from_drawing(drawing, 10) fails :endless_escape
+  }
+}
+
+test "a cursor move is refused inside an escape, whether or not that ends" {
+  envelope = each(Envelope.all)
+  move = each("\u{8}", "\u{1b}[2C")
+  closing = each("", envelope.closing)
+  expect from_drawing("_^{envelope.opening}a{move}b{closing}", 10) fails :moves_cursor
+}
+
+test "the marks on either side of an escape don't join into another" (unseen: Unseen) {
+  expect from_drawing("_\u{1b}[2{unseen.code()}C", 10) == [1, 2, 2, 2]
+  expect from_drawing("_\u{1b}{unseen.code()}]^", 10) == [1, 2, 3]
+}
+
 test "a control sequence is refused if it moves the cursor, and is left out if it doesn't" {
   middle = each("", "0", "2", "12;40", "?25", "38:2::1", " ", "2 ", "1;2$!")
   for last in symbols_from(0x40, 0x7e) {
