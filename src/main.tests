@@ -172,6 +172,14 @@ const ada = """
 
   """
 
+test "coloring a drawing line by line doesn't split its CR LF line ends" with scenarios {
+  ends = ["\n", "\r\n", "\n", "\u{1b}]0;x\u{7}\n", "\n", "\n"]
+  var drawing = ""
+  for row, line in ada.lines() { drawing.add("\u{1b}[32m{line}\r\u{1b}[0m{ends[row]}") }
+
+  expect_searched_as(drawing, 10, "5,9,7,1,8,5,3,6,2,4", "No match")
+}
+
 fn expect_printed(arguments: Str, stdout: Str, input: Str = "") {
   with_tool(() => {
     write_file("ada.txt", ada)
