@@ -207,6 +207,19 @@ test "no escape changes a drawing, whatever text it carries" (strokes: List<(Uns
   expect_unseen(strokes, "_-^ \t\n[]\\k\u{7}山\u{301}".char_list())
 }
 
+test "no color changes a drawing, wherever it is among the line ends" (
+  strokes: List<(Styling, u8)>,
+) {
+  colored = strokes.map(((styling, choice)) => (Unseen.styling(styling), choice))
+  expect_unseen(colored, "_ \r\r\n".char_list())
+}
+
+test "no escape changes a drawing, wherever it is among the line ends" (
+  strokes: List<(Unseen, u8)>,
+) {
+  expect_unseen(strokes, "_ \r\r\n".char_list())
+}
+
 test "a drawing that is only escapes is blank" (escapes: List<Unseen>) {
   expect from_drawing(escapes.map(unseen => unseen.code()).join(""), 10) fails :blank
 }
@@ -305,6 +318,23 @@ test "an empty line is a row, however it ends" {
   expect from_drawing("o{end}{end}  oo{end}{end} o", 2) == [1, 1]
   expect from_drawing("o{end}{end}  oo{end} o", 2) == [2, 1]
   expect from_drawing("o{end}  oo{end}{end} o", 2) == [1, 2]
+}
+
+test "anything but an escape between CR and LF makes two line ends, and so does LF CR" {
+  end = each(
+    "\r \n",
+    "\r\t\n",
+    "\r\u{7}\n",
+    "\r\u{200b}\n",
+    "\r\u{1b}[m \n",
+    "\n\r",
+    "\n\u{1b}[m\r",
+  )
+  expect Scribble.from_drawing("o{end} o", 2) == Scribble.from_drawing("o\n\n o", 2)
+}
+
+test "an ESC that begins nothing is left out, so it doesn't split a line end either" {
+  expect Scribble.from_drawing("o\r\u{1b}\n o", 2) == Scribble.from_drawing("o\n o", 2)
 }
 
 fn symbols_from(first: u32, last: u32) -> List<Char> {
