@@ -5,6 +5,8 @@
   differently, or the stretch may run past the end of the ridge. Drawing it as a match would break
   rule 1. So here the signature is followed by `No match at point … of range ….` and a hint, and it
   exits with 0, as finding nothing always does.
+- Does a stray `ESC` between CR and LF split the line end? It begins no whole escape, but it's left out
+  and a terminal doesn't show it. So here it doesn't, like any other escape that's left out.
 
 The owner has settled these:
 - "At most two earlier ones" means two for each attempt to extend a match.
@@ -24,9 +26,10 @@ The owner has settled these:
 6. A billion points take seconds, and the ridge is never held in memory all at once.
 7. When each column is a point, a mark that stands higher ranks higher, and marks that stand equally
    high rank equal.
-8. A drawing with no blocks, Braille dots, curly quotes, lone carriage returns or cursor moves keeps
-   its signature, at any `--points`: its marks read as three evenly spaced heights to a row.
-9. My drawing has the same signature whether its lines end in LF, CR LF or CR.
+8. In a drawing with no blocks, Braille dots or curly quotes, the marks read as three evenly spaced
+   heights to a row, at any `--points`.
+9. My drawing has the same signature whether its lines end in LF, CR LF or CR. Colors, titles and
+   links never change it, with any of those.
 10. With `--best`, every stretch shown is a real match, and no match that a search leaves out should
     have come before one that's shown, on any number of threads.
 11. With `--best`, a search reduces my drawing only if it has no match, and then to the most points
@@ -47,10 +50,10 @@ The owner has settled these:
   more columns than `--points` is averaged in bands of equal width. A narrower one has a point for
   each column.
 - A carriage return ends a line, except that any directly before a line feed, however many, belong to
-  that one line end. With anything between them, even a color code, they're two line ends.
+  that one line end. Escapes that are left out never split it in two. Anything else between them does,
+  even a space, and LF CR is two line ends.
 - Columns line up as in a terminal, so an emoji takes two, however many characters it's made of.
 - White space, an empty Braille cell and invisible characters, such as the Hangul filler, aren't marks.
-- A terminal's color codes are left out of a drawing, and so is any other escape that isn't refused.
 - `--heights` takes whole numbers and is never reduced, so it can't go with a file or `--points`.
 - A match is drawn by its real heights, scaled to fill the picture. The signature is drawn by its
   ranks, or with `--best` by its own heights, scaled and rounded as a match's are.
@@ -61,5 +64,5 @@ The owner has settled these:
   read.
 - A picture is as wide as the terminal, up to 100 columns, or 80 if the output isn't a terminal.
 - Ground below 0 m is sea, and is level at 0.
-- Finding nothing exits with 0. A bad option, or a scribble that is blank, unreadable or not UTF-8,
-  exits with 2. One that isn't UTF-8 is refused for that, even if it also moves the cursor.
+- Finding nothing exits with 0. A bad option, or a scribble that is unreadable or refused, exits with 2
+  and prints nothing on standard output.

@@ -51,9 +51,17 @@ above the bottom of its row, so one line is enough.
 
 Letters all stand at 1/2, so a typed word is level. Lines may end in LF, CR LF or CR, or in a mix.
 
-A drawing can't move the cursor, so space it out with spaces. One that holds a backspace, or an
-`ESC [` sequence that ends in `A` to `H`, `d` or `f`, is refused with exit code 2. Colors and other
-escapes are left out.
+Colors, window titles, links and other escapes are left out. They take no columns, and never split a
+CR LF in two. An escape that carries text begins with `ESC` and one of `] P X ^ _ k`. It runs to the
+first `ESC \`, or, if it began with `ESC ]`, to the first BEL if that comes sooner. Any line ends
+inside it are left out with it.
+
+A drawing is refused, with exit code 2, for the first of these that applies:
+1. It isn't UTF-8 text.
+2. It moves the cursor, even inside another escape. That's a backspace, or an `ESC [` sequence that
+   ends in `A` to `H`, `d` or `f`. Space it out with spaces instead.
+3. It has an escape that carries text and never ends.
+4. It's blank, once its escapes are left out.
 
 You can pipe a drawing in, or give the heights yourself.
 

@@ -8,9 +8,11 @@ const empty_braille: Char = '\u{2800}'
 
 // The parts of a terminal's escape sequences, by ECMA-48.
 const escape = 0x1b
+const bell = 0x07
 const parameter_bytes = ascii_set_where(byte => byte is '0'..='?')
 const intermediate_bytes = ascii_set_where(byte => byte is ' '..='/')
 const cursor_final_bytes = ascii_set("ABCDEFGHdf")
+const text_opening_bytes = ascii_set("]PX^_k")
 
 // Marks stand at sixths and eighths of a row. In 24ths those are all whole, so sums are exact.
 const row_height = 24
@@ -49,7 +51,7 @@ pub fn Scribble.from_drawing(drawing: [u8], points: Int) -> Scribble {
 
   text = drawing.utf8() else fail Problem.not_text
   if moves_cursor(text) { fail Problem.moves_cursor }
-  edge = top_edge(text)
+  edge = top_edge(without_escapes(text))
   if edge.is_empty() { fail Problem.blank }
   Scribble { heights: band_totals(edge, min(points, edge.size)), edge }
 }
@@ -93,7 +95,7 @@ fn rows(drawing: Str) -> List<Str> {
 // Returns the character that covers each column, when a terminal shows the line.
 fn laid_out(line: Str) -> List<Char> {
   var cells = List<Char>()
-  for grapheme in unicode.graphemes(without_escapes(line)) {
+  for grapheme in unicode.graphemes(line) {
     start = cells.size
     width = if grapheme == "\t" {
       tab_width - start % tab_width
@@ -112,14 +114,29 @@ fn laid_out(line: Str) -> List<Char> {
   cells
 }
 
-// Leaves out the sequences that color a line, such as ESC [31m.
-fn without_escapes(line: Str) -> Text {
-  var text = ""
-  for index, part in line.split(escape).list() {
-    text.add(if index == 0 { part } else { part[leading_sequence(part).size..] })
+// Leaves out colors, titles, links and the like. This has to come before the drawing is cut into
+// rows, since an escape may hold a line end, or stand in the middle of one.
+fn without_escapes(drawing: Str) -> Text {
+  var text = "", rest = drawing
+  loop {
+    (shown, after) = rest.cut(escape)
+    text.add(shown)
+    escaped = after else return text
+    rest = escaped[escape_size(escaped)..]
+  }
+}
+
+// Takes all that follows an ESC, and returns how much of it belongs to that escape.
+fn escape_size(rest: Str) -> Size {
+  if rest.is_empty() or not text_opening_bytes.has(rest[0]) { return leading_sequence(rest).size }
+
+  // Both endings are looked for at once, or each title could cost a search of the whole drawing.
+  for at in 1..rest.size {
+    if rest[at] == '\\' and rest[at - 1] == escape { return at + 1 }
+    if rest[at] == bell and rest[0] == ']' { return at + 1 }
   }
 
-  text
+  fail Problem.endless_escape
 }
 
 // Takes what follows an escape, and returns the sequence that it begins with, such as "[31m".

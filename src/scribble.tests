@@ -243,6 +243,7 @@ test "a cursor move is refused inside an escape, whether or not that ends" {
 }
 
 test "the marks on either side of an escape don't join into another" (unseen: Unseen) {
+  if unseen == :styling(:plain) { return }  // That's no escape at all.
   expect from_drawing("_\u{1b}[2{unseen.code()}C", 10) == [1, 2, 2, 2]
   expect from_drawing("_\u{1b}{unseen.code()}]^", 10) == [1, 2, 3]
 }
@@ -259,10 +260,15 @@ test "a control sequence is refused if it moves the cursor, and is left out if i
   }
 }
 
-test "any other escape is left out, whatever it ends with" {
+test "any other escape is left out, whatever it ends with, unless it begins a text" {
   middle = each("", "(", "#")
   for last in symbols_from(0x30, 0x7e).filter(last => last != '[') {
-    expect from_drawing("_\u{1b}{middle}{last}^-", 10) == [1, 3, 2]
+    drawing = "_\u{1b}{middle}{last}^-"
+    if middle == "" and "]PX^_k".contains("{last}") {
+      expect from_drawing(drawing, 10) fails :endless_escape
+    } else {
+      expect from_drawing(drawing, 10) == [1, 3, 2]
+    }
   }
 }
 
@@ -451,13 +457,43 @@ fn holds_a_cursor_move(drawing: Str) -> Bool {
   })
 }
 
-test "any drawing with a mark gives a short run of heights, unless it moves the cursor" (
-  drawing: Text,
-) {
+// Reads a character at a time, as a terminal does.
+fn holds_an_endless_escape(drawing: Str) -> Bool {
+  var opening: Char? = none, previous = ' '
+  for symbol in drawing.chars {
+    is_escaped = previous == '\u{1b}'
+    if opening is none {
+      if is_escaped and "]PX^_k".contains("{symbol}") { opening = symbol }
+    } else if (is_escaped and symbol == '\\') or (opening == ']' and symbol == '\u{7}') {
+      opening = none
+    }
+
+    previous = symbol
+  }
+
+  opening is not none
+}
+
+// The refusals are in the order that README.md gives.
+fn expect_read_unless_refused(drawing: Str) {
   marked = drawing + "xx"  // The first x may only finish an escape.
   if holds_a_cursor_move(drawing) {
     expect from_drawing(marked, 10) fails :moves_cursor
+  } else if holds_an_endless_escape(drawing) {
+    expect from_drawing(marked, 10) fails :endless_escape
   } else {
     expect 1 <= from_drawing(marked, 10).size <= 10
   }
+}
+
+test "any drawing with a mark gives a short run of heights, unless it's refused" (drawing: Text) {
+  expect_read_unless_refused(drawing)
+}
+
+test "so does any jumble of the parts of escapes" (choices: List<u8>) {
+  symbols = "\u{1b}\u{1b}\u{1b}\u{1b}]]PX^_k\\\\\u{7}[2Cm(\r\n山".char_list()
+  var drawing = ""
+  for choice in choices { drawing.push_char(symbols[Int(choice) % symbols.size]) }
+
+  expect_read_unless_refused(drawing)
 }

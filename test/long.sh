@@ -21,3 +21,9 @@ draw '_^' 1500000 | finds_nothing_soon --points 2999999 --length 0
 
 # A level scribble begins as the sea does, so the sieve can't pass over much of the ridge.
 draw '-' 4000000 | finds_nothing_soon --points 4000000 --threads 4
+
+# Looking for each ending by itself would search the rest of the drawing at every title or link.
+for ending in '\007' '\033\\'; do
+  draw "_\\033]0;title$ending^" 1000000 | finds_nothing_soon --points 2000000 --length 0
+  grep -q '^Your signature ranks 1,2,1,2,' out
+done
