@@ -128,6 +128,11 @@ test "a drawing with an escape that never ends exits with 2" with scenarios {
   expect_refused("_.-^-._\n\u{1b}]0;me@box: ~\n", "the scribble has an escape that never ends")
 }
 
+test "a drawing in UTF-16 with no byte order mark exits with 2" with scenarios {
+  drawing = "  /\\\r\n /  \\\r\n/    \\\r\n".char_list().map(symbol => "{symbol}\u{0}").join("")
+  expect_refused(drawing, "the scribble isn't UTF-8 text")
+}
+
 test "a drawing that moves the cursor exits with 2, even if it's otherwise blank" with scenarios {
   drawing = each(
     "\u{1b}[2C/\\\n\u{1b}[1C/\u{1b}[2C\\\n/\u{1b}[4C\\\n",
