@@ -440,6 +440,23 @@ test "a drawing has to be text, with a mark in it" {
   expect from_drawing([0x89, 'P', 'N', 'G'], 10) fails :not_text
 }
 
+test "a drawing that is saved in UTF-16 or UTF-32 is refused" (line: Text, end: LineEnd) {
+  drawing = line + end.code
+  narrow = drawing.to_utf16()
+  wide = drawing.char_list().map(symbol => u32(Int(symbol)))
+  expect from_drawing(narrow.flat_map(unit => copy unit.le_bytes()[..]), 10) fails :not_text
+  expect from_drawing(narrow.flat_map(unit => copy unit.be_bytes()[..]), 10) fails :not_text
+  expect from_drawing(wide.flat_map(unit => copy unit.le_bytes()[..]), 10) fails :not_text
+  expect from_drawing(wide.flat_map(unit => copy unit.be_bytes()[..]), 10) fails :not_text
+}
+
+test "a zero byte is refused anywhere, ahead of any other refusal" {
+  drawing = each("", "_^-\r\n", "\u{1b}]0;title\u{7}_", "\u{1b}Pnever ends", "_\u{1b}[2C^\u{8}")
+  for at in 0..=drawing.size {
+    expect from_drawing("{drawing[..at]}\u{0}{drawing[at..]}", 10) fails :not_text
+  }
+}
+
 test "bands share out the columns evenly" (heights: List<i16>, wanted: u8) {
   if heights.is_empty() { return }
   edge = heights.map(height => Int(height))
