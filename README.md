@@ -57,7 +57,7 @@ first `ESC \`, or, if it began with `ESC ]`, to the first BEL if that comes soon
 inside it are left out with it.
 
 A drawing is refused, with exit code 2, for the first of these that applies:
-1. It isn't UTF-8 text.
+1. It isn't UTF-8 text. That includes any that holds a zero byte, as most UTF-16 does.
 2. It moves the cursor, even inside another escape. That's a backspace, or an `ESC [` sequence that
    ends in `A` to `H`, `d` or `f`. Space it out with spaces instead.
 3. It has an escape that carries text and never ends.

@@ -50,6 +50,7 @@ pub fn Scribble.from_drawing(drawing: [u8], points: Int) -> Scribble {
   require points > 0
 
   text = drawing.utf8() else fail Problem.not_text
+  if text.has(0) { fail Problem.not_text }  // Otherwise UTF-16 can pass for UTF-8.
   if moves_cursor(text) { fail Problem.moves_cursor }
   edge = top_edge(without_escapes(text))
   if edge.is_empty() { fail Problem.blank }

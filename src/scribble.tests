@@ -282,7 +282,9 @@ test "what only looks like a cursor move is read as marks" {
 test "a cursor move is refused anywhere in any drawing" (before: Text, after: Text) {
   for move in ["\u{8}", "\u{1b}[A", "\u{1b}[12C", "\u{1b}[3;4f"] {
     for neighbor in ["", "\n", "\r", "\u{1b}", "\u{1b}[3", "\u{1b}[31m"] {
-      expect from_drawing("{before}{neighbor}{move}{after}", 10) fails :moves_cursor
+      drawing = "{before}{neighbor}{move}{after}"
+      if drawing.contains("\u{0}") { expect from_drawing(drawing, 10) fails :not_text }
+      expect from_drawing(drawing.replace("\u{0}", ""), 10) fails :moves_cursor
     }
   }
 }
@@ -494,7 +496,9 @@ fn holds_an_endless_escape(drawing: Str) -> Bool {
 // The refusals are in the order that README.md gives.
 fn expect_read_unless_refused(drawing: Str) {
   marked = drawing + "xx"  // The first x may only finish an escape.
-  if holds_a_cursor_move(drawing) {
+  if drawing.contains("\u{0}") {
+    expect from_drawing(marked, 10) fails :not_text
+  } else if holds_a_cursor_move(drawing) {
     expect from_drawing(marked, 10) fails :moves_cursor
   } else if holds_an_endless_escape(drawing) {
     expect from_drawing(marked, 10) fails :endless_escape
