@@ -185,10 +185,13 @@ test "coloring a drawing line by line doesn't split its CR LF line ends" with sc
   expect_searched_as(drawing, 10, "5,9,7,1,8,5,3,6,2,4", "No match")
 }
 
-fn expect_printed(arguments: Str, stdout: Str, input: Str = "") {
+const level_warning = "skyline: your scribble reads as level, so it matches only level ground. "
+  + "Try marks such as _.-^ or another --points.\n"
+
+fn expect_printed(arguments: Str, stdout: Str, input: Str = "", stderr: Str = "") {
   with_tool(() => {
     write_file("ada.txt", ada)
-    expect run_command(arguments, input: input) == CommandResult { exit_code: 0, stdout }
+    expect run_command(arguments, input: input) == CommandResult { exit_code: 0, stdout, stderr }
   })
 }
 
@@ -325,7 +328,7 @@ test "--best finds level ground perfectly like a level drawing" with scenarios {
 
     """
 
-  expect_printed("--best --length 200000 --show 2", stdout, input: "-----\n")
+  expect_printed("--best --length 200000 --show 2", stdout, input: "-----\n", stderr: level_warning)
 }
 
 test "--best draws --heights as they're given, and never reduces them" with scenarios {
@@ -664,12 +667,12 @@ test "--at doesn't reduce a drawing, but takes the number that it was reduced to
 }
 
 test "--at shows each match just as the search did" with scenarios {
-  (command, input) = each(
-    ("--heights 7 --length 5", ""),
-    ("--heights 1,2 --length 40", ""),
-    ("--heights 5,30,10 --length 2100", ""),
-    ("--points 4 --length 3000", ada),
-    ("--length 9000", "-----"),
+  (command, input, stderr) = each(
+    ("--heights 7 --length 5", "", ""),
+    ("--heights 1,2 --length 40", "", ""),
+    ("--heights 5,30,10 --length 2100", "", ""),
+    ("--points 4 --length 3000", ada, ""),
+    ("--length 9000", "-----", level_warning),
   )
 
   best = each("", " --best")
@@ -683,7 +686,57 @@ test "--at shows each match just as the search did" with scenarios {
       (point, some(rest)) = from_point.cut('.') else panic("a heading is a sentence")
       stdout = "{drawn}\nMatch at point {point} of range 1.{rest}"
       expect run_command("{command}{best} --show 0 --threads 3 --at {point}", input: input)
-        == CommandResult { exit_code: 0, stdout }
+        == CommandResult { exit_code: 0, stdout, stderr }
     }
   })
+}
+
+test "a zigzag that is averaged level gets a warning" with scenarios {
+  stdout = """
+    Your signature ranks 1,1,1,1,1,1,1,1,1,1.
+
+
+
+
+
+
+                          ⢰⣶⣶⣶⣶⣶⣶⣶⣶⣶⣶⣶⣶⣶⣶⣶⣶⣶⣶⣶⣶⣶⣶⣶⣶⣶⣶⣶⣶⣶⣶⣶⣶⣶⣶⡆
+
+    Found 1,759 matches in 200,000 points of range 1.
+
+    Match 1 starts at point 22,492. Likeness 100.0%.
+    ⢀⡠⡔⠊⡑⠢⣄⡀
+    ⡁⠂⡀⠂⡀⠂⡀⠊⣢
+    ⡀⠂⡀⠂⡀⠂⡀⠂⡀⠓⣄
+    ⡀⠂⡀⠂⡀⠂⡀⠂⡀⠂⡈⠢⡤⠤⡤⠤⣀
+    ⡀⠂⡀⠂⡀⠂⡀⠂⡀⠂⡀⠂⡀⠂⡀⠂⡀⠋⡒⢄
+    ⡀⠂⡀⠂⡀⠂⡀⠂⡀⠂⡀⠂⡀⠂⡀⠂⡀⠂⡀⠂⡑⢄
+    ⡀⠂⡀⠂⡀⠂⡀⠂⡀⠂⡀⠂⡀⠂⡀⠂⡀⠂⡀⠂⡀⠂⣱⣶⣶⣶⣶⣶⣶⣶⣶⣶⣶⣶⣶⣶⣶⣶⣶⣶⣶⣶⣶⣶⣶⣶⣶⣶⣶⣶⣶⣶⣶⣶⣶⣶⣶⡖⡒⠒⡒⠒⡒⠒⡒⠒⡒⠒⡒⠒⡒⠒⡒⠒⡒⠒⡒⠒⡒⠒
+    Heights in meters: 0 0 0 0 0 0 0 0 0 0
+
+    """
+
+  zigzag = "_^".repeat(10) + "\n"
+  expect_printed("--best --length 200000 --show 1", stdout, input: zigzag, stderr: level_warning)
+}
+
+test "a drawing that is level only once it's reduced gets a warning" with scenarios {
+  stdout = """
+    No match at 32 points, so your scribble is reduced to 16.
+    Your signature ranks 1,1,1,1,1,1,1,1,1,1,1,1,1,1,1,1.
+
+
+
+
+
+
+                         ⢰⣶⣶⣶⣶⣶⣶⣶⣶⣶⣶⣶⣶⣶⣶⣶⣶⣶⣶⣶⣶⣶⣶⣶⣶⣶⣶⣶⣶⣶⣶⣶⣶⣶⣶⣶⣶⡆
+
+    Found 1,705 matches in 200,000 points of range 1.
+
+    """
+
+  zigzag = "_^".repeat(16) + "\n"
+  arguments = "--best --points 32 --length 200000 --show 0"
+  expect_printed(arguments, stdout, input: zigzag, stderr: level_warning)
 }
