@@ -740,3 +740,49 @@ test "a drawing that is level only once it's reduced gets a warning" with scenar
   arguments = "--best --points 32 --length 200000 --show 0"
   expect_printed(arguments, stdout, input: zigzag, stderr: level_warning)
 }
+
+test "level --heights get no warning" with scenarios {
+  arguments = "--heights {each("7", "3,3,3")} {each("", "--best", "--at 0", "--best --at 0")}"
+  with_tool(() => {
+    result = run_command("{arguments} --length 100")
+    expect result.exit_code == 0 and result.stderr == ""
+  })
+}
+
+test "a drawing that is level only until it's reduced gets no warning" with scenarios {
+  with_tool(() => {
+    options = "--points 3 --length 2"
+    expect run_command(options, input: "_^_^_^").stdout.starts_with("Your signature ranks 1,1,1.")
+    result = run_command("{options} --best", input: "_^_^_^")
+    expect result.stdout.contains("reduced to 2.\nYour signature ranks 1,2.")
+      and result.stderr == ""
+  })
+}
+
+table Mode | options: Str {
+  first    | ""
+  best     | "--best"
+  at       | "--at 0"
+  best_at  | "--best --at 0"
+}
+
+type Few = Int where 1 <= it <= 6
+
+test "a drawing gets the warning just when the ranks printed for it are all 1" (
+  first: u8,
+  rest: List<u8>,
+  points: Few,
+  length: Few,
+) with scenarios {
+  marks = "_-^".char_list()
+  drawing = ([first] + rest.first_items(7)).map(choice => "{marks[Int(choice) % 3]}").join("")
+  with_tool(() => {
+    for mode in Mode.all {
+      result = run_command("{mode.options} --points {points} --length {length}", input: drawing)
+      (_, some(from_ranks)) = result.stdout.cut_text("Your signature ranks ") else panic("it ranks")
+      (ranks, _) = from_ranks.cut('.')
+      is_level = ranks.split(',').all(rank => rank == "1")
+      expect result.exit_code == 0 and result.stderr == if is_level { level_warning } else { "" }
+    }
+  })
+}
