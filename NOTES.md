@@ -40,6 +40,7 @@ The owner has settled these:
 13. With `--at`, a match has the same picture, heights and likeness as it had in the search that found
     it.
 14. `--at` answers as quickly for the last match of the longest ridge as for the first.
+15. I'm warned whenever the ranks printed for my drawing are all 1, and only then.
 
 ## Other rules
 - Points are numbered from 0, and matches from 1. The count covers the whole ridge, however few
@@ -62,6 +63,8 @@ The owner has settled these:
 - A POINT in plain digits may begin with zeros, but one with commas may not. One that is well formed
   but too large for any ridge is refused as past the end. A POINT is refused before the scribble is
   read.
+- A run that is cut short because its output was closed, as by `| head`, ends quietly with 141, before
+  the warning about a level drawing.
 - A picture is as wide as the terminal, up to 100 columns, or 80 if the output isn't a terminal.
 - Ground below 0 m is sea, and is level at 0.
 - Finding nothing exits with 0. A bad option, or a scribble that is unreadable or refused, exits with 2

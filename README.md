@@ -49,7 +49,13 @@ above the bottom of its row, so one line is enough.
 | A Braille cell (the empty one is blank) | 1/4, 2/4, 3/4 or 1, by its highest dot |
 | Every other mark | 1/2 |
 
-Letters all stand at 1/2, so a typed word is level. Lines may end in LF, CR LF or CR, or in a mix.
+Letters all stand at 1/2, so a typed word is level, and a fine zigzag can be averaged level too.
+Whenever the ranks printed for a drawing are all 1, the run ends with this line on standard error. It
+still exits with 0, and `--heights` never gets the warning.
+
+    skyline: your scribble reads as level, so it matches only level ground. Try marks such as _.-^ or another --points.
+
+Lines may end in LF, CR LF or CR, or in a mix.
 
 Colors, window titles, links and other escapes are left out. They take no columns, and never split a
 CR LF in two. An escape that carries text begins with `ESC` and one of `] P X ^ _ k`. It runs to the

@@ -58,7 +58,16 @@ fn main() -> u8 {
   }
 
   if options.threads is some(threads) { cores.at_most(threads) }
-  if options.at is some(point) {
+  print_answer(options, entered)
+
+  0
+}
+
+fn print_answer(options: Options, take entered: Scribble) {
+  is_drawing = entered.is_drawing()
+
+  // Each of these returns the ranks that it printed, since --best may have reduced the drawing.
+  ranks = if options.at is some(point) {
     print_at(options, entered.heights, point)
   } else if options.best {
     print_best(options, entered)
@@ -66,10 +75,17 @@ fn main() -> u8 {
     print_first(options, entered.into_ranks())
   }
 
-  0
+  if is_drawing and ranks.all(rank => rank == 1) { warn_of_level() }
 }
 
-fn print_first(options: Options, ranks: [Height]) {
+fn warn_of_level() {
+  io.print_error(
+    "skyline: your scribble reads as level, so it matches only level ground. "
+      + "Try marks such as _.-^ or another --points."
+  )
+}
+
+fn print_first(options: Options, take ranks: List<Height>) -> List<Height> {
   signature = Signature.new(ranks)
   columns = picture_columns()
   print_signature(ranks, ranks, columns)
@@ -80,9 +96,11 @@ fn print_first(options: Options, ranks: [Height]) {
     Console.print("\n{heading(index, start)}")
     print_stretch(options, start, start + signature.size(), columns)
   }
+
+  ranks
 }
 
-fn print_best(options: Options, entered: Scribble) {
+fn print_best(options: Options, entered: Scribble) -> List<Height> {
   Outcome { heights, ranks, standings } =
     best.find(entered, options.seed, options.length, options.show, cores.count())
   if heights.size < entered.heights.size {
@@ -97,9 +115,11 @@ fn print_best(options: Options, entered: Scribble) {
     Console.print("\n{heading(index, entry.start)} Likeness {likeness.as_percent(entry.likeness)}.")
     print_stretch(options, entry.start, entry.start + heights.size, columns)
   }
+
+  ranks
 }
 
-fn print_at(options: Options, heights: [Int], point: Point) {
+fn print_at(options: Options, heights: [Int], point: Point) -> List<Height> {
   // Only a real match is drawn, and all of it is on the ridge.
   claim before print_stretch(_, start, end, _) {
     start == point.number
@@ -115,12 +135,13 @@ fn print_at(options: Options, heights: [Int], point: Point) {
   location = "at point {point} of range {options.seed}"
   score = place.likeness_at(heights, options.seed, options.length, point.number) else {
     Console.print("\nNo match {location}. Check your scribble, --points, --seed and --length.")
-    return
+    return ranks
   }
 
   verdict = if options.best { " Likeness {likeness.as_percent(score)}." } else { "" }
   Console.print("\nMatch {location}.{verdict}")
   print_stretch(options, point.number, point.number + heights.size, columns)
+  ranks
 }
 
 fn read_scribble(options: Options) -> Scribble {
