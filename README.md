@@ -222,6 +222,10 @@ ranks as the scribble does. The check that it uses accepts every such match, and
 that a search with `--best` gives for the same heights. That the command then draws the match, with
 the same text, likeness and picture as the search, is only tested.
 
+**A drawing gets the warning if the ranks printed for it are all 1, and only then.** It comes once,
+after those ranks. Its words, that it's the last thing printed, and telling a drawing from `--heights`
+are only tested.
+
 **A signature's ranks are in the same order as the scribble's heights.**
 
 **A match's picture is drawn from the real ground.** That it's the ground at the point in the heading
@@ -234,6 +238,7 @@ In that order, these are the claims on:
 - `find` in src/best.stet, for both rules of `--best`, and `only_perfect_is_perfect` in
   src/likeness.stet.
 - `print_at` in src/main.stet, and `likeness_at` and `best_matches_are_there` in src/place.stet.
+- `print_answer` in src/main.stet.
 - `ranks` in src/scribble.stet.
 - `print_stretch` in src/main.stet.
 
@@ -257,7 +262,8 @@ alone, with exact sums.
 - That the sieve rules out nearly everything. One that let it all through would satisfy the claims.
 - That the command passes the scribble and its options to the search or to `--at`, and prints and draws
   what comes back.
-- Reading the options, reading and reducing a scribble, and turning heights into a picture.
+- Reading the options, reading and reducing a scribble, and turning heights into a picture. That
+  includes the refusals, and that colors, titles and links never change a signature.
 - The built program, with its real vector code and threads. On ten billion points it has to give the
   answers that it gave with no sieve. On a billion, the counts of rises, falls and level steps have to
   add up, and the output has to be the same on different numbers of threads.

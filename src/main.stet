@@ -64,6 +64,19 @@ fn main() -> u8 {
 }
 
 fn print_answer(options: Options, take entered: Scribble) {
+  // The warning follows a drawing's ranks if they're all 1, and never comes otherwise.
+  claim after print_signature(printed, _, _) returned _ {
+    if (old entered).is_drawing() and every rank in printed { rank == 1 } { warn_of_level called }
+  }
+
+  claim before warn_of_level {
+    entered.is_drawing() and any print_signature(printed, _, _) returned _ {
+      every rank in printed { rank == 1 }
+    }
+  }
+
+  claim print_signature.calls.size == 1, warn_of_level.calls.size <= 1
+
   is_drawing = entered.is_drawing()
 
   // Each of these returns the ranks that it printed, since --best may have reduced the drawing.
