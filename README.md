@@ -75,8 +75,9 @@ You can pipe a drawing in, or give the heights yourself.
     tmp/skyline --heights 2,9,4,6,1 --seed 7
     tmp/skyline examples/ada.txt --points 11 --length 10000000000
 
-Each extra point makes a match ten or more times rarer, so a long scribble may well find nothing.
-`--help` lists the options.
+More points usually make a match rarer, so a long scribble may well find nothing. How much rarer
+depends on the shape. examples/ada.txt has 743 matches at 9 points and 9 at 10, but a steady slope has
+2,121,437 at 10 points and still 1,656,189 at 11. `--help` lists the options.
 
 ## The best likeness
 The first matches are seldom the ones that look most like your scribble. `--best` shows the best of

@@ -36,3 +36,7 @@ done
 awk 'BEGIN { for (i = 0; i < 50000; i++) printf "_-^-" }' > long
 "$PROGRAM" long --points 200000 --length 10000000 > out
 grep -q '^No match in 10,000,000 points' out
+
+# README.md quotes these, to show that one more point needn't make a match much rarer.
+test "$(count --heights 0,1,2,3,4,5,6,7,8,9)" = 2121437
+test "$(count --heights 0,1,2,3,4,5,6,7,8,9,10)" = 1656189
