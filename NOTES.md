@@ -1,10 +1,6 @@
 # Notes
 
 ## Open questions about the spec
-- What should `--at` do if no match starts at POINT? The ticket doesn't say. The ground there may rank
-  differently, or the stretch may run past the end of the ridge. Drawing it as a match would break
-  rule 1. So here the signature is followed by `No match at point … of range ….` and a hint, and it
-  exits with 0, as finding nothing always does.
 - Does a stray `ESC` between CR and LF split the line end? It begins no whole escape, but it's left out
   and a terminal doesn't show it. So here it doesn't, like any other escape that's left out.
 
@@ -13,6 +9,11 @@ The owner has settled these:
 - Ruling out windows ahead of the scan is welcome, so long as the matches are the same.
 - `--show` has no limit. Its memory may grow with the matches shown, as README.md says.
 - "No match at 2,000 points" has its comma.
+- Where no match starts at POINT, or the stretch would run past `--length`, `--at` prints
+  `No match at point …` and exits with 0.
+- The refused cursor moves, the marks' heights and the line ends are as README.md lists them.
+- A color code that is cut short, or begins with U+009B, is read as marks.
+- A match is scaled together with the ground around it, so a small one may look flat.
 
 ## Rules that must always hold
 1. Every stretch that is reported ranks in the same order as my scribble, and equal heights match
@@ -56,8 +57,9 @@ The owner has settled these:
 - Columns line up as in a terminal, so an emoji takes two, however many characters it's made of.
 - White space, an empty Braille cell and invisible characters, such as the Hangul filler, aren't marks.
 - `--heights` takes whole numbers and is never reduced, so it can't go with a file or `--points`.
-- A match is drawn by its real heights, scaled to fill the picture. The signature is drawn by its
-  ranks, or with `--best` by its own heights, scaled and rounded as a match's are.
+- A match is drawn by its real heights, scaled with the ground around it to fill the picture. The
+  signature is drawn by its ranks, or with `--best` by its own heights, scaled and rounded as a match's
+  are.
 - With `--best`, a drawing is reduced to the same number of points whatever `--show` is, even 0. On a
   ridge with no points it isn't reduced, and the signature first tried is followed by `No match in …`.
 - A POINT in plain digits may begin with zeros, but one with commas may not. One that is well formed

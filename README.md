@@ -12,7 +12,8 @@ Build it with `stet build -o tmp/skyline`. Then scribble in a text file, as in e
       /        \      (    |     (    |      _.-'
     _/          \____/ `--' \___/ `--' \__.-'
 
-The match is the solid part of the picture, and the ground around it is shaded.
+The match is the solid part of the picture, and the ground around it is shaded. The two are scaled
+together, so a small match may look flat beside steep ground.
 
     $ tmp/skyline examples/ada.txt --show 1
     Your signature ranks 5,9,7,1,8,5,3,6,2,4.
@@ -60,7 +61,8 @@ Lines may end in LF, CR LF or CR, or in a mix.
 Colors, window titles, links and other escapes are left out. They take no columns, and never split a
 CR LF in two. An escape that carries text begins with `ESC` and one of `] P X ^ _ k`. It runs to the
 first `ESC \`, or, if it began with `ESC ]`, to the first BEL if that comes sooner. Any line ends
-inside it are left out with it.
+inside it are left out with it. A color code that is cut short, or that begins with U+009B in place of
+`ESC [`, is read as marks.
 
 A drawing is refused, with exit code 2, for the first of these that applies:
 1. It isn't UTF-8 text. That includes any that holds a zero byte, as most UTF-16 does.

@@ -67,6 +67,10 @@ test "a color code isn't part of the drawing" {
   expect from_drawing(each("\u{1b}[0m", "\u{1b}x"), 10) fails :blank
 }
 
+test "a color code that begins with U+009B is read as marks" {
+  expect from_drawing("\u{9b}31m_^", 10) == [2, 2, 2, 1, 3]
+}
+
 test "an escape sequence that is cut short hides no marks" {
   rest = each("", "[", "[31", "(", "山", "[3山")
   expect from_drawing("_\u{1b}{rest}", 10) == from_drawing("_{rest}", 10)
