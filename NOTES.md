@@ -27,8 +27,9 @@ The owner has settled these:
 6. A billion points take seconds, and the ridge is never held in memory all at once.
 7. When each column is a point, a mark that stands higher ranks higher, and marks that stand equally
    high rank equal.
-8. In a drawing with no blocks, Braille dots or curly quotes, the marks read as three evenly spaced
-   heights to a row, at any `--points`.
+8. A drawing with no blocks, Braille dots, curly quotes, lone carriage returns, cursor moves, zero bytes
+   or escapes that carry text keeps its signature, at any `--points`: its marks read as three evenly
+   spaced heights to a row.
 9. My drawing has the same signature whether its lines end in LF, CR LF or CR. Colors, titles and
    links never change it, with any of those.
 10. With `--best`, every stretch shown is a real match, and no match that a search leaves out should
