@@ -188,7 +188,11 @@ test "coloring a drawing line by line doesn't split its CR LF line ends" with sc
 const level_warning = "skyline: your scribble reads as level, so it matches only level ground. "
   + "Try marks such as _.-^ or another --points.\n"
 
-fn expect_printed(arguments: Str, stdout: Str, input: Str = "", stderr: Str = "") {
+const golden: [(Str, Str)] = embed "golden/"
+
+// Expects the whole output to be that of the named file in golden/.
+fn expect_printed(arguments: Str, name: Str, input: Str = "", stderr: Str = "") {
+  (_, stdout) = golden.first_where(((file, _)) => file == name) else panic("it's in golden/")
   with_tool(() => {
     write_file("ada.txt", ada)
     expect run_command(arguments, input: input) == CommandResult { exit_code: 0, stdout, stderr }
@@ -208,223 +212,42 @@ test "--best refuses bad input as it's refused without" with scenarios {
 }
 
 test "--best puts the greater span first, of equal likenesses" with scenarios {
-  stdout = """
-    Your signature ranks 2,5,3,4,1.
-                                   ⣰⣷⣄
-                                 ⢀⣾⣿⣿⣿⣷⣄
-                                ⣰⣿⣿⣿⣿⣿⣿⣿⣷⣄       ⣀⣤⣶⣄
-                              ⢀⣼⣿⣿⣿⣿⣿⣿⣿⣿⣿⣿⣷⣄ ⣀⣤⣶⣿⣿⣿⣿⣿⣷⣄
-                             ⣠⣿⣿⣿⣿⣿⣿⣿⣿⣿⣿⣿⣿⣿⣿⣿⣿⣿⣿⣿⣿⣿⣿⣿⣿⣿⣷⣄
-                            ⣼⣿⣿⣿⣿⣿⣿⣿⣿⣿⣿⣿⣿⣿⣿⣿⣿⣿⣿⣿⣿⣿⣿⣿⣿⣿⣿⣿⣿⣷⣄
-                            ⣿⣿⣿⣿⣿⣿⣿⣿⣿⣿⣿⣿⣿⣿⣿⣿⣿⣿⣿⣿⣿⣿⣿⣿⣿⣿⣿⣿⣿⣿⣿⣷
-
-    Found 769 matches in 200,000 points of range 74.
-
-    Match 1 starts at point 6,385. Likeness 98.9%.
-    ⣀                             ⢀⣴⣷⣦⡀
-    ⡀⠋⡒⠤⣄⡀                       ⣠⣿⣿⣿⣿⣿⣷⣄⡀         ⣀
-    ⡀⠂⡀⠂⡀⠊⡑⠢⡤⠤⡤⠤⡤⠤⡤⠤⡤⣀         ⣠⣾⣿⣿⣿⣿⣿⣿⣿⣿⣿⣦⣄ ⣀⣠⣤⣶⣾⣿⣿⣷⣦⡀                   ⢀⣀
-    ⡀⠂⡀⠂⡀⠂⡀⠂⡀⠂⡀⠂⡀⠂⡀⠂⡀⠂⡉⠒⡤⣀   ⢀⣾⣿⣿⣿⣿⣿⣿⣿⣿⣿⣿⣿⣿⣿⣿⣿⣿⣿⣿⣿⣿⣿⣿⣿⣿⣶⣄        ⢀⣀⠤⡤⠒⡒⠊⡉⠋⡁⠂⡑⠤⡀
-    ⡀⠂⡀⠂⡀⠂⡀⠂⡀⠂⡀⠂⡀⠂⡀⠂⡀⠂⡀⠂⡀⠂⡉⠒⣴⣿⣿⣿⣿⣿⣿⣿⣿⣿⣿⣿⣿⣿⣿⣿⣿⣿⣿⣿⣿⣿⣿⣿⣿⣿⣿⣿⣿⣷⣤⡀⢀⡠⡤⠒⡊⠃⡀⠂⡀⠂⡀⠂⡀⠂⡀⠂⡀⠂⡈⠢⡀
-    ⡀⠂⡀⠂⡀⠂⡀⠂⡀⠂⡀⠂⡀⠂⡀⠂⡀⠂⡀⠂⡀⠂⡀⠂⣿⣿⣿⣿⣿⣿⣿⣿⣿⣿⣿⣿⣿⣿⣿⣿⣿⣿⣿⣿⣿⣿⣿⣿⣿⣿⣿⣿⣿⣿⣿⣿⡁⠂⡀⠂⡀⠂⡀⠂⡀⠂⡀⠂⡀⠂⡀⠂⡀⠂⡀⠂⡈⠒⣄
-    ⡀⠂⡀⠂⡀⠂⡀⠂⡀⠂⡀⠂⡀⠂⡀⠂⡀⠂⡀⠂⡀⠂⡀⠂⣿⣿⣿⣿⣿⣿⣿⣿⣿⣿⣿⣿⣿⣿⣿⣿⣿⣿⣿⣿⣿⣿⣿⣿⣿⣿⣿⣿⣿⣿⣿⣿⡀⠂⡀⠂⡀⠂⡀⠂⡀⠂⡀⠂⡀⠂⡀⠂⡀⠂⡀⠂⡀⠂⡀⠓
-    Heights in meters: 1929 2115 1988 2041 1904
-
-    Match 2 starts at point 55,558. Likeness 98.9%.
-    ⡑⠢⣄⡀                           ⣴⣷⣄
-    ⡀⠂⡀⠊⡑⠤⣀   ⢀⣀⡤⠤⡒⠊⡑⢄           ⢠⣾⣿⣿⣿⣷⣄
-    ⡀⠂⡀⠂⡀⠂⡀⠋⡒⠋⡁⠂⡀⠂⡀⠂⡀⠂⡑⢄        ⣴⣿⣿⣿⣿⣿⣿⣿⣷⣄       ⣀⣤⣶⣄
-    ⡀⠂⡀⠂⡀⠂⡀⠂⡀⠂⡀⠂⡀⠂⡀⠂⡀⠂⡀⠂⡣⡀    ⢠⣾⣿⣿⣿⣿⣿⣿⣿⣿⣿⣿⣷⣄ ⣀⣤⣶⣿⣿⣿⣿⣿⣷⣄           ⢀⡠⡤⠔⡒⠒⡒⠊⡉⠋⡒⢄⡀
-    ⡀⠂⡀⠂⡀⠂⡀⠂⡀⠂⡀⠂⡀⠂⡀⠂⡀⠂⡀⠂⡀⠊⡢⡀ ⣴⣿⣿⣿⣿⣿⣿⣿⣿⣿⣿⣿⣿⣿⣿⣿⣿⣿⣿⣿⣿⣿⣿⣿⣿⣿⣷⣄      ⢀⡠⠒⡁⠂⡀⠂⡀⠂⡀⠂⡀⠂⡀⠂⡈⠒⣄
-    ⡀⠂⡀⠂⡀⠂⡀⠂⡀⠂⡀⠂⡀⠂⡀⠂⡀⠂⡀⠂⡀⠂⡀⠊⣾⣿⣿⣿⣿⣿⣿⣿⣿⣿⣿⣿⣿⣿⣿⣿⣿⣿⣿⣿⣿⣿⣿⣿⣿⣿⣿⣿⣿⣷⣄  ⡠⡔⠃⡀⠂⡀⠂⡀⠂⡀⠂⡀⠂⡀⠂⡀⠂⡀⠂⡀⠋⡢⢄
-    ⡀⠂⡀⠂⡀⠂⡀⠂⡀⠂⡀⠂⡀⠂⡀⠂⡀⠂⡀⠂⡀⠂⡀⠂⣿⣿⣿⣿⣿⣿⣿⣿⣿⣿⣿⣿⣿⣿⣿⣿⣿⣿⣿⣿⣿⣿⣿⣿⣿⣿⣿⣿⣿⣿⣿⣷⡉⠂⡀⠂⡀⠂⡀⠂⡀⠂⡀⠂⡀⠂⡀⠂⡀⠂⡀⠂⡀⠂⡀⠂
-    Heights in meters: 3880 3892 3883 3887 3878
-
-    """
-
-  expect_printed("--heights 2,9,4,6,1 --best --seed 74 --length 200000 --show 2", stdout)
+  expect_printed(
+    "--heights 2,9,4,6,1 --best --seed 74 --length 200000 --show 2",
+    "best_greater_span.txt",
+  )
 }
 
 test "--best puts the earlier match first, of equal likenesses and spans" with scenarios {
-  stdout = """
-    Your signature ranks 1,2,3.
-                                                     ⢀⣠⣴⣾⡇
-                                                 ⣀⣤⣴⣾⣿⣿⣿⣿⡇
-                                             ⣀⣤⣶⣿⣿⣿⣿⣿⣿⣿⣿⣿⡇
-                                        ⢀⣠⣴⣾⣿⣿⣿⣿⣿⣿⣿⣿⣿⣿⣿⣿⣿⡇
-                                    ⢀⣠⣴⣾⣿⣿⣿⣿⣿⣿⣿⣿⣿⣿⣿⣿⣿⣿⣿⣿⣿⡇
-                                ⢀⣠⣴⣾⣿⣿⣿⣿⣿⣿⣿⣿⣿⣿⣿⣿⣿⣿⣿⣿⣿⣿⣿⣿⣿⡇
-                              ⢰⣾⣿⣿⣿⣿⣿⣿⣿⣿⣿⣿⣿⣿⣿⣿⣿⣿⣿⣿⣿⣿⣿⣿⣿⣿⣿⡇
-
-    Found 3,587 matches in 20,000 points of range 11.
-
-    Match 1 starts at point 18,355. Likeness 100.0%.
-                                                        ⢀⣀⣀⣀⣀⣀⣀⣀        ⢀⣀⣀⡠⡤⠤⡤⠒⡒⠒⡉⠋
-                                                 ⣀⣠⣤⣴⣶⣾⣿⣿⡇⡀⠂⡀⠂⡀⠂⡉⠋⡉⠋⡉⠋⡉⠋⡁⠂⡀⠂⡀⠂⡀⠂⡀⠂⡀⠂
-                                         ⢀⣀⣠⣤⣶⣶⣿⣿⣿⣿⣿⣿⣿⣿⣿⣿⡇⡀⠂⡀⠂⡀⠂⡀⠂⡀⠂⡀⠂⡀⠂⡀⠂⡀⠂⡀⠂⡀⠂⡀⠂⡀⠂
-                                 ⢀⣀⣠⣤⣴⣶⣾⣿⣿⣿⣿⣿⣿⣿⣿⣿⣿⣿⣿⣿⣿⣿⣿⣿⡇⡀⠂⡀⠂⡀⠂⡀⠂⡀⠂⡀⠂⡀⠂⡀⠂⡀⠂⡀⠂⡀⠂⡀⠂⡀⠂
-                         ⢀⣀⡠⡤⠔⣲⣾⣿⣿⣿⣿⣿⣿⣿⣿⣿⣿⣿⣿⣿⣿⣿⣿⣿⣿⣿⣿⣿⣿⣿⣿⣿⡇⡀⠂⡀⠂⡀⠂⡀⠂⡀⠂⡀⠂⡀⠂⡀⠂⡀⠂⡀⠂⡀⠂⡀⠂⡀⠂
-              ⢀⣀⣀⣀⣀⠤⡤⠒⡒⠋⡉⠃⡀⠂⡀⠂⣸⣿⣿⣿⣿⣿⣿⣿⣿⣿⣿⣿⣿⣿⣿⣿⣿⣿⣿⣿⣿⣿⣿⣿⣿⣿⣿⡇⡀⠂⡀⠂⡀⠂⡀⠂⡀⠂⡀⠂⡀⠂⡀⠂⡀⠂⡀⠂⡀⠂⡀⠂⡀⠂
-    ⡒⠒⡒⠊⡉⠋⡉⠋⡉⠋⡁⠂⡀⠂⡀⠂⡀⠂⡀⠂⡀⠂⡀⠂⡀⠂⣸⣿⣿⣿⣿⣿⣿⣿⣿⣿⣿⣿⣿⣿⣿⣿⣿⣿⣿⣿⣿⣿⣿⣿⣿⣿⣿⡇⡀⠂⡀⠂⡀⠂⡀⠂⡀⠂⡀⠂⡀⠂⡀⠂⡀⠂⡀⠂⡀⠂⡀⠂⡀⠂
-    Heights in meters: 3640 3660 3680
-
-    Match 2 starts at point 8,364. Likeness 100.0%.
-                                                     ⢀⣠⣴⣾⡏⡉⠋⡑⠒⡒⠒⡒⠒⡒⠢⡤⠤⡤⠤⡤⠤⡤⠤⡤⠤⡤⠤⡤⠤⡤⠤
-    ⡢⢄                                           ⣀⣤⣴⣾⣿⣿⣿⣿⡇⡀⠂⡀⠂⡀⠂⡀⠂⡀⠂⡀⠂⡀⠂⡀⠂⡀⠂⡀⠂⡀⠂⡀⠂⡀⠂
-    ⡀⠂⡉⠢⣄                                    ⣀⣤⣶⣿⣿⣿⣿⣿⣿⣿⣿⣿⡇⡀⠂⡀⠂⡀⠂⡀⠂⡀⠂⡀⠂⡀⠂⡀⠂⡀⠂⡀⠂⡀⠂⡀⠂⡀⠂
-    ⡀⠂⡀⠂⡀⠋⡢⢄                            ⢀⣠⣴⣾⣿⣿⣿⣿⣿⣿⣿⣿⣿⣿⣿⣿⣿⡇⡀⠂⡀⠂⡀⠂⡀⠂⡀⠂⡀⠂⡀⠂⡀⠂⡀⠂⡀⠂⡀⠂⡀⠂⡀⠂
-    ⡀⠂⡀⠂⡀⠂⡀⠂⡉⠢⣄                     ⢀⣠⣴⣾⣿⣿⣿⣿⣿⣿⣿⣿⣿⣿⣿⣿⣿⣿⣿⣿⣿⡇⡀⠂⡀⠂⡀⠂⡀⠂⡀⠂⡀⠂⡀⠂⡀⠂⡀⠂⡀⠂⡀⠂⡀⠂⡀⠂
-    ⡀⠂⡀⠂⡀⠂⡀⠂⡀⠂⡀⠋⡢⢄⣀⣀⣀           ⢀⣠⣴⣾⣿⣿⣿⣿⣿⣿⣿⣿⣿⣿⣿⣿⣿⣿⣿⣿⣿⣿⣿⣿⣿⡇⡀⠂⡀⠂⡀⠂⡀⠂⡀⠂⡀⠂⡀⠂⡀⠂⡀⠂⡀⠂⡀⠂⡀⠂⡀⠂
-    ⡀⠂⡀⠂⡀⠂⡀⠂⡀⠂⡀⠂⡀⠂⡀⠂⡀⠋⡉⠋⡉⠋⡉⠓⡒⠒⣲⣾⣿⣿⣿⣿⣿⣿⣿⣿⣿⣿⣿⣿⣿⣿⣿⣿⣿⣿⣿⣿⣿⣿⣿⣿⣿⡇⡀⠂⡀⠂⡀⠂⡀⠂⡀⠂⡀⠂⡀⠂⡀⠂⡀⠂⡀⠂⡀⠂⡀⠂⡀⠂
-    Heights in meters: 629 644 659
-
-    Match 3 starts at point 8,860. Likeness 100.0%.
-                                                        ⢀⡀                       ⢀⡤⠊
-                                                  ⢀⣀⣤⣴⣶⣿⣿⡏⡑⠤⣀                  ⡠⡒⠃⡀⠂
-                                             ⣀⣠⣤⣶⣾⣿⣿⣿⣿⣿⣿⣿⡇⡀⠂⡀⠓⡢⣀            ⢀⠔⡉⠂⡀⠂⡀⠂
-                                       ⢀⣀⣤⣶⣾⣿⣿⣿⣿⣿⣿⣿⣿⣿⣿⣿⣿⣿⡇⡀⠂⡀⠂⡀⠂⡉⠢⣄      ⢀⡠⠊⡁⠂⡀⠂⡀⠂⡀⠂
-                                  ⣀⣠⣤⣶⣿⣿⣿⣿⣿⣿⣿⣿⣿⣿⣿⣿⣿⣿⣿⣿⣿⣿⣿⡇⡀⠂⡀⠂⡀⠂⡀⠂⡀⠋⡒⢄⡀⡠⡔⠃⡀⠂⡀⠂⡀⠂⡀⠂⡀⠂
-                        ⣀⣀⣀⣀⡠⠤⣤⣴⣶⣿⣿⣿⣿⣿⣿⣿⣿⣿⣿⣿⣿⣿⣿⣿⣿⣿⣿⣿⣿⣿⣿⣿⣿⡇⡀⠂⡀⠂⡀⠂⡀⠂⡀⠂⡀⠂⡈⠂⡀⠂⡀⠂⡀⠂⡀⠂⡀⠂⡀⠂
-    ⡉⠋⡉⠋⡉⠋⡉⠒⡒⠒⡒⠒⡒⠒⡒⠒⡉⠋⡉⠋⡀⠂⡀⠂⡀⠂⣸⣿⣿⣿⣿⣿⣿⣿⣿⣿⣿⣿⣿⣿⣿⣿⣿⣿⣿⣿⣿⣿⣿⣿⣿⣿⣿⡇⡀⠂⡀⠂⡀⠂⡀⠂⡀⠂⡀⠂⡀⠂⡀⠂⡀⠂⡀⠂⡀⠂⡀⠂⡀⠂
-    Heights in meters: 1426 1441 1456
-
-    """
-
-  expect_printed("--heights 1,2,3 --best --seed 11 --length 20000", stdout)
+  expect_printed("--heights 1,2,3 --best --seed 11 --length 20000", "best_earlier.txt")
 }
 
 test "--best finds level ground perfectly like a level drawing" with scenarios {
-  stdout = """
-    Your signature ranks 1,1,1,1,1.
-
-
-
-
-
-
-                            ⣶⣶⣶⣶⣶⣶⣶⣶⣶⣶⣶⣶⣶⣶⣶⣶⣶⣶⣶⣶⣶⣶⣶⣶⣶⣶⣶⣶⣶⣶⣶⣶
-
-    Found 1,957 matches in 200,000 points of range 1.
-
-    Match 1 starts at point 8,233. Likeness 100.0%.
-     ⣀⣀⠤⡤⠒⡒⠋⡉⠓⡒⠢⡤⢄⣀⡀
-    ⡉⠂⡀⠂⡀⠂⡀⠂⡀⠂⡀⠂⡀⠂⡀⠊⡑⠢⣄
-    ⡀⠂⡀⠂⡀⠂⡀⠂⡀⠂⡀⠂⡀⠂⡀⠂⡀⠂⡀⠋⡢⢄⡀
-    ⡀⠂⡀⠂⡀⠂⡀⠂⡀⠂⡀⠂⡀⠂⡀⠂⡀⠂⡀⠂⡀⠂⡈⠒⣤⣤⣤⣤⣤⣤⣤⣤⣤⣤⣤⣤⣤⣤⣤⣤⣤⣤⣤⣤⣤⣤⣤⣤⣤⣤⣤⣤⣤⣤⣤⣤⣄⡀
-    ⡀⠂⡀⠂⡀⠂⡀⠂⡀⠂⡀⠂⡀⠂⡀⠂⡀⠂⡀⠂⡀⠂⡀⠂⣿⣿⣿⣿⣿⣿⣿⣿⣿⣿⣿⣿⣿⣿⣿⣿⣿⣿⣿⣿⣿⣿⣿⣿⣿⣿⣿⣿⣿⣿⣿⣿⡀⠊⡑⠒⡤⣀                ⣀⠤
-    ⡀⠂⡀⠂⡀⠂⡀⠂⡀⠂⡀⠂⡀⠂⡀⠂⡀⠂⡀⠂⡀⠂⡀⠂⣿⣿⣿⣿⣿⣿⣿⣿⣿⣿⣿⣿⣿⣿⣿⣿⣿⣿⣿⣿⣿⣿⣿⣿⣿⣿⣿⣿⣿⣿⣿⣿⡀⠂⡀⠂⡀⠂⡉⠒⡒⠤⡤⣀⣀    ⢀⡠⠔⡒⠋⡀⠂
-    ⡀⠂⡀⠂⡀⠂⡀⠂⡀⠂⡀⠂⡀⠂⡀⠂⡀⠂⡀⠂⡀⠂⡀⠂⣿⣿⣿⣿⣿⣿⣿⣿⣿⣿⣿⣿⣿⣿⣿⣿⣿⣿⣿⣿⣿⣿⣿⣿⣿⣿⣿⣿⣿⣿⣿⣿⡀⠂⡀⠂⡀⠂⡀⠂⡀⠂⡀⠂⡀⠋⡉⠒⡊⠃⡀⠂⡀⠂⡀⠂
-    Heights in meters: 1093 1093 1093 1093 1093
-
-    Match 2 starts at point 8,475. Likeness 100.0%.
-    ⡉⠒⡢⠤⣄⣀
-    ⡀⠂⡀⠂⡀⠂⡉⠓⡒⠤⣄⣀⡀       ⣀⣀⡤⠔⣶⣶⣶⣶⣶⣶⣶⣶⣶⣶⣶⣶⣶⣶⣶⣶⣶⣶⣶⣶⣶⣶⣶⣶⣶⣶⣶⣶⣶⣶⣶⣶⡤⣀
-    ⡀⠂⡀⠂⡀⠂⡀⠂⡀⠂⡀⠂⡈⠋⡒⠢⡤⠒⡊⠋⡀⠂⡀⠂⣿⣿⣿⣿⣿⣿⣿⣿⣿⣿⣿⣿⣿⣿⣿⣿⣿⣿⣿⣿⣿⣿⣿⣿⣿⣿⣿⣿⣿⣿⣿⣿⡀⠂⡑⠢⣀
-    ⡀⠂⡀⠂⡀⠂⡀⠂⡀⠂⡀⠂⡀⠂⡀⠂⡀⠂⡀⠂⡀⠂⡀⠂⣿⣿⣿⣿⣿⣿⣿⣿⣿⣿⣿⣿⣿⣿⣿⣿⣿⣿⣿⣿⣿⣿⣿⣿⣿⣿⣿⣿⣿⣿⣿⣿⡀⠂⡀⠂⡀⠋⡢⢄⡀
-    ⡀⠂⡀⠂⡀⠂⡀⠂⡀⠂⡀⠂⡀⠂⡀⠂⡀⠂⡀⠂⡀⠂⡀⠂⣿⣿⣿⣿⣿⣿⣿⣿⣿⣿⣿⣿⣿⣿⣿⣿⣿⣿⣿⣿⣿⣿⣿⣿⣿⣿⣿⣿⣿⣿⣿⣿⡀⠂⡀⠂⡀⠂⡀⠂⡈⠋⡒⠒⡤⢄⣀
-    ⡀⠂⡀⠂⡀⠂⡀⠂⡀⠂⡀⠂⡀⠂⡀⠂⡀⠂⡀⠂⡀⠂⡀⠂⣿⣿⣿⣿⣿⣿⣿⣿⣿⣿⣿⣿⣿⣿⣿⣿⣿⣿⣿⣿⣿⣿⣿⣿⣿⣿⣿⣿⣿⣿⣿⣿⡀⠂⡀⠂⡀⠂⡀⠂⡀⠂⡀⠂⡀⠂⡀⠋⡑⠒⡤⠤⣀⡀
-    ⡀⠂⡀⠂⡀⠂⡀⠂⡀⠂⡀⠂⡀⠂⡀⠂⡀⠂⡀⠂⡀⠂⡀⠂⣿⣿⣿⣿⣿⣿⣿⣿⣿⣿⣿⣿⣿⣿⣿⣿⣿⣿⣿⣿⣿⣿⣿⣿⣿⣿⣿⣿⣿⣿⣿⣿⡀⠂⡀⠂⡀⠂⡀⠂⡀⠂⡀⠂⡀⠂⡀⠂⡀⠂⡀⠂⡀⠊⡉⠒
-    Heights in meters: 1043 1043 1043 1043 1043
-
-    """
-
-  expect_printed("--best --length 200000 --show 2", stdout, input: "-----\n", stderr: level_warning)
+  expect_printed(
+    "--best --length 200000 --show 2",
+    "best_level.txt",
+    input: "-----\n",
+    stderr: level_warning,
+  )
 }
 
 test "--best draws --heights as they're given, and never reduces them" with scenarios {
-  stdout = """
-    Your signature ranks 4,8,6,1,7,4,3,5,2,9.
-                                                            ⢠⡇
-                                                            ⣾⡇
-                                                           ⣸⣿⡇
-                                                          ⢠⣿⣿⡇
-                                                          ⣾⣿⣿⡇
-                          ⢠⣴⣶⣾⣿⣿⣿⣶⣶⣤⣀  ⢀⣠⣴⣶⣶⣤⣤⣤⣀⣀ ⢀⣀⣠⣤⣄⣀⡀⣸⣿⣿⣿⡇
-                          ⢸⣿⣿⣿⣿⣿⣿⣿⣿⣿⣿⣿⣾⣿⣿⣿⣿⣿⣿⣿⣿⣿⣿⣿⣿⣿⣿⣿⣿⣿⣿⣿⣿⣿⣿⡇
-
-    No match in 200,000 points of range 1. Try fewer points or another --seed.
-
-    """
-
-  expect_printed("--heights 5,9,7,1,8,5,3,6,2,40 --best --length 200000", stdout)
+  expect_printed("--heights 5,9,7,1,8,5,3,6,2,40 --best --length 200000", "best_heights.txt")
 }
 
 test "--best takes the widest heights" with scenarios {
-  stdout = """
-    Your signature ranks 1,3,2.
-                                          ⢀⣴⣿⣶⣤⣀
-                                        ⣠⣴⣿⣿⣿⣿⣿⣿⣿⣶⣤⣄⡀
-                                      ⣠⣾⣿⣿⣿⣿⣿⣿⣿⣿⣿⣿⣿⣿⣿⣷⣦⣄⡀
-                                    ⣠⣾⣿⣿⣿⣿⣿⣿⣿⣿⣿⣿⣿⣿⣿⣿⣿⣿⣿⣿⣿⡇
-                                 ⢀⣠⣾⣿⣿⣿⣿⣿⣿⣿⣿⣿⣿⣿⣿⣿⣿⣿⣿⣿⣿⣿⣿⣿⡇
-                               ⢀⣴⣿⣿⣿⣿⣿⣿⣿⣿⣿⣿⣿⣿⣿⣿⣿⣿⣿⣿⣿⣿⣿⣿⣿⣿⡇
-                              ⢰⣿⣿⣿⣿⣿⣿⣿⣿⣿⣿⣿⣿⣿⣿⣿⣿⣿⣿⣿⣿⣿⣿⣿⣿⣿⣿⡇
-
-    Found 2,396 matches in 20,000 points of range 1.
-
-    Match 1 starts at point 17,801. Likeness 99.9%.
-                                                                            ⣀⣀⡠⠤⡔⠒⡊⠋
-                                          ⢀⣤⣶⣤⣀⡀                    ⢀⣀⡤⠤⡒⠒⡉⠋⡀⠂⡀⠂⡀⠂⡀⠂
-                                        ⣠⣶⣿⣿⣿⣿⣿⣿⣿⣶⣤⣄⡀         ⢀⣀⡤⠔⡒⠋⡁⠂⡀⠂⡀⠂⡀⠂⡀⠂⡀⠂⡀⠂⡀⠂
-                                     ⣀⣴⣿⣿⣿⣿⣿⣿⣿⣿⣿⣿⣿⣿⣿⣿⣿⣶⣦⣄⣀⡤⠔⡒⠋⡁⠂⡀⠂⡀⠂⡀⠂⡀⠂⡀⠂⡀⠂⡀⠂⡀⠂⡀⠂⡀⠂
-    ⡒⠒⡒⠒⡒⠒⡒⠒⡒⠒⡒⠒⡒⠒⡢⠤⣀⣀            ⢀⣤⣾⣿⣿⣿⣿⣿⣿⣿⣿⣿⣿⣿⣿⣿⣿⣿⣿⣿⣿⣿⣿⡇⡀⠂⡀⠂⡀⠂⡀⠂⡀⠂⡀⠂⡀⠂⡀⠂⡀⠂⡀⠂⡀⠂⡀⠂⡀⠂
-    ⡀⠂⡀⠂⡀⠂⡀⠂⡀⠂⡀⠂⡀⠂⡀⠂⡀⠂⡉⠓⡒⠤⣄⣀⡀   ⣠⣶⣿⣿⣿⣿⣿⣿⣿⣿⣿⣿⣿⣿⣿⣿⣿⣿⣿⣿⣿⣿⣿⣿⣿⡇⡀⠂⡀⠂⡀⠂⡀⠂⡀⠂⡀⠂⡀⠂⡀⠂⡀⠂⡀⠂⡀⠂⡀⠂⡀⠂
-    ⡀⠂⡀⠂⡀⠂⡀⠂⡀⠂⡀⠂⡀⠂⡀⠂⡀⠂⡀⠂⡀⠂⡀⠂⡈⠋⣲⣿⣿⣿⣿⣿⣿⣿⣿⣿⣿⣿⣿⣿⣿⣿⣿⣿⣿⣿⣿⣿⣿⣿⣿⣿⣿⡇⡀⠂⡀⠂⡀⠂⡀⠂⡀⠂⡀⠂⡀⠂⡀⠂⡀⠂⡀⠂⡀⠂⡀⠂⡀⠂
-    Heights in meters: 2746 2808 2777
-
-    """
-
   expect_printed(
     "--heights=-9223372036854775808,9223372036854775807,0 --best --length 20000 --show 1",
-    stdout,
+    "best_widest.txt",
   )
 }
 
 test "--best doesn't reduce a drawing on a ridge with no points" with scenarios {
-  stdout = """
-    Your signature ranks 5,9,7,1,8,5,3,6,2,4.
-                              ⣼⡄
-                             ⣼⣿⣿⡄
-                            ⣰⣿⣿⣿⣿⡄
-                           ⢠⣿⣿⣿⣿⣿⣿⡄       ⡀
-                          ⢠⣿⣿⣿⣿⣿⣿⣿⣿⣄    ⢀⣾⣿⣷⣦⣄⣀⣀  ⢀⣠⣴⣦⡀      ⡀
-                          ⢸⣿⣿⣿⣿⣿⣿⣿⣿⣿⣷⡀ ⣴⣿⣿⣿⣿⣿⣿⣿⣿⣿⣿⣿⣿⣿⣿⣿⣦⡀ ⣀⣴⣿⡇
-                          ⢸⣿⣿⣿⣿⣿⣿⣿⣿⣿⣿⣿⣾⣿⣿⣿⣿⣿⣿⣿⣿⣿⣿⣿⣿⣿⣿⣿⣿⣿⣿⣾⣿⣿⣿⡇
-
-    No match in 0 points of range 1. Try fewer points or another --seed.
-
-    """
-
-  expect_printed("ada.txt --best --length 0", stdout)
+  expect_printed("ada.txt --best --length 0", "best_no_points.txt")
 }
 
 test "--best reduces a narrow drawing from the points that it really has" with scenarios {
-  stdout = """
-    No match at 45 points, so your scribble is reduced to 9.
-    Your signature ranks 6,9,4,3,8,2,7,1,5.
-                             ⢀⣾⡄
-                            ⢀⣾⣿⣿⡄
-                           ⢀⣾⣿⣿⣿⣷⡀
-                          ⢀⣾⣿⣿⣿⣿⣿⣷         ⣠⣦       ⣠⡀
-                          ⣾⣿⣿⣿⣿⣿⣿⣿⣧      ⣠⣾⣿⣿⣷⡄   ⢠⣾⣿⣿⣄      ⢀
-                          ⣿⣿⣿⣿⣿⣿⣿⣿⣿⣷⣶⣦⣤⣤⣾⣿⣿⣿⣿⣿⣿⣦⢀⣴⣿⣿⣿⣿⣿⣷⡄ ⢀⣤⣾⣿
-                          ⣿⣿⣿⣿⣿⣿⣿⣿⣿⣿⣿⣿⣿⣿⣿⣿⣿⣿⣿⣿⣿⣿⣿⣿⣿⣿⣿⣿⣿⣿⣿⣾⣿⣿⣿⣿
-
-    Found 1 match in 100,000 points of range 42.
-
-    Match 1 starts at point 75,413. Likeness 82.7%.
-                            ⣀⣴⣾⣆           ⢀⡄
-                         ⢀⣴⣾⣿⣿⣿⣿⣦         ⢀⣾⣿⡄      ⣠⡀           ⢀⣄
-          ⢀⡠⡔⠒⡒⠢⡤⠤⣄⣀  ⢀⡠⡊⠃⣿⣿⣿⣿⣿⣿⣿⣧⡀      ⢠⣿⣿⣿⣿⡄    ⣴⣿⣷⡀       ⢀⡠⡊⠃⡈⢆
-    ⡒⠒⡒⠒⡒⠊⡁⠂⡀⠂⡀⠂⡀⠂⡀⠂⡉⠒⡁⠂⡀⠂⣿⣿⣿⣿⣿⣿⣿⣿⣷⣀⡀   ⣰⣿⣿⣿⣿⣿⣿⡄ ⢠⣾⣿⣿⣿⣿⡄    ⢀⣴⡁⠂⡀⠂⡀⠊⣆
-    ⡀⠂⡀⠂⡀⠂⡀⠂⡀⠂⡀⠂⡀⠂⡀⠂⡀⠂⡀⠂⡀⠂⣿⣿⣿⣿⣿⣿⣿⣿⣿⣿⣿⣿⣷⣶⣿⣿⣿⣿⣿⣿⣿⣿⣴⣿⣿⣿⣿⣿⣿⣿⣆ ⣠⣶⣿⣿⡀⠂⡀⠂⡀⠂⡈⢆        ⡠⠢⣀
-    ⡀⠂⡀⠂⡀⠂⡀⠂⡀⠂⡀⠂⡀⠂⡀⠂⡀⠂⡀⠂⡀⠂⣿⣿⣿⣿⣿⣿⣿⣿⣿⣿⣿⣿⣿⣿⣿⣿⣿⣿⣿⣿⣿⣿⣿⣿⣿⣿⣿⣿⣿⣿⣿⣾⣿⣿⣿⣿⡀⠂⡀⠂⡀⠂⡀⠊⣆⣀   ⢀⡔⠊⡀⠂⡀⠓⡤⡀
-    ⡀⠂⡀⠂⡀⠂⡀⠂⡀⠂⡀⠂⡀⠂⡀⠂⡀⠂⡀⠂⡀⠂⣿⣿⣿⣿⣿⣿⣿⣿⣿⣿⣿⣿⣿⣿⣿⣿⣿⣿⣿⣿⣿⣿⣿⣿⣿⣿⣿⣿⣿⣿⣿⣿⣿⣿⣿⣿⡀⠂⡀⠂⡀⠂⡀⠂⡀⠂⡉⠋⡒⠃⡀⠂⡀⠂⡀⠂⡀⠊
-    Heights in meters: 2403 2413 2389 2386 2410 2382 2404 2379 2392
-
-    """
-
-  expect_printed("ada.txt --best --points 99 --seed 42 --length 100000 --show 1", stdout)
+  expect_printed("ada.txt --best --points 99 --seed 42 --length 100000 --show 1", "best_narrow.txt")
 }
 
 test "a reduced drawing prints what asking for that many points does, whatever is shown"
@@ -445,162 +268,33 @@ test "the points that were tried are written with commas" with scenarios {
 }
 
 test "--at draws a match from the point in its heading" with scenarios {
-  stdout = """
-    Your signature ranks 5,9,7,1,8,5,3,6,2,4.
-                             ⢀⣾⣶⣄         ⡀
-                            ⣠⣿⣿⣿⣿⣿⣦      ⢰⣿⣆
-                           ⣴⣿⣿⣿⣿⣿⣿⣿⣇    ⢠⣿⣿⣿⣷⡀      ⢠⣦
-                          ⢸⣿⣿⣿⣿⣿⣿⣿⣿⣿⡆   ⣾⣿⣿⣿⣿⣿⣦⣀   ⣰⣿⣿⣧⡀
-                          ⢸⣿⣿⣿⣿⣿⣿⣿⣿⣿⣿⡀ ⣸⣿⣿⣿⣿⣿⣿⣿⣿⣷⣄⣾⣿⣿⣿⣿⣷⡄  ⣠⣶⡇
-                          ⢸⣿⣿⣿⣿⣿⣿⣿⣿⣿⣿⣷⢰⣿⣿⣿⣿⣿⣿⣿⣿⣿⣿⣿⣿⣿⣿⣿⣿⣿⣿⣴⣿⣿⣿⡇
-                          ⢸⣿⣿⣿⣿⣿⣿⣿⣿⣿⣿⣿⣿⣿⣿⣿⣿⣿⣿⣿⣿⣿⣿⣿⣿⣿⣿⣿⣿⣿⣿⣿⣿⣿⣿⡇
-
-    Match at point 168,908,108 of range 1.
-                             ⣠⣾⣷⣦⣄⡀      ⢀⣄
-    ⣀          ⡠⣄⡀         ⣠⣾⣿⣿⣿⣿⣿⣿⣆    ⢀⣾⣿⣷⣦⡀       ⡀
-    ⡀⠋⡑⠢⣄     ⡔⠃⡀⠊⡑⠢⡀    ⡠⣺⣿⣿⣿⣿⣿⣿⣿⣿⣿⣧  ⣠⣿⣿⣿⣿⣿⣿⣷⣶⣤⣀⣤⣶⣿⣿⣦⣄   ⢀⣠⡤⣀
-    ⡀⠂⡀⠂⡀⠓⡄ ⢀⠎⡀⠂⡀⠂⡀⠂⡈⠓⣄⢀⡔⠃⣸⣿⣿⣿⣿⣿⣿⣿⣿⣿⣿⣷⣰⣿⣿⣿⣿⣿⣿⣿⣿⣿⣿⣿⣿⣿⣿⣿⣿⣿⣷⣴⣾⣿⣿⡇⡀⠋⡒⢄     ⡠⣢         ⡠⠊
-    ⡀⠂⡀⠂⡀⠂⡈⠢⡃⠂⡀⠂⡀⠂⡀⠂⡀⠂⡀⠃⡀⠂⣸⣿⣿⣿⣿⣿⣿⣿⣿⣿⣿⣿⣿⣿⣿⣿⣿⣿⣿⣿⣿⣿⣿⣿⣿⣿⣿⣿⣿⣿⣿⣿⣿⣿⣿⡇⡀⠂⡀⠂⡑⢄ ⢀⡜⠂⡀⠳⡀     ⡠⠊⡀⠂
-    ⡀⠂⡀⠂⡀⠂⡀⠂⡀⠂⡀⠂⡀⠂⡀⠂⡀⠂⡀⠂⡀⠂⣸⣿⣿⣿⣿⣿⣿⣿⣿⣿⣿⣿⣿⣿⣿⣿⣿⣿⣿⣿⣿⣿⣿⣿⣿⣿⣿⣿⣿⣿⣿⣿⣿⣿⣿⡇⡀⠂⡀⠂⡀⠂⡑⠃⡀⠂⡀⠂⡘⢄ ⢀⡔⠊⡀⠂⡀⠂
-    ⡀⠂⡀⠂⡀⠂⡀⠂⡀⠂⡀⠂⡀⠂⡀⠂⡀⠂⡀⠂⡀⠂⣸⣿⣿⣿⣿⣿⣿⣿⣿⣿⣿⣿⣿⣿⣿⣿⣿⣿⣿⣿⣿⣿⣿⣿⣿⣿⣿⣿⣿⣿⣿⣿⣿⣿⣿⡇⡀⠂⡀⠂⡀⠂⡀⠂⡀⠂⡀⠂⡀⠊⡊⠃⡀⠂⡀⠂⡀⠂
-    Heights in meters: 1431 1457 1445 1409 1451 1431 1422 1436 1414 1427
-
-    """
-
-  expect_printed("ada.txt --at 168,908,108", stdout)
+  expect_printed("ada.txt --at 168,908,108", "at_heading.txt")
 }
 
 test "--at with --best gives the likeness, even with --show 0" with scenarios {
-  stdout = """
-    Your signature ranks 5,9,7,1,8,5,3,6,2,4.
-                              ⣼⡄
-                             ⣼⣿⣿⡄
-                            ⣰⣿⣿⣿⣿⡄
-                           ⢠⣿⣿⣿⣿⣿⣿⡄       ⡀
-                          ⢠⣿⣿⣿⣿⣿⣿⣿⣿⣄    ⢀⣾⣿⣷⣦⣄⣀⣀  ⢀⣠⣴⣦⡀      ⡀
-                          ⢸⣿⣿⣿⣿⣿⣿⣿⣿⣿⣷⡀ ⣴⣿⣿⣿⣿⣿⣿⣿⣿⣿⣿⣿⣿⣿⣿⣿⣦⡀ ⣀⣴⣿⡇
-                          ⢸⣿⣿⣿⣿⣿⣿⣿⣿⣿⣿⣿⣾⣿⣿⣿⣿⣿⣿⣿⣿⣿⣿⣿⣿⣿⣿⣿⣿⣿⣿⣾⣿⣿⣿⡇
-
-    Match at point 970,343,838 of range 1. Likeness 88.4%.
-    ⡤⠤⡤⠤⣄      ⢀⡠⠤⡔⠒⡒⠢⡤⢄     ⣠⣾⣷⣦⣄⡀
-    ⡀⠂⡀⠂⡀⠓⡢⡀⣀⠔⡊⠃⡀⠂⡀⠂⡀⠂⡀⠂⡑⠢⡀⣠⣾⣿⣿⣿⣿⣿⣿⣦    ⢀⣴⣷⣦⣄⡀      ⢀⡀
-    ⡀⠂⡀⠂⡀⠂⡀⠊⡀⠂⡀⠂⡀⠂⡀⠂⡀⠂⡀⠂⡀⠂⣸⣿⣿⣿⣿⣿⣿⣿⣿⣿⣷⡄ ⣠⣿⣿⣿⣿⣿⣿⣿⣿⣶⣶⣾⣿⣿⣿⣷⣦⣀ ⣀⣤⣴⡦⣄    ⣀⡤⢄⡀
-    ⡀⠂⡀⠂⡀⠂⡀⠂⡀⠂⡀⠂⡀⠂⡀⠂⡀⠂⡀⠂⡀⠂⣸⣿⣿⣿⣿⣿⣿⣿⣿⣿⣿⣿⣾⣿⣿⣿⣿⣿⣿⣿⣿⣿⣿⣿⣿⣿⣿⣿⣿⣿⣿⣿⣿⣿⣿⡇⡀⠓⡢⠒⡉⠂⡀⠂⡈⠓⡢⡀
-    ⡀⠂⡀⠂⡀⠂⡀⠂⡀⠂⡀⠂⡀⠂⡀⠂⡀⠂⡀⠂⡀⠂⣸⣿⣿⣿⣿⣿⣿⣿⣿⣿⣿⣿⣿⣿⣿⣿⣿⣿⣿⣿⣿⣿⣿⣿⣿⣿⣿⣿⣿⣿⣿⣿⣿⣿⣿⡇⡀⠂⡀⠂⡀⠂⡀⠂⡀⠂⡀⠓⣄
-    ⡀⠂⡀⠂⡀⠂⡀⠂⡀⠂⡀⠂⡀⠂⡀⠂⡀⠂⡀⠂⡀⠂⣸⣿⣿⣿⣿⣿⣿⣿⣿⣿⣿⣿⣿⣿⣿⣿⣿⣿⣿⣿⣿⣿⣿⣿⣿⣿⣿⣿⣿⣿⣿⣿⣿⣿⣿⡇⡀⠂⡀⠂⡀⠂⡀⠂⡀⠂⡀⠂⡀⠣⣀
-    ⡀⠂⡀⠂⡀⠂⡀⠂⡀⠂⡀⠂⡀⠂⡀⠂⡀⠂⡀⠂⡀⠂⣸⣿⣿⣿⣿⣿⣿⣿⣿⣿⣿⣿⣿⣿⣿⣿⣿⣿⣿⣿⣿⣿⣿⣿⣿⣿⣿⣿⣿⣿⣿⣿⣿⣿⣿⡇⡀⠂⡀⠂⡀⠂⡀⠂⡀⠂⡀⠂⡀⠂⡀⠋⡉⠒⡒⠊⡉⠋
-    Heights in meters: 1576 1592 1584 1567 1585 1576 1574 1579 1568 1575
-
-    """
-
-  expect_printed("ada.txt --best --at 970343838 --show 0", stdout)
+  expect_printed("ada.txt --best --at 970343838 --show 0", "at_best.txt")
 }
 
 test "--at draws a match in a trillion points" with scenarios {
-  stdout = """
-    Your signature ranks 5,11,10,2,2,8,7,3,9,4,1,6.
-                             ⣼⣦⣄
-                            ⢠⣿⣿⣿⣷⡀
-                            ⣾⣿⣿⣿⣿⣧
-                           ⢰⣿⣿⣿⣿⣿⣿⣆      ⢀⣄⡀       ⣴⡄
-                           ⣿⣿⣿⣿⣿⣿⣿⣿⡄    ⢀⣾⣿⣿⣷⣦⡀   ⣼⣿⣿⣦       ⡀
-                          ⢸⣿⣿⣿⣿⣿⣿⣿⣿⣷   ⢀⣾⣿⣿⣿⣿⣿⣿⣦⡀⣼⣿⣿⣿⣿⣷⣀   ⣠⣾⡇
-                          ⢸⣿⣿⣿⣿⣿⣿⣿⣿⣿⣷⣶⣶⣾⣿⣿⣿⣿⣿⣿⣿⣿⣿⣿⣿⣿⣿⣿⣿⣿⣿⣷⣾⣿⣿⡇
-
-    Match at point 821,883,436,532 of range 1. Likeness 95.1%.
-                             ⣼⣶⣄⡀
-            ⣀⠔⣄⡀            ⣼⣿⣿⣿⣿⣆                 ⣴⣄
-      ⢀⠖⡒⠤⡤⠊⡀⠂⡀⠊⡢⡀         ⣼⣿⣿⣿⣿⣿⣿⣧     ⢀⣴⣿⣶⣤⣀   ⢀⣼⣿⣿⣷⡀      ⡀
-     ⢀⡎⠂⡀⠂⡀⠂⡀⠂⡀⠂⡀⠊⡒⢄    ⢀⠔⣺⣿⣿⣿⣿⣿⣿⣿⣿⣷⣀⣀⣀⣠⣾⣿⣿⣿⣿⣿⣿⣦⣄⣾⣿⣿⣿⣿⣿⣶⣤⣀⢀⣴⣾⡏⡢⢄             ⣀
-    ⢀⠎⡀⠂⡀⠂⡀⠂⡀⠂⡀⠂⡀⠂⡀⠂⡉⠋⡒⠊⡁⠂⣸⣿⣿⣿⣿⣿⣿⣿⣿⣿⣿⣿⣿⣿⣿⣿⣿⣿⣿⣿⣿⣿⣿⣿⣿⣿⣿⣿⣿⣿⣿⣿⣿⣿⣿⡇⡀⠂⡑⢄    ⡠⠢⡀  ⢀⡜⠂⡉⠋⡒⢄
-    ⡊⠂⡀⠂⡀⠂⡀⠂⡀⠂⡀⠂⡀⠂⡀⠂⡀⠂⡀⠂⡀⠂⣸⣿⣿⣿⣿⣿⣿⣿⣿⣿⣿⣿⣿⣿⣿⣿⣿⣿⣿⣿⣿⣿⣿⣿⣿⣿⣿⣿⣿⣿⣿⣿⣿⣿⣿⡇⡀⠂⡀⠂⡑⢄⡔⠋⡀⠂⡈⠢⡠⠃⡀⠂⡀⠂⡀⠊⡢⡀
-    ⡀⠂⡀⠂⡀⠂⡀⠂⡀⠂⡀⠂⡀⠂⡀⠂⡀⠂⡀⠂⡀⠂⣸⣿⣿⣿⣿⣿⣿⣿⣿⣿⣿⣿⣿⣿⣿⣿⣿⣿⣿⣿⣿⣿⣿⣿⣿⣿⣿⣿⣿⣿⣿⣿⣿⣿⣿⡇⡀⠂⡀⠂⡀⠂⡀⠂⡀⠂⡀⠂⡀⠂⡀⠂⡀⠂⡀⠂⡀⠓
-    Heights in meters: 1164 1196 1186 1156 1156 1176 1168 1157 1182 1161 1155 1167
-
-    """
-
-  expect_printed("ada.txt --best --points 12 --length 1000000000000 --at 821,883,436,532", stdout)
+  expect_printed(
+    "ada.txt --best --points 12 --length 1000000000000 --at 821,883,436,532",
+    "at_trillion.txt",
+  )
 }
 
 test "--at draws a match in a hundred trillion points" with scenarios {
-  stdout = """
-    Your signature ranks 2,5,3,4,1.
-                                  ⢀⣴⣷⣦⡀
-                                 ⣠⣾⣿⣿⣿⣿⣷⣄⡀        ⣀⣤⡀
-                               ⢀⣾⣿⣿⣿⣿⣿⣿⣿⣿⣿⣦⣄ ⣀⣤⣴⣾⣿⣿⣿⣿⣆
-                             ⢀⣴⣿⣿⣿⣿⣿⣿⣿⣿⣿⣿⣿⣿⣿⣿⣿⣿⣿⣿⣿⣿⣿⣿⣿⣷⣄
-                            ⣠⣾⣿⣿⣿⣿⣿⣿⣿⣿⣿⣿⣿⣿⣿⣿⣿⣿⣿⣿⣿⣿⣿⣿⣿⣿⣿⣿⣦⡀
-                            ⣿⣿⣿⣿⣿⣿⣿⣿⣿⣿⣿⣿⣿⣿⣿⣿⣿⣿⣿⣿⣿⣿⣿⣿⣿⣿⣿⣿⣿⣿⣆
-                            ⣿⣿⣿⣿⣿⣿⣿⣿⣿⣿⣿⣿⣿⣿⣿⣿⣿⣿⣿⣿⣿⣿⣿⣿⣿⣿⣿⣿⣿⣿⣿⣷
-
-    Match at point 98,765,432,110,414 of range 7.
-    ⣀⣀⣀⣀⡤⠤⡤⠤⡤⠤⡤⠤⣄⣀⣀⣀⡀             ⢀⣴⣷⣤⡀
-    ⡀⠂⡀⠂⡀⠂⡀⠂⡀⠂⡀⠂⡀⠂⡀⠂⡈⠢⡀          ⣠⣿⣿⣿⣿⣿⣦⣄
-    ⡀⠂⡀⠂⡀⠂⡀⠂⡀⠂⡀⠂⡀⠂⡀⠂⡀⠂⡈⠢⣄      ⣠⣾⣿⣿⣿⣿⣿⣿⣿⣿⣷⣄⡀    ⣀⣀⣠⣤⡀
-    ⡀⠂⡀⠂⡀⠂⡀⠂⡀⠂⡀⠂⡀⠂⡀⠂⡀⠂⡀⠂⡀⠓⣄  ⢀⣾⣿⣿⣿⣿⣿⣿⣿⣿⣿⣿⣿⣿⣿⣶⣾⣿⣿⣿⣿⣿⣿⣿⣦⡀
-    ⡀⠂⡀⠂⡀⠂⡀⠂⡀⠂⡀⠂⡀⠂⡀⠂⡀⠂⡀⠂⡀⠂⡀⠓⣴⣿⣿⣿⣿⣿⣿⣿⣿⣿⣿⣿⣿⣿⣿⣿⣿⣿⣿⣿⣿⣿⣿⣿⣿⣿⣿⣶⣄
-    ⡀⠂⡀⠂⡀⠂⡀⠂⡀⠂⡀⠂⡀⠂⡀⠂⡀⠂⡀⠂⡀⠂⡀⠂⣿⣿⣿⣿⣿⣿⣿⣿⣿⣿⣿⣿⣿⣿⣿⣿⣿⣿⣿⣿⣿⣿⣿⣿⣿⣿⣿⣿⣿⣷⣄   ⣀⡠⡤⠔⡒⠋⡉⠋⡒⠒⡒⠒⡤⠤⡤⠔⡒⠒⡒⠊⡉⠋
-    ⡀⠂⡀⠂⡀⠂⡀⠂⡀⠂⡀⠂⡀⠂⡀⠂⡀⠂⡀⠂⡀⠂⡀⠂⣿⣿⣿⣿⣿⣿⣿⣿⣿⣿⣿⣿⣿⣿⣿⣿⣿⣿⣿⣿⣿⣿⣿⣿⣿⣿⣿⣿⣿⣿⣿⣷⡊⠋⡀⠂⡀⠂⡀⠂⡀⠂⡀⠂⡀⠂⡀⠂⡀⠂⡀⠂⡀⠂⡀⠂
-    Heights in meters: 1495 1506 1498 1500 1491
-
-    """
-
   expect_printed(
     "--heights 2,9,4,6,1 --seed 7 --length 100000000000000 --threads 1 --at 98,765,432,110,414",
-    stdout,
+    "at_hundred_trillion.txt",
   )
 }
 
 test "--at draws a match at the start of the ridge" with scenarios {
-  stdout = """
-    Your signature ranks 1,3,2.
-                                          ⢀⣴⣿⣶⣤⣀
-                                        ⣠⣴⣿⣿⣿⣿⣿⣿⣿⣶⣤⣄⡀
-                                      ⣠⣾⣿⣿⣿⣿⣿⣿⣿⣿⣿⣿⣿⣿⣿⣷⣦⣄⡀
-                                    ⣠⣾⣿⣿⣿⣿⣿⣿⣿⣿⣿⣿⣿⣿⣿⣿⣿⣿⣿⣿⣿⡇
-                                 ⢀⣠⣾⣿⣿⣿⣿⣿⣿⣿⣿⣿⣿⣿⣿⣿⣿⣿⣿⣿⣿⣿⣿⣿⡇
-                               ⢀⣴⣿⣿⣿⣿⣿⣿⣿⣿⣿⣿⣿⣿⣿⣿⣿⣿⣿⣿⣿⣿⣿⣿⣿⣿⡇
-                              ⢰⣿⣿⣿⣿⣿⣿⣿⣿⣿⣿⣿⣿⣿⣿⣿⣿⣿⣿⣿⣿⣿⣿⣿⣿⣿⣿⡇
-
-    Match at point 0 of range 9.
-                                          ⢀⣴⣿⣷⣶⣦⣤⣄⣀⣀
-                                        ⣠⣴⣿⣿⣿⣿⣿⣿⣿⣿⣿⣿⣿⣿⣶⣶⣤⣄⡀
-                                      ⣠⣾⣿⣿⣿⣿⣿⣿⣿⣿⣿⣿⣿⣿⣿⣿⣿⣿⣿⡇⡈⠢⣄
-                                    ⣠⣾⣿⣿⣿⣿⣿⣿⣿⣿⣿⣿⣿⣿⣿⣿⣿⣿⣿⣿⣿⡇⡀⠂⡀⠋⡢⢄
-                                 ⢀⣠⣾⣿⣿⣿⣿⣿⣿⣿⣿⣿⣿⣿⣿⣿⣿⣿⣿⣿⣿⣿⣿⣿⡇⡀⠂⡀⠂⡀⠂⡑⠢⣀               ⢀⣀
-                               ⢀⣴⣿⣿⣿⣿⣿⣿⣿⣿⣿⣿⣿⣿⣿⣿⣿⣿⣿⣿⣿⣿⣿⣿⣿⣿⡇⡀⠂⡀⠂⡀⠂⡀⠂⡀⠓⡢⡀    ⣀⣀⡤⠤⡔⠒⡊⠋⡁⠂
-                              ⢰⣿⣿⣿⣿⣿⣿⣿⣿⣿⣿⣿⣿⣿⣿⣿⣿⣿⣿⣿⣿⣿⣿⣿⣿⣿⣿⡇⡀⠂⡀⠂⡀⠂⡀⠂⡀⠂⡀⠊⡑⠒⡉⠋⡀⠂⡀⠂⡀⠂⡀⠂⡀⠂
-    Heights in meters: 2266 2270 2269
-
-    """
-
-  expect_printed("--seed 9 --length 5000 --at 0", stdout, input: "_^-\n")
+  expect_printed("--seed 9 --length 5000 --at 0", "at_ridge_start.txt", input: "_^-\n")
 }
 
 test "--at draws a match that ends with the ridge" with scenarios {
-  stdout = """
-    Your signature ranks 2,5,3,4,1.
-                                  ⢀⣴⣷⣦⡀
-                                 ⣠⣾⣿⣿⣿⣿⣷⣄⡀        ⣀⣤⡀
-                               ⢀⣾⣿⣿⣿⣿⣿⣿⣿⣿⣿⣦⣄ ⣀⣤⣴⣾⣿⣿⣿⣿⣆
-                             ⢀⣴⣿⣿⣿⣿⣿⣿⣿⣿⣿⣿⣿⣿⣿⣿⣿⣿⣿⣿⣿⣿⣿⣿⣿⣷⣄
-                            ⣠⣾⣿⣿⣿⣿⣿⣿⣿⣿⣿⣿⣿⣿⣿⣿⣿⣿⣿⣿⣿⣿⣿⣿⣿⣿⣿⣿⣦⡀
-                            ⣿⣿⣿⣿⣿⣿⣿⣿⣿⣿⣿⣿⣿⣿⣿⣿⣿⣿⣿⣿⣿⣿⣿⣿⣿⣿⣿⣿⣿⣿⣆
-                            ⣿⣿⣿⣿⣿⣿⣿⣿⣿⣿⣿⣿⣿⣿⣿⣿⣿⣿⣿⣿⣿⣿⣿⣿⣿⣿⣿⣿⣿⣿⣿⣷
-
-    Match at point 545 of range 7.
-                                  ⢀⣴⣷⣦⣄
-                                ⣀⣴⣿⣿⣿⣿⣿⣿⣦⣄⡀
-                              ⣠⣾⣿⣿⣿⣿⣿⣿⣿⣿⣿⣿⣿⣶⣤⣤⣶⣶⣶⣶⣿⣿⣦⡀
-    ⡉⠋⡉⠋⡉⠋⡉⠋⡉⠋⡉⠋⡉⠋⡉⠋⡉⠓⡒⠒⡢⠤⡤⣀⣠⣾⣿⣿⣿⣿⣿⣿⣿⣿⣿⣿⣿⣿⣿⣿⣿⣿⣿⣿⣿⣿⣿⣿⣿⣿⣦⡀
-    ⡀⠂⡀⠂⡀⠂⡀⠂⡀⠂⡀⠂⡀⠂⡀⠂⡀⠂⡀⠂⡀⠂⡀⠂⣿⣿⣿⣿⣿⣿⣿⣿⣿⣿⣿⣿⣿⣿⣿⣿⣿⣿⣿⣿⣿⣿⣿⣿⣿⣿⣿⣿⣄
-    ⡀⠂⡀⠂⡀⠂⡀⠂⡀⠂⡀⠂⡀⠂⡀⠂⡀⠂⡀⠂⡀⠂⡀⠂⣿⣿⣿⣿⣿⣿⣿⣿⣿⣿⣿⣿⣿⣿⣿⣿⣿⣿⣿⣿⣿⣿⣿⣿⣿⣿⣿⣿⣿⣷⣄
-    ⡀⠂⡀⠂⡀⠂⡀⠂⡀⠂⡀⠂⡀⠂⡀⠂⡀⠂⡀⠂⡀⠂⡀⠂⣿⣿⣿⣿⣿⣿⣿⣿⣿⣿⣿⣿⣿⣿⣿⣿⣿⣿⣿⣿⣿⣿⣿⣿⣿⣿⣿⣿⣿⣿⣿⣷
-    Heights in meters: 3155 3163 3158 3159 3150
-
-    """
-
-  expect_printed("--heights 2,9,4,6,1 --seed 7 --length 550 --at 545", stdout)
+  expect_printed("--heights 2,9,4,6,1 --seed 7 --length 550 --at 545", "at_ridge_end.txt")
 }
 
 test "--help lists --at" with scenarios {
@@ -692,53 +386,19 @@ test "--at shows each match just as the search did" with scenarios {
 }
 
 test "a zigzag that is averaged level gets a warning" with scenarios {
-  stdout = """
-    Your signature ranks 1,1,1,1,1,1,1,1,1,1.
-
-
-
-
-
-
-                          ⢰⣶⣶⣶⣶⣶⣶⣶⣶⣶⣶⣶⣶⣶⣶⣶⣶⣶⣶⣶⣶⣶⣶⣶⣶⣶⣶⣶⣶⣶⣶⣶⣶⣶⣶⡆
-
-    Found 1,759 matches in 200,000 points of range 1.
-
-    Match 1 starts at point 22,492. Likeness 100.0%.
-    ⢀⡠⡔⠊⡑⠢⣄⡀
-    ⡁⠂⡀⠂⡀⠂⡀⠊⣢
-    ⡀⠂⡀⠂⡀⠂⡀⠂⡀⠓⣄
-    ⡀⠂⡀⠂⡀⠂⡀⠂⡀⠂⡈⠢⡤⠤⡤⠤⣀
-    ⡀⠂⡀⠂⡀⠂⡀⠂⡀⠂⡀⠂⡀⠂⡀⠂⡀⠋⡒⢄
-    ⡀⠂⡀⠂⡀⠂⡀⠂⡀⠂⡀⠂⡀⠂⡀⠂⡀⠂⡀⠂⡑⢄
-    ⡀⠂⡀⠂⡀⠂⡀⠂⡀⠂⡀⠂⡀⠂⡀⠂⡀⠂⡀⠂⡀⠂⣱⣶⣶⣶⣶⣶⣶⣶⣶⣶⣶⣶⣶⣶⣶⣶⣶⣶⣶⣶⣶⣶⣶⣶⣶⣶⣶⣶⣶⣶⣶⣶⣶⣶⣶⡖⡒⠒⡒⠒⡒⠒⡒⠒⡒⠒⡒⠒⡒⠒⡒⠒⡒⠒⡒⠒⡒⠒
-    Heights in meters: 0 0 0 0 0 0 0 0 0 0
-
-    """
-
   zigzag = "_^".repeat(10) + "\n"
-  expect_printed("--best --length 200000 --show 1", stdout, input: zigzag, stderr: level_warning)
+  expect_printed(
+    "--best --length 200000 --show 1",
+    "level_averaged.txt",
+    input: zigzag,
+    stderr: level_warning,
+  )
 }
 
 test "a drawing that is level only once it's reduced gets a warning" with scenarios {
-  stdout = """
-    No match at 32 points, so your scribble is reduced to 16.
-    Your signature ranks 1,1,1,1,1,1,1,1,1,1,1,1,1,1,1,1.
-
-
-
-
-
-
-                         ⢰⣶⣶⣶⣶⣶⣶⣶⣶⣶⣶⣶⣶⣶⣶⣶⣶⣶⣶⣶⣶⣶⣶⣶⣶⣶⣶⣶⣶⣶⣶⣶⣶⣶⣶⣶⣶⡆
-
-    Found 1,705 matches in 200,000 points of range 1.
-
-    """
-
   zigzag = "_^".repeat(16) + "\n"
   arguments = "--best --points 32 --length 200000 --show 0"
-  expect_printed(arguments, stdout, input: zigzag, stderr: level_warning)
+  expect_printed(arguments, "level_reduced.txt", input: zigzag, stderr: level_warning)
 }
 
 test "level --heights get no warning" with scenarios {
