@@ -1,8 +1,69 @@
-// These tests run the real main on a simulated machine.
+// These tests run the real main on a simulated machine. The helpers come first, and then the tests
+// by subject.
 import server/scenarios { CommandResult, run_command, write_file }
 import ./model { slow_matches }
 
+const ada = """
+        /\\
+       /  \\              |
+      /    \\             |
+     /------\\        .--.|      .--.
+    /        \\      (    |     (    |      _.-'
+  _/          \\____/ `--' \\___/ `--' \\__.-'
+
+  """
+
+const level_warning = "skyline: your scribble reads as level, so it matches only level ground. "
+  + "Try marks such as _.-^ or another --points.\n"
+
+// Whole outputs, each with the name of its file.
+const golden: [(Str, Str)] = embed "golden/"
+
+// Each way to ask for an answer.
+table Mode | options: Str {
+  first    | ""
+  best     | "--best"
+  at       | "--at 0"
+  best_at  | "--best --at 0"
+}
+
+type Few = Int where 1 <= it <= 6
+
 fn with_tool(scene: fn()) { scenarios.run(main, autostart: false, scene) }
+
+// Expects the whole output to be that of the named file in golden/.
+fn expect_printed(arguments: Str, name: Str, input: Str = "", stderr: Str = "") {
+  (_, stdout) = golden.first_where(((file, _)) => file == name) else panic("it's in golden/")
+  with_tool(() => {
+    write_file("ada.txt", ada)
+    expect run_command(arguments, input: input) == CommandResult { exit_code: 0, stdout, stderr }
+  })
+}
+
+// Expects the drawing, from a file or from standard input, to print just what its ranks do.
+fn expect_searched_as(drawing: Str, points: Int, ranks: Str, found: Str) {
+  with_tool(() => {
+    options = "--length 200000 --show 1"
+    expected = run_command("--heights {ranks} {options}")
+    expect expected.stdout.contains("\n{found} in 200,000 points of range 1.")
+    expect run_command("--points {points} {options}", input: drawing) == expected
+    write_file("drawing", drawing)
+    expect run_command("drawing --points {points} {options}") == expected
+  })
+}
+
+// Expects the drawing, from a file or from standard input, to print just this message.
+fn expect_refused(drawing: Str, message: Str) {
+  refusal = CommandResult { exit_code: 2, stderr: "skyline: {message}\n" }
+  with_tool(() => {
+    options = "--length 200000 --show 0"
+    expect run_command(options, input: drawing) == refusal
+    write_file("drawing", drawing)
+    expect run_command("drawing {options}") == refusal
+  })
+}
+
+// ---- The plain search ----
 
 test "it reports what the slow way finds in the same terrain" with scenarios {
   seed = each(u64(0), 2, u64.max_value())
@@ -30,24 +91,21 @@ test "finding nothing isn't an error" with scenarios {
   })
 }
 
-test "a bad option exits with 2, and names the option" with scenarios {
-  (arguments, option) = each(
-    ("--heights 1,x", "--heights"),
-    ("--heights 1,2 drawing", "--heights"),
-    ("--heights 1,2 --points 5", "--heights"),
-    ("--points 0", "--points"),
-    ("--heights 1,2 --length -1", "--length"),
-    ("--heights 1,2 --length 9223372036854775807", "--length"),
-    ("--heights 1,2 --seed -1", "--seed"),
-    ("--heights 1,2 --show -1", "--show"),
-    ("--heights 1,2 --threads 0", "--threads"),
-  )
-
+test "a match is drawn in its real surroundings, up to the ends of the ridge" with scenarios {
+  ridge = terrain.heights(1, 0, 12)
+  start = each(0, 1, 4, 7, 8)
+  stretch = ridge[start..start + 4]
+  before = ridge[..start].last_items(3)
+  after = ridge[start + 4..].first_items(3)
+  drawn = picture.draw(Scene { before, stretch, after }, 80)
+  list = stretch.map(height => "{height}").join(",")
   with_tool(() => {
-    result = run_command(arguments)
-    expect result.exit_code == 2 and result.stdout == "" and result.stderr.contains(option)
+    output = run_command("--heights {list} --length 12 --show 12").stdout
+    expect output.contains("starts at point {start}.\n{drawn}\n")
   })
 }
+
+// ---- Reading a drawing ----
 
 test "a drawing, from a file or from standard input, is searched for as its heights"
     with scenarios {
@@ -58,18 +116,6 @@ test "a drawing, from a file or from standard input, is searched for as its heig
     expect run_command("drawing --length 500") == expected
     expect run_command("--length 500", input: "_^-") == expected
     expect run_command("- --points 3 --length 500", input: "__^^--") == expected
-  })
-}
-
-// Expects the drawing, from a file or from standard input, to print just what its ranks do.
-fn expect_searched_as(drawing: Str, points: Int, ranks: Str, found: Str) {
-  with_tool(() => {
-    options = "--length 200000 --show 1"
-    expected = run_command("--heights {ranks} {options}")
-    expect expected.stdout.contains("\n{found} in 200,000 points of range 1.")
-    expect run_command("--points {points} {options}", input: drawing) == expected
-    write_file("drawing", drawing)
-    expect run_command("drawing --points {points} {options}") == expected
   })
 }
 
@@ -109,74 +155,6 @@ test "a title, a link or a palette setting isn't part of a drawing" with scenari
   expect_searched_as(drawing, 10, ranks, found)
 }
 
-// Expects the drawing, from a file or from standard input, to print just this message.
-fn expect_refused(drawing: Str, message: Str) {
-  refusal = CommandResult { exit_code: 2, stderr: "skyline: {message}\n" }
-  with_tool(() => {
-    options = "--length 200000 --show 0"
-    expect run_command(options, input: drawing) == refusal
-    write_file("drawing", drawing)
-    expect run_command("drawing {options}") == refusal
-  })
-}
-
-test "a drawing that is only a title is blank" with scenarios {
-  expect_refused("\u{1b}]0;title\u{7}\n", "the scribble is blank")
-}
-
-test "a drawing with an escape that never ends exits with 2" with scenarios {
-  expect_refused("_.-^-._\n\u{1b}]0;me@box: ~\n", "the scribble has an escape that never ends")
-}
-
-test "a drawing in UTF-16 with no byte order mark exits with 2" with scenarios {
-  drawing = "  /\\\r\n /  \\\r\n/    \\\r\n".char_list().map(symbol => "{symbol}\u{0}").join("")
-  expect_refused(drawing, "the scribble isn't UTF-8 text")
-}
-
-test "a drawing that moves the cursor exits with 2, even if it's otherwise blank" with scenarios {
-  drawing = each(
-    "\u{1b}[2C/\\\n\u{1b}[1C/\u{1b}[2C\\\n/\u{1b}[4C\\\n",
-    "_.-x\u{8}^-._\n",
-    "\u{1b}[H",
-    " \u{8}\n",
-  )
-
-  expect_refused(drawing, "the scribble moves the cursor, so draw it with spaces instead")
-}
-
-test "a scribble that is blank or missing exits with 2" with scenarios {
-  with_tool(() => {
-    expect run_command("", input: " \n")
-      == CommandResult { exit_code: 2, stderr: "skyline: the scribble is blank\n" }
-    expect run_command("lost")
-      == CommandResult { exit_code: 2, stderr: "skyline: \"lost\": no such file or folder\n" }
-  })
-}
-
-test "a match is drawn in its real surroundings, up to the ends of the ridge" with scenarios {
-  ridge = terrain.heights(1, 0, 12)
-  start = each(0, 1, 4, 7, 8)
-  stretch = ridge[start..start + 4]
-  before = ridge[..start].last_items(3)
-  after = ridge[start + 4..].first_items(3)
-  drawn = picture.draw(Scene { before, stretch, after }, 80)
-  list = stretch.map(height => "{height}").join(",")
-  with_tool(() => {
-    output = run_command("--heights {list} --length 12 --show 12").stdout
-    expect output.contains("starts at point {start}.\n{drawn}\n")
-  })
-}
-
-const ada = """
-        /\\
-       /  \\              |
-      /    \\             |
-     /------\\        .--.|      .--.
-    /        \\      (    |     (    |      _.-'
-  _/          \\____/ `--' \\___/ `--' \\__.-'
-
-  """
-
 test "coloring a drawing line by line doesn't split its CR LF line ends" with scenarios {
   ends = ["\n", "\r\n", "\n", "\u{1b}]0;x\u{7}\n", "\n", "\n"]
   var drawing = ""
@@ -185,31 +163,7 @@ test "coloring a drawing line by line doesn't split its CR LF line ends" with sc
   expect_searched_as(drawing, 10, "5,9,7,1,8,5,3,6,2,4", "No match")
 }
 
-const level_warning = "skyline: your scribble reads as level, so it matches only level ground. "
-  + "Try marks such as _.-^ or another --points.\n"
-
-const golden: [(Str, Str)] = embed "golden/"
-
-// Expects the whole output to be that of the named file in golden/.
-fn expect_printed(arguments: Str, name: Str, input: Str = "", stderr: Str = "") {
-  (_, stdout) = golden.first_where(((file, _)) => file == name) else panic("it's in golden/")
-  with_tool(() => {
-    write_file("ada.txt", ada)
-    expect run_command(arguments, input: input) == CommandResult { exit_code: 0, stdout, stderr }
-  })
-}
-
-test "--help lists --best" with scenarios {
-  with_tool(() => { expect run_command("--help").stdout.contains("--best") })
-}
-
-test "--best refuses bad input as it's refused without" with scenarios {
-  arguments = each("--heights 1,x", "--heights 1,2 --points 5", "--points 0", "lost", "-")
-  with_tool(() => {
-    refusal = run_command(arguments)
-    expect refusal.exit_code == 2 and run_command("{arguments} --best") == refusal
-  })
-}
+// ---- --best ----
 
 test "--best puts the greater span first, of equal likenesses" with scenarios {
   expect_printed(
@@ -267,6 +221,8 @@ test "the points that were tried are written with commas" with scenarios {
   })
 }
 
+// ---- --at ----
+
 test "--at draws a match from the point in its heading" with scenarios {
   expect_printed("ada.txt --at 168,908,108", "at_heading.txt")
 }
@@ -295,37 +251,6 @@ test "--at draws a match at the start of the ridge" with scenarios {
 
 test "--at draws a match that ends with the ridge" with scenarios {
   expect_printed("--heights 2,9,4,6,1 --seed 7 --length 550 --at 545", "at_ridge_end.txt")
-}
-
-test "--help lists --at" with scenarios {
-  with_tool(() => { expect run_command("--help").stdout.contains("--at POINT") })
-}
-
-test "a POINT that is badly written exits with 2, and names --at" with scenarios {
-  arguments = each("--at 16,8908,108", "--at -1", "--at x", "--at=", "--at")
-  with_tool(() => {
-    write_file("ada.txt", ada)
-    result = run_command("ada.txt {arguments}")
-    expect result.exit_code == 2 and result.stdout == ""
-    expect result.stderr.contains("--at") and not result.stderr.contains("--length")
-  })
-}
-
-test "a POINT at or past the end of the ridge exits with 2, and names --length" with scenarios {
-  arguments = each(
-    "--best --points 12 --at 821,883,436,532",
-    "--at 1,000,000,000",
-    "--length 550 --at 550",
-    "--length 0 --at 0",
-    "--length {Size.largest()} --at {Size.largest()}",
-    "--length {Size.largest()} --at 99,999,999,999,999,999,999",
-  )
-
-  with_tool(() => {
-    write_file("ada.txt", ada)
-    result = run_command("ada.txt {arguments}")
-    expect result.exit_code == 2 and result.stdout == "" and result.stderr.contains("--length")
-  })
 }
 
 test "--at draws only the signature if no match starts there" with scenarios {
@@ -385,6 +310,8 @@ test "--at shows each match just as the search did" with scenarios {
   })
 }
 
+// ---- The warning about a level drawing ----
+
 test "a zigzag that is averaged level gets a warning" with scenarios {
   zigzag = "_^".repeat(10) + "\n"
   expect_printed(
@@ -401,14 +328,6 @@ test "a drawing that is level only once it's reduced gets a warning" with scenar
   expect_printed(arguments, "level_reduced.txt", input: zigzag, stderr: level_warning)
 }
 
-test "level --heights get no warning" with scenarios {
-  arguments = "--heights {each("7", "3,3,3")} {each("", "--best", "--at 0", "--best --at 0")}"
-  with_tool(() => {
-    result = run_command("{arguments} --length 100")
-    expect result.exit_code == 0 and result.stderr == ""
-  })
-}
-
 test "a drawing that is level only until it's reduced gets no warning" with scenarios {
   with_tool(() => {
     options = "--points 3 --length 2"
@@ -419,14 +338,13 @@ test "a drawing that is level only until it's reduced gets no warning" with scen
   })
 }
 
-table Mode | options: Str {
-  first    | ""
-  best     | "--best"
-  at       | "--at 0"
-  best_at  | "--best --at 0"
+test "level --heights get no warning" with scenarios {
+  arguments = "--heights {each("7", "3,3,3")} {each("", "--best", "--at 0", "--best --at 0")}"
+  with_tool(() => {
+    result = run_command("{arguments} --length 100")
+    expect result.exit_code == 0 and result.stderr == ""
+  })
 }
-
-type Few = Int where 1 <= it <= 6
 
 test "a drawing gets the warning just when the ranks printed for it are all 1" (
   first: u8,
@@ -444,5 +362,104 @@ test "a drawing gets the warning just when the ranks printed for it are all 1" (
       is_level = ranks.split(',').all(rank => rank == "1")
       expect result.exit_code == 0 and result.stderr == if is_level { level_warning } else { "" }
     }
+  })
+}
+
+// ---- --help ----
+
+test "--help lists --best" with scenarios {
+  with_tool(() => { expect run_command("--help").stdout.contains("--best") })
+}
+
+test "--help lists --at" with scenarios {
+  with_tool(() => { expect run_command("--help").stdout.contains("--at POINT") })
+}
+
+// ---- Refusals ----
+
+test "a bad option exits with 2, and names the option" with scenarios {
+  (arguments, option) = each(
+    ("--heights 1,x", "--heights"),
+    ("--heights 1,2 drawing", "--heights"),
+    ("--heights 1,2 --points 5", "--heights"),
+    ("--points 0", "--points"),
+    ("--heights 1,2 --length -1", "--length"),
+    ("--heights 1,2 --length 9223372036854775807", "--length"),
+    ("--heights 1,2 --seed -1", "--seed"),
+    ("--heights 1,2 --show -1", "--show"),
+    ("--heights 1,2 --threads 0", "--threads"),
+  )
+
+  with_tool(() => {
+    result = run_command(arguments)
+    expect result.exit_code == 2 and result.stdout == "" and result.stderr.contains(option)
+  })
+}
+
+test "a POINT that is badly written exits with 2, and names --at" with scenarios {
+  arguments = each("--at 16,8908,108", "--at -1", "--at x", "--at=", "--at")
+  with_tool(() => {
+    write_file("ada.txt", ada)
+    result = run_command("ada.txt {arguments}")
+    expect result.exit_code == 2 and result.stdout == ""
+    expect result.stderr.contains("--at") and not result.stderr.contains("--length")
+  })
+}
+
+test "a POINT at or past the end of the ridge exits with 2, and names --length" with scenarios {
+  arguments = each(
+    "--best --points 12 --at 821,883,436,532",
+    "--at 1,000,000,000",
+    "--length 550 --at 550",
+    "--length 0 --at 0",
+    "--length {Size.largest()} --at {Size.largest()}",
+    "--length {Size.largest()} --at 99,999,999,999,999,999,999",
+  )
+
+  with_tool(() => {
+    write_file("ada.txt", ada)
+    result = run_command("ada.txt {arguments}")
+    expect result.exit_code == 2 and result.stdout == "" and result.stderr.contains("--length")
+  })
+}
+
+test "a scribble that is blank or missing exits with 2" with scenarios {
+  with_tool(() => {
+    expect run_command("", input: " \n")
+      == CommandResult { exit_code: 2, stderr: "skyline: the scribble is blank\n" }
+    expect run_command("lost")
+      == CommandResult { exit_code: 2, stderr: "skyline: \"lost\": no such file or folder\n" }
+  })
+}
+
+test "a drawing that is only a title is blank" with scenarios {
+  expect_refused("\u{1b}]0;title\u{7}\n", "the scribble is blank")
+}
+
+test "a drawing in UTF-16 with no byte order mark exits with 2" with scenarios {
+  drawing = "  /\\\r\n /  \\\r\n/    \\\r\n".char_list().map(symbol => "{symbol}\u{0}").join("")
+  expect_refused(drawing, "the scribble isn't UTF-8 text")
+}
+
+test "a drawing that moves the cursor exits with 2, even if it's otherwise blank" with scenarios {
+  drawing = each(
+    "\u{1b}[2C/\\\n\u{1b}[1C/\u{1b}[2C\\\n/\u{1b}[4C\\\n",
+    "_.-x\u{8}^-._\n",
+    "\u{1b}[H",
+    " \u{8}\n",
+  )
+
+  expect_refused(drawing, "the scribble moves the cursor, so draw it with spaces instead")
+}
+
+test "a drawing with an escape that never ends exits with 2" with scenarios {
+  expect_refused("_.-^-._\n\u{1b}]0;me@box: ~\n", "the scribble has an escape that never ends")
+}
+
+test "--best refuses bad input as it's refused without" with scenarios {
+  arguments = each("--heights 1,x", "--heights 1,2 --points 5", "--points 0", "lost", "-")
+  with_tool(() => {
+    refusal = run_command(arguments)
+    expect refusal.exit_code == 2 and run_command("{arguments} --best") == refusal
   })
 }
