@@ -3,15 +3,7 @@
 import server/scenarios { CommandResult, run_command, write_file }
 import ./model { slow_matches }
 
-const ada = """
-        /\\
-       /  \\              |
-      /    \\             |
-     /------\\        .--.|      .--.
-    /        \\      (    |     (    |      _.-'
-  _/          \\____/ `--' \\___/ `--' \\__.-'
-
-  """
+const ada: Str = embed "../examples/ada.txt"
 
 const level_warning = "skyline: your scribble reads as level, so it matches only level ground. "
   + "Try marks such as _.-^ or another --points.\n"

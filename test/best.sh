@@ -5,14 +5,7 @@ set -eu
 # This limits each run's seconds of processor time, which a busy machine doesn't add to.
 ulimit -t 90
 
-cat > scribble <<'END'
-      /\
-     /  \              |
-    /    \             |
-   /------\        .--.|      .--.
-  /        \      (    |     (    |      _.-'
-_/          \____/ `--' \___/ `--' \__.-'
-END
+ada="$(dirname "$0")/../examples/ada.txt"
 
 cat > expected <<'END'
 Found 9 matches in 1,000,000,000 points of range 1.
@@ -24,12 +17,12 @@ Match 3 starts at point 785,366,651. Likeness 86.0%.
 Heights in meters: 2202 2274 2254 2163 2272 2202 2187 2211 2168 2193
 END
 
-"$PROGRAM" scribble --best | grep -E '^(Found|Match|Heights)' | cmp - expected
+"$PROGRAM" "$ada" --best | grep -E '^(Found|Match|Heights)' | cmp - expected
 
 # A reduced scribble prints one more line, and then what asking for that many points does.
 echo "No match at 14 points, so your scribble is reduced to 11." > expected
-"$PROGRAM" scribble --best --points 11 >> expected
-"$PROGRAM" scribble --best --points 14 | cmp - expected
+"$PROGRAM" "$ada" --best --points 11 >> expected
+"$PROGRAM" "$ada" --best --points 14 | cmp - expected
 
 # Nearly half of all windows match, and all of those are perfect.
 "$PROGRAM" --heights 1,2 --best > out

@@ -3,14 +3,7 @@
 # plain search, which generates every point and has no sieve.
 set -eu
 
-cat > scribble <<'END'
-      /\
-     /  \              |
-    /    \             |
-   /------\        .--.|      .--.
-  /        \      (    |     (    |      _.-'
-_/          \____/ `--' \___/ `--' \__.-'
-END
+ada="$(dirname "$0")/../examples/ada.txt"
 
 # Prints the number of matches, and where the first three start.
 findings() {
@@ -18,9 +11,9 @@ findings() {
   sed -n -e 's/^Found \([0-9,]*\) match.*/\1/p' -e 's/^Match .* point \(.*\)\./\1/p' found | xargs
 }
 
-test "$(findings scribble -l 10000000000 -p 6)" = "14,812,387 388 529 1,206"
-test "$(findings scribble -l 10000000000 -p 10)" = "68 168,908,108 219,583,203 219,662,044"
-test "$(findings scribble -l 10000000000 -p 12)" = "1 8,147,632,540"
+test "$(findings "$ada" -l 10000000000 -p 6)" = "14,812,387 388 529 1,206"
+test "$(findings "$ada" -l 10000000000 -p 10)" = "68 168,908,108 219,583,203 219,662,044"
+test "$(findings "$ada" -l 10000000000 -p 12)" = "1 8,147,632,540"
 
 # Smooth and level signatures have many matches, which overlap. The last is too long for the sieve.
 test "$(findings -l 100000000 -s 3 -n 0 --heights 1,2,3,4,5,6,7,8,9,10)" = 199,804
