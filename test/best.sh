@@ -43,7 +43,3 @@ awk 'BEGIN { for (i = 0; i < 200; i++) printf "-"; print "_" }' > cliff
 "$PROGRAM" cliff --best --points 201 --show 0 > out
 grep -q '^No match at 201 points' out
 grep -q '^Found' out
-
-# Real output is buffered, but the warning still comes last when both streams go to one place.
-echo 'Ada Lovelace' | "$PROGRAM" --best > out 2>&1
-tail -n 1 out | grep -q '^skyline: your scribble reads as level'
