@@ -83,6 +83,15 @@ test "finding nothing isn't an error" with scenarios {
   })
 }
 
+test "a match with equal heights is found across the first seam between pieces" with scenarios {
+  arguments = "--heights 3,2,2,2,6,5,7,4,1 --seed 5 --length 600000 --threads 3"
+  expect_printed(arguments, "first_across_seam.txt")
+}
+
+test "overlapping matches are each shown, and the options have short names" with scenarios {
+  expect_printed("--heights 1,2,3,4 -s 61 -l 3000 -n 3 -j 2", "first_overlapping.txt")
+}
+
 test "a match is drawn in its real surroundings, up to the ends of the ridge" with scenarios {
   ridge = terrain.heights(1, 0, 12)
   start = each(0, 1, 4, 7, 8)
@@ -153,6 +162,16 @@ test "coloring a drawing line by line doesn't split its CR LF line ends" with sc
   for row, line in ada.lines() { drawing.add("\u{1b}[32m{line}\r\u{1b}[0m{ends[row]}") }
 
   expect_searched_as(drawing, 10, "5,9,7,1,8,5,3,6,2,4", "No match")
+}
+
+test "a stray ESC doesn't split a CR LF line end" with scenarios {
+  drawing = "o\r\u{1b}\n  oo\r\n\r\n o\r\n"
+  expect_printed("--points 2 --length 1000 --show 0", "first_stray_escape.txt", input: drawing)
+}
+
+test "a tab and a wide character take their columns in a terminal" with scenarios {
+  drawing = "\t山\n   ^    -  _\n"
+  expect_printed("- --length 200000 --show 1", "first_tab_and_wide.txt", input: drawing)
 }
 
 // ---- --best ----
@@ -243,6 +262,14 @@ test "--at draws a match at the start of the ridge" with scenarios {
 
 test "--at draws a match that ends with the ridge" with scenarios {
   expect_printed("--heights 2,9,4,6,1 --seed 7 --length 550 --at 545", "at_ridge_end.txt")
+}
+
+test "--at finds no match that would end just past the ridge" with scenarios {
+  expect_printed("--heights 2,9,4,6,1 --best --seed 7 --length 549 --at 545", "at_past_the_end.txt")
+}
+
+test "--at finds no match one point after a real one" with scenarios {
+  expect_printed("ada.txt --at 168,908,109", "at_no_match.txt")
 }
 
 test "--at draws only the signature if no match starts there" with scenarios {
@@ -374,6 +401,7 @@ test "a bad option exits with 2, and names the option" with scenarios {
     ("--heights 1,x", "--heights"),
     ("--heights 1,2 drawing", "--heights"),
     ("--heights 1,2 --points 5", "--heights"),
+    ("--heights 2,9,4 --points 3", "--heights"),
     ("--points 0", "--points"),
     ("--heights 1,2 --length -1", "--length"),
     ("--heights 1,2 --length 9223372036854775807", "--length"),
@@ -385,6 +413,13 @@ test "a bad option exits with 2, and names the option" with scenarios {
   with_tool(() => {
     result = run_command(arguments)
     expect result.exit_code == 2 and result.stdout == "" and result.stderr.contains(option)
+  })
+}
+
+test "a height with a fraction exits with 2, and asks for whole numbers" with scenarios {
+  with_tool(() => {
+    result = run_command("--heights 2,9.5,4")
+    expect result.exit_code == 2 and result.stdout == "" and result.stderr.contains("whole")
   })
 }
 
