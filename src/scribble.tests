@@ -141,18 +141,6 @@ table Styling | code: Str {
   show_cursor | "\u{1b}[?25h"
 }
 
-test "a drawing reads the same in any colors" (strokes: List<(Styling, u8)>, last: Styling) {
-  symbols = "_-^ \t\n[;1m山".char_list()
-  var plain = "o", colored = "o"
-  for (styling, choice) in strokes {
-    symbol = symbols[Int(choice) % symbols.size]
-    plain.push_char(symbol)
-    colored.add("{styling.code}{symbol}")
-  }
-
-  expect from_drawing(colored + last.code, 1000) == from_drawing(plain, 1000)
-}
-
 // Each way to begin and end an escape that carries text.
 table Envelope | opening: Str | closing: Str {
   title        | "\u{1b}]"    | "\u{7}"
@@ -195,33 +183,39 @@ fn carried(envelope: Envelope, fillers: [Filler]) -> Text {
   allowed.map(filler => filler.code).join("").replace("\u{1b}\\", "\u{1b} \\")
 }
 
-// Puts each escape before one of the symbols, and expects them to change no column's height.
-fn expect_unseen(strokes: [(Unseen, u8)], symbols: [Char]) {
+// Puts each escape before one of the symbols, and the last at the very end, and expects them to
+// change no column's height. The o keeps the drawing from being blank.
+fn expect_unseen(strokes: [(Unseen, u8)], last: Unseen, symbols: Str) {
+  choices = symbols.char_list()
   var plain = "", escaped = ""
   for (unseen, choice) in strokes {
-    symbol = symbols[Int(choice) % symbols.size]
+    symbol = choices[Int(choice) % choices.size]
     plain.push_char(symbol)
     escaped.add("{unseen.code()}{symbol}")
   }
 
   expect Scribble.from_drawing("{escaped}o", 1000) == Scribble.from_drawing("{plain}o", 1000)
+  expect Scribble.from_drawing("o{escaped}{last.code()}", 1000)
+    == Scribble.from_drawing("o{plain}", 1000)
 }
 
-test "no escape changes a drawing, whatever text it carries" (strokes: List<(Unseen, u8)>) {
-  expect_unseen(strokes, "_-^ \t\n[]\\k\u{7}山\u{301}".char_list())
-}
-
-test "no color changes a drawing, wherever it is among the line ends" (
-  strokes: List<(Styling, u8)>,
-) {
+test "a drawing reads the same in any colors" (strokes: List<(Styling, u8)>, last: Styling) {
   colored = strokes.map(((styling, choice)) => (Unseen.styling(styling), choice))
-  expect_unseen(colored, "_ \r\r\n".char_list())
+  expect_unseen(colored, :styling(last), "_-^ \t\n[;1m山")
+}
+
+test "no escape changes a drawing, whatever text it carries" (
+  strokes: List<(Unseen, u8)>,
+  last: Unseen,
+) {
+  expect_unseen(strokes, last, "_-^ \t\n[]\\k\u{7}山\u{301}")
 }
 
 test "no escape changes a drawing, wherever it is among the line ends" (
   strokes: List<(Unseen, u8)>,
+  last: Unseen,
 ) {
-  expect_unseen(strokes, "_ \r\r\n".char_list())
+  expect_unseen(strokes, last, "_ \r\r\n")
 }
 
 test "a drawing that is only escapes is blank" (escapes: List<Unseen>) {
@@ -283,13 +277,21 @@ test "what only looks like a cursor move is read as marks" {
   expect from_drawing("_\u{1b}[2{each(LineEnd.all).code}   C", 10) == [2, 3, 3, 1]
 }
 
-test "a cursor move is refused anywhere in any drawing" (before: Text, after: Text) {
+// Puts each kind of cursor move between the texts, after each thing that might hide it.
+fn with_cursor_moves(before: Str, after: Str) -> List<Text> {
+  var drawings = List<Text>()
   for move in ["\u{8}", "\u{1b}[A", "\u{1b}[12C", "\u{1b}[3;4f"] {
     for neighbor in ["", "\n", "\r", "\u{1b}", "\u{1b}[3", "\u{1b}[31m"] {
-      drawing = "{before}{neighbor}{move}{after}"
-      if drawing.contains("\u{0}") { expect from_drawing(drawing, 10) fails :not_text }
-      expect from_drawing(drawing.replace("\u{0}", ""), 10) fails :moves_cursor
+      drawings.push("{before}{neighbor}{move}{after}")
     }
+  }
+
+  drawings
+}
+
+test "a cursor move is refused anywhere in any drawing" (before: Text, after: Text) {
+  for drawing in with_cursor_moves(before.replace("\u{0}", ""), after.replace("\u{0}", "")) {
+    expect from_drawing(drawing, 10) fails :moves_cursor
   }
 }
 
@@ -463,6 +465,13 @@ test "a zero byte is refused anywhere, ahead of any other refusal" {
   }
 }
 
+test "a zero byte is refused ahead of a cursor move, in any drawing" (before: Text, after: Text) {
+  zero = "\u{0}"
+  for drawing in with_cursor_moves(zero + before, after) + with_cursor_moves(before, after + zero) {
+    expect from_drawing(drawing, 10) fails :not_text
+  }
+}
+
 test "bands share out the columns evenly" (heights: List<i16>, wanted: u8) {
   if heights.is_empty() { return }
   edge = heights.map(height => Int(height))
@@ -515,7 +524,9 @@ test "any drawing with a mark gives a short run of heights, unless it's refused"
   expect_read_unless_refused(drawing)
 }
 
-test "so does any jumble of the parts of escapes" (choices: List<u8>) {
+test "any jumble of the parts of escapes gives a short run of heights, unless it's refused" (
+  choices: List<u8>,
+) {
   symbols = "\u{1b}\u{1b}\u{1b}\u{1b}]]PX^_k\\\\\u{7}[2Cm(\r\n山".char_list()
   var drawing = ""
   for choice in choices { drawing.push_char(symbols[Int(choice) % symbols.size]) }
