@@ -1,18 +1,10 @@
 // Turns what the user entered into a short run of heights, and ranks those.
 import unicode
+import ./escapes
 import ./signature { Height }
 
 const tab_width = 8
-const backspace = 0x08
 const empty_braille: Char = '\u{2800}'
-
-// The parts of a terminal's escape sequences, by ECMA-48.
-const escape = 0x1b
-const bell = 0x07
-const parameter_bytes = ascii_set_where(byte => byte is '0'..='?')
-const intermediate_bytes = ascii_set_where(byte => byte is ' '..='/')
-const cursor_final_bytes = ascii_set("ABCDEFGHdf")
-const text_opening_bytes = ascii_set("]PX^_k")
 
 // Marks stand at sixths and eighths of a row. In 24ths those are all whole, so sums are exact.
 const row_height = 24
@@ -51,8 +43,11 @@ pub fn Scribble.from_drawing(drawing: [u8], points: Int) -> Scribble {
 
   text = drawing.utf8() else fail Problem.not_text
   if text.has(0) { fail Problem.not_text }  // Otherwise UTF-16 can pass for UTF-8.
-  if moves_cursor(text) { fail Problem.moves_cursor }
-  edge = top_edge(without_escapes(text))
+  if escapes.moves_cursor(text) { fail Problem.moves_cursor }
+
+  // Escapes have to go before the drawing is cut into rows, since one may hold a line end, or stand
+  // in the middle of one.
+  edge = top_edge(escapes.without_escapes(text) else fail Problem.endless_escape)
   if edge.is_empty() { fail Problem.blank }
   Scribble { heights: band_totals(edge, min(points, edge.size)), edge }
 }
@@ -64,13 +59,6 @@ pub fn Scribble.reduced(self, points: Int) -> List<Int> { band_totals(@edge, poi
 
 // Frees the rest of the scribble, which may be large.
 pub fn Scribble.into_ranks(take self) -> List<Height> { ranks(@heights) }
-
-fn moves_cursor(drawing: Str) -> Bool {
-  drawing.has(backspace) or drawing.split(escape).list()[1..].any(part => {
-    sequence = leading_sequence(part)
-    sequence.starts_with("[") and cursor_final_bytes.has(sequence[sequence.size - 1])
-  })
-}
 
 // Returns the height of the highest mark in each column. Columns with no mark are left out.
 fn top_edge(drawing: Str) -> List<Int> {
@@ -113,39 +101,6 @@ fn laid_out(line: Str) -> List<Char> {
   }
 
   cells
-}
-
-// Leaves out colors, titles, links and the like. This has to come before the drawing is cut into
-// rows, since an escape may hold a line end, or stand in the middle of one.
-fn without_escapes(drawing: Str) -> Text {
-  var text = "", rest = drawing
-  loop {
-    (shown, after) = rest.cut(escape)
-    text.add(shown)
-    escaped = after else return text
-    rest = escaped[escape_size(escaped)..]
-  }
-}
-
-// Takes all that follows an ESC, and returns how much of it belongs to that escape.
-fn escape_size(rest: Str) -> Size {
-  if rest.is_empty() or not text_opening_bytes.has(rest[0]) { return leading_sequence(rest).size }
-
-  // Both endings are looked for at once, or each title could cost a search of the whole drawing.
-  for at in 1..rest.size {
-    if rest[at] == '\\' and rest[at - 1] == escape { return at + 1 }
-    if rest[at] == bell and rest[0] == ']' { return at + 1 }
-  }
-
-  fail Problem.endless_escape
-}
-
-// Takes what follows an escape, and returns the sequence that it begins with, such as "[31m".
-// That's empty if the sequence isn't whole.
-fn leading_sequence(part: Str) -> Str {
-  parameters_end = if part.starts_with("[") { part.bytes.skip(1, parameter_bytes) } else { 0 }
-  last = part.bytes.skip(parameters_end, intermediate_bytes)
-  if part.get(last) is some('0'..='~') { part[..last + 1] } else { "" }
 }
 
 // Art is often padded with a blank that isn't white space, such as the Hangul filler, so that it
