@@ -1,19 +1,8 @@
 // Turns what the user entered into a short run of heights, and ranks those.
-import unicode
 import ./escapes
+import ./layout
+import ./marks
 import ./signature { Height }
-
-const tab_width = 8
-const empty_braille: Char = '\u{2800}'
-
-// Marks stand at sixths and eighths of a row. In 24ths those are all whole, so sums are exact.
-const row_height = 24
-
-// How far a mark stands above the bottom of its row. So it's higher than any in the row below.
-type HeightInRow = Int where 0 < it <= row_height
-
-// The bits of a Braille cell's code for each of its rows of dots, from the bottom up.
-const braille_rows: [Int; 4] = [0xc0, 0x24, 0x12, 0x09]
 
 pub table Problem | message: LogLine {
   bad_list        | "--heights takes whole numbers with commas between them, as in 2,9,4,6"
@@ -63,66 +52,17 @@ pub fn Scribble.into_ranks(take self) -> List<Height> { ranks(@heights) }
 // Returns the height of the highest mark in each column. Columns with no mark are left out.
 fn top_edge(drawing: Str) -> List<Int> {
   var tops = List<Int?>()
-  for row, line in rows(drawing) {
-    cells = laid_out(line)
+  for row, line in layout.rows(drawing) {
+    cells = layout.laid_out(line)
     tops.grow_to(cells.size, none)
     for column, symbol in cells {
-      if tops[column] is none and not is_blank(symbol) {
-        tops[column] = height_in_row(symbol) - row * row_height
+      if tops[column] is none and not marks.is_blank(symbol) {
+        tops[column] = marks.height_in_row(symbol) - row * marks.row_height
       }
     }
   }
 
   tops.filter_map(top => top)
-}
-
-// A carriage return ends a line too, but any directly before a line feed belong to that line end.
-fn rows(drawing: Str) -> List<Str> {
-  drawing.lines().flat_map(line => line.trim_end_chars("\r").split('\r').list())
-}
-
-// Returns the character that covers each column, when a terminal shows the line.
-fn laid_out(line: Str) -> List<Char> {
-  var cells = List<Char>()
-  for grapheme in unicode.graphemes(line) {
-    start = cells.size
-    width = if grapheme == "\t" {
-      tab_width - start % tab_width
-    } else {
-      unicode.display_width(grapheme)
-    }
-
-    symbols = grapheme.char_list()
-    for symbol in symbols { cells.grow_by(unicode.char_width(symbol), symbol) }
-
-    // A tab or an emoji may be wider or narrower than its characters are.
-    cells.grow_to(start + width, symbols[0])
-    cells.truncate(start + width)
-  }
-
-  cells
-}
-
-// Art is often padded with a blank that isn't white space, such as the Hangul filler, so that it
-// won't be trimmed when it's pasted.
-fn is_blank(symbol: Char) -> Bool {
-  symbol.is_space() or symbol == empty_braille or unicode.is_default_ignorable(symbol)
-}
-
-fn height_in_row(symbol: Char) -> HeightInRow {
-  match symbol {
-    '▁'..='█' => (Int(symbol) - Int('▁') + 1) * row_height / 8
-    '▖' | '▗' => row_height / 2
-    '\u{2580}'..='\u{259f}' => row_height  // the other blocks
-    '\u{2801}'..='\u{28ff}' => (top_dot_row(symbol) + 1) * row_height / 4
-    '_' | '.' | ',' => row_height / 6
-    '^' | '\'' | '"' | '`' | '‘' | '’' | '“' | '”' => 5 * row_height / 6
-    else => row_height / 2
-  }
-}
-
-fn top_dot_row(cell: Char) -> Int {
-  braille_rows.find_last_where(dots => Int(cell) & dots != 0) else panic("the cell has a dot")
 }
 
 // Cuts the edge into bands of equal width, and adds up the height in each. A column that a cut goes
