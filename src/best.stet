@@ -1,6 +1,7 @@
 // Finds a scribble's best matches, with fewer points if that's what it takes to have any.
 import ./likeness { Shape }
 import ./podiums { Contest, Standings }
+import ./ranking
 import ./scribble { Scribble }
 import ./search
 import ./sieve { Goal }
@@ -17,7 +18,7 @@ pub data Outcome { heights: List<Int>, ranks: List<Height>, standings: Standings
 pub spec fn Outcome.is_right(self, seed: u64, length: Size, keep: Size) -> Bool {
   goal = Goal { heights: @ranks, seed }
   starts = search.matches_in(goal, 0, length - @ranks.size + 1)
-  scribble.rank_alike(@ranks, @heights)
+  ranking.rank_alike(@ranks, @heights)
     and @standings.sum_up(Contest { scribble: @heights, seed }, starts, keep)
 }
 
@@ -82,7 +83,7 @@ fn attempt(take heights: List<Int>, seed: u64, length: Size, keep: Size, threads
   claim (result.standings.count > 0) == has_match(result.heights, seed, length)
   claim if result.heights.size == 1 and length > 0 { result.standings.count > 0 }
 
-  ranks = scribble.ranks(heights)
+  ranks = ranking.ranks(heights)
   shape = Frozen.of(Shape.new(heights))
   standings = search.find_best(Signature.new(ranks), shape, seed, length, keep, threads)
   proof ranks_match_alike(heights, ranks, seed, length)
@@ -92,7 +93,7 @@ fn attempt(take heights: List<Int>, seed: u64, length: Size, keep: Size, threads
 proof fn ranks_match_alike(heights: [Int], ranks: [Height], seed: u64, length: Size) {
   spec goal = Goal { heights: ranks, seed }
 
-  require heights.size > 0, scribble.rank_alike(ranks, heights)
+  require heights.size > 0, ranking.rank_alike(ranks, heights)
 
   claim (search.matches_in(goal, 0, length - ranks.size + 1).size > 0)
     == has_match(heights, seed, length)

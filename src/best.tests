@@ -1,8 +1,9 @@
 import random
 import ./model { slow_matches }
+import ./ranking
 
 fn slow_count(heights: [Int], ridge: [Height]) -> Int {
-  slow_matches(scribble.ranks(heights), ridge).size
+  slow_matches(ranking.ranks(heights), ridge).size
 }
 
 type Points = Int where 1 <= it <= 40

@@ -6,6 +6,7 @@ import ./best { Outcome }
 import ./likeness
 import ./picture { Scene }
 import ./place { Point }
+import ./ranking
 import ./scribble { Scribble }
 import ./search
 import ./signature { Height, Signature }
@@ -141,7 +142,7 @@ fn print_at(options: Options, heights: [Int], point: Point) -> List<Height> {
       and best.ranks_like(heights, options.seed, start)
   }
 
-  ranks = scribble.ranks(heights)
+  ranks = ranking.ranks(heights)
   columns = picture_columns()
   print_signature(ranks, if options.best { picture.fitted(heights) } else { ranks }, columns)
 

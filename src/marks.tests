@@ -1,4 +1,5 @@
-import ./scribble { Storeys, expect_read_back, from_drawing, ranks, symbols_from }
+import ./ranking
+import ./scribble { Storeys, expect_read_back, from_drawing, symbols_from }
 
 // The characters that take up room and show nothing. Unicode has no property for the Braille one.
 const papers: List<Char> = List
@@ -90,7 +91,8 @@ test "marks sit low, in the middle or high in their row" {
 
 test "every mark, in every row, ranks by how high it stands" {
   strokes = strokes_by_standing().flat_map(group => group)
-  expect from_drawing(drawn(strokes), strokes.size) == ranks(strokes.map(stroke => stroke.height))
+  expect from_drawing(drawn(strokes), strokes.size)
+    == ranking.ranks(strokes.map(stroke => stroke.height))
 }
 
 test "bands rank by how high their marks stand on average" (choices: List<(u8, u8)>) {
@@ -103,7 +105,7 @@ test "bands rank by how high their marks stand on average" (choices: List<(u8, u
   for points in 1..=strokes.size {
     slices = strokes.flat_map(stroke => List.filled(points, stroke.height))
     totals = slices.chunks(strokes.size).map(band => band.sum())
-    expect from_drawing(drawn(strokes), points) == ranks(totals)
+    expect from_drawing(drawn(strokes), points) == ranking.ranks(totals)
   }
 }
 

@@ -2,7 +2,7 @@
 import ./best
 import ./likeness { Shape }
 import ./podiums { Contest }
-import ./scribble
+import ./ranking
 import ./search
 import ./sieve { Goal }
 import ./signature { Signature }
@@ -44,7 +44,7 @@ pub fn likeness_at(heights: [Int], seed: u64, length: Size, start: Size) -> Int?
   if end > length { return none }
 
   stretch = terrain.heights(seed, start, end)
-  ranks = scribble.ranks(heights)
+  ranks = ranking.ranks(heights)
   if not Signature.new(ranks).find_in(stretch).has(0) { return none }
 
   prove likeness.widened(stretch) == contest.window(start)

@@ -2,6 +2,7 @@
 import ./escapes
 import ./layout
 import ./marks
+import ./ranking
 import ./signature { Height }
 
 pub table Problem | message: LogLine {
@@ -47,7 +48,7 @@ pub fn Scribble.is_drawing(self) -> Bool { not @edge.is_empty() }
 pub fn Scribble.reduced(self, points: Int) -> List<Int> { band_totals(@edge, points) }
 
 // Frees the rest of the scribble, which may be large.
-pub fn Scribble.into_ranks(take self) -> List<Height> { ranks(@heights) }
+pub fn Scribble.into_ranks(take self) -> List<Height> { ranking.ranks(@heights) }
 
 // Returns the height of the highest mark in each column. Columns with no mark are left out.
 fn top_edge(drawing: Str) -> List<Int> {
@@ -83,23 +84,4 @@ fn band_totals(edge: [Int], band_count: Int) -> List<Int> {
 
     total
   })
-}
-
-pub spec fn rank_alike(ranked: [Height], heights: [Int]) -> Bool {
-  ranked.size == heights.size and every i in 0..heights.size {
-    every j in 0..heights.size { (ranked[i] < ranked[j]) == (heights[i] < heights[j]) }
-  }
-}
-
-// The lowest height has rank 1, the next lowest has rank 2, and equal heights share a rank.
-pub fn ranks(heights: [Int]) -> List<Height> {
-  claim rank_alike(result, heights)
-
-  var levels = heights.sorted()
-  levels.dedup()
-  prove every j in 0..levels.size {
-    every i in 0..j { levels[i] <= levels[j] }
-  }
-
-  heights.map(height => Height(levels.partition_point(level => level < height) + 1))
 }

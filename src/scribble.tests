@@ -1,5 +1,7 @@
 // The tests of escapes, layout and marks read whole drawings too, and share the pub helpers here.
 
+import ./ranking
+
 fn from_list(list: Str) -> List<Height> { Scribble.from_list(list).into_ranks() }
 
 pub fn from_drawing(drawing: [u8], points: Int) -> List<Height> {
@@ -29,7 +31,7 @@ pub fn expect_read_back(towers: [Storeys], pen: Str, paper: Str, width: Size) {
   }
 
   heights = towers.flat_map(tower => List.filled(width, Int(tower)))
-  expect from_drawing(drawing, heights.size) == ranks(heights)
+  expect from_drawing(drawing, heights.size) == ranking.ranks(heights)
 }
 
 pub fn symbols_from(first: u32, last: u32) -> List<Char> {
@@ -92,14 +94,6 @@ test "a list has to be whole numbers" {
   expect from_list(
     each("", "1,,2", "1,2,", "1 2", "1.5", "up", "9223372036854775808")
   ) fails :bad_list
-}
-
-test "ranks compare just as their heights do" (heights: List<Int>) {
-  ranked = ranks(heights)
-  expect ranked.size == heights.size
-  for i in 0..heights.size {
-    for j in 0..heights.size { expect (ranked[i] < ranked[j]) == (heights[i] < heights[j]) }
-  }
 }
 
 // ---- The top edge and its bands ----

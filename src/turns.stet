@@ -2,6 +2,7 @@
 //
 // Heights are whole meters, so two points of a match are at least as many meters apart as they are
 // ranks apart in the signature.
+import ./ranking
 import ./signature { Height }
 import ./terrain { ground, is_match, tile_size }
 
@@ -23,7 +24,7 @@ pub spec fn needs_turn(heights: [Height], sharpness: Int) -> Bool {
 pub fn needed_by(heights: [Height]) -> Int {
   claim needs_turn(heights, result)
 
-  ranks = ranks_of(heights)
+  ranks = ranking.ranks(heights.map(height => Int(height)))
   (even, odd) = (sharpest_turn(ranks, 0), sharpest_turn(ranks, 1))
   prove every seed: u64 {
     every start: Size {
@@ -42,7 +43,7 @@ pub fn needed_by(heights: [Height]) -> Int {
 type Turn { at: Size, sharpness: Int }
 
 // Looks at the even points, or else the odd ones.
-fn sharpest_turn(ranks: [Size], parity: Size) -> Turn {
+fn sharpest_turn(ranks: [Height], parity: Size) -> Turn {
   require parity < 2
   claim result.at % 2 == parity, result.sharpness == sharpness_at(ranks, result.at)
 
@@ -56,38 +57,9 @@ fn sharpest_turn(ranks: [Size], parity: Size) -> Turn {
 }
 
 // How many ranks a peak or a dip is from its two neighbors together. For any other point it's 0.
-fn sharpness_at(ranks: [Size], at: Size) -> Int {
+fn sharpness_at(ranks: [Height], at: Size) -> Int {
   if at == 0 or at + 1 >= ranks.size { return 0 }
 
-  (rise, fall) = (ranks[at] - ranks[at - 1], ranks[at] - ranks[at + 1])
+  (rise, fall) = (Int(ranks[at]) - ranks[at - 1], Int(ranks[at]) - ranks[at + 1])
   if (rise > 0 and fall > 0) or (rise < 0 and fall < 0) { (rise + fall).abs() } else { 0 }
-}
-
-// A point's rank is the number of different heights below it.
-fn ranks_of(heights: [Height]) -> List<Size> {
-  claim are_ranks(heights, result)
-
-  levels = levels_of(heights)
-  var ranks = List<Size>()
-  for at, height in heights {
-    invariant ranks.size == at
-    invariant every i in 0..at { ranks[i] < levels.size and levels[ranks[i]] == heights[i] }
-
-    ranks.push(levels.find(height) else panic("every height has a level"))
-  }
-
-  ranks
-}
-
-// The different heights, from the lowest up.
-fn levels_of(heights: [Height]) -> List<Height> {
-  claim every level in result { heights.has(level) }
-  claim is_rising(result)
-
-  var levels = List<Height>()
-  for height in heights.sorted() {
-    if levels.is_empty() or levels[levels.size - 1] < height { levels.push(height) }
-  }
-
-  levels
 }

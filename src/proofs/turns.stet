@@ -1,29 +1,15 @@
 // Why a match turns by at least as many meters as the signature does ranks.
 part of turns
 
-spec fn is_rising(levels: [Height]) -> Bool {
-  every j in 0..levels.size {
-    every i in 0..j { levels[i] < levels[j] }
-  }
-}
-
 // The ranks are in the order of the heights, and none is skipped.
-spec fn are_ranks(heights: [Height], ranks: [Size]) -> Bool {
-  ranks.size == heights.size
-    and every i in 0..ranks.size {
-      every j in 0..ranks.size { (ranks[i] < ranks[j]) == (heights[i] < heights[j]) }
-    }
-    and every i in 0..ranks.size { follows_a_rank(ranks, i) }
-}
-
-spec fn follows_a_rank(ranks: [Size], at: Size) -> Bool {
-  opaque
-  at < ranks.size and (ranks[at] == 0 or ranks.has(ranks[at] - 1))
+spec fn are_ranks(heights: [Height], ranks: [Height]) -> Bool {
+  ranking.rank_alike(ranks, heights.map(height => Int(height)))
+    and every i in 0..ranks.size { ranking.follows_a_rank(ranks, i) }
 }
 
 proof fn ranks_are_meters(
   heights: [Height],
-  ranks: [Size],
+  ranks: [Height],
   seed: u64,
   start: Size,
   low: Size,
@@ -34,13 +20,13 @@ proof fn ranks_are_meters(
   decreases ranks[high]
   claim ranks[high] - ranks[low] <= ground(seed, start + high) - ground(seed, start + low)
 
-  unfold follows_a_rank(ranks, high)
+  unfold ranking.follows_a_rank(ranks, high)
   if ranks[low] < ranks[high] and ranks.find(ranks[high] - 1) is some(next) {
     ranks_are_meters(heights, ranks, seed, start, low, next)
   }
 }
 
-proof fn tile_has_turn(heights: [Height], ranks: [Size], seed: u64, start: Size, at: Size) {
+proof fn tile_has_turn(heights: [Height], ranks: [Height], seed: u64, start: Size, at: Size) {
   require are_ranks(heights, ranks), is_match(heights, seed, start)
   require start % tile_size + heights.size <= tile_size, (start + at) % 2 == 1
   claim terrain.tile_at(seed, start / tile_size).sharpest_turn() >= sharpness_at(ranks, at)
