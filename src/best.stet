@@ -6,7 +6,7 @@ import ./scribble { Scribble }
 import ./search
 import ./sieve { Goal }
 import ./signature { Height, Signature }
-import ./terrain { ground }
+import ./terrain { is_match }
 
 // This limit is the owner's. Each number that is tried costs a scan of the whole ridge.
 const most_reduced_points = 32
@@ -25,16 +25,7 @@ pub spec fn Outcome.is_right(self, seed: u64, length: Size, keep: Size) -> Bool 
 // Some window of the real ridge ranks as these heights do.
 pub spec fn has_match(heights: [Int], seed: u64, length: Size) -> Bool {
   opaque
-  any start in 0..length - heights.size + 1 { ranks_like(heights, seed, start) }
-}
-
-pub spec fn ranks_like(heights: [Int], seed: u64, start: Int) -> Bool {
-  opaque
-  every i in 0..heights.size {
-    every j in 0..heights.size {
-      (heights[i] < heights[j]) == (ground(seed, start + i) < ground(seed, start + j))
-    }
-  }
+  any start in 0..length - heights.size + 1 { is_match(heights, seed, start) }
 }
 
 pub fn find(entered: Scribble, seed: u64, length: Size, keep: Size, threads: Int) -> Outcome {

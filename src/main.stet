@@ -139,7 +139,7 @@ fn print_at(options: Options, heights: [Int], point: Point) -> List<Height> {
     start == point.number
       and end == start + heights.size
       and end <= options.length
-      and best.ranks_like(heights, options.seed, start)
+      and terrain.is_match(heights, options.seed, start)
   }
 
   ranks = ranking.ranks(heights)

@@ -37,7 +37,7 @@ fn read_point(text: Str) -> Size? {
 pub fn likeness_at(heights: [Int], seed: u64, length: Size, start: Size) -> Int? {
   spec contest = Contest { scribble: heights, seed }
   claim (result is not none)
-    == (start + heights.size <= length and best.ranks_like(heights, seed, start))
+    == (start + heights.size <= length and terrain.is_match(heights, seed, start))
   claim if result is some(score) { score == contest.likeness_at(start) }
 
   end = start + heights.size

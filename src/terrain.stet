@@ -113,7 +113,7 @@ pub spec fn is_ground(seed: u64, start: Int, heights: [Height]) -> Bool {
 }
 
 // The points of the real ridge from `start` on rank as these heights do.
-pub spec fn is_match(heights: [Height], seed: u64, start: Int) -> Bool {
+pub spec fn is_match(heights: [Int], seed: u64, start: Int) -> Bool {
   opaque
   every i in 0..heights.size {
     every j in 0..heights.size {

@@ -3,7 +3,7 @@ part of turns
 
 // The ranks are in the order of the heights, and none is skipped.
 spec fn are_ranks(heights: [Height], ranks: [Height]) -> Bool {
-  ranking.rank_alike(ranks, heights.map(height => Int(height)))
+  ranking.rank_alike(ranks, heights)
     and every i in 0..ranks.size { ranking.follows_a_rank(ranks, i) }
 }
 
