@@ -26,12 +26,13 @@ pub fn margin(stretch_size: Size) -> Size { stretch_size / 2 + 1 }
 pub fn draw(scene: Scene, columns: Int) -> Text {
   require columns > 0
 
-  levels = scaled(scene.before + scene.stretch + scene.after)
+  levels = fitted((scene.before + scene.stretch + scene.after).map(height => Int(height)))
   room = margin(scene.stretch.size)
   first_slot = room - scene.before.size
   last_slot = scene.stretch.size + 2 * room - 1
   dots = List.filled_by(levels.size, at => {
-    Dot { x: part_way(0, 2 * columns - 1, first_slot + at, last_slot), y: levels[at] }
+    x = part_way(0, 2 * columns - 1, first_slot + at, last_slot)
+    Dot { x, y: ground_dots + levels[at] }
   })
 
   var canvas = Canvas { cells: List.filled(rows, List.filled(columns, u8(0))) }
@@ -40,25 +41,18 @@ pub fn draw(scene: Scene, columns: Int) -> Text {
   canvas.text()
 }
 
-// Scales and rounds heights of any size to whole dots, as `draw` would. So it draws them as they
-// are.
+// Stretches heights to fill the picture from top to bottom, in whole dots above the lowest. Level
+// ground stays low. Fitting them again changes nothing, so this also lets a Scene show heights that
+// are too large for one.
 pub fn fitted(heights: [Int]) -> List<Height> {
-  lowest = i128(heights.min() else panic("a scribble has a point"))
-  highest = i128(heights.max() else panic("a scribble has a point"))
+  lowest = i128(heights.min() else panic("a picture has a point"))
+  highest = i128(heights.max() else panic("a picture has a point"))
   span = max(highest - lowest, 1)
   heights.map(height => Height((2 * relief_dots * (height - lowest) + span) / (2 * span)))
 }
 
 // x counts from the left, and y from the bottom.
 type Dot { x: Int, y: Int }
-
-// Stretches the heights to fill the picture from top to bottom. Level ground is drawn low.
-fn scaled(heights: [Height]) -> List<Int> {
-  lowest = Int(heights.min() else panic("a scene has a point"))
-  highest = Int(heights.max() else panic("a scene has a point"))
-  span = max(highest - lowest, 1)
-  heights.map(height => ground_dots + part_way(0, relief_dots, height - lowest, span))
-}
 
 // Visits each corner, and an unbroken line of dots from each to the next.
 fn trace_line(corners: [Dot], visit: fn(Dot)) {

@@ -43,7 +43,19 @@ test "any stretch fits its picture" (first: Height, rest: List<Height>, columns:
 
 test "fitted heights are drawn as the heights themselves are" (first: Height, rest: List<Height>) {
   stretch = [first] + rest
-  expect scaled(fitted(stretch.map(height => Int(height)))) == scaled(stretch)
+  levels = fitted(stretch.map(height => Int(height)))
+  expect draw(Scene { stretch: levels }, 100) == draw(Scene { stretch }, 100)
+  expect fitted(levels.map(level => Int(level))) == levels
+}
+
+test "each height is fitted to the nearest of 26 dots" (first: Int, rest: List<Int>) {
+  heights = [first] + rest
+  lowest = i128(heights.sorted()[0])
+  span = max(heights.sorted()[rest.size] - lowest, 1)
+  for at, level in fitted(heights) {
+    error = level * span - 25 * (heights[at] - lowest)
+    expect -span < 2 * error <= span
+  }
 }
 
 // The middle of the widest heights is -1/2, which is 12.5 dots up.
