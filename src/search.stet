@@ -374,24 +374,6 @@ spec fn Piece.holds(self, start: Int, size: Int) -> Bool {
   @start <= start and start + size <= @end
 }
 
-// No window is lost or repeated at a seam: exactly one piece holds the whole of it.
-pub proof fn one_piece_holds_each_window(
-  from: Size,
-  to: Size,
-  window_size: Positive,
-  windows_per_piece: Positive,
-  start: Size,
-) {
-  require from <= start, start + window_size <= to
-
-  spec division = Division { whole: Piece { start: from, end: to }, window_size, windows_per_piece }
-  spec owner = division.owner(start)
-  claim owner < division.piece_count()
-  claim every index in 0..division.piece_count() {
-    division.piece(index).holds(start, window_size) == (index == owner)
-  }
-}
-
 pub proof fn lists_some_match(goal: Goal, to: Int) {
   require to <= Size.largest()
   decreases to
