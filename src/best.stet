@@ -1,10 +1,10 @@
 // Finds a scribble's best matches, with fewer points if that's what it takes to have any.
+import ./goals { Goal }
 import ./likeness { Shape }
 import ./podiums { Contest, Standings }
 import ./ranking
 import ./scribble { Scribble }
 import ./search
-import ./sieve { Goal }
 import ./signature { Height, Signature }
 import ./terrain { is_match }
 
@@ -17,7 +17,7 @@ pub data Outcome { heights: List<Int>, ranks: List<Height>, standings: Standings
 // The standings are those of the real ridge's matches for these heights.
 pub spec fn Outcome.is_right(self, seed: u64, length: Size, keep: Size) -> Bool {
   goal = Goal { heights: @ranks, seed }
-  starts = search.matches_in(goal, 0, length - @ranks.size + 1)
+  starts = goals.matches_in(goal, 0, length - @ranks.size + 1)
   ranking.rank_alike(@ranks, @heights)
     and @standings.sum_up(Contest { scribble: @heights, seed }, starts, keep)
 }
@@ -86,9 +86,9 @@ proof fn ranks_match_alike(heights: [Int], ranks: [Height], seed: u64, length: S
 
   require heights.size > 0, ranking.rank_alike(ranks, heights)
 
-  claim (search.matches_in(goal, 0, length - ranks.size + 1).size > 0)
+  claim (goals.matches_in(goal, 0, length - ranks.size + 1).size > 0)
     == has_match(heights, seed, length)
   claim if heights.size == 1 and length > 0 { has_match(heights, seed, length) }
 
-  search.lists_some_match(goal, length - ranks.size + 1)
+  goals.lists_some_match(goal, length - ranks.size + 1)
 }

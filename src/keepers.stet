@@ -1,7 +1,7 @@
 // What a scan does with the matches that it finds.
+import ./goals { Goal }
 import ./plan { take_first_bit }
 import ./podiums { Podium }
-import ./sieve { Goal }
 import ./signature { Height }
 import ./tallies { Tally, are_on_a_ridge }
 import ./terrain

@@ -1,10 +1,9 @@
 // Goes back to a match by the point where it starts, without searching the ridge.
 import ./best
+import ./goals { Goal }
 import ./likeness { Shape }
 import ./podiums { Contest }
 import ./ranking
-import ./search
-import ./sieve { Goal }
 import ./signature { Signature }
 import ./terrain
 
@@ -61,5 +60,5 @@ pub proof fn best_matches_are_there(outcome: best.Outcome, seed: u64, length: Si
   }
 
   spec goal = Goal { heights: outcome.ranks, seed }
-  search.lists_each_match_once(goal, 0, length - outcome.ranks.size + 1)
+  goals.lists_each_match_once(goal, 0, length - outcome.ranks.size + 1)
 }

@@ -3,10 +3,11 @@
 // A window belongs to the piece that it starts in. Each piece runs on past its seam just far enough
 // to finish its own last window, so it never holds the whole of a window that isn't its own.
 import parallel
+import ./goals { Goal, lists_each_match_once, matches_in, matches_join }
 import ./keepers { Keeper }
 import ./likeness { Shape }
 import ./podiums { Contest, Parts, Podium, Standings }
-import ./sieve { Goal, Receiver, Sieve }
+import ./sieve { Receiver, Sieve }
 import ./signature { Height, Signature }
 import ./tallies { Findings, Tally }
 import ./terrain { is_match }
@@ -47,16 +48,6 @@ type Division { whole: Piece, window_size: Positive, windows_per_piece: Positive
 
 // The points in start..end.
 type Piece { start: Size, end: Size }
-
-// The slow way: the windows that start in from..to, and rank on the real ridge as the heights do.
-pub spec fn matches_in(goal: Goal, from: Size, to: Int) -> List<Size> {
-  require to <= Size.largest()
-  decreases to - from
-
-  if to <= from { return [] }
-  earlier = matches_in(goal, from, to - 1)
-  if goal.is_at(to - 1) { earlier + [Size(to - 1)] } else { earlier }
-}
 
 // Counts the matches among the first `length` points of a ridge, and keeps the starts of the first
 // `keep`.
@@ -372,12 +363,4 @@ fn Division.owner(self, start: Size) -> Int { (start - @whole.start) / @windows_
 
 spec fn Piece.holds(self, start: Int, size: Int) -> Bool {
   @start <= start and start + size <= @end
-}
-
-pub proof fn lists_some_match(goal: Goal, to: Int) {
-  require to <= Size.largest()
-  decreases to
-  claim (matches_in(goal, 0, to).size > 0) == any start in 0..to { goal.is_at(start) }
-
-  if to > 0 { lists_some_match(goal, to - 1) }
 }

@@ -6,10 +6,11 @@
 // Most of the time goes on drawing points. If the signature is long enough, every other point rules
 // out nearly every window, so the points in the gaps are drawn only for the windows that remain.
 import ./batch { Batch, Comparison, Lineup, Stride, block_size }
+import ./gathering { Stretch, times_held }
+import ./goals { Goal }
 import ./plan { Plan, Remaining }
 import ./rows { lane_count }
 import ./signature { Height }
-import ./gathering { Stretch, times_held }
 import ./terrain { Tile, is_match, tile_size }
 import ./turns
 
@@ -60,11 +61,6 @@ pub fn Sieve.new(scribble: [Height]) -> Sieve {
     plans,
   }
 }
-
-// The windows that are looked for: those of a seed's ridge that rank as these heights do.
-pub spec data Goal { heights: List<Height>, seed: u64 }
-
-pub spec fn Goal.is_at(self, start: Int) -> Bool { is_match(@heights, @seed, start) }
 
 // Takes the stretches that get through a sieve.
 pub trait Receiver {

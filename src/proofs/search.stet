@@ -45,28 +45,6 @@ proof fn Division.piece_has_new_matches(self, goal: Goal, index: Size) {
   lists_each_match_once(goal, @seam(index), @seam(index + 1))
 }
 
-proof fn matches_join(goal: Goal, from: Size, seam: Size, to: Size) {
-  require from <= seam <= to
-  decreases to - seam
-  claim matches_in(goal, from, to) == matches_in(goal, from, seam) + matches_in(goal, seam, to)
-
-  if seam < to { matches_join(goal, from, seam, to - 1) }
-}
-
-pub proof fn lists_each_match_once(goal: Goal, from: Size, to: Int) {
-  spec starts = matches_in(goal, from, to)
-
-  require to <= Size.largest()
-  decreases to - from
-
-  claim tallies.are_in_order(starts), every start in starts { start < to }
-  claim every at: Size {
-    starts.count_of(at) == Int(from <= at < to and goal.is_at(at))
-  }
-
-  if from < to { lists_each_match_once(goal, from, to - 1) }
-}
-
 spec fn total(pieces: [Findings]) -> Int { pieces.sum(piece => piece.count) }
 
 spec fn are_shares(pieces: [Findings], keep: Size, shares: [Size]) -> Bool {
