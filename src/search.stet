@@ -1,9 +1,8 @@
 // Scans a long ridge in pieces, on all cores.
-//
-// A window belongs to the piece that it starts in. Each piece runs on past its seam just far enough
-// to finish its own last window, so it never holds the whole of a window that isn't its own.
 import parallel
-import ./goals { Goal, lists_each_match_once, matches_in, matches_join }
+import ./divisions { Division, Positive, matches_inside }
+import ./goals { Goal, lists_each_match_once, matches_in }
+import ./intervals { Interval }
 import ./keepers { Keeper }
 import ./likeness { Shape }
 import ./podiums { Contest, Parts, Podium, Standings }
@@ -41,14 +40,6 @@ const windows_per_section = 1 << 25
 // A shorter signature can match half of all windows, and then sieving costs more than it saves.
 const fewest_points_to_sieve = 3
 
-type Positive = Size where it > 0
-
-// A way to cut a ridge, or a piece of one, into overlapping pieces.
-type Division { whole: Piece, window_size: Positive, windows_per_piece: Positive }
-
-// The points in start..end.
-type Piece { start: Size, end: Size }
-
 // Counts the matches among the first `length` points of a ridge, and keeps the starts of the first
 // `keep`.
 pub fn find_matches(signature: Signature, seed: u64, length: Size, keep: Size) -> Findings {
@@ -56,7 +47,7 @@ pub fn find_matches(signature: Signature, seed: u64, length: Size, keep: Size) -
   claim result.sum_up(matches_in(goal, 0, length - signature.size() + 1), keep)
 
   division = divide_ridge(length, signature.size(), most_pieces)
-  division.search(proof_only(goal), keep, most_kept_on_trial, (piece, wanted) => {
+  search_pieces(division, proof_only(goal), keep, most_kept_on_trial, (piece, wanted) => {
     scan_piece(signature, seed, piece, wanted)
   })
 }
@@ -77,8 +68,8 @@ pub fn find_best(
 
   piece_limit = max(min(most_kept_on_podiums / max(keep, 1), most_pieces), threads)
   division = divide_ridge(length, signature.size(), piece_limit)
-  pieces = parallel.filled_by(division.piece_count(), index => {
-    judge_piece(signature, shape, seed, division.piece(index), keep)
+  pieces = parallel.filled_by(division.count(), index => {
+    judge_piece(signature, shape, seed, division.interval(index), keep)
   })
 
   var standings = Standings {}
@@ -86,9 +77,9 @@ pub fn find_best(
     invariant standings.sum_up(contest, division.matches_before(goal, index), keep)
 
     spec earlier = division.matches_before(goal, index)
-    spec later = division.matches_in_piece(goal, index)
-    proof division.piece_follows(goal, index)
-    proof division.piece_has_new_matches(goal, index)
+    spec later = division.matches_in_interval(goal, index)
+    proof division.interval_follows(goal, index)
+    proof division.interval_has_new_matches(goal, index)
     standings = standings.joined(piece, keep, proof_only(Parts { contest, earlier, later }))
   }
 
@@ -96,51 +87,57 @@ pub fn find_best(
 }
 
 fn divide_ridge(length: Size, window_size: Positive, piece_limit: Positive) -> Division {
-  windows_per_piece =
+  windows_each =
     max(length.ceil_div(piece_limit).round_up(terrain.tile_size), fewest_windows_per_piece)
-  Piece { start: 0, end: length }.divided(window_size, windows_per_piece)
+  Division.new(Interval { start: 0, end: length }, window_size, windows_each)
 }
 
 // Has `scan` count the matches in each piece and keep some of the first, and joins the results.
-fn Division.search(
-  self,
+fn search_pieces(
+  pieces: Division,
   goal: ProofOnly<Goal>,
   keep: Size,
   keep_on_trial: Size,
-  scan: pure fn(Piece, Size) -> Findings,
+  scan: pure fn(Interval, Size) -> Findings,
 ) -> Findings {
-  proved require every index in 0..@piece_count() {
+  proved require every index in 0..pieces.count() {
     every wanted: Size {
-      if scan(@piece(index), wanted) returns found {
-        found.sum_up(@matches_in_piece(goal, index), wanted)
+      if scan(pieces.interval(index), wanted) returns findings {
+        findings.sum_up(pieces.matches_in_interval(goal, index), wanted)
       }
     }
   }
 
-  claim result.sum_up(@whole.matches(goal, @window_size), keep)
+  claim result.sum_up(matches_inside(pieces.whole, goal, pieces.window_size), keep)
 
-  trials =
-    parallel.filled_by(@piece_count(), index => scan(@piece(index), min(keep, keep_on_trial)))
+  trials = parallel.filled_by(
+    pieces.count(),
+    index => scan(pieces.interval(index), min(keep, keep_on_trial)),
+  )
   prove every index, trial in trials {
-    trial.sum_up(@matches_in_piece(goal, index), min(keep, keep_on_trial))
+    trial.sum_up(pieces.matches_in_interval(goal, index), min(keep, keep_on_trial))
   }
 
   shares = shares_of(trials, keep)
-  pieces = parallel.filled_by(trials.size, index => {
-    if shares[index] <= keep_on_trial { trials[index] } else { scan(@piece(index), shares[index]) }
+  found = parallel.filled_by(trials.size, index => {
+    if shares[index] <= keep_on_trial {
+      trials[index]
+    } else {
+      scan(pieces.interval(index), shares[index])
+    }
   })
 
-  prove every index, piece in pieces {
+  prove every index, piece in found {
     kept = if shares[index] <= keep_on_trial { min(keep, keep_on_trial) } else { shares[index] }
-    piece.sum_up(@matches_in_piece(goal, index), kept)
+    piece.sum_up(pieces.matches_in_interval(goal, index), kept)
   }
 
   var findings = Findings {}
-  for index, later in pieces {
-    invariant findings.sum_up(@matches_before(goal, index), keep)
+  for index, later in found {
+    invariant findings.sum_up(pieces.matches_before(goal, index), keep)
     invariant findings.count == total(trials[..index])
 
-    proof @piece_follows(goal, index)
+    proof pieces.interval_follows(goal, index)
     findings.add_later(later, keep)
   }
 
@@ -163,14 +160,14 @@ fn shares_of(pieces: [Findings], keep: Size) -> List<Size> {
   shares
 }
 
-fn scan_piece(signature: Signature, seed: u64, piece: Piece, keep: Size) -> Findings {
+fn scan_piece(signature: Signature, seed: u64, piece: Interval, keep: Size) -> Findings {
   spec goal = Goal { heights: signature.heights, seed }
-  claim result.sum_up(piece.matches(goal, signature.size()), keep)
+  claim result.sum_up(matches_inside(piece, goal, signature.size()), keep)
 
   tally = scan_into(signature, seed, piece, Tally.new(keep))
   findings = tally.findings()
   proof lists_each_match_once(goal, piece.start, piece.end - signature.size() + 1)
-  proof tally.sums_up(findings, piece.matches(goal, signature.size()))
+  proof tally.sums_up(findings, matches_inside(piece, goal, signature.size()))
   findings
 }
 
@@ -178,23 +175,23 @@ fn judge_piece(
   signature: Signature,
   shape: Frozen<Shape>,
   seed: u64,
-  piece: Piece,
+  piece: Interval,
   keep: Size,
 ) -> Standings {
   spec goal = Goal { heights: signature.heights, seed }
   spec contest = Contest { scribble: shape.heights, seed }
-  claim result.sum_up(contest, piece.matches(goal, signature.size()), keep)
+  claim result.sum_up(contest, matches_inside(piece, goal, signature.size()), keep)
 
   podium = scan_into(signature, seed, piece, Podium.new(shape, seed, keep))
   spec filled = podium
   standings = podium.standings()
   proof lists_each_match_once(goal, piece.start, piece.end - signature.size() + 1)
-  proof filled.sums_up(standings, piece.matches(goal, signature.size()))
+  proof filled.sums_up(standings, matches_inside(piece, goal, signature.size()))
   standings
 }
 
 // Gives a new keeper each match in the piece, once.
-fn scan_into<K: Keeper>(signature: Signature, seed: u64, piece: Piece, take keeper: K) -> K {
+fn scan_into<K: Keeper>(signature: Signature, seed: u64, piece: Interval, take keeper: K) -> K {
   spec goal = Goal { heights: signature.heights, seed }
   proved require is_new(keeper, goal)
   claim adds_matches(old keeper, result, goal, piece.start, piece.end - signature.size() + 1)
@@ -231,7 +228,7 @@ fn scan_sections<K: Keeper>(
   signature: Signature,
   sieve: Sieve,
   seed: u64,
-  piece: Piece,
+  piece: Interval,
   edit keeper: K,
 ) {
   spec goal = Goal { heights: signature.heights, seed }
@@ -239,11 +236,11 @@ fn scan_sections<K: Keeper>(
   claim adds_matches(old keeper, keeper, goal, piece.start, piece.end - signature.size() + 1)
 
   windows_per_part = (8 * signature.size()).clamp(fewest_windows_per_part, most_windows_per_part)
-  sections = piece.divided(signature.size(), windows_per_section)
-  for index in 0..sections.piece_count() {
+  sections = Division.new(piece, signature.size(), windows_per_section)
+  for index in 0..sections.count() {
     invariant adds_matches(old keeper, keeper, goal, piece.start, sections.seam(index))
 
-    parts = sections.piece(index).divided(signature.size(), windows_per_part)
+    parts = Division.new(sections.interval(index), signature.size(), windows_per_part)
     scan_parts(signature, sieve, seed, parts, edit keeper)
   }
 }
@@ -263,17 +260,17 @@ fn scan_parts<K: Keeper>(
   claim adds_matches(old keeper, keeper, goal, piece.start, piece.end - signature.size() + 1)
 
   may_match = if signature.size() > sieve.size {
-    parts.pick(sieve, seed)
+    pick_parts(parts, sieve, seed)
   } else {
-    List.filled(parts.piece_count(), true)
+    List.filled(parts.count(), true)
   }
 
-  for index in 0..parts.piece_count() {
+  for index in 0..parts.count() {
     invariant adds_matches(old keeper, keeper, goal, piece.start, parts.seam(index))
 
-    proof parts.piece_is_between_seams(index)
+    proof parts.interval_is_between_seams(index)
     if may_match[index] {
-      scan_part(signature, seed, parts.piece(index), edit keeper)
+      scan_part(signature, seed, parts.interval(index), edit keeper)
     } else {
       prove every at in parts.seam(index)..parts.seam(index + 1) { not goal.is_at(at) } by {
         beginning_matches(signature.heights, sieve.heights, seed, at)
@@ -282,7 +279,7 @@ fn scan_parts<K: Keeper>(
   }
 }
 
-fn scan_part<K: Keeper>(signature: Signature, seed: u64, part: Piece, edit keeper: K) {
+fn scan_part<K: Keeper>(signature: Signature, seed: u64, part: Interval, edit keeper: K) {
   spec goal = Goal { heights: signature.heights, seed }
   proved require keeper.is_for(goal)
   claim adds_matches(old keeper, keeper, goal, part.start, part.end - signature.size() + 1)
@@ -295,19 +292,19 @@ fn scan_part<K: Keeper>(signature: Signature, seed: u64, part: Piece, edit keepe
 
 // For a long signature, the sieve's stretches hold only the beginnings of windows. That's enough to
 // pass over the parts that have none. Returns whether each part has to be scanned.
-fn Division.pick(self, sieve: Sieve, seed: u64) -> List<Bool> {
-  claim every at in @whole.start..@whole.end - @window_size + 1 {
-    if is_match(sieve.heights, seed, at) { result.get(@owner(at)) == true }
+fn pick_parts(parts: Division, sieve: Sieve, seed: u64) -> List<Bool> {
+  claim every at in parts.whole.start..parts.whole.end - parts.window_size + 1 {
+    if is_match(sieve.heights, seed, at) { result.get(parts.owner(at)) == true }
   }
 
   var picker = Picker {
-    parts: self,
+    parts,
     sieve_size: sieve.size,
-    may_match: List.filled(@piece_count(), false),
+    may_match: List.filled(parts.count(), false),
     sought: proof_only(Goal { heights: sieve.heights, seed }),
   }
 
-  sieve.pass(seed, @whole.start, @whole.end - @window_size + sieve.size, edit picker)
+  sieve.pass(seed, parts.whole.start, parts.whole.end - parts.window_size + sieve.size, edit picker)
 
   picker.may_match
 }
@@ -318,7 +315,7 @@ type Picker {
   sieve_size: Size,
   may_match: List<Bool>,
   sought: ProofOnly<Goal>,
-  given: ProofOnly<List<Piece>> = proof_only([]),
+  given: ProofOnly<List<Interval>> = proof_only([]),
 }
   claim @sieve_size == @sought.heights.size
   claim every at: Size {
@@ -333,34 +330,6 @@ Picker is Receiver {
     end = origin + heights.size
     (first, last) = (@parts.owner(origin), @parts.owner(end - @sieve_size))
     @may_match[first..=last].fill(true)
-    @given = proof_only(@given + [Piece { start: origin, end }])
+    @given = proof_only(@given + [Interval { start: origin, end }])
   }
-}
-
-fn Piece.divided(self, window_size: Positive, fewest_windows: Positive) -> Division {
-  // The overlaps never cost more than the ridge itself does, however long a window is.
-  claim result.whole == self, result.window_size == window_size
-  claim max(result.piece_count() - 1, 0) * (window_size - 1) <= max(@end - @start, 0)
-
-  Division { whole: self, window_size, windows_per_piece: max(fewest_windows, window_size) }
-}
-
-fn Division.piece_count(self) -> Size {
-  max(@whole.end - @whole.start - @window_size + 1, 0).ceil_div(@windows_per_piece)
-}
-
-fn Division.piece(self, index: Size) -> Piece {
-  require index < @piece_count()
-  claim @whole.start <= result.start < result.end <= @whole.end
-  claim result.end - result.start < @windows_per_piece + @window_size
-
-  start = @whole.start + index * @windows_per_piece
-  Piece { start, end: min(start + @windows_per_piece + @window_size - 1, @whole.end) }
-}
-
-// The piece that has the window which starts here.
-fn Division.owner(self, start: Size) -> Int { (start - @whole.start) / @windows_per_piece }
-
-spec fn Piece.holds(self, start: Int, size: Int) -> Bool {
-  @start <= start and start + size <= @end
 }

@@ -7,9 +7,10 @@ const kept_on_trial = 2
 
 fn search_list(scribble: [Height], ridge: [Height], keep: Size, per_piece: Positive) -> Findings {
   signature = Signature.new(scribble)
-  whole = Piece { start: 0, end: ridge.size }
-  division = Division { whole, window_size: scribble.size, windows_per_piece: per_piece }
-  division.search(
+  whole = Interval { start: 0, end: ridge.size }
+  division = Division { whole, window_size: scribble.size, windows_each: per_piece }
+  search_pieces(
+    division,
     proof_only(Goal { heights: scribble, seed: 0 }),
     keep,
     kept_on_trial,
@@ -85,8 +86,8 @@ test "a signature longer than the largest part is found on either side of a seam
 test "a stretch that reaches over several parts has them all scanned" {
   signature = Signature.new(List.filled(sieve.most_points + 1, Height(1)))
   starts = signature.find_in(terrain.heights(1, 0, 300_000))
-  piece = Piece { start: starts[0], end: starts[0] + 300 }
-  parts = Division { whole: piece, window_size: signature.size(), windows_per_piece: each(1, 7) }
+  piece = Interval { start: starts[0], end: starts[0] + 300 }
+  parts = Division { whole: piece, window_size: signature.size(), windows_each: each(1, 7) }
   var tally = Tally.new(300)
   scan_parts(signature, Sieve.new(signature.heights), 1, parts, edit tally)
   expect tally.findings().first_starts
@@ -119,7 +120,7 @@ test "any stretch of any ridge is found as the plain search finds it" (
 // The claims say nothing about a call that panics, as a sum might this far along.
 test "the end of the longest ridge is searched like any other place" {
   size = each(1, 3, 9, 10, sieve.most_points, sieve.most_points + 1)
-  piece = Piece { start: Size.largest() - 3000, end: Size.largest() }
+  piece = Interval { start: Size.largest() - 3000, end: Size.largest() }
   ridge = terrain.heights(6, piece.start, piece.end)
   scribble = ridge.last_items(size)
   starts = slow_matches(scribble, ridge).map(start => Size(piece.start + start))

@@ -8,6 +8,7 @@
 import ./batch { Batch, Comparison, Lineup, Stride, block_size }
 import ./gathering { Stretch, times_held }
 import ./goals { Goal }
+import ./intervals { Interval }
 import ./plan { Plan, Remaining }
 import ./rows { lane_count }
 import ./signature { Height }
@@ -99,7 +100,7 @@ pub fn Sieve.pass<R: Receiver + Owned>(self, seed: u64, start: Size, end: Size, 
 
   var work = Work { block: Batch.new(@stride, @comparisons) }
   var lineups = [Lineup.new(seed); Kind.all.size]
-  span = Span { start, end }
+  interval = Interval { start, end }
   (first, last) = (start / tile_size, (end - @size) / tile_size)
   var walk = terrain.Walk.new(seed, first)
 
@@ -110,7 +111,7 @@ pub fn Sieve.pass<R: Receiver + Owned>(self, seed: u64, start: Size, end: Size, 
       if goal.is_at(at) {
         receiver.times_given(at)
           == (old receiver).times_given(at)
-            + if span.holds(at, @size) {
+            + if interval.holds(at, @size) {
               Int(at < index * tile_size) - times_waiting(lineups, at)
             } else {
               0
@@ -121,23 +122,20 @@ pub fn Sieve.pass<R: Receiver + Owned>(self, seed: u64, start: Size, end: Size, 
     kind = @kind_of(walk.tile)
     @deal(walk, kind, edit lineups)
     if lineups[Int(kind)].size == lane_count {
-      @empty(edit lineups, kind, span, edit work, edit receiver)
+      @empty(edit lineups, kind, interval, edit work, edit receiver)
     }
 
     walk.step()
   }
 
-  @empty(edit lineups, :rocky, span, edit work, edit receiver)
-  @empty(edit lineups, :bare, span, edit work, edit receiver)
-  @empty(edit lineups, :too_gentle, span, edit work, edit receiver)
+  @empty(edit lineups, :rocky, interval, edit work, edit receiver)
+  @empty(edit lineups, :bare, interval, edit work, edit receiver)
+  @empty(edit lineups, :too_gentle, interval, edit work, edit receiver)
   prove every at: Size { times_waiting(lineups, at) == 0 }
 }
 
 // One for each kind of tile.
 type Lineups = [Lineup; 3]
-
-// The points start..end of the ridge.
-type Span { start: Size, end: Size }
 
 // The memory that one block after another is sifted in.
 type Work {
@@ -165,7 +163,7 @@ inline fn Sieve.empty<R: Receiver>(
   self,
   edit lineups: Lineups,
   kind: Kind,
-  span: Span,
+  interval: Interval,
   edit work: Work,
   edit receiver: R,
 ) {
@@ -182,7 +180,7 @@ inline fn Sieve.empty<R: Receiver>(
     if goal.is_at(at) {
       receiver.times_given(at)
         == (old receiver).times_given(at)
-          + if span.holds(at, @size) {
+          + if interval.holds(at, @size) {
             times_waiting(old lineups, at) - times_waiting(lineups, at)
           } else {
             0
@@ -192,7 +190,7 @@ inline fn Sieve.empty<R: Receiver>(
 
   edit lineup = lineups[Int(kind)]
   if lineup.size > 0 {
-    @pass_lineup(lineup, kind is :too_gentle, span, edit work, edit receiver)
+    @pass_lineup(lineup, kind is :too_gentle, interval, edit work, edit receiver)
   }
 
   lineup.clear()
@@ -202,7 +200,7 @@ fn Sieve.pass_lineup<R: Receiver>(
   self,
   lineup: Lineup,
   is_too_gentle: Bool,
-  span: Span,
+  interval: Interval,
   edit work: Work,
   edit receiver: R,
 ) {
@@ -213,7 +211,7 @@ fn Sieve.pass_lineup<R: Receiver>(
   claim every at: Size {
     if goal.is_at(at) {
       receiver.times_given(at)
-        == (old receiver).times_given(at) + Int(span.holds(at, @size) and lineup.covers(at))
+        == (old receiver).times_given(at) + Int(interval.holds(at, @size) and lineup.covers(at))
     }
   }
 
@@ -224,7 +222,7 @@ fn Sieve.pass_lineup<R: Receiver>(
       if goal.is_at(at) {
         receiver.times_given(at)
           == (old receiver).times_given(at) + Int(
-            span.holds(at, @size)
+            interval.holds(at, @size)
               and lineup.covers(at)
               and at % tile_size < work.block.next_offset()
           )
@@ -235,7 +233,7 @@ fn Sieve.pass_lineup<R: Receiver>(
 
     work.block.draw_next_block(lineup)
     @sift(edit work.block, lineup, edit work.remaining, edit work.stretches)
-    @hand_over(work.block, lineup, work.stretches, span, edit work.heights, edit receiver)
+    @hand_over(work.block, lineup, work.stretches, interval, edit work.heights, edit receiver)
     prove every at: Size {
       if goal.is_at(at) {
         @times_placed(work.stretches, lineup, work.block.offset(), at) == Int(
@@ -248,13 +246,13 @@ fn Sieve.pass_lineup<R: Receiver>(
   }
 }
 
-// Passes on the parts of a block's stretches that are in the span.
+// Passes on the parts of a block's stretches that are in the interval.
 inline fn Sieve.hand_over<R: Receiver>(
   self,
   block: Batch,
   lineup: Lineup,
   stretches: [Stretch],
-  span: Span,
+  interval: Interval,
   edit heights: [Height; signature.longest_marked],
   edit receiver: R,
 ) {
@@ -266,7 +264,7 @@ inline fn Sieve.hand_over<R: Receiver>(
     if goal.is_at(at) {
       receiver.times_given(at)
         == (old receiver).times_given(at)
-          + if span.holds(at, @size) {
+          + if interval.holds(at, @size) {
             @times_placed(stretches, lineup, block.offset(), at)
           } else {
             0
@@ -279,7 +277,7 @@ inline fn Sieve.hand_over<R: Receiver>(
       if goal.is_at(at) {
         receiver.times_given(at)
           == (old receiver).times_given(at)
-            + if span.holds(at, @size) {
+            + if interval.holds(at, @size) {
               @times_placed(stretches[..done], lineup, block.offset(), at)
             } else {
               0
@@ -289,8 +287,8 @@ inline fn Sieve.hand_over<R: Receiver>(
 
     origin = lineup.origins[stretch.lane] + block.offset()
 
-    from = max(stretch.start, span.start - origin)
-    to = min(stretch.end, span.end - origin)
+    from = max(stretch.start, interval.start - origin)
+    to = min(stretch.end, interval.end - origin)
     if to - from < @size { continue }
 
     block.read_lane(lineup, stretch.lane, from, edit heights[..to - from])

@@ -1,50 +1,6 @@
 // Why the matches of the pieces, one after another, are those of the whole ridge.
 part of search
 
-spec fn Piece.matches(self, goal: Goal, size: Positive) -> List<Size> {
-  matches_in(goal, @start, @end - size + 1)
-}
-
-spec fn Division.matches_in_piece(self, goal: Goal, index: Size) -> List<Size> {
-  require index < @piece_count()
-
-  @piece(index).matches(goal, @window_size)
-}
-
-spec fn Division.matches_before(self, goal: Goal, index: Size) -> List<Size> {
-  matches_in(goal, @whole.start, @seam(index))
-}
-
-// The windows that start before this belong to the pieces before `index`.
-spec fn Division.seam(self, index: Int) -> Int {
-  min(@whole.start + index * @windows_per_piece, @whole.end - @window_size + 1)
-}
-
-proof fn Division.piece_is_between_seams(self, index: Size) {
-  require index < @piece_count()
-  claim @whole.start <= @seam(index) < @seam(index + 1)
-  claim @piece(index).start == @seam(index),
-    @piece(index).end - @window_size + 1 == @seam(index + 1)
-}
-
-proof fn Division.piece_follows(self, goal: Goal, index: Size) {
-  require index < @piece_count()
-  claim @matches_before(goal, index + 1)
-    == @matches_before(goal, index) + @matches_in_piece(goal, index)
-
-  matches_join(goal, @whole.start, @seam(index), @seam(index + 1))
-}
-
-proof fn Division.piece_has_new_matches(self, goal: Goal, index: Size) {
-  require index < @piece_count()
-  claim every start in @matches_before(goal, index) {
-    not @matches_in_piece(goal, index).has(start)
-  }
-
-  lists_each_match_once(goal, @whole.start, @seam(index))
-  lists_each_match_once(goal, @seam(index), @seam(index + 1))
-}
-
 spec fn total(pieces: [Findings]) -> Int { pieces.sum(piece => piece.count) }
 
 spec fn are_shares(pieces: [Findings], keep: Size, shares: [Size]) -> Bool {
@@ -64,7 +20,7 @@ spec fn adds_matches<K: Keeper>(was: K, now: K, goal: Goal, from: Int, to: Int) 
   }
 }
 
-spec fn times_held(stretches: [Piece], start: Int, size: Int) -> Int {
+spec fn times_held(stretches: [Interval], start: Int, size: Int) -> Int {
   stretches.count(stretch => stretch.holds(start, size))
 }
 

@@ -12,8 +12,6 @@ spec fn are_plans_for(
   }
 }
 
-spec fn Span.holds(self, start: Int, size: Int) -> Bool { @start <= start <= @end - size }
-
 spec fn times_waiting(lineups: Lineups, at: Int) -> Int {
   Int(lineups[0].covers(at)) + Int(lineups[1].covers(at)) + Int(lineups[2].covers(at))
 }
