@@ -34,6 +34,17 @@ pub trait Keeper: Owned {
     }
 }
 
+pub spec fn is_new<K: Keeper>(keeper: K, goal: Goal) -> Bool {
+  keeper.is_for(goal) and every at: Size { keeper.times_found(at) == 0 }
+}
+
+// The keeper has gained each match that starts in from..to once, and nothing else.
+pub spec fn adds_matches<K: Keeper>(was: K, now: K, goal: Goal, from: Int, to: Int) -> Bool {
+  now.is_for(goal) and identical(now.terms(), was.terms()) and every at: Size {
+    now.times_found(at) == was.times_found(at) + Int(from <= at < to and goal.is_at(at))
+  }
+}
+
 pub Tally is Keeper {
   Terms = Size
   spec fn terms(self) -> Size { @keep }

@@ -1,5 +1,6 @@
 import random
 import ./model { slow_matches, slow_order }
+import ./sieve
 import ./signature { Height }
 
 // With so few, even small pieces are often scanned again.
@@ -59,39 +60,11 @@ test "a match across a real seam in the real terrain is found" {
 }
 
 // The plain search generates the whole ridge at once, and scans it with no sieve.
-fn expect_plain_findings(scribble: [Height], seed: u64, length: Size, keep: Size) {
+pub fn expect_plain_findings(scribble: [Height], seed: u64, length: Size, keep: Size) {
   signature = Signature.new(scribble)
   starts = signature.find_in(terrain.heights(seed, 0, length))
   expect find_matches(signature, seed, length, keep)
     == Findings { count: starts.size, first_starts: starts.first_items(keep) }
-}
-
-test "a signature too long for the sieve is found across a seam between parts or pieces" {
-  size = each(sieve.most_points + 1, 3000)
-  start = each(
-    fewest_windows_per_part - 1,
-    fewest_windows_per_part,
-    8 * size - 1,
-    fewest_windows_per_piece - 1,
-  )
-  expect_plain_findings(terrain.heights(5, start, start + size), 5, start + size + each(0, 9), 3)
-}
-
-test "a signature longer than the largest part is found on either side of a seam" {
-  size = most_windows_per_part + 1000
-  start = each(size - 1, size)
-  expect_plain_findings(terrain.heights(5, start, start + size), 5, 3 * size, 3)
-}
-
-test "a stretch that reaches over several parts has them all scanned" {
-  signature = Signature.new(List.filled(sieve.most_points + 1, Height(1)))
-  starts = signature.find_in(terrain.heights(1, 0, 300_000))
-  piece = Interval { start: starts[0], end: starts[0] + 300 }
-  parts = Division { whole: piece, window_size: signature.size(), windows_each: each(1, 7) }
-  var tally = Tally.new(300)
-  scan_parts(signature, Sieve.new(signature.heights), 1, parts, edit tally)
-  expect tally.findings().first_starts
-    == starts.filter(start => start + signature.size() <= piece.end)
 }
 
 test "level ground is found as the plain search finds it, with signatures of any length" {
