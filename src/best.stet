@@ -1,10 +1,10 @@
 // Finds a scribble's best matches, with fewer points if that's what it takes to have any.
+import ./best_search
 import ./goals { Goal }
 import ./likeness { Shape }
 import ./podiums { Contest, Standings }
 import ./ranking
 import ./scribble { Scribble }
-import ./search
 import ./signature { Height, Signature }
 import ./terrain { is_match }
 
@@ -76,7 +76,7 @@ fn attempt(take heights: List<Int>, seed: u64, length: Size, keep: Size, threads
 
   ranks = ranking.ranks(heights)
   shape = Frozen.of(Shape.new(heights))
-  standings = search.find_best(Signature.new(ranks), shape, seed, length, keep, threads)
+  standings = best_search.find_best(Signature.new(ranks), shape, seed, length, keep, threads)
   proof ranks_match_alike(heights, ranks, seed, length)
   Outcome { heights, ranks, standings }
 }

@@ -3,12 +3,12 @@ import cli
 import cores
 import io
 import ./best { Outcome }
+import ./first_search
 import ./likeness
 import ./picture { Scene }
 import ./place { Point }
 import ./ranking
 import ./scribble { Scribble }
-import ./search
 import ./signature { Height, Signature }
 import ./terrain
 
@@ -104,7 +104,7 @@ fn print_first(options: Options, take ranks: List<Height>) -> List<Height> {
   columns = picture_columns()
   print_signature(ranks, ranks, columns)
 
-  findings = search.find_matches(signature, options.seed, options.length, options.show)
+  findings = first_search.find_matches(signature, options.seed, options.length, options.show)
   Console.print("\n{summary(findings.count, options)}")
   for index, start in findings.first_starts {
     Console.print("\n{heading(index, start)}")

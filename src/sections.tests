@@ -1,4 +1,5 @@
-import ./search { expect_plain_findings, fewest_windows_per_piece }
+import ./first_search { expect_plain_findings }
+import ./pieces { fewest_windows_per_piece }
 import ./sieve
 import ./tallies { Tally }
 
