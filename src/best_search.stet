@@ -8,7 +8,7 @@ import ./goals { Goal, lists_each_match_once, matches_in }
 import ./intervals { Interval }
 import ./likeness { Shape }
 import ./pieces { divide_ridge, most_pieces }
-import ./podiums { Contest, Parts, Podium, Standings }
+import ./podiums { Contest, SeamSides, Podium, Standings }
 import ./scanning { scan_into }
 import ./signature { Signature }
 
@@ -45,7 +45,7 @@ pub fn find_best(
     spec later = pieces.matches_in_interval(goal, index)
     proof pieces.interval_follows(goal, index)
     proof pieces.interval_has_new_matches(goal, index)
-    standings = standings.joined(of_piece, keep, proof_only(Parts { contest, earlier, later }))
+    standings = standings.joined(of_piece, keep, proof_only(SeamSides { contest, earlier, later }))
   }
 
   standings

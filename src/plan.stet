@@ -15,9 +15,9 @@ part proofs/plan
 const fewest_points_to_loosen = 12
 
 // A vector holds the verdicts for this many rows.
-const rows_per_part = 16
-const part_count = block_size / rows_per_part
-type Parts = [[Lanes; rows_per_part]; part_count]
+const rows_per_vector = 16
+const vector_count = block_size / rows_per_vector
+type LaneVectors = [[Lanes; rows_per_vector]; vector_count]
 
 // One of the batch's comparisons has to hold, or else to fail, this many rows on from the window's
 // start.
@@ -246,7 +246,7 @@ inline fn Plan.check_rows(self, block: Batch, lineup: Lineup, edit remaining: Re
   claim @keeps_matches(lineup, block.offset(), remaining.lanes), remaining.is_tidy(lineup.size)
 
   in_use = Lanes((u64(1) << lineup.size) - 1)
-  var lanes = [[in_use; rows_per_part]; part_count]
+  var lanes = [[in_use; rows_per_vector]; vector_count]
   for check in @checks {
     invariant every row in 0..block_size {
       every lane in lineup.size..64 { not has_bit(lanes_at(lanes, row), lane) }
@@ -265,7 +265,7 @@ inline fn Plan.check_rows(self, block: Batch, lineup: Lineup, edit remaining: Re
   remaining.set(lanes)
 }
 
-inline fn Check.apply(self, all_verdicts: batch.Verdicts, edit lanes: Parts) {
+inline fn Check.apply(self, all_verdicts: batch.Verdicts, edit lanes: LaneVectors) {
   claim every row in 0..block_size {
     every lane in 0..64 {
       has_bit(lanes_at(lanes, row), lane)
@@ -276,43 +276,44 @@ inline fn Check.apply(self, all_verdicts: batch.Verdicts, edit lanes: Parts) {
 
   verdicts = all_verdicts[@offset..][..block_size]
   flip = if @has_to_hold { 0 } else { Lanes.max_value() }
-  for part in 0..part_count {
-    for at in 0..rows_per_part {
-      invariant is_applied(old lanes, lanes, verdicts, flip, rows_per_part * part + at)
+  for vector in 0..vector_count {
+    for at in 0..rows_per_vector {
+      invariant is_applied(old lanes, lanes, verdicts, flip, rows_per_vector * vector + at)
 
-      lanes[part][at] &= verdicts[rows_per_part * part + at] ^ flip
+      lanes[vector][at] &= verdicts[rows_per_vector * vector + at] ^ flip
     }
   }
 }
 
-inline fn Remaining.set(edit self, lanes: Parts) {
+inline fn Remaining.set(edit self, lanes: LaneVectors) {
   claim every row in 0..block_size { @lanes[row] == lanes_at(lanes, row) }
   claim every row in 0..block_size { has_bit(@rows[row / 64], row % 64) == (@lanes[row] != 0) }
 
   var words = [u64(0); block_size / 64]
-  for part in 0..part_count {
+  for vector in 0..vector_count {
     invariant every row in 0..block_size {
       has_bit(words[row / 64], row % 64)
-        == (row < rows_per_part * part and lanes_at(lanes, row) != 0)
+        == (row < rows_per_vector * vector and lanes_at(lanes, row) != 0)
     }
 
-    for at in 0..rows_per_part { @lanes[rows_per_part * part + at] = lanes[part][at] }
-    first = rows_per_part * part
-    words[first / 64] = with_part(words[first / 64], first % 64, lanes[part])
+    for at in 0..rows_per_vector { @lanes[rows_per_vector * vector + at] = lanes[vector][at] }
+    first = rows_per_vector * vector
+    words[first / 64] = with_vector(words[first / 64], first % 64, lanes[vector])
   }
 
   @rows = words
 }
 
-// Sets a bit, from `first` on, for each of the part's rows that has a lane left.
-inline fn with_part(word: u64, first: Size, part: [Lanes; rows_per_part]) -> u64 {
-  proved require first <= 64 - rows_per_part
+// Sets a bit, from `first` on, for each of the vector's rows that has a lane left.
+inline fn with_vector(word: u64, first: Size, vector: [Lanes; rows_per_vector]) -> u64 {
+  proved require first <= 64 - rows_per_vector
   claim every bit in 0..64 {
     has_bit(result, bit)
-      == (has_bit(word, bit) or (first <= bit < first + rows_per_part and part[bit - first] != 0))
+      == (has_bit(word, bit)
+        or (first <= bit < first + rows_per_vector and vector[bit - first] != 0))
   }
 
-  word | (u64(masks.bitmask_x16(at => part[at] != 0)) << first)
+  word | (u64(masks.bitmask_x16(at => vector[at] != 0)) << first)
 }
 
 // Draws and tests one gap of the windows that remain, in the 64 rows that a word stands for.

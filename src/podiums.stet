@@ -74,19 +74,24 @@ spec fn are_in_order(contest: Contest, entries: [Match]) -> Bool {
   }
 }
 
-// Where the matches of two parts of a ridge start.
-pub spec data Parts { contest: Contest, earlier: List<Size>, later: List<Size> }
+// Where the matches start on each side of a seam.
+pub spec data SeamSides { contest: Contest, earlier: List<Size>, later: List<Size> }
 
-pub spec fn Parts.are_summed_up(self, first: Standings, second: Standings, keep: Size) -> Bool {
+pub spec fn SeamSides.are_summed_up(self, first: Standings, second: Standings, keep: Size) -> Bool {
   first.sum_up(@contest, @earlier, keep)
     and second.sum_up(@contest, @later, keep)
     and every start in @earlier { not @later.has(start) }
 }
 
-// Joins the standings of two parts of a ridge.
-pub fn Standings.joined(self, other: Standings, keep: Size, parts: ProofOnly<Parts>) -> Standings {
-  proved require parts.are_summed_up(self, other, keep)
-  claim result.sum_up(parts.contest, parts.earlier + parts.later, keep)
+// Joins the standings from the two sides of a seam.
+pub fn Standings.joined(
+  self,
+  other: Standings,
+  keep: Size,
+  sides: ProofOnly<SeamSides>,
+) -> Standings {
+  proved require sides.are_summed_up(self, other, keep)
+  claim result.sum_up(sides.contest, sides.earlier + sides.later, keep)
 
   var best = List<Match>(), mine: Size = 0, theirs: Size = 0
   for done in 0..min(keep, @best.size + other.best.size) {
@@ -106,7 +111,7 @@ pub fn Standings.joined(self, other: Standings, keep: Size, parts: ProofOnly<Par
   }
 
   joined = Standings { count: @count + other.count, best }
-  proof parts.merge_sums_up(self, mine, other, theirs, joined, keep)
+  proof sides.merge_sums_up(self, mine, other, theirs, joined, keep)
   joined
 }
 

@@ -62,13 +62,19 @@ spec fn Gap.clears(self, depth: Int, floor: Int, ceiling: Int) -> Bool {
   depth + @floor.clearance <= floor and ceiling + @ceiling.clearance <= depth
 }
 
-spec fn lanes_at(lanes: Parts, row: Size) -> Lanes {
+spec fn lanes_at(lanes: LaneVectors, row: Size) -> Lanes {
   require row < block_size
 
-  lanes[row / rows_per_part][row % rows_per_part]
+  lanes[row / rows_per_vector][row % rows_per_vector]
 }
 
-spec fn is_applied(was: Parts, now: Parts, verdicts: [Lanes], flip: Lanes, done: Int) -> Bool {
+spec fn is_applied(
+  was: LaneVectors,
+  now: LaneVectors,
+  verdicts: [Lanes],
+  flip: Lanes,
+  done: Int,
+) -> Bool {
   verdicts.size == block_size and every row in 0..block_size {
     lanes_at(now, row)
       == if row < done { lanes_at(was, row) & (verdicts[row] ^ flip) } else { lanes_at(was, row) }

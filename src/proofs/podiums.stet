@@ -1,4 +1,4 @@
-// Why the best of a podium, or of two parts of a ridge, are the best of all.
+// Why the best of a podium, or of the two sides of a seam, are the best of all.
 part of podiums
 
 spec fn never_improve(entries: [Match]) -> Bool {
@@ -55,7 +55,7 @@ spec fn come_from(
   }
 }
 
-proof fn Parts.merge_sums_up(
+proof fn SeamSides.merge_sums_up(
   self,
   first: Standings,
   mine: Size,
@@ -80,14 +80,14 @@ proof fn Parts.merge_sums_up(
 proof fn merge_passes_none_over(
   contest: Contest,
   merged: [Match],
-  part: Standings,
+  side: Standings,
   used: Size,
   starts: [Size],
   keep: Size,
 ) {
-  require part.sum_up(contest, starts, keep), have_first(merged, part.best, used)
+  require side.sum_up(contest, starts, keep), have_first(merged, side.best, used)
   require every entry in merged { contest.agrees_with(entry) }
-  require merged.size == keep or used == part.best.size < keep
-  require used < keep or every entry in merged { part.best.has(entry) }
+  require merged.size == keep or used == side.best.size < keep
+  require used < keep or every entry in merged { side.best.has(entry) }
   claim every start in starts { is_placed(contest, merged, start, keep) }
 }
