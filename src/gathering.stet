@@ -2,7 +2,8 @@
 //
 // Windows that overlap go into one stretch, so that the scan reads their points only once.
 import ./batch { Batch, Lanes, Lineup, block_size }
-import ./plan { Remaining, is_drawn, take_first_bit }
+import ./bits { take_first_bit }
+import ./plan { Remaining, is_drawn }
 import ./rows { Lane, lane_count }
 import ./signature
 

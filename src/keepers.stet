@@ -1,6 +1,6 @@
 // What a scan does with the matches that it finds.
+import ./bits { take_first_bit }
 import ./goals { Goal }
-import ./plan { take_first_bit }
 import ./podiums { Podium }
 import ./signature { Height }
 import ./tallies { Tally, are_on_a_ridge }

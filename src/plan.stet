@@ -4,6 +4,7 @@
 // has already made. Then come the points in any gaps, which are drawn for the windows that remain.
 import masks
 import ./batch { Batch, Comparison, Lanes, Lineup, Stride, block_size }
+import ./bits { take_first_bit }
 import ./rows { Depth, Lane, Row }
 import ./signature { Height, Rule }
 import ./terrain
@@ -394,16 +395,4 @@ inline fn with_bit(word: u64, bit: masks.Lane64, is_set: Bool) -> u64 {
   }
 
   word | (u64(is_set) << bit)
-}
-
-// Clears the lowest bit that is set, and returns its place.
-pub inline fn take_first_bit(edit word: u64) -> masks.Lane64 {
-  require word != 0
-  claim has_bit(old word, result), word < old word
-  claim every at in 0..result { not has_bit(old word, at) }
-  claim every at in 0..64 { has_bit(word, at) == (has_bit(old word, at) and at > result) }
-
-  bit = masks.first_set_bit(word)
-  word = masks.clear_first_set_bit(word)
-  bit
 }
