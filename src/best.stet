@@ -32,15 +32,26 @@ pub fn find(entered: Scribble, seed: u64, length: Size, keep: Size, threads: Int
   spec tried = entered.heights.size
   spec is_stuck =
     entered.is_drawing() and length > 0 and not has_match(entered.heights, seed, length)
+
+  // The owner's limit is written out again, so that a slip in `most_reduced_points` breaks the
+  // claim.
+  spec most_allowed = 32
+
   require threads > 0
   claim result.is_right(seed, length, keep)
 
   // Only a drawing with no match is reduced, and then to the most points allowed that have one.
   claim if is_stuck {
     1 <= result.heights.size < tried
-      and result.heights.size <= 32
+      and result.heights.size <= most_allowed
       and result.heights == entered.reduced(result.heights.size)
-      and have_no_match(entered, result.heights.size + 1, min(tried, 33), seed, length)
+      and have_no_match(
+        entered,
+        result.heights.size + 1,
+        min(tried, most_allowed + 1),
+        seed,
+        length,
+      )
   } else {
     result.heights == entered.heights
   }
