@@ -7,6 +7,7 @@ import ./first_search
 import ./likeness
 import ./picture { Scene }
 import ./place { Point }
+import ./podiums { Standings }
 import ./ranking
 import ./scribble { Scribble }
 import ./signature { Height, Signature }
@@ -49,6 +50,10 @@ Options is cli.Cli {
   threads as "-j --threads"
 }
 
+// The heights that the answer is about, their ranks, and what is to be printed after those.
+type Job { heights: List<Int>, ranks: List<Height>, answer: Answer }
+type Answer = first | best(Standings) | at(Point)
+
 fn main() -> u8 {
   options = cli.read<Options>("skyline") catch e { return cli.report(e) }
   entered = read_scribble(options) catch e {
@@ -62,6 +67,17 @@ fn main() -> u8 {
   print_answer(options, entered)
 
   0
+}
+
+fn read_scribble(options: Options) -> Scribble {
+  if options.heights is some(list) { return Scribble.from_list(list) }
+
+  path = options.file?.path()
+  if path is none and Terminal.is_terminal(:input) {
+    io.print_error("Scribble with any characters, such as _.-^-.^_, then press Enter and Ctrl-D.")
+  }
+
+  Scribble.from_drawing(io.reader_or_stdin(path).read_all(), options.points else default_points)
 }
 
 fn print_answer(options: Options, take entered: Scribble) {
@@ -79,94 +95,41 @@ fn print_answer(options: Options, take entered: Scribble) {
   claim print_signature.calls.size == 1, warn_of_level.calls.size <= 1
 
   is_drawing = entered.is_drawing()
+  tried = entered.heights.size
+  Job { heights, ranks, answer } = job_for(options, entered)
+  if heights.size < tried { print_reduction(tried, heights.size) }
 
-  // Each of these returns the ranks that it printed, since --best may have reduced the drawing.
-  ranks = if options.at is some(point) {
-    print_at(options, entered.heights, point)
-  } else if options.best {
-    print_best(options, entered)
-  } else {
-    print_first(options, entered.into_ranks())
+  // Likeness is judged by the scribble's own heights, so with --best those are what is drawn.
+  columns = picture_columns()
+  print_signature(ranks, if options.best { picture.fitted(heights) } else { ranks }, columns)
+  match answer {
+    :first => {
+      drop(heights)  // They may be large, and this search needs only the ranks.
+      print_first(options, ranks, columns)
+    }
+    :best(standings) => print_best(options, standings, heights.size, columns)
+    :at(point) => print_at(options, heights, point, columns)
   }
 
   if is_drawing and ranks.all(rank => rank == 1) { warn_of_level() }
 }
 
-fn warn_of_level() {
-  io.print_error(
-    "skyline: your scribble reads as level, so it matches only level ground. "
-      + "Try marks such as _.-^ or another --points."
-  )
+// The search for --best is made here, before anything is printed, since it may reduce the drawing.
+fn job_for(options: Options, take entered: Scribble) -> Job {
+  if options.best and options.at is none {
+    Outcome { heights, ranks, standings } =
+      best.find(entered, options.seed, options.length, options.show, cores.count())
+    return Job { heights, ranks, answer: :best(standings) }
+  }
+
+  heights = entered.into_heights()
+  answer: Answer = if options.at is some(point) { :at(point) } else { :first }
+  Job { ranks: ranking.ranks(heights), heights, answer }
 }
 
-fn print_first(options: Options, take ranks: List<Height>) -> List<Height> {
-  signature = Signature.new(ranks)
-  columns = picture_columns()
-  print_signature(ranks, ranks, columns)
-
-  findings = first_search.find_matches(signature, options.seed, options.length, options.show)
-  Console.print("\n{summary(findings.count, options)}")
-  for index, start in findings.first_starts {
-    Console.print("\n{heading(index, start)}")
-    print_stretch(options, start, start + signature.size(), columns)
-  }
-
-  ranks
-}
-
-fn print_best(options: Options, entered: Scribble) -> List<Height> {
-  Outcome { heights, ranks, standings } =
-    best.find(entered, options.seed, options.length, options.show, cores.count())
-  if heights.size < entered.heights.size {
-    tried = entered.heights.size.with_noun("point", "points")
-    Console.print("No match at {tried}, so your scribble is reduced to {heights.size}.")
-  }
-
-  columns = picture_columns()
-  print_signature(ranks, picture.fitted(heights), columns)
-  Console.print("\n{summary(standings.count, options)}")
-  for index, entry in standings.best {
-    Console.print("\n{heading(index, entry.start)} Likeness {likeness.as_percent(entry.likeness)}.")
-    print_stretch(options, entry.start, entry.start + heights.size, columns)
-  }
-
-  ranks
-}
-
-fn print_at(options: Options, heights: [Int], point: Point) -> List<Height> {
-  // Only a real match is drawn, and all of it is on the ridge.
-  claim before print_stretch(_, start, end, _) {
-    start == point.number
-      and end == start + heights.size
-      and end <= options.length
-      and terrain.is_match(heights, options.seed, start)
-  }
-
-  ranks = ranking.ranks(heights)
-  columns = picture_columns()
-  print_signature(ranks, if options.best { picture.fitted(heights) } else { ranks }, columns)
-
-  location = "at point {point} of range {options.seed}"
-  score = place.likeness_at(heights, options.seed, options.length, point.number) else {
-    Console.print("\nNo match {location}. Check your scribble, --points, --seed and --length.")
-    return ranks
-  }
-
-  verdict = if options.best { " Likeness {likeness.as_percent(score)}." } else { "" }
-  Console.print("\nMatch {location}.{verdict}")
-  print_stretch(options, point.number, point.number + heights.size, columns)
-  ranks
-}
-
-fn read_scribble(options: Options) -> Scribble {
-  if options.heights is some(list) { return Scribble.from_list(list) }
-
-  path = options.file?.path()
-  if path is none and Terminal.is_terminal(:input) {
-    io.print_error("Scribble with any characters, such as _.-^-.^_, then press Enter and Ctrl-D.")
-  }
-
-  Scribble.from_drawing(io.reader_or_stdin(path).read_all(), options.points else default_points)
+fn print_reduction(tried: Size, points: Size) {
+  first_tried = tried.with_noun("point", "points")
+  Console.print("No match at {first_tried}, so your scribble is reduced to {points}.")
 }
 
 fn picture_columns() -> Int {
@@ -182,8 +145,42 @@ fn print_signature(ranks: [Height], drawn: [Height], columns: Int) {
   Console.print(picture.draw(Scene { stretch: drawn }, columns))
 }
 
-fn heading(index: Size, start: Size) -> Text {
-  "Match {index + 1} starts at point {start.with_commas()}."
+fn print_first(options: Options, ranks: [Height], columns: Int) {
+  signature = Signature.new(ranks)
+  findings = first_search.find_matches(signature, options.seed, options.length, options.show)
+  Console.print("\n{summary(findings.count, options)}")
+  for index, start in findings.first_starts {
+    Console.print("\n{heading(index, start)}")
+    print_stretch(options, start, start + signature.size(), columns)
+  }
+}
+
+fn print_best(options: Options, standings: Standings, points: Size, columns: Int) {
+  Console.print("\n{summary(standings.count, options)}")
+  for index, entry in standings.best {
+    Console.print("\n{with_likeness(heading(index, entry.start), entry.likeness)}")
+    print_stretch(options, entry.start, entry.start + points, columns)
+  }
+}
+
+fn print_at(options: Options, heights: [Int], point: Point, columns: Int) {
+  // Only a real match is drawn, and all of it is on the ridge.
+  claim before print_stretch(_, start, end, _) {
+    start == point.number
+      and end == start + heights.size
+      and end <= options.length
+      and terrain.is_match(heights, options.seed, start)
+  }
+
+  location = "at point {point} of range {options.seed}"
+  score = place.likeness_at(heights, options.seed, options.length, point.number) else {
+    Console.print("\nNo match {location}. Check your scribble, --points, --seed and --length.")
+    return
+  }
+
+  title = "Match {location}."
+  Console.print("\n{if options.best { with_likeness(title, score) } else { title }}")
+  print_stretch(options, point.number, point.number + heights.size, columns)
 }
 
 // The scan keeps no heights, so the stretch and its surroundings are generated again.
@@ -201,6 +198,21 @@ fn print_stretch(options: Options, start: Size, end: Size, columns: Int) {
   after = terrain.heights(options.seed, end, min(end + margin, options.length))
   Console.print(picture.draw(Scene { before, stretch, after }, columns))
   Console.print("Heights in meters: {stretch.map(height => "{height}").join(" ")}")
+}
+
+fn warn_of_level() {
+  io.print_error(
+    "skyline: your scribble reads as level, so it matches only level ground. "
+      + "Try marks such as _.-^ or another --points."
+  )
+}
+
+fn heading(index: Size, start: Size) -> Text {
+  "Match {index + 1} starts at point {start.with_commas()}."
+}
+
+fn with_likeness(title: Str, score: Int) -> Text {
+  "{title} Likeness {likeness.as_percent(score)}."
 }
 
 fn summary(count: Size, options: Options) -> Text {

@@ -1,9 +1,7 @@
-// Turns what the user entered into a short run of heights, and ranks those.
+// Turns what the user entered into a short run of heights.
 import ./escapes
 import ./layout
 import ./marks
-import ./ranking
-import ./signature { Height }
 
 pub table Problem | message: LogLine {
   bad_list        | "--heights takes whole numbers with commas between them, as in 2,9,4,6"
@@ -48,7 +46,7 @@ pub fn Scribble.is_drawing(self) -> Bool { not @edge.is_empty() }
 pub fn Scribble.reduced(self, points: Int) -> List<Int> { band_totals(@edge, points) }
 
 // Frees the rest of the scribble, which may be large.
-pub fn Scribble.into_ranks(take self) -> List<Height> { ranking.ranks(@heights) }
+pub fn Scribble.into_heights(take self) -> List<Int> { take @heights }
 
 // Returns the height of the highest mark in each column. Columns with no mark are left out.
 fn top_edge(drawing: Str) -> List<Int> {

@@ -1,11 +1,13 @@
 // The tests of escapes, layout and marks read whole drawings too, and share the pub helpers here.
+import ./ranking
+import ./signature { Height }
 
 import ./ranking
 
-fn from_list(list: Str) -> List<Height> { Scribble.from_list(list).into_ranks() }
+fn from_list(list: Str) -> List<Height> { ranking.ranks(Scribble.from_list(list).heights) }
 
 pub fn from_drawing(drawing: [u8], points: Int) -> List<Height> {
-  Scribble.from_drawing(drawing, points).into_ranks()
+  ranking.ranks(Scribble.from_drawing(drawing, points).heights)
 }
 
 pub table LineEnd | code: Str {
