@@ -26,13 +26,14 @@ pub fn margin(stretch_size: Size) -> Size { stretch_size / 2 + 1 }
 pub fn draw(scene: Scene, columns: Int) -> Text {
   require columns > 0
 
-  levels = fitted((scene.before + scene.stretch + scene.after).map(height => Int(height)))
+  heights = scene.before + scene.stretch + scene.after
+  (lowest, highest) = extremes(heights)
   room = margin(scene.stretch.size)
   first_slot = room - scene.before.size
   last_slot = scene.stretch.size + 2 * room - 1
-  dots = List.filled_by(levels.size, at => {
+  dots = List.filled_by(heights.size, at => {
     x = part_way(0, 2 * columns - 1, first_slot + at, last_slot)
-    Dot { x, y: ground_dots + levels[at] }
+    Dot { x, y: ground_dots + dots_up(heights[at], lowest, highest) }
   })
 
   var canvas = Canvas { cells: List.filled(rows, List.filled(columns, u8(0))) }
@@ -41,14 +42,23 @@ pub fn draw(scene: Scene, columns: Int) -> Text {
   canvas.text()
 }
 
-// Stretches heights to fill the picture from top to bottom, in whole dots above the lowest. Level
-// ground stays low. Fitting them again changes nothing, so this also lets a Scene show heights that
-// are too large for one.
+// A scribble's own heights may be too large for a Scene. These are small, and are drawn the same.
 pub fn fitted(heights: [Int]) -> List<Height> {
-  lowest = i128(heights.min() else panic("a picture has a point"))
-  highest = i128(heights.max() else panic("a picture has a point"))
-  span = max(highest - lowest, 1)
-  heights.map(height => Height((2 * relief_dots * (height - lowest) + span) / (2 * span)))
+  (lowest, highest) = extremes(heights)
+  heights.map(height => Height(dots_up(height, lowest, highest)))
+}
+
+fn extremes<T: Ordered + Plain>(heights: [T]) -> (T, T) {
+  lowest = heights.min() else panic("a picture has a point")
+  highest = heights.max() else panic("a picture has a point")
+  (lowest, highest)
+}
+
+// How many dots a height stands above the lowest, once the heights are stretched to fill the
+// picture. It's the nearest number, and a half goes up. Level ground stays low.
+inline fn dots_up(height: Int, lowest: Int, highest: Int) -> Int {
+  span = max(i128(highest) - lowest, 1)
+  Int((2 * relief_dots * (i128(height) - lowest) + span) / (2 * span))
 }
 
 // x counts from the left, and y from the bottom.
