@@ -29,29 +29,21 @@ pub spec fn has_match(heights: [Int], seed: u64, length: Size) -> Bool {
 }
 
 pub fn find(entered: Scribble, seed: u64, length: Size, keep: Size, threads: Int) -> Outcome {
-  spec tried = entered.heights.size
   spec is_stuck =
     entered.is_drawing() and length > 0 and not has_match(entered.heights, seed, length)
 
-  // The owner's limit is written out again, so that a slip in `most_reduced_points` breaks the
-  // claim.
-  spec most_allowed = 32
+  // The owner's limit is written out again here. If the claim took it from `most_reduced_points`, a
+  // slip there would change both, and go unnoticed.
+  spec most_allowed = min(entered.heights.size - 1, 32)
 
   require threads > 0
   claim result.is_right(seed, length, keep)
 
   // Only a drawing with no match is reduced, and then to the most points allowed that have one.
   claim if is_stuck {
-    1 <= result.heights.size < tried
-      and result.heights.size <= most_allowed
+    1 <= result.heights.size <= most_allowed
       and result.heights == entered.reduced(result.heights.size)
-      and have_no_match(
-        entered,
-        result.heights.size + 1,
-        min(tried, most_allowed + 1),
-        seed,
-        length,
-      )
+      and have_no_match(entered, result.heights.size + 1, most_allowed + 1, seed, length)
   } else {
     result.heights == entered.heights
   }
