@@ -328,7 +328,6 @@ inline fn add_posts(tiles: Tiles, level: Size, width: Size, first_gap: Size, edi
       is_post(tiles, posts, level + 1, width / 2, 2 * done + 1)
     }
 
-    prove is_post(tiles, posts, level, width, gap), is_post(tiles, posts, level, width, gap + 1)
     left = gap * width
     post = tiles.midpoint(posts[left], posts[left + width], (1 << level) + gap, relief)
     posts[left + width / 2] = post
@@ -394,7 +393,6 @@ simd fn Batch.draw_groups(edit self, lineup: Lineup, from: Size, to: Size, since
   spec grid = @grid(lineup)
   for group in from..to {
     invariant grid.has_rows(@rows, since, (group - @first_group) * group_size)
-    invariant grid.has_bare_rows(@bare_rows, since, (group - @first_group) * group_size)
     invariant grid.has_all_verdicts(
       @comparisons,
       @verdicts,
@@ -442,7 +440,6 @@ inline fn bare_group(
   half = tiles.midpoint(left, right, number, reliefs[0])
   proof point_stays(tiles, left, level, gap)
   proof point_stays(tiles, right, level, gap + 1)
-  prove 1 << (level + 1) == 2 * (1 << level), 1 << (level + 2) == 4 * (1 << level)
   quarters = [
     left,
     tiles.midpoint(left, half, 2 * number, reliefs[1]),

@@ -93,5 +93,6 @@ proof fn ranks_match_alike(heights: [Int], ranks: [Height], seed: u64, length: S
     == has_match(heights, seed, length)
   claim if heights.size == 1 and length > 0 { has_match(heights, seed, length) }
 
+  // The list is empty just when no window matches, and ranks match where their heights do.
   goals.lists_some_match(goal, length - ranks.size + 1)
 }

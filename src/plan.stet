@@ -220,12 +220,8 @@ pub simd fn Plan.rule_out(self, edit block: Batch, lineup: Lineup, edit remainin
 
   // Each gap is drawn for all the windows before the next, so that no branch depends on a height.
   for done, gap in @gaps {
-    invariant has_gaps(block, lineup, remaining.lanes, done)
-
     var any_left: u64 = 0
     for word in 0..block_size / 64 {
-      invariant block.extends(old block, lineup), remaining.is_tidy(lineup.size)
-      invariant @keeps_matches(lineup, block.offset(), remaining.lanes)
       invariant has_gaps(block, lineup, remaining.lanes, done)
       invariant every row in 0..64 * word {
         if remaining.lanes[row] != 0 { any_left != 0 and has_gap(block, lineup, row + done) }

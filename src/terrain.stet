@@ -258,8 +258,6 @@ simd fn Tile.draw(self, edit outline: Outline, edit spare: Outline) {
 
   rock_relief = @rock_size * @ruggedness
   for at in 0..tile_size {
-    invariant every bare in at..tile_size { outline[bare] == @point(level_count, bare) }
-
     outline[at] =
       max(outline[at] +% displacement(@key, u32(tile_size + at), rock_relief), sea_level)
   }

@@ -83,7 +83,6 @@ proof fn Lineup.tiles_meet(self, row: Row, level: Int) {
     @tiles.lanes[lane].point(level, 1 << level) == @following.lanes[lane].point(level, 0)
   } by {
     @tiles.lanes[lane].keeps_corners(level)
-    @following.lanes[lane].keeps_corners(level)
   }
 }
 

@@ -15,6 +15,7 @@ proof fn level_below_has_a_point(heights: [Int], levels: [Int], ranked: [Height]
 
   claim follows_a_rank(ranked, at)
 
+  // The next level down is some point's height, and that point has the next rank down.
   if ranked[at] > 1 and heights.find(levels[ranked[at] - 2]) is some(lower) {
     prove ranked[lower] == ranked[at] - 1
   }
