@@ -1,9 +1,10 @@
 # skyline
-Finds your signature in a mountain range. It reduces a scribble to ten heights, generates a ridge of
-a billion points from a seed, and draws the first few stretches whose points rank in the same order.
+Skyline looks for your signature in a mountain range. It reduces a scribble to ten heights, generates a
+ridge of a billion points from a seed, and draws the stretches whose points rank in the same order.
 Altitude doesn't matter, matches may overlap, and equal heights match only equal heights.
 
-Build it with `stet build -o tmp/skyline`. Then scribble in a text file, as in examples/ada.txt:
+## Find your signature
+Scribble in a text file, with any characters. Only the top edge counts. This is examples/ada.txt:
 
           /\
          /  \              |
@@ -12,8 +13,9 @@ Build it with `stet build -o tmp/skyline`. Then scribble in a text file, as in e
       /        \      (    |     (    |      _.-'
     _/          \____/ `--' \___/ `--' \__.-'
 
-The match is the solid part of the picture, and the ground around it is shaded. The two are scaled
-together, so a small match may look flat beside steep ground.
+Build the program with `stet build -o tmp/skyline`, and give it the file. It draws your signature, and
+then the first few matches. A match is the solid part of its picture, and the ground around it is
+shaded. In a terminal that is 80 columns wide, you'll see this:
 
     $ tmp/skyline examples/ada.txt --show 1
     Your signature ranks 5,9,7,1,8,5,3,6,2,4.
@@ -37,8 +39,86 @@ together, so a small match may look flat beside steep ground.
     ⡀⠂⡀⠂⡀⠂⡀⠂⡀⠂⡀⠂⡀⠂⡀⠂⡀⠂⡀⠂⡀⠂⣸⣿⣿⣿⣿⣿⣿⣿⣿⣿⣿⣿⣿⣿⣿⣿⣿⣿⣿⣿⣿⣿⣿⣿⣿⣿⣿⣿⣿⣿⣿⣿⣿⣿⣿⡇⡀⠂⡀⠂⡀⠂⡀⠂⡀⠂⡀⠂⡀⠊⡊⠃⡀⠂⡀⠂⡀⠂
     Heights in meters: 1431 1457 1445 1409 1451 1431 1422 1436 1414 1427
 
-Draw with any characters. Only the top edge counts. A row is 1 high, and each mark stands this far
-above the bottom of its row, so one line is enough.
+You can also pipe a drawing in, give the heights yourself, or search further with more points.
+`--help` lists the options.
+
+    echo '_.-^-.^_' | tmp/skyline
+    tmp/skyline --heights 2,9,4,6,1 --seed 7
+    tmp/skyline examples/ada.txt --points 11 --length 10000000000
+
+The first matches are seldom the ones that look most like your scribble. Add `--best` to see the best
+of the whole ridge. If your drawing has no match, this also tries it with fewer points.
+
+    $ tmp/skyline examples/ada.txt --best --show 1
+    …
+    Match 1 starts at point 970,343,838. Likeness 88.4%.
+    …
+
+To see a match again, add `--at` to the command that found it, with the point from its heading. It's
+drawn straight away, with no search, wherever it is on the ridge. This one is from a trillion points.
+
+    $ tmp/skyline examples/ada.txt --best --points 12 --length 1000000000000 --at 821,883,436,532
+    …
+    Match at point 821,883,436,532 of range 1. Likeness 95.1%.
+    …
+
+## What's proved
+These rules are about the answers that are worked out from a scribble's heights and the options, in
+any run that finishes.
+
+- **The search gives the same answer as ranking every window.** For any signature, seed and length, it
+  counts exactly the stretches of the ridge that rank as the signature does, with overlaps and equal
+  heights. It lists the first of those, in order, and as many as were asked for, if there are that
+  many. So no match is lost or repeated where the threads divide the ridge, and their number changes
+  nothing.
+- **With `--best`, the search gives the best of those same matches.** It lists as many as were asked
+  for, if there are that many, each once and best first. No match that's left out should have come
+  before one that's listed, on any number of threads. Each likeness is the exact one for the real
+  ground, rounded down, and is 100.0% only if it's perfect.
+- **`--best` reduces a drawing below `--points` only if it has no match,** and then to the most points,
+  up to 32, that have one. So with `--best`, a drawing has a match on any ridge that has a point.
+- **`--at` draws only a real match,** which starts at the point given, is wholly on the ridge, and ranks
+  as the scribble does. The check that it uses accepts every such match, and gives the likeness that a
+  search with `--best` gives for the same heights.
+- **A drawing gets a warning if the ranks printed for it are all 1, and only then.** It comes once,
+  after those ranks.
+- **A signature's ranks are in the same order as the scribble's heights.**
+- **A match's picture is drawn from the real ground.**
+
+The proofs take the compiler, and the standard library's threads, heap, sorted map and sorting, on trust.
+
+## What's only tested
+- **Reading the options and the scribble.** That includes the refusals, telling a drawing from
+  `--heights`, what a drawing's heights are at each number of points, and that colors, titles and links
+  never change a signature.
+- **Passing those on, and printing what comes back.** That includes turning heights into dots, and that
+  a picture shows the ground at the point in its heading. It also includes that `--at` does draw a
+  match, with the same text, likeness and picture as the search, and that the warning has the right
+  words and comes last.
+- **That a search finishes.** Only its innermost scan is proved to. Elsewhere, an index or a plain sum
+  that the compiler can't show to be in range is checked at run time, so a slip there would stop the
+  program, and not give a wrong answer.
+- **That the ridge stays where it is.** The proofs' "real ground" shares its hashes and its tables with
+  the code, so a change to those would move the ridge and break no claim. Tests pin known stretches and
+  counts.
+- **That the proofs' own definitions are right.** The tests compare the search with ranking every
+  window, likeness with exact fractions, and the terrain with a plain version.
+- **The built program, with its real vector code and threads.** On ten billion points it has to give the
+  answers that it gave before it had a sieve to rule windows out. On a billion, the counts of rises,
+  falls and level steps have to add up, and the output has to be the same on different numbers of
+  threads.
+- **Time and memory.** The sieve has to rule out nearly everything, though one that let it all through
+  would satisfy the proofs. A billion points have to take under a minute. On four threads, scans of one
+  to ten billion points have to stay under 16 MB, and showing 100,000 matches under 32 MB. Two
+  scribbles of millions of heights have to take under 40 s of processor time each. With `--best`, a
+  billion points have to take under 90 s of processor time, and showing 1,000 matches under 8 MB. `--at`
+  has to take under 1 s of processor time at each end of the longest ridge.
+
+## The fine print
+
+### How a drawing is read
+A row is 1 high, and each mark stands this far above the bottom of its row, so one line is enough.
+Lines may end in LF, CR LF or CR, or in a mix.
 
 | Marks | Height |
 |-|-|
@@ -56,8 +136,6 @@ still exits with 0, and `--heights` never gets the warning.
 
     skyline: your scribble reads as level, so it matches only level ground. Try marks such as _.-^ or another --points.
 
-Lines may end in LF, CR LF or CR, or in a mix.
-
 Colors, window titles, links and other escapes are left out. They take no columns, and never split a
 CR LF in two. An escape that carries text begins with `ESC` and one of `] P X ^ _ k`. It runs to the
 first `ESC \`, or, if it began with `ESC ]`, to the first BEL if that comes sooner. Any line ends
@@ -71,41 +149,15 @@ A drawing is refused, with exit code 2, for the first of these that applies:
 3. It has an escape that carries text and never ends.
 4. It's blank, once its escapes are left out.
 
-You can pipe a drawing in, or give the heights yourself.
+### Matches and their pictures
+More points usually make a match rarer, so a long scribble may well find nothing. That still exits with
+0. How much rarer depends on the shape. examples/ada.txt has 743 matches at 9 points and 9 at 10, but a
+steady slope has 2,121,437 at 10 points and still 1,656,189 at 11.
 
-    echo '_.-^-.^_' | tmp/skyline
-    tmp/skyline --heights 2,9,4,6,1 --seed 7
-    tmp/skyline examples/ada.txt --points 11 --length 10000000000
+A match is scaled together with the ground around it, so a small one may look flat beside steep ground.
 
-More points usually make a match rarer, so a long scribble may well find nothing. How much rarer
-depends on the shape. examples/ada.txt has 743 matches at 9 points and 9 at 10, but a steady slope has
-2,121,437 at 10 points and still 1,656,189 at 11. `--help` lists the options.
-
-## The best likeness
-The first matches are seldom the ones that look most like your scribble. `--best` shows the best of
-the whole ridge, and draws your signature by its own heights, since that's what they're judged by.
-
-    $ tmp/skyline examples/ada.txt --best --show 1
-    Your signature ranks 5,9,7,1,8,5,3,6,2,4.
-                              ⣼⡄
-                             ⣼⣿⣿⡄
-                            ⣰⣿⣿⣿⣿⡄
-                           ⢠⣿⣿⣿⣿⣿⣿⡄       ⡀
-                          ⢠⣿⣿⣿⣿⣿⣿⣿⣿⣄    ⢀⣾⣿⣷⣦⣄⣀⣀  ⢀⣠⣴⣦⡀      ⡀
-                          ⢸⣿⣿⣿⣿⣿⣿⣿⣿⣿⣷⡀ ⣴⣿⣿⣿⣿⣿⣿⣿⣿⣿⣿⣿⣿⣿⣿⣿⣦⡀ ⣀⣴⣿⡇
-                          ⢸⣿⣿⣿⣿⣿⣿⣿⣿⣿⣿⣿⣾⣿⣿⣿⣿⣿⣿⣿⣿⣿⣿⣿⣿⣿⣿⣿⣿⣿⣿⣾⣿⣿⣿⡇
-
-    Found 9 matches in 1,000,000,000 points of range 1.
-
-    Match 1 starts at point 970,343,838. Likeness 88.4%.
-    ⡤⠤⡤⠤⣄      ⢀⡠⠤⡔⠒⡒⠢⡤⢄     ⣠⣾⣷⣦⣄⡀
-    ⡀⠂⡀⠂⡀⠓⡢⡀⣀⠔⡊⠃⡀⠂⡀⠂⡀⠂⡀⠂⡑⠢⡀⣠⣾⣿⣿⣿⣿⣿⣿⣦    ⢀⣴⣷⣦⣄⡀      ⢀⡀
-    ⡀⠂⡀⠂⡀⠂⡀⠊⡀⠂⡀⠂⡀⠂⡀⠂⡀⠂⡀⠂⡀⠂⣸⣿⣿⣿⣿⣿⣿⣿⣿⣿⣷⡄ ⣠⣿⣿⣿⣿⣿⣿⣿⣿⣶⣶⣾⣿⣿⣿⣷⣦⣀ ⣀⣤⣴⡦⣄    ⣀⡤⢄⡀
-    ⡀⠂⡀⠂⡀⠂⡀⠂⡀⠂⡀⠂⡀⠂⡀⠂⡀⠂⡀⠂⡀⠂⣸⣿⣿⣿⣿⣿⣿⣿⣿⣿⣿⣿⣾⣿⣿⣿⣿⣿⣿⣿⣿⣿⣿⣿⣿⣿⣿⣿⣿⣿⣿⣿⣿⣿⣿⡇⡀⠓⡢⠒⡉⠂⡀⠂⡈⠓⡢⡀
-    ⡀⠂⡀⠂⡀⠂⡀⠂⡀⠂⡀⠂⡀⠂⡀⠂⡀⠂⡀⠂⡀⠂⣸⣿⣿⣿⣿⣿⣿⣿⣿⣿⣿⣿⣿⣿⣿⣿⣿⣿⣿⣿⣿⣿⣿⣿⣿⣿⣿⣿⣿⣿⣿⣿⣿⣿⣿⡇⡀⠂⡀⠂⡀⠂⡀⠂⡀⠂⡀⠓⣄
-    ⡀⠂⡀⠂⡀⠂⡀⠂⡀⠂⡀⠂⡀⠂⡀⠂⡀⠂⡀⠂⡀⠂⣸⣿⣿⣿⣿⣿⣿⣿⣿⣿⣿⣿⣿⣿⣿⣿⣿⣿⣿⣿⣿⣿⣿⣿⣿⣿⣿⣿⣿⣿⣿⣿⣿⣿⣿⡇⡀⠂⡀⠂⡀⠂⡀⠂⡀⠂⡀⠂⡀⠣⣀
-    ⡀⠂⡀⠂⡀⠂⡀⠂⡀⠂⡀⠂⡀⠂⡀⠂⡀⠂⡀⠂⡀⠂⣸⣿⣿⣿⣿⣿⣿⣿⣿⣿⣿⣿⣿⣿⣿⣿⣿⣿⣿⣿⣿⣿⣿⣿⣿⣿⣿⣿⣿⣿⣿⣿⣿⣿⣿⡇⡀⠂⡀⠂⡀⠂⡀⠂⡀⠂⡀⠂⡀⠂⡀⠋⡉⠒⡒⠊⡉⠋
-    Heights in meters: 1576 1592 1584 1567 1585 1576 1574 1579 1568 1575
+### `--best`
+With `--best`, your signature is drawn by its own heights, since that's what the matches are judged by.
 
 Likeness compares a match's real heights with your scribble's own: the exact averages of a drawing's
 bands, or the numbers in `--heights`. Each run is scaled so that its lowest point is 0 and its highest
@@ -126,30 +178,7 @@ number that it tries takes a scan of the ridge. `--heights` is never reduced.
     Your signature ranks 4,10,9,1,5,8,2,7,4,3,6.
     …
 
-## Going back to a match
-To see a match again, add `--at` to the command that found it, with the point from its heading. It's
-drawn straight away, with no search, wherever it is on the ridge.
-
-    $ tmp/skyline examples/ada.txt --best --points 12 --length 1000000000000 --at 821,883,436,532
-    Your signature ranks 5,11,10,2,2,8,7,3,9,4,1,6.
-                             ⣼⣦⣄
-                            ⢠⣿⣿⣿⣷⡀
-                            ⣾⣿⣿⣿⣿⣧
-                           ⢰⣿⣿⣿⣿⣿⣿⣆      ⢀⣄⡀       ⣴⡄
-                           ⣿⣿⣿⣿⣿⣿⣿⣿⡄    ⢀⣾⣿⣿⣷⣦⡀   ⣼⣿⣿⣦       ⡀
-                          ⢸⣿⣿⣿⣿⣿⣿⣿⣿⣷   ⢀⣾⣿⣿⣿⣿⣿⣿⣦⡀⣼⣿⣿⣿⣿⣷⣀   ⣠⣾⡇
-                          ⢸⣿⣿⣿⣿⣿⣿⣿⣿⣿⣷⣶⣶⣾⣿⣿⣿⣿⣿⣿⣿⣿⣿⣿⣿⣿⣿⣿⣿⣿⣿⣷⣾⣿⣿⡇
-
-    Match at point 821,883,436,532 of range 1. Likeness 95.1%.
-                             ⣼⣶⣄⡀
-            ⣀⠔⣄⡀            ⣼⣿⣿⣿⣿⣆                 ⣴⣄
-      ⢀⠖⡒⠤⡤⠊⡀⠂⡀⠊⡢⡀         ⣼⣿⣿⣿⣿⣿⣿⣧     ⢀⣴⣿⣶⣤⣀   ⢀⣼⣿⣿⣷⡀      ⡀
-     ⢀⡎⠂⡀⠂⡀⠂⡀⠂⡀⠂⡀⠊⡒⢄    ⢀⠔⣺⣿⣿⣿⣿⣿⣿⣿⣿⣷⣀⣀⣀⣠⣾⣿⣿⣿⣿⣿⣿⣦⣄⣾⣿⣿⣿⣿⣿⣶⣤⣀⢀⣴⣾⡏⡢⢄             ⣀
-    ⢀⠎⡀⠂⡀⠂⡀⠂⡀⠂⡀⠂⡀⠂⡀⠂⡉⠋⡒⠊⡁⠂⣸⣿⣿⣿⣿⣿⣿⣿⣿⣿⣿⣿⣿⣿⣿⣿⣿⣿⣿⣿⣿⣿⣿⣿⣿⣿⣿⣿⣿⣿⣿⣿⣿⣿⣿⡇⡀⠂⡑⢄    ⡠⠢⡀  ⢀⡜⠂⡉⠋⡒⢄
-    ⡊⠂⡀⠂⡀⠂⡀⠂⡀⠂⡀⠂⡀⠂⡀⠂⡀⠂⡀⠂⡀⠂⣸⣿⣿⣿⣿⣿⣿⣿⣿⣿⣿⣿⣿⣿⣿⣿⣿⣿⣿⣿⣿⣿⣿⣿⣿⣿⣿⣿⣿⣿⣿⣿⣿⣿⣿⡇⡀⠂⡀⠂⡑⢄⡔⠋⡀⠂⡈⠢⡠⠃⡀⠂⡀⠂⡀⠊⡢⡀
-    ⡀⠂⡀⠂⡀⠂⡀⠂⡀⠂⡀⠂⡀⠂⡀⠂⡀⠂⡀⠂⡀⠂⣸⣿⣿⣿⣿⣿⣿⣿⣿⣿⣿⣿⣿⣿⣿⣿⣿⣿⣿⣿⣿⣿⣿⣿⣿⣿⣿⣿⣿⣿⣿⣿⣿⣿⣿⡇⡀⠂⡀⠂⡀⠂⡀⠂⡀⠂⡀⠂⡀⠂⡀⠂⡀⠂⡀⠂⡀⠓
-    Heights in meters: 1164 1196 1186 1156 1156 1176 1168 1157 1182 1161 1155 1167
-
+### `--at`
 Give the point in plain digits, or with its commas just as the heading has them. Anything else is
 refused with exit code 2, and so is a point at or past the end of the ridge, which `--length` still
 sets. `--show` and `--threads` change nothing. `--at` never reduces a drawing below `--points`, so if
@@ -162,28 +191,7 @@ there's no match to draw. That exits with 0, like a search that finds nothing.
     …
     No match at point 5 of range 1. Check your scribble, --points, --seed and --length.
 
-## How it works
-- **The scan** (src/signature.stet) is Knuth-Morris-Pratt search on relative order. A new point is
-  compared with the two earlier ones that are nearest to it in the signature's ranking, and a
-  mismatch follows a failure link. It decides every match that is counted.
-- **The terrain** (src/terrain.stet) is made by midpoint displacement from hashes, so any stretch can
-  be generated by itself.
-- **The sieve** (src/sieve.stet and src/plan.stet) keeps nearly all of the ridge from reaching the
-  scan. It generates 32 tiles side by side in vectors (src/batch.stet and src/rows.stet), and rules
-  out windows 32 at a time. For ten heights or more it generates every other point, and the rest only
-  for the windows that remain. It passes over most of a tile that is too gentle for the signature's
-  peaks and dips.
-- **The threads** (src/search.stet) each take a piece of the ridge at a time. A signature of more
-  than 16 heights is sieved by its first 16, and one of one or two heights isn't sieved. For those,
-  the scan reads whole parts of a piece, and skips the windows that rise and fall in the wrong places
-  (src/slopes.stet). A piece keeps at most 1,024 matches at first (src/tallies.stet), and is scanned
-  again if more of them are to be shown.
-- **With `--best`** (src/best.stet), the same scan gives its matches to a podium for each piece
-  (src/podiums.stet), which judges them (src/likeness.stet) and keeps as many as are to be shown. The
-  more that is, the fewer pieces there are, down to one for each thread.
-- **With `--at`** (src/place.stet), just that stretch is generated, scanned and judged. It takes about
-  a millisecond, at either end of the longest ridge.
-
+### Time and memory
 On four cores of a Xeon with AVX-512, ten billion points take this long with examples/ada.txt, in
 under 3 MB. With only AVX2, they take a little over twice as long.
 
@@ -193,83 +201,54 @@ under 3 MB. With only AVX2, they take a little over twice as long.
 | 10 | 68 | 0.35 s |
 | 12 | 1 | 0.25 s |
 
-The example above takes 0.04 s, or 0.14 s on one core. A signature that matches half of all windows
+The first example takes 0.04 s, or 0.14 s on one core. A signature that matches half of all windows
 takes 1.4 s for a billion points. Memory grows with the matches that are shown, to about 15 MB for
-100,000, and with the signature, to about 85 MB for a million heights.
+100,000, and with the signature, to about 65 MB for a million heights.
 
 With `--best`, a billion points take about 3 s for `--heights 1,2`, and 1 s to reduce examples/ada.txt
 from 45 points to 11. A drawing that is level nearly to its end takes about 7 s to reduce. Memory grows
 with the matches shown times the threads, to about 25 MB for 100,000 on four.
 
-## What's proved
-These rules are about the answers that are worked out from a scribble's heights and the options.
-Reading the scribble and the options, passing them on and printing the answers are only tested.
+`--at` takes about a millisecond, at either end of the longest ridge.
 
-**The search gives the slow way's answer.** For any signature, seed and length, it counts exactly the
-stretches of the ridge that rank as the signature does, with overlaps and equal heights. It lists the
-first of those, in order, and as many as were asked for, if there are that many. So no match is lost or
-repeated at a seam, and the number of threads changes nothing.
+## How it works
+The files named here are in src/, and main.stet is the place to start.
 
-**With `--best`, the search gives the best of those same matches.** It lists as many as were asked
-for, if there are that many, each once and best first. No match that's left out should have come
-before one that's listed, on any number of threads. Each likeness is the exact one for the real
-ground, rounded down, and is 100.0% only if it's perfect.
+- **A drawing** (scribble.stet) loses its escapes (escapes.stet) and is laid out in rows and columns
+  (layout.stet). Its top marks (marks.stet) are averaged in bands, which are then ranked (ranking.stet).
+- **The scan** (signature.stet) is Knuth-Morris-Pratt search on relative order. A new point is compared
+  with the two earlier ones that are nearest to it in the signature's ranking, and a mismatch follows a
+  failure link. It decides every match that is counted.
+- **The terrain** (terrain.stet) is made by midpoint displacement from hashes, so any stretch can be
+  generated by itself.
+- **The sieve** (sieve.stet and plan.stet) keeps nearly all of the ridge from reaching the scan. It
+  generates 32 tiles side by side in vectors (batch.stet and rows.stet), and rules out windows 32 at a
+  time. For ten heights or more it generates every other point, and the rest only for the windows that
+  remain. It passes over most of a tile that is too gentle for the signature's peaks and dips.
+- **The threads** each take a piece of the ridge at a time (pieces.stet), and send it through the sieve
+  to the scan (scanning.stet). A signature of more than 16 heights is sieved by its first 16
+  (picker.stet), and one of one or two heights isn't sieved. For those, the scan reads whole parts of a
+  piece (sections.stet), and skips the windows that rise and fall in the wrong places (slopes.stet).
+- **In a plain search** (first_search.stet), a piece keeps at most 1,024 matches at first
+  (tallies.stet), and is scanned again if more of them are to be shown.
+- **With `--best`** (best_search.stet), each piece has a podium (podiums.stet), which judges its matches
+  (likeness.stet) and keeps as many as are to be shown. The more that is, the fewer pieces there are,
+  down to one for each thread. If there's no match, best.stet reduces the drawing and searches again.
+- **With `--at`** (place.stet), just that stretch is generated, scanned and judged.
 
-**`--best` reduces a drawing below `--points` only if it has no match,** and then to the most points,
-up to 32, that have one. So with `--best`, a drawing has a match on any ridge that has a point. What a
-drawing's heights are at each number of points is only tested, and so is telling a drawing from
-`--heights`.
+### Where the claims are
+| Rule | Its claims are on |
+|-|-|
+| The search | `find_matches` in first_search.stet |
+| Both rules of `--best` | `find` in best.stet, and `only_perfect_is_perfect` in likeness.stet |
+| `--at` | `print_at` in main.stet, and `likeness_at` and `best_matches_are_there` in place.stet |
+| The warning | `print_answer` in main.stet |
+| The ranks | `ranks` in ranking.stet |
+| The picture | `print_stretch` in main.stet |
 
-**`--at` draws only a real match:** one that starts at the point given, is wholly on the ridge, and
-ranks as the scribble does. The check that it uses accepts every such match, and gives the likeness
-that a search with `--best` gives for the same heights. That the command then draws the match, with
-the same text, likeness and picture as the search, is only tested.
+The search rests on proofs that both generators give the real ground, that the sieve rules out no match,
+and that the scan finds exactly the matches in what it's given. The scan also always ends and never
+panics, short of running out of memory.
 
-**A drawing gets the warning if the ranks printed for it are all 1, and only then.** It comes once,
-after those ranks. Its words, that it's the last thing printed, and telling a drawing from `--heights`
-are only tested.
-
-**A signature's ranks are in the same order as the scribble's heights.**
-
-**A match's picture is drawn from the real ground.** That it's the ground at the point in the heading
-is only tested, and so is turning the heights into dots.
-
-In that order, these are the claims on:
-- `find_matches` in src/search.stet. It rests on proofs that both generators give the real ground, that
-  the sieve rules out no match, and that the scan finds exactly the matches in what it's given. The
-  scan also always ends and never panics, short of running out of memory.
-- `find` in src/best.stet, for both rules of `--best`, and `only_perfect_is_perfect` in
-  src/likeness.stet.
-- `print_at` in src/main.stet, and `likeness_at` and `best_matches_are_there` in src/place.stet.
-- `print_answer` in src/main.stet.
-- `ranks` in src/scribble.stet.
-- `print_stretch` in src/main.stet.
-
-The real ground is `ground` in src/terrain.stet. It defines each height from the seed and the position
-alone, with exact sums.
-
-### Where the proofs stop
-- They cover a search that finishes. Outside the scan, it's only tested that it does. An index or a
-  plain sum that the compiler can't show to be in range is checked at run time, so a slip there would
-  stop the program, and not give a wrong answer.
-- `ground` shares its hashes and its tables with the code, so a change to those moves the ridge and
-  breaks no claim. Tests pin known stretches and counts.
-- They take the compiler, and the standard library's threads, heap, sorted map and sorting, on trust.
-
-## What's only tested
-- Time and memory. A billion points have to take under a minute. On four threads, scans of one to
-  ten billion points have to stay under 16 MB, and showing 100,000 matches under 32 MB. Two
-  scribbles of millions of heights have to take under 40 s of processor time each. With `--best`, a
-  billion points have to take under 90 s of processor time, and showing 1,000 matches under 8 MB. `--at`
-  has to take under 1 s of processor time at each end of the longest ridge.
-- That the sieve rules out nearly everything. One that let it all through would satisfy the claims.
-- That the command passes the scribble and its options to the search or to `--at`, and prints and draws
-  what comes back.
-- Reading the options, reading and reducing a scribble, and turning heights into a picture. That
-  includes the refusals, and that colors, titles and links never change a signature.
-- The built program, with its real vector code and threads. On ten billion points it has to give the
-  answers that it gave with no sieve. On a billion, the counts of rises, falls and level steps have to
-  add up, and the output has to be the same on different numbers of threads.
-
-The tests also compare the search with ranking every window, likeness with exact fractions, and the
-terrain with a plain version, so a mistake in the claims' own definitions would show there.
+Ranking every window is `matches_in` in goals.stet. The real ground is `ground` in terrain.stet, which
+defines each height from the seed and the position alone, with exact sums.
