@@ -10,7 +10,7 @@
 4. The stretches that are drawn show the real terrain. A plain search shows the first matches. With
    `--best`, no match that a search leaves out should have come before one that's shown.
 5. A billion points take seconds, even with `--best` and `--heights 1,2`. The ridge is never held in
-   memory all at once, and memory doesn't grow with the matches that aren't shown.
+   memory all at once, and with `--best`, memory doesn't grow with the matches that aren't shown.
 6. When each column is a point, a mark that stands higher ranks higher, and marks that stand equally
    high rank equal. At any `--points`, marks other than blocks and Braille dots read as three evenly
    spaced heights to a row.

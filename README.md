@@ -150,9 +150,9 @@ A drawing is refused, with exit code 2, for the first of these that applies:
 4. It's blank, once its escapes are left out.
 
 ### Matches and their pictures
-More points usually make a match rarer, so a long scribble may well find nothing. That still exits with
-0. How much rarer depends on the shape. examples/ada.txt has 743 matches at 9 points and 9 at 10, but a
-steady slope has 2,121,437 at 10 points and still 1,656,189 at 11.
+A long scribble may well find nothing, and the run still exits with 0. More points usually make a match
+rarer, but how much depends on the shape. examples/ada.txt has 743 matches at 9 points and 9 at 10, but
+a steady slope has 2,121,437 at 10 points and still 1,656,189 at 11.
 
 A match is scaled together with the ground around it, so a small one may look flat beside steep ground.
 

@@ -1,4 +1,4 @@
-// A run of points on the ridge.
+// A run of points on the ridge, such as a piece, a section or a part.
 
 // The points in start..end.
 pub data Interval { start: Size, end: Size }
